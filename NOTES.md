@@ -1,0 +1,23 @@
+# Notes
+
+## Open questions about the spec
+- **What if the fallback language can't say a message either?** The spec doesn't allow for it, so
+  it's prevented: editors mark the languages that may be a fallback, and an entry can't be approved
+  until it's complete in all of those.
+- **How far does a retired combination reach?** It's taken to cover padding too: retiring "you are
+  a pig" also hides "you are a big pig". That can hide an innocent message, which seemed the smaller
+  harm. It looks at one message at a time, and not across a question and its answer.
+- **Who is owed respect?** It's taken to go by age, since the service knows nothing else about two
+  children. Gender isn't recorded, so a language whose "you" has one, as Hausa's does, needs neutral
+  wordings.
+- **Who is a guardian?** Anyone who signs up. Nothing checks that they're an adult, so a guardian
+  should approve only a family that they know.
+
+## Rules that must always hold
+1. Every word that my child sees comes from the editors' approved tables.
+2. I read a message whole and in one language: mine if it can say all of it, or else my fallback.
+3. Once a combination is retired, no child sees it or sends it, even inside a longer message.
+4. My child hears only from, and is heard only by, children whom I and their guardian both approved.
+5. A message is accepted only if it's well built and fits the conversation.
+6. Only editors change the tables, and only moderators retire a combination or bring it back.
+7. A message or a decision that the service has confirmed isn't lost.
