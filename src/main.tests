@@ -1,0 +1,26 @@
+// These tests run the real server on a simulated network, disk and clock.
+import server/scenarios { day, wait }
+import ./scenes { admin_settings, log_in, sign_up }
+
+fn with_server(scene: fn()) { scenarios.run(main, settings: admin_settings, scene) }
+
+test "only the admin appoints and dismisses staff" with scenarios {
+  with_server(() => {
+    (admin, eve) = (log_in("admin"), sign_up("eve"))
+    expect eve.put("/staff/eve/editor", "").status() == 403
+    expect admin.put("/staff/eve/editor", "").status() == 204
+    expect admin.put("/staff/eve/owner", "").status() == 404
+    expect admin.put("/staff/nobody/editor", "").status() == 404
+    expect eve.delete("/staff/eve/editor").status() == 403
+    expect admin.delete("/staff/eve/editor").status() == 204
+  })
+}
+
+test "an old session needs the password to delete the account" with scenarios {
+  with_server(() => {
+    ann = sign_up("ann")
+    wait(day)
+    expect ann.delete("/me").status() == 403
+    expect ann.call("DELETE", "/me", `{"password":"ann password"}`).status() == 204
+  })
+}

@@ -1,0 +1,27 @@
+// The admin appoints and dismisses editors and moderators.
+import error
+import server/http { Request, Response, Staff }
+import server/verbs { Verbs }
+import ./state { database, Duty }
+
+pub fn add_routes(edit router: http.Router<Text>) {
+  router.write("PUT /staff/:name/:duty", appoint)
+  router.write("DELETE /staff/:name/:duty", dismiss)
+}
+
+fn appoint(admin: Staff<Text>, request: Request, name: Str, duty: Duty) -> Response {
+  database.write(request, admin, (state, tx) => {
+    member = error.found(tx.members.by_name(name))
+    state.duties.put((member.id, duty.name), tx.now)
+    http.empty(204)
+  })
+}
+
+fn dismiss(admin: Staff<Text>, request: Request, name: Str, duty: Duty) -> Response {
+  database.write(request, admin, (state, tx) => {
+    member = error.found(tx.members.by_name(name))
+    state.duties.remove((member.id, duty.name))
+    tx.allow_when_full()
+    http.empty(204)
+  })
+}

@@ -1,0 +1,25 @@
+// These tests break each rule in `State.rules` on purpose. The routes never do, so nothing else
+// would notice if a rule were weakened or removed.
+
+// Returns whether the rules let `user_id` make this edit to `sample()`.
+fn is_allowed(user_id: Str, make_edit: fn(edit State), role: Int = 0) -> Bool {
+  before = sample()
+  var after = copy before, tx = saved_state.fake_tx(user_id, Moment.epoch(), role)
+  make_edit(edit after)
+  saved_state.run_rules(before, after, edit tx)
+  tx.broken_rule is none
+}
+
+fn sample() -> State {
+  var state = State {}
+  state.duties.put(("eve", "editor"), Moment.epoch())
+  state.duties.put(("mo", "moderator"), Moment.epoch())
+  state
+}
+
+test "only an admin appoints staff or dismisses others" {
+  expect is_allowed("admin", state => state.duties.put(("mo", "editor"), Moment.epoch()), role: 1)
+  expect not is_allowed("mo", state => state.duties.put(("mo", "editor"), Moment.epoch()))
+  expect not is_allowed("mo", state => state.duties.remove(("eve", "editor")))
+  expect is_allowed("eve", state => state.duties.remove(("eve", "editor")))
+}
