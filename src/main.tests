@@ -1,6 +1,6 @@
 // These tests run the real server on a simulated network, disk and clock.
 import server/scenarios { day, wait }
-import ./scenes { admin_settings, log_in, sign_up }
+import ./scenes { admin_settings, hire, log_in, sign_up }
 
 fn with_server(scene: fn()) { scenarios.run(main, settings: admin_settings, scene) }
 
@@ -22,5 +22,19 @@ test "an old session needs the password to delete the account" with scenarios {
     wait(day)
     expect ann.delete("/me").status() == 403
     expect ann.call("DELETE", "/me", `{"password":"ann password"}`).status() == 204
+  })
+}
+
+test "a language is saved by an editor, until they're dismissed" with scenarios {
+  with_server(() => {
+    (eve, mo) = (hire("eve", "editor"), hire("mo", "moderator"))
+    yoruba = `{"name":"Yorùbá","numbers":[],"respect":{"older_by":2},"is_fallback":false}`
+    expect mo.put("/languages/yo", yoruba).status() == 403
+    expect eve.put("/languages/yo", yoruba.replace("2", "0")).status() == 400
+    expect eve.put("/languages/yo", yoruba).status() == 204
+    expect mo.get("/languages").text_at("languages.yo.name") == "Yorùbá"
+
+    expect log_in("admin").delete("/staff/eve/editor").status() == 204
+    expect eve.put("/languages/yo", yoruba).status() == 403
   })
 }

@@ -11,3 +11,10 @@ pub fn log_in(name: Str) -> TestClient {
   as_user(name)
     .with_login(anonymous().post("/login", "name={name}&password={name}+password", :form))
 }
+
+// Signs someone up, and has the admin give them a duty.
+pub fn hire(name: Str, duty: Str) -> TestClient {
+  member = sign_up(name)
+  expect log_in("admin").put("/staff/{name}/{duty}", "").status() == 204
+  member
+}

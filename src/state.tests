@@ -1,5 +1,6 @@
 // These tests break each rule in `State.rules` on purpose. The routes never do, so nothing else
 // would notice if a rule were weakened or removed.
+import ./grammar { Language }
 
 // Returns whether the rules let `user_id` make this edit to `sample()`.
 fn is_allowed(user_id: Str, make_edit: fn(edit State), role: Int = 0) -> Bool {
@@ -22,4 +23,14 @@ test "only an admin appoints staff or dismisses others" {
   expect not is_allowed("mo", state => state.duties.put(("mo", "editor"), Moment.epoch()))
   expect not is_allowed("mo", state => state.duties.remove(("eve", "editor")))
   expect is_allowed("eve", state => state.duties.remove(("eve", "editor")))
+}
+
+fn add_hausa(edit state: State) {
+  hausa = Language { name: "Hausa", numbers: [], respect: :nobody, is_fallback: false }
+  state.book.put_language("ha", hausa) catch _ { panic("the phrasebook refused it") }
+}
+
+test "only an editor changes the phrasebook" {
+  expect is_allowed("eve", add_hausa)
+  expect not is_allowed(each("mo", ""), add_hausa)
 }
