@@ -8,6 +8,8 @@ import ./state { database }
 
 pub fn add_routes(edit router: http.Router<Text>) {
   router.read("GET /languages", list_languages)
+
+  // allow(mass-assignment): an editor sets every field of a language.
   router.write("PUT /languages/:id", put_language)
 }
 

@@ -1,0 +1,90 @@
+// How one language says one entry: its forms for number and address, and the order of its slots.
+import error
+import json { Json }
+import ./grammar { Address, Key, Language, NumberForm }
+
+// Text such as "do you like {thing}?", in which each of the entry's slots appears once.
+pub type Template = Text where 1 <= it.size <= 500
+
+// A form as an editor writes it. Without `number` or `address`, it serves for any.
+pub data Draft is Json { text: Template, number: NumberForm? = none, address: Address? = none }
+
+pub type Piece = text(Text) | slot(Size)
+pub data Form { pieces: List<Piece>, number: NumberForm?, address: Address? }
+
+// No form leaves a slot out, so a message can't lose a part in translation.
+pub data Wording { slot_count: Size, forms: List<Form> }
+  where forms.all(form => places_each_slot(form.pieces, slot_count))
+
+fn places_each_slot(pieces: [Piece], slot_count: Size) -> Bool {
+  pieces.all(piece => piece is not :slot(at) or at < slot_count)
+    and every at in 0..slot_count { pieces.count(piece => piece == :slot(at)) == 1 }
+}
+
+pub fn parse(drafts: [Draft], slot_names: [Key]) -> Wording {
+  var forms = List<Form>()
+  for draft in drafts {
+    pieces = parse_template(draft.text, slot_names)
+    if not places_each_slot(pieces, slot_names.size) {
+      fail bad_template("each form has to use each slot once")
+    }
+
+    form = Form { pieces, number: draft.number, address: draft.address }
+    if forms.any(earlier => earlier.overlaps(form)) {
+      fail error.bad_request("two forms are for the same number and address", code: "overlap")
+    }
+
+    forms.push(form)
+  }
+
+  Wording { slot_count: slot_names.size, forms }
+}
+
+fn parse_template(template: Str, slot_names: [Key]) -> List<Piece> {
+  if template.is_blank() { fail bad_template("a form can't be blank") }
+  var pieces = List<Piece>(), rest = template
+  loop {
+    (text, after_brace) = rest.cut('{')
+    if text.has('}') { fail bad_template("a brace was never opened") }
+    if not text.is_empty() { pieces.push(:text(text)) }
+    (name, after_slot) = (after_brace else return pieces).cut('}')
+    rest = after_slot else fail bad_template("a brace was never closed")
+    at = slot_names.find_where(slot => slot == name) else fail bad_template("there's no such slot")
+    pieces.push(:slot(at))
+  }
+}
+
+fn bad_template(take why: error.Sentence) -> error.Error {
+  error.bad_request(why, code: "bad_template")
+}
+
+// The inverse of `parse`.
+pub fn Wording.drafts(self, slot_names: [Key]) -> List<Draft> {
+  @forms.map(form => {
+    texts = form.pieces.map(piece => match piece {
+      :text(text) => copy text
+      :slot(at) => "\{{slot_names[at]}}"
+    })
+
+    Draft { text: texts.join(""), number: form.number, address: form.address }
+  })
+}
+
+fn Form.overlaps(self, other: Form) -> Bool {
+  (@number is none or other.number is none or @number == other.number)
+    and (@address is none or other.address is none or @address == other.address)
+}
+
+pub fn Form.serves(self, number: NumberForm, address: Address) -> Bool {
+  (@number else number) == number and (@address else address) == address
+}
+
+// Whether it has a form for every number and address that the language can ask for.
+pub fn Wording.is_complete(self, language: Language) -> Bool {
+  @has_number(:other, language) and language.numbers.all(rule => @has_number(rule.form, language))
+}
+
+fn Wording.has_number(self, number: NumberForm, language: Language) -> Bool {
+  (language.respect is :everybody or @forms.any(form => form.serves(number, :familiar)))
+    and (language.respect is :nobody or @forms.any(form => form.serves(number, :respectful)))
+}

@@ -1,0 +1,52 @@
+import ./grammar { NumberRule }
+
+const slots: List<Key> = ["count", "thing"]
+
+test "a template is split into its text and its slots, in the language's order" {
+  wording = parse([Draft { text: `{thing} {count}!` }], slots)
+  expect wording.forms[0].pieces == [:slot(1), :text(" "), :slot(0), :text("!")]
+}
+
+test "a template that would lose, repeat or invent a part is refused" {
+  text = each(
+    `{count}`,
+    `{count} {thing} {thing}`,
+    `{count} {thing} {color}`,
+    `{count} {thing`,
+    `{count} {thing}}`,
+    `{count} {{thing}`,
+  )
+
+  expect parse([Draft { text }], slots) fails error.Error { code: "bad_template", .. }
+}
+
+expect parse([Draft { text: " " }], []) fails error.Error { code: "bad_template", .. }
+
+test "two forms can't serve the same number and address" {
+  one = Draft { text: "a", number: :one }
+  other = each(one, Draft { text: "b" }, Draft { text: "b", address: :respectful })
+  expect parse([one, other], []) fails error.Error { code: "overlap", .. }
+}
+
+test "an editor reads back what they wrote" (drafts: [Draft]) {
+  wording = parse(drafts, []) catch _ { return }
+  expect wording.drafts([]) == drafts
+}
+
+test "slots are read back by name" {
+  drafts = [Draft { text: `àwọn {thing} {count}` }]
+  expect parse(drafts, slots).drafts(slots) == drafts
+}
+
+test "a wording is complete once it covers the language's numbers and addresses" {
+  numbers: List<NumberRule> = [NumberRule { form: :one, from: 0, to: 1 }]
+  french = Language { name: "français", numbers, respect: :older_by(5), is_fallback: true }
+  one = Draft { text: "a", number: :one }
+  familiar = Draft { text: "b", number: :other, address: :familiar }
+  respectful = Draft { text: "c", number: :other, address: :respectful }
+  expect parse([one, familiar, respectful], []).is_complete(french)
+  expect not parse([familiar, respectful], []).is_complete(french)
+  expect not parse([one, each(familiar, respectful)], []).is_complete(french)
+  expect parse([one, familiar], []).is_complete(Language { ..french, respect: :nobody })
+  expect parse([one, respectful], []).is_complete(Language { ..french, respect: :everybody })
+}
