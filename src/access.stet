@@ -7,3 +7,9 @@ pub fn require_duty(state: State, member_id: Str, duty: Duty) {
     fail error.forbidden("only the studio's {duty}s may do that", code: "not_allowed")
   }
 }
+
+pub fn require_any_duty(state: State, member_id: Str) {
+  if not Duty.all.any(duty => state.has_duty(member_id, duty)) {
+    fail error.forbidden("only the studio's staff may do that", code: "not_allowed")
+  }
+}

@@ -4,13 +4,24 @@ import server/http { Request, Response, SignedIn }
 import server/verbs { Verbs }
 import ./access
 import ./grammar { Key, Language }
+import ./paging { Paging }
+import ./phrasebook { Entry, Phrasebook }
 import ./state { database }
+import ./wording { Draft }
 
 pub fn add_routes(edit router: http.Router<Text>) {
   router.read("GET /languages", list_languages)
 
   // allow(mass-assignment): an editor sets every field of a language.
   router.write("PUT /languages/:id", put_language)
+
+  router.read("GET /entries", list_entries)
+
+  // allow(mass-assignment): an editor sets every field of an entry.
+  router.write("PUT /entries/:id", put_entry)
+  router.write("PUT /entries/:id/wordings/:language", put_wording)
+  router.write("PUT /entries/:id/approval", approve)
+  router.write("DELETE /entries/:id/approval", withdraw)
 }
 
 data Languages is Json { languages: Map<Text, Language> }
@@ -24,6 +35,66 @@ fn put_language(caller: SignedIn<Text>, request: Request, id: Key, language: Lan
   database.write(request, caller, (state, tx) => {
     access.require_duty(state, tx.user_id, :editor)
     state.book.put_language(id, language)
+    http.empty(204)
+  })
+}
+
+data EntryView { id: Text, entry: Entry, is_approved: Bool, wordings: Map<Text, List<Draft>> }
+data Entries is Json { entries: List<EntryView>, next: Text? }
+
+// Moderators read this too, for the ids that a combination is made of.
+fn list_entries(caller: SignedIn<Text>, request: Request, paging: Paging) -> Entries {
+  database.read(request, state => {
+    access.require_any_duty(state, caller.id)
+    rows = state.book.entries.all()
+    page = rows.page(paging.from, paging.limit, (id, entry) => view(state.book, id, entry))
+    Entries { entries: page.items, next: page.next }
+  })
+}
+
+fn view(book: Phrasebook, id: Str, entry: Entry) -> EntryView {
+  rows = book.wordings.all().under(id).to_list()
+  wordings = Map.of(rows, (((_, language), found)) => (language, found.drafts(entry.slot_names())))
+  EntryView { id, entry, is_approved: book.approvals.has(id), wordings }
+}
+
+fn put_entry(caller: SignedIn<Text>, request: Request, id: Key, entry: Entry) -> Response {
+  database.write(request, caller, (state, tx) => {
+    access.require_duty(state, tx.user_id, :editor)
+    state.book.put_entry(id, entry)
+    http.empty(204)
+  })
+}
+
+data NewWording is Json { forms: List<Draft> }
+
+fn put_wording(
+  caller: SignedIn<Text>,
+  request: Request,
+  id: Key,
+  language: Key,
+  new: NewWording,
+) -> Response {
+  database.write(request, caller, (state, tx) => {
+    access.require_duty(state, tx.user_id, :editor)
+    state.book.put_wording(id, language, new.forms)
+    http.empty(204)
+  })
+}
+
+fn approve(caller: SignedIn<Text>, request: Request, id: Key) -> Response {
+  database.write(request, caller, (state, tx) => {
+    access.require_duty(state, tx.user_id, :editor)
+    state.book.approve(id, tx.now)
+    http.empty(204)
+  })
+}
+
+fn withdraw(caller: SignedIn<Text>, request: Request, id: Key) -> Response {
+  database.write(request, caller, (state, tx) => {
+    access.require_duty(state, tx.user_id, :editor)
+    state.book.withdraw(id)
+    tx.allow_when_full()
     http.empty(204)
   })
 }

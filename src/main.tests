@@ -38,3 +38,27 @@ test "a language is saved by an editor, until they're dismissed" with scenarios 
     expect eve.put("/languages/yo", yoruba).status() == 403
   })
 }
+
+test "an editor adds an entry, words it and approves it" with scenarios {
+  with_server(() => {
+    (eve, ann) = (hire("eve", "editor"), sign_up("ann"))
+    english = `{"name":"English","numbers":[],"respect":"nobody","is_fallback":true}`
+    expect eve.put("/languages/en", english).status() == 204
+    i_like = `{"kind":"opinion","slots":[{"name":"thing","kinds":["animal"]}]}`
+    expect ann.put("/entries/i-like", i_like).status() == 403
+    expect eve.put("/entries/i-like", i_like).status() == 204
+
+    early = eve.put("/entries/i-like/approval", "")
+    expect early.status() == 409 and early.text_at("field") == "i-like.wordings.en"
+    expect eve.put("/entries/i-like/wordings/en", `{"forms":[{"text":"I like"}]}`).status() == 400
+    forms = `{"forms":[{"text":"I like {thing}"}]}`
+    expect eve.put("/entries/i-like/wordings/xx", forms).status() == 404
+    expect eve.put("/entries/i-like/wordings/en", forms).status() == 204
+    expect eve.put("/entries/i-like/approval", "").status() == 204
+
+    listed = eve.get("/entries")
+    expect listed.text_at("entries.0.wordings.en.0.text") == `I like {thing}`
+    expect listed.json_at("entries.0.is_approved") == "true"
+    expect ann.get("/entries").status() == 403
+  })
+}

@@ -1,0 +1,53 @@
+import ./grammar { NumberRule }
+
+const plain = Language { name: "plain", numbers: [], respect: :nobody, is_fallback: true }
+
+// A book whose only entry, "lion", is approved, and has a wording in "en" for familiar address.
+fn book_with_lion() -> Phrasebook {
+  var book = Phrasebook()
+  book.put_language("en", plain)
+  book.put_entry("lion", Entry { kind: "animal" })
+  book.put_wording("lion", "en", [Draft { text: "lion", number: :other, address: :familiar }])
+  book.approve("lion", Moment.epoch())
+  book
+}
+
+test "an entry is approved only once every fallback language can say it" {
+  var book = book_with_lion()
+  book.put_language("yo", Language { ..plain, is_fallback: false })
+  book.put_entry("cat", Entry { kind: "animal" })
+  expect book.approve("cat", Moment.epoch()) fails error.Error { code: "incomplete", .. }
+  expect book.approved_entry("cat") is none
+
+  book.put_wording("cat", "en", [Draft { text: "cat" }])
+  book.approve("cat", Moment.epoch())
+  expect book.approved_entry("cat") is not none
+}
+
+test "an approved entry keeps its fallback wording until it's withdrawn" {
+  var book = book_with_lion()
+  expect book.put_wording("lion", "en", []) fails error.Error { code: "incomplete", .. }
+  book.withdraw("lion")
+  book.put_wording("lion", "en", [])
+  expect book.approved_entry("lion") is none
+}
+
+test "a fallback language can't be added or changed so that it lacks a form" {
+  var book = book_with_lion()
+  numbers: List<NumberRule> = [NumberRule { form: :one, from: 1, to: 1 }]
+  stricter = each(Language { ..plain, numbers }, Language { ..plain, respect: :older_by(3) })
+  expect book.put_language("en", stricter) fails error.Error { code: "incomplete", .. }
+  expect book.put_language("yo", plain) fails error.Error { code: "incomplete", .. }
+}
+
+test "where an entry may be used can change, but not what it is" {
+  var book = book_with_lion()
+  book.put_entry("lion", Entry { kind: "animal", opens: true, answers: ["question"] })
+  other = each(
+    Entry { kind: "food" },
+    Entry { kind: "animal", count: 2 },
+    Entry { kind: "animal", slots: [Slot { name: "size", kinds: ["size"] }] },
+  )
+
+  expect book.put_entry("lion", other) fails error.Error { code: "fixed", .. }
+}
