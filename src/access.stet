@@ -1,5 +1,6 @@
 // Who may do what. Handlers don't test the caller themselves.
 import error
+import ./families { Child }
 import ./state { Duty, State }
 
 pub fn require_duty(state: State, member_id: Str, duty: Duty) {
@@ -12,4 +13,18 @@ pub fn require_any_duty(state: State, member_id: Str) {
   if not Duty.all.any(duty => state.has_duty(member_id, duty)) {
     fail error.forbidden("only the studio's staff may do that", code: "not_allowed")
   }
+}
+
+// Any member who isn't a child may be a guardian.
+pub fn require_adult(state: State, member_id: Str) {
+  if state.children.has(member_id) {
+    fail error.forbidden("a child's account can't do that", code: "not_allowed")
+  }
+}
+
+// Returns the guardian's own child. Anyone else's gets 404, as if there were none.
+pub fn ward(state: State, guardian: Str, child_id: Str) -> Child {
+  child = error.found(state.children.get(child_id))
+  if child.guardian != guardian { fail error.not_found() }
+  child
 }

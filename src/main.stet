@@ -11,6 +11,7 @@ import server/members
 import server/saved_state
 import ./accounts
 import ./editor_routes
+import ./guardian_routes
 import ./staff_routes
 import ./state { admin_role, database }
 
@@ -18,6 +19,7 @@ fn add_routes(edit router: http.Router<Text>) {
   accounts.add_routes(edit router)
   staff_routes.add_routes(edit router)
   editor_routes.add_routes(edit router)
+  guardian_routes.add_routes(edit router)
   router.health("/healthz", () => true)
 }
 

@@ -1,6 +1,6 @@
 // These tests run the real server on a simulated network, disk and clock.
-import server/scenarios { day, wait }
-import ./scenes { admin_settings, hire, log_in, sign_up }
+import server/scenarios { anonymous }
+import ./scenes { add_fan, admin_settings, hire, log_in, new_child, open_studio, profile, sign_up }
 
 fn with_server(scene: fn()) { scenarios.run(main, settings: admin_settings, scene) }
 
@@ -16,12 +16,16 @@ test "only the admin appoints and dismisses staff" with scenarios {
   })
 }
 
-test "an old session needs the password to delete the account" with scenarios {
+test "leaving takes the password, and leaves no child without a guardian" with scenarios {
   with_server(() => {
-    ann = sign_up("ann")
-    wait(day)
-    expect ann.delete("/me").status() == 403
+    _ = open_studio()
+    (ann, ade) = (sign_up("ann"), add_fan("ade"))
+    expect ann.call("DELETE", "/me", `{"password":"wrong password"}`).status() == 403
     expect ann.call("DELETE", "/me", `{"password":"ann password"}`).status() == 204
+    expect ann.get("/children").status() == 401
+    expect ade.app.call("DELETE", "/me", `{"password":"child password"}`).status() == 403
+    expect ade.guardian.call("DELETE", "/me", `{"password":"ade-guardian password"}`).status()
+      == 409
   })
 }
 
@@ -60,5 +64,59 @@ test "an editor adds an entry, words it and approves it" with scenarios {
     expect listed.text_at("entries.0.wordings.en.0.text") == `I like {thing}`
     expect listed.json_at("entries.0.is_approved") == "true"
     expect ann.get("/entries").status() == 403
+  })
+}
+
+test "a guardian keeps a child's profile, and nobody else can" with scenarios {
+  with_server(() => {
+    _ = open_studio()
+    (ade, bo) = (add_fan("ade", "yo"), add_fan("bo"))
+    expect ade.guardian.get("/children").text_at("children.0.nickname") == "kìnnìún onígboyà"
+
+    path = "/children/{ade.id}/profile"
+    french = profile("fr", 2017, "brave(cat)")
+    expect bo.guardian.put(path, french).status() == 404
+      and ade.app.put(path, french).status() == 404
+    expect ade.guardian.put(path, french).status() == 204
+    listed = ade.guardian.get("/children")
+    expect listed.int_at("children.size") == 1
+    expect listed.text_at("children.0.nickname") == "chat courageux"
+
+    expect ade.guardian.put(path, profile("xx", 2017)).text_at("error") == "unknown_language"
+    expect ade.guardian.put(path, profile("en", 2017, "pig")).text_at("error") == "does_not_fit"
+    expect ade.guardian.put(path, profile("en", 2017, fallback: "yo")).text_at("error")
+      == "not_a_fallback"
+  })
+}
+
+test "a new password from the guardian ends the child's session" with scenarios {
+  with_server(() => {
+    _ = open_studio()
+    (ade, bo) = (add_fan("ade"), add_fan("bo"))
+    (path, body) = ("/children/{ade.id}/password", `{"password":"another secret"}`)
+    expect bo.guardian.put(path, body).status() == 404
+    expect ade.guardian.put(path, body).status() == 204
+    expect ade.app.get("/languages").status() == 401
+    expect anonymous().post("/login", "name={ade.login}&password=another+secret", :form).status()
+      == 200
+  })
+}
+
+test "a child can't be a guardian or one of the staff" with scenarios {
+  with_server(() => {
+    _ = open_studio()
+    ade = add_fan("ade")
+    expect ade.app.post("/children", new_child(profile("en", 2020))).status() == 403
+    expect log_in("admin").put("/staff/{ade.login}/editor", "").status() == 403
+  })
+}
+
+test "a language stays a fallback while a child has it as theirs" with scenarios {
+  with_server(() => {
+    editor = open_studio()
+    _ = add_fan("ade")
+    body = `{"name":"x","numbers":[],"respect":"nobody","is_fallback":false}`
+    expect editor.put("/languages/en", body).status() == 409
+    expect editor.put("/languages/fr", body).status() == 204
   })
 }

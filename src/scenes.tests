@@ -1,5 +1,7 @@
 // Steps that the scenes share.
+import json
 import server/scenarios { TestClient, anonymous, as_user }
+import ./sample { phrase, read_sample }
 
 pub const admin_settings: List<Text> = ["ADMIN_NAME=admin", "ADMIN_PASSWORD=admin password"]
 
@@ -17,4 +19,47 @@ pub fn hire(name: Str, duty: Str) -> TestClient {
   member = sign_up(name)
   expect log_in("admin").put("/staff/{name}/{duty}", "").status() == 204
   member
+}
+
+// Hires an editor, who loads the demo's phrasebook.
+pub fn open_studio() -> TestClient {
+  editor = hire("eve", "editor")
+  sample = read_sample()
+  for id, language in sample.languages {
+    expect editor.put("/languages/{id}", json.encode(language)).status() == 204
+  }
+
+  for item in sample.entries {
+    expect editor.put("/entries/{item.id}", json.encode(item.entry)).status() == 204
+    for language, forms in item.wordings {
+      body = json.object().put("forms", forms).finish()
+      expect editor.put("/entries/{item.id}/wordings/{language}", body).status() == 204
+    }
+
+    expect editor.put("/entries/{item.id}/approval", "").status() == 204
+  }
+
+  editor
+}
+
+pub fn phrase_json(text: Str) -> Text { json.encode_deep(phrase(text)) }
+
+pub fn profile(own: Str, born: Int, nickname: Str = "brave(lion)", fallback: Str = "en") -> Text {
+  languages = json.object().put("own", own).put("fallback", fallback).finish()
+  "\{\"nickname\":{phrase_json(nickname)},\"born\":{born},\"languages\":{languages}}"
+}
+
+pub fn new_child(profile_json: Str) -> Text {
+  "\{\"password\":\"child password\",\"profile\":{profile_json}}"
+}
+
+pub data Fan { id: Text, login: Text, app: TestClient, guardian: TestClient }
+
+// Signs up a guardian, who adds a child, who logs in.
+pub fn add_fan(name: Str, own: Str = "en", born: Int = 2018) -> Fan {
+  guardian = sign_up("{name}-guardian")
+  added = guardian.post("/children", new_child(profile(own, born)))
+  login = added.text_at("login")
+  session = anonymous().post("/login", "name={login}&password=child+password", :form)
+  Fan { id: added.text_at("id"), login, app: as_user(name).with_login(session), guardian }
 }

@@ -2,6 +2,7 @@
 import error
 import server/http { Request, Response, Staff }
 import server/verbs { Verbs }
+import ./access
 import ./state { database, Duty }
 
 pub fn add_routes(edit router: http.Router<Text>) {
@@ -12,6 +13,7 @@ pub fn add_routes(edit router: http.Router<Text>) {
 fn appoint(admin: Staff<Text>, request: Request, name: Str, duty: Duty) -> Response {
   database.write(request, admin, (state, tx) => {
     member = error.found(tx.members.by_name(name))
+    access.require_adult(state, member.id)
     state.duties.put((member.id, duty.name), tx.now)
     http.empty(204)
   })

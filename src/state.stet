@@ -2,6 +2,7 @@
 import json { Json }
 import server/saved_state { Tx }
 import server/store
+import ./families { Children }
 import ./phrasebook { Phrasebook }
 
 // The studio's jobs. Neither includes the other, so they aren't roles of server/members.
@@ -14,6 +15,7 @@ pub type State {
   // By member and the duty's name. A row is the time of the appointment.
   pub duties: store.Table<(Text, Text), Moment> = store.Table(),
   pub book: Phrasebook = Phrasebook(),
+  pub children: Children = store.Table(),
 }
 
 pub State is store.Tables
@@ -26,7 +28,8 @@ pub fn State.has_duty(self, member_id: Str, duty: Duty) -> Bool {
 
 // Deletes a removed member's rows. The library calls it as that member.
 pub fn State.remove_member(edit self, edit tx: Tx, _member_id: Str) {
-  State { duties: _, book: _ } = self  // A new table won't compile until it's listed here.
+  // A new table won't compile until it's listed here.
+  State { duties: _, book: _, children: _ } = self
   _ = @duties.remove_range(:under(tx.user_id))
 }
 
@@ -34,7 +37,7 @@ pub State is saved_state.Stored {
   keeps_members = true
 
   fn rules(before: State, after: State, edit tx: Tx) {
-    State { duties, book } = after  // A new table won't compile until it's listed here.
+    State { duties, book, children } = after  // A new table won't compile until it's listed here.
 
     by_admin = duties.all_changes(before.duties, ((member_id, _), _, appointed) => {
       tx.role >= admin_role or (appointed is none and member_id == tx.user_id)
@@ -44,5 +47,21 @@ pub State is saved_state.Stored {
 
     by_editor = before.has_duty(tx.user_id, :editor) or book.is_same_as(before.book)
     tx.guard_rule("only an editor changes the phrasebook", by_editor)
+
+    by_guardian = children.all_changes(before.children, (_, was, now) => {
+      (was is none or was?.guardian == tx.user_id) and (now is none or now?.guardian == tx.user_id)
+    })
+
+    tx.guard_rule("only a child's guardian changes their profile", by_guardian)
+
+    keeps_fallbacks = book.languages.all_changes(before.book.languages, (id, _, language) => {
+      language?.is_fallback == true or children.count_by(it => it.fallback, id) == 0
+    })
+
+    tx.guard_rule(
+      "a child's fallback stays one",
+      keeps_fallbacks,
+      message: "Some children have that language as their fallback.",
+    )
   }
 }

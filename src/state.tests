@@ -1,6 +1,9 @@
 // These tests break each rule in `State.rules` on purpose. The routes never do, so nothing else
 // would notice if a rule were weakened or removed.
+import ./families { Child, Profile }
 import ./grammar { Language }
+import ./phrases { Phrase }
+import ./render { Languages }
 
 // Returns whether the rules let `user_id` make this edit to `sample()`.
 fn is_allowed(user_id: Str, make_edit: fn(edit State), role: Int = 0) -> Bool {
@@ -15,7 +18,15 @@ fn sample() -> State {
   var state = State {}
   state.duties.put(("eve", "editor"), Moment.epoch())
   state.duties.put(("mo", "moderator"), Moment.epoch())
+  state.children.put("ade", child_of("ann"))
+  state.children.put("bo", child_of("ben"))
   state
+}
+
+fn child_of(guardian: Str) -> Child {
+  languages = Languages { own: "yo", fallback: "en" }
+  profile = Profile { nickname: Phrase { entry: "lion" }, born: 2018, languages }
+  Child { guardian, login: "1", profile }
 }
 
 test "only an admin appoints staff or dismisses others" {
@@ -33,4 +44,12 @@ fn add_hausa(edit state: State) {
 test "only an editor changes the phrasebook" {
   expect is_allowed("eve", add_hausa)
   expect not is_allowed(each("mo", ""), add_hausa)
+}
+
+test "only a child's guardian changes their profile" {
+  expect is_allowed("ann", state => _ =
+    state.children.update("ade", it => { it.profile.born = 2019 }))
+  expect not is_allowed("ben", state => state.children.put("ade", child_of("ben")))
+  expect not is_allowed("ben", state => state.children.put("chi", child_of("ann")))
+  expect not is_allowed("ade", state => state.children.remove("ade"))
 }

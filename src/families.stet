@@ -1,0 +1,24 @@
+// Children and their guardians.
+import json { Json }
+import server/store
+import ./phrases { Phrase }
+import ./render { Languages }
+
+pub type Year = Int where 1900 <= it <= 2200
+
+// A nickname is a phrase, so that not even a name is free text.
+pub data Profile is Json { nickname: Phrase, born: Year, languages: Languages }
+
+pub data Child { guardian: Text, login: Text, profile: Profile }
+
+pub data ChildIndexes { guardian: store.Index<Text>, fallback: store.Index<Text> }
+
+pub ChildIndexes is store.Indexes<Text, Child> {
+  fn add_keys(edit self, _id: Text, child: Child) {
+    @guardian.add(child.guardian)
+    @fallback.add(child.profile.languages.fallback)
+  }
+}
+
+// By the child's id as a member.
+pub type Children = store.Table<Text, Child, store.InMemory, ChildIndexes>
