@@ -1,6 +1,6 @@
 // Who may do what. Handlers don't test the caller themselves.
 import error
-import ./families { Child }
+import ./families { Child, Profile }
 import ./state { Duty, State }
 
 pub fn require_duty(state: State, member_id: Str, duty: Duty) {
@@ -27,4 +27,18 @@ pub fn ward(state: State, guardian: Str, child_id: Str) -> Child {
   child = error.found(state.children.get(child_id))
   if child.guardian != guardian { fail error.not_found() }
   child
+}
+
+// The child for whom something is read or written.
+pub check Reader { pub readonly id: Text, pub readonly profile: Profile }
+
+pub fn reader(state: State, member_id: Str) -> Reader {
+  child = state.children.get(member_id)
+    else fail error.forbidden("only a child's account can do that", code: "not_allowed")
+  Reader { id: member_id, profile: child.profile }
+}
+
+// A guardian reads nicknames as their child would.
+pub fn reader_for_ward(state: State, guardian: Str, child_id: Str) -> Reader {
+  Reader { id: child_id, profile: ward(state, guardian, child_id).profile }
 }

@@ -1,4 +1,4 @@
-// Children and their guardians.
+// Children, their guardians, and the friends that those approve.
 import json { Json }
 import server/store
 import ./phrases { Phrase }
@@ -22,3 +22,13 @@ pub ChildIndexes is store.Indexes<Text, Child> {
 
 // By the child's id as a member.
 pub type Children = store.Table<Text, Child, store.InMemory, ChildIndexes>
+
+pub data ApprovalIndexes { friend: store.Index<Text> }
+
+pub ApprovalIndexes is store.Indexes<(Text, Text), Moment> {
+  fn add_keys(edit self, key: (Text, Text), _at: Moment) { @friend.add(key.1) }
+}
+
+// The row at (child, friend) says when the child's guardian approved that friend. A friendship
+// takes a row from each side.
+pub type Approvals = store.Table<(Text, Text), Moment, store.InMemory, ApprovalIndexes>

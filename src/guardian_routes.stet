@@ -8,6 +8,7 @@ import server/verbs { Verbs }
 import ./access
 import ./families { Child, Profile, Year }
 import ./phrases { Phrase }
+import ./reading
 import ./render { Languages }
 import ./state { database, State }
 
@@ -100,9 +101,9 @@ fn list_children(caller: SignedIn<Text>, request: Request) -> ChildList {
     access.require_adult(state, caller.id)
     rows = state.children.all_with_key(it => it.guardian, caller.id).to_list()
     children = rows.map(((id, child)) => {
-      Profile { nickname, born, languages } = child.profile
-      shown = render.render(state.book, nickname, languages, 0)
-      ChildView { id, login: child.login, nickname: shown?.text(), born, languages }
+      Profile { born, languages, .. } = child.profile
+      nickname = reading.nickname(state, access.reader(state, id), child)
+      ChildView { id, login: child.login, nickname, born, languages }
     })
 
     ChildList { children }

@@ -11,6 +11,7 @@ import server/members
 import server/saved_state
 import ./accounts
 import ./editor_routes
+import ./friend_routes
 import ./guardian_routes
 import ./staff_routes
 import ./state { admin_role, database }
@@ -20,6 +21,7 @@ fn add_routes(edit router: http.Router<Text>) {
   staff_routes.add_routes(edit router)
   editor_routes.add_routes(edit router)
   guardian_routes.add_routes(edit router)
+  friend_routes.add_routes(edit router)
   router.health("/healthz", () => true)
 }
 

@@ -1,6 +1,8 @@
 // These tests run the real server on a simulated network, disk and clock.
 import server/scenarios { anonymous }
-import ./scenes { add_fan, admin_settings, hire, log_in, new_child, open_studio, profile, sign_up }
+import ./scenes {
+  add_fan, admin_settings, befriend, hire, log_in, new_child, open_studio, profile, sign_up,
+}
 
 fn with_server(scene: fn()) { scenarios.run(main, settings: admin_settings, scene) }
 
@@ -118,5 +120,43 @@ test "a language stays a fallback while a child has it as theirs" with scenarios
     body = `{"name":"x","numbers":[],"respect":"nobody","is_fallback":false}`
     expect editor.put("/languages/en", body).status() == 409
     expect editor.put("/languages/fr", body).status() == 204
+  })
+}
+
+test "a friendship takes both guardians" with scenarios {
+  with_server(() => {
+    _ = open_studio()
+    (ade, bo) = (add_fan("ade", "yo"), add_fan("bo"))
+    ade.approve(bo)
+    expect each(ade, bo).app.get("/friends").int_at("friends.size") == 0
+    expect not ade.guardian.get("/children/{ade.id}/friends").contains("bo-guardian")
+    requests = "/children/{bo.id}/requests"
+    expect bo.guardian.get(requests).text_at("children.0.guardian") == "ade-guardian"
+
+    for other in [ade.guardian, ade.app, bo.app] {
+      expect other.put("/children/{bo.id}/friends/{ade.id}", "").status() == 404
+    }
+
+    bo.approve(ade)
+    expect bo.guardian.get(requests).int_at("children.size") == 0
+    expect ade.app.get("/friends").text_at("friends.0.nickname") == "kìnnìún onígboyà"
+    expect bo.app.get("/friends").text_at("friends.0.nickname") == "brave lion"
+  })
+}
+
+test "a guardian or a child ends a friendship, and one family can't bring it back" with scenarios {
+  with_server(() => {
+    _ = open_studio()
+    (ade, bo) = (add_fan("ade"), add_fan("bo"))
+    befriend(ade, bo)
+    ended = if each(true, false) {
+      ade.guardian.delete("/children/{ade.id}/friends/{bo.id}")
+    } else {
+      ade.app.delete("/friends/{bo.id}")
+    }
+
+    expect ended.status() == 204
+    if each(true, false) { ade.approve(bo) } else { bo.approve(ade) }
+    expect bo.app.get("/friends").int_at("friends.size") == 0
   })
 }

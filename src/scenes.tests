@@ -63,3 +63,12 @@ pub fn add_fan(name: Str, own: Str = "en", born: Int = 2018) -> Fan {
   session = anonymous().post("/login", "name={login}&password=child+password", :form)
   Fan { id: added.text_at("id"), login, app: as_user(name).with_login(session), guardian }
 }
+
+pub fn Fan.approve(self, friend: Fan) {
+  expect @guardian.put("/children/{@id}/friends/{friend.id}", "").status() == 204
+}
+
+pub fn befriend(one: Fan, other: Fan) {
+  one.approve(other)
+  other.approve(one)
+}

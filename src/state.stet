@@ -2,7 +2,7 @@
 import json { Json }
 import server/saved_state { Tx }
 import server/store
-import ./families { Children }
+import ./families { Approvals, Children }
 import ./phrasebook { Phrasebook }
 
 // The studio's jobs. Neither includes the other, so they aren't roles of server/members.
@@ -16,6 +16,7 @@ pub type State {
   pub duties: store.Table<(Text, Text), Moment> = store.Table(),
   pub book: Phrasebook = Phrasebook(),
   pub children: Children = store.Table(),
+  pub approvals: Approvals = store.Table(),
 }
 
 pub State is store.Tables
@@ -26,10 +27,28 @@ pub fn State.has_duty(self, member_id: Str, duty: Duty) -> Bool {
   @duties.has((member_id, duty.name))
 }
 
+pub fn State.are_friends(self, one: Str, other: Str) -> Bool {
+  @children.has(one)
+    and @children.has(other)
+    and @approvals.has((one, other))
+    and @approvals.has((other, one))
+}
+
+pub fn State.friends_of(self, child_id: Str) -> List<Text> {
+  approved = @approvals.all().under(child_id).keys().map(((_, friend)) => friend)
+  approved.filter(friend => @are_friends(child_id, friend))
+}
+
+// Both approvals go, so that neither family can bring it back alone.
+pub fn State.end_friendship(edit self, one: Str, other: Str) {
+  @approvals.remove((one, other))
+  @approvals.remove((other, one))
+}
+
 // Deletes a removed member's rows. The library calls it as that member.
 pub fn State.remove_member(edit self, edit tx: Tx, _member_id: Str) {
   // A new table won't compile until it's listed here.
-  State { duties: _, book: _, children: _ } = self
+  State { duties: _, book: _, children: _, approvals: _ } = self
   _ = @duties.remove_range(:under(tx.user_id))
 }
 
@@ -37,7 +56,8 @@ pub State is saved_state.Stored {
   keeps_members = true
 
   fn rules(before: State, after: State, edit tx: Tx) {
-    State { duties, book, children } = after  // A new table won't compile until it's listed here.
+    // A new table won't compile until it's listed here.
+    State { duties, book, children, approvals } = after
 
     by_admin = duties.all_changes(before.duties, ((member_id, _), _, appointed) => {
       tx.role >= admin_role or (appointed is none and member_id == tx.user_id)
@@ -53,6 +73,12 @@ pub State is saved_state.Stored {
     })
 
     tx.guard_rule("only a child's guardian changes their profile", by_guardian)
+
+    own_approval = approvals.all_changes(before.approvals, ((child_id, _), _, now) => {
+      now is none or children.get(child_id)?.guardian == tx.user_id
+    })
+
+    tx.guard_rule("only a child's guardian approves their friends", own_approval)
 
     keeps_fallbacks = book.languages.all_changes(before.book.languages, (id, _, language) => {
       language?.is_fallback == true or children.count_by(it => it.fallback, id) == 0

@@ -53,3 +53,11 @@ test "only a child's guardian changes their profile" {
   expect not is_allowed("ben", state => state.children.put("chi", child_of("ann")))
   expect not is_allowed("ade", state => state.children.remove("ade"))
 }
+
+test "only a child's guardian approves their friends" {
+  expect is_allowed("ann", state => state.approvals.put(("ade", "bo"), Moment.epoch()))
+  expect not is_allowed(
+    each("ben", "ade"),
+    state => state.approvals.put(("ade", "bo"), Moment.epoch()),
+  )
+}

@@ -1,0 +1,110 @@
+// Guardians approve friendships, and either they or the children may end them.
+import error
+import json { Json }
+import server/http { Request, Response, SignedIn }
+import server/members { Members }
+import server/verbs { Verbs }
+import ./access { Reader }
+import ./paging { Paging }
+import ./reading
+import ./state { database, State }
+
+const max_friends = 200
+
+pub fn add_routes(edit router: http.Router<Text>) {
+  router.write("PUT /children/:id/friends/:friend", approve)
+  router.write("DELETE /children/:id/friends/:friend", withdraw)
+  router.read("GET /children/:id/friends", list_approved)
+  router.read("GET /children/:id/requests", list_requests)
+  router.read("GET /friends", list_friends)
+  router.write("DELETE /friends/:friend", unfriend)
+}
+
+fn approve(caller: SignedIn<Text>, request: Request, id: Str, friend: Str) -> Response {
+  database.write(request, caller, (state, tx) => {
+    _ = access.ward(state, tx.user_id, id)
+    if friend == id or not state.children.has(friend) { fail error.not_found() }
+    state.approvals.put((id, friend), tx.now)
+    if state.approvals.count_under(id) > max_friends {
+      fail error.conflict("a child can have at most {max_friends} friends", code: "too_many")
+    }
+
+    http.empty(204)
+  })
+}
+
+// This also declines a request.
+fn withdraw(caller: SignedIn<Text>, request: Request, id: Str, friend: Str) -> Response {
+  database.write(request, caller, (state, tx) => {
+    _ = access.ward(state, tx.user_id, id)
+    state.end_friendship(id, friend)
+    tx.allow_when_full()
+    http.empty(204)
+  })
+}
+
+fn unfriend(caller: SignedIn<Text>, request: Request, friend: Str) -> Response {
+  database.write(request, caller, (state, tx) => {
+    child = access.reader(state, tx.user_id)
+    if not state.are_friends(child.id, friend) { fail error.not_found() }
+    state.end_friendship(child.id, friend)
+    tx.allow_when_full()
+    http.empty(204)
+  })
+}
+
+// A guardian learns who another child is only once that child's guardian has approved.
+data Family { id: Text, is_friend: Bool, nickname: Text? = none, guardian: Text? = none }
+data Families is Json { children: List<Family>, next: Text? }
+
+fn list_approved(caller: SignedIn<Text>, request: Request, id: Str, paging: Paging) -> Families {
+  accounts = database.members()
+  database.read(request, state => {
+    ward = access.reader_for_ward(state, caller.id, id)
+    page = state.approvals.all()
+      .under(id)
+      .page(paging.from, paging.limit, ((_, other), _) => { family(state, accounts, ward, other) })
+
+    Families { children: page.items, next: page.next }
+  })
+}
+
+fn list_requests(caller: SignedIn<Text>, request: Request, id: Str, paging: Paging) -> Families {
+  accounts = database.members()
+  database.read(request, state => {
+    ward = access.reader_for_ward(state, caller.id, id)
+    rows = state.approvals.all_with_key(it => it.friend, id)
+    page = rows.page(paging.from, paging.limit, ((other, _), _) => {
+      if state.approvals.has((id, other)) { none } else { family(state, accounts, ward, other) }
+    })
+
+    Families { children: page.items, next: page.next }
+  })
+}
+
+fn family(state: State, accounts: Members, ward: Reader, id: Str) -> Family? {
+  child = try state.children.get(id)
+  if not state.approvals.has((id, ward.id)) { return Family { id, is_friend: false } }
+  Family {
+    id,
+    is_friend: state.are_friends(ward.id, id),
+    nickname: reading.nickname(state, ward, child),
+    guardian: accounts.get(child.guardian)?.name,
+  }
+}
+
+data Fan { id: Text, nickname: Text? }
+data Friends is Json { me: Fan, friends: List<Fan> }
+
+fn list_friends(caller: SignedIn<Text>, request: Request) -> Friends {
+  database.read(request, state => {
+    reader = access.reader(state, caller.id)
+    friends = state.friends_of(reader.id).map(id => fan(state, reader, id))
+    Friends { me: fan(state, reader, reader.id), friends }
+  })
+}
+
+fn fan(state: State, reader: Reader, id: Str) -> Fan {
+  child = state.children.get(id) else panic("friends are children")
+  Fan { id, nickname: reading.nickname(state, reader, child) }
+}
