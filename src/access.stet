@@ -1,6 +1,7 @@
 // Who may do what. Handlers don't test the caller themselves.
 import error
 import ./families { Child, Profile }
+import ./messages { Message }
 import ./state { Duty, State }
 
 pub fn require_duty(state: State, member_id: Str, duty: Duty) {
@@ -41,4 +42,14 @@ pub fn reader(state: State, member_id: Str) -> Reader {
 // A guardian reads nicknames as their child would.
 pub fn reader_for_ward(state: State, guardian: Str, child_id: Str) -> Reader {
   Reader { id: child_id, profile: ward(state, guardian, child_id).profile }
+}
+
+// Returns none unless there's such a message, and it's from the reader's circle.
+pub fn message(state: State, viewer: Reader, id: Str) -> Message? {
+  found = try state.messages.get(id)
+  if is_in_circle(state, viewer, found.author) { found } else { none }
+}
+
+fn is_in_circle(state: State, viewer: Reader, child_id: Str) -> Bool {
+  child_id == viewer.id or state.are_friends(viewer.id, child_id)
 }

@@ -7,7 +7,6 @@ import server/saved_state { Tx }
 import server/verbs { Verbs }
 import ./access
 import ./families { Child, Profile, Year }
-import ./phrases { Phrase }
 import ./reading
 import ./render { Languages }
 import ./state { database, State }
@@ -68,7 +67,7 @@ fn check_profile(state: State, profile: Profile) {
     fail error.new(422, "that language can't be a fallback", code: "not_a_fallback")
   }
 
-  if phrases.fault_in(state.book, profile.nickname, :nickname) is some(fault) { fail fault.error() }
+  reading.check_usable(state, profile.nickname, :nickname)
 }
 
 fn put_profile(caller: SignedIn<Text>, request: Request, id: Str, profile: Profile) -> Response {

@@ -10,6 +10,7 @@ import server/http
 import server/members
 import server/saved_state
 import ./accounts
+import ./chat_routes
 import ./editor_routes
 import ./friend_routes
 import ./guardian_routes
@@ -22,6 +23,7 @@ fn add_routes(edit router: http.Router<Text>) {
   editor_routes.add_routes(edit router)
   guardian_routes.add_routes(edit router)
   friend_routes.add_routes(edit router)
+  chat_routes.add_routes(edit router)
   router.health("/healthz", () => true)
 }
 

@@ -1,7 +1,8 @@
 // These tests run the real server on a simulated network, disk and clock.
-import server/scenarios { anonymous }
+import server/scenarios { anonymous, wait }
 import ./scenes {
   add_fan, admin_settings, befriend, hire, log_in, new_child, open_studio, profile, sign_up,
+  texts_in,
 }
 
 fn with_server(scene: fn()) { scenarios.run(main, settings: admin_settings, scene) }
@@ -158,5 +159,80 @@ test "a guardian or a child ends a friendship, and one family can't bring it bac
     expect ended.status() == 204
     if each(true, false) { ade.approve(bo) } else { bo.approve(ade) }
     expect bo.app.get("/friends").int_at("friends.size") == 0
+  })
+}
+
+test "each friend reads a post in their own language, and a stranger doesn't" with scenarios {
+  with_server(() => {
+    _ = open_studio()
+    (ade, bisi, cleo) =
+      (add_fan("ade", "en", 2019), add_fan("bisi", "yo", 2016), add_fan("cleo", "fr", 2016))
+    stranger = add_fan("dan")
+    for friend in [bisi, cleo] { befriend(ade, friend) }
+    stranger.approve(ade)
+
+    expect ade.post("how-are-you").status() == 201
+    expect ade.post("i-saw(some(two dragon))").status() == 201
+    expect ade.feed() == ["I saw two dragons", "how are you?"]
+    expect bisi.feed() == ["I saw two dragons", "ṣé ẹ wà dáadáa?"]
+    expect bisi.app.get("/feed").text_at("messages.0.language") == "en"
+    expect cleo.feed() == ["j'ai vu deux dragons", "comment vas-tu ?"]
+    expect stranger.feed() == []
+
+    expect cleo.app.delete("/friends/{ade.id}").status() == 204
+    expect cleo.feed() == []
+  })
+}
+
+test "a post is refused if it's badly built, has free text or isn't a child's" with scenarios {
+  with_server(() => {
+    _ = open_studio()
+    ade = add_fan("ade")
+    expect ade.post("you-are(two)").text_at("error") == "wrong_kind"
+    expect ade.post("fine").text_at("error") == "does_not_fit"
+    expect ade.app.post("/posts", `{"entry":"how-are-you","text":"hi"}`).status() == 400
+    expect ade.app.post("/posts", `{"entry":"meet me at six"}`).status() == 400
+    expect ade.guardian.post("/posts", `{"entry":"how-are-you"}`).status() == 403
+    expect ade.feed() == []
+  })
+}
+
+test "old posts follow the tables as editors change them" with scenarios {
+  with_server(() => {
+    editor = open_studio()
+    ade = add_fan("ade", "yo")
+    _ = ade.post("you-are(dragon)")
+    expect editor.put("/entries/dragon/wordings/yo", `{"forms":[{"text":"dírágónì"}]}`).status()
+      == 204
+    expect ade.feed() == ["dírágónì ni ọ́"]
+    expect editor.delete("/entries/dragon/approval").status() == 204
+    expect ade.feed() == []
+  })
+}
+
+test "the feed's pages merge friends' posts, and skip none" with scenarios {
+  with_server(() => {
+    _ = open_studio()
+    (ade, bo) = (add_fan("ade"), add_fan("bo"))
+    befriend(ade, bo)
+    for (fan, animal) in [(ade, "cat"), (bo, "lion"), (bo, "pig"), (bo, "dragon")] {
+      _ = fan.post("you-are({animal})")
+    }
+
+    first = ade.app.get("/feed?limit=2")
+    expect texts_in(first) == ["you are a dragon", "you are a pig"]
+    second = ade.app.get("/feed?limit=2&from={first.text_at("next")}")
+    expect texts_in(second) == ["you are a lion", "you are a cat"] and not second.contains("next")
+  })
+}
+
+test "a child can send 500 messages in a day" with scenarios {
+  with_server(() => {
+    _ = open_studio()
+    ade = add_fan("ade")
+    for _ in 0..500 { expect ade.post("how-are-you").status() == 201 }
+    expect ade.post("how-are-you").status() == 429
+    wait(24h)
+    expect ade.post("how-are-you").status() == 201
   })
 }

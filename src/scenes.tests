@@ -1,6 +1,6 @@
 // Steps that the scenes share.
 import json
-import server/scenarios { TestClient, anonymous, as_user }
+import server/scenarios { Reply, TestClient, anonymous, as_user }
 import ./sample { phrase, read_sample }
 
 pub const admin_settings: List<Text> = ["ADMIN_NAME=admin", "ADMIN_PASSWORD=admin password"]
@@ -72,3 +72,11 @@ pub fn befriend(one: Fan, other: Fan) {
   one.approve(other)
   other.approve(one)
 }
+
+pub fn Fan.post(self, text: Str) -> Reply { @app.post("/posts", phrase_json(text)) }
+
+pub fn texts_in(page: Reply) -> List<Text> {
+  List.filled_by(page.int_at("messages.size"), at => page.text_at("messages.{at}.text"))
+}
+
+pub fn Fan.feed(self) -> List<Text> { texts_in(@app.get("/feed")) }

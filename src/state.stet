@@ -3,6 +3,7 @@ import json { Json }
 import server/saved_state { Tx }
 import server/store
 import ./families { Approvals, Children }
+import ./messages { Messages }
 import ./phrasebook { Phrasebook }
 
 // The studio's jobs. Neither includes the other, so they aren't roles of server/members.
@@ -17,6 +18,7 @@ pub type State {
   pub book: Phrasebook = Phrasebook(),
   pub children: Children = store.Table(),
   pub approvals: Approvals = store.Table(),
+  pub messages: Messages = store.Table(),
 }
 
 pub State is store.Tables
@@ -48,7 +50,7 @@ pub fn State.end_friendship(edit self, one: Str, other: Str) {
 // Deletes a removed member's rows. The library calls it as that member.
 pub fn State.remove_member(edit self, edit tx: Tx, _member_id: Str) {
   // A new table won't compile until it's listed here.
-  State { duties: _, book: _, children: _, approvals: _ } = self
+  State { duties: _, book: _, children: _, approvals: _, messages: _ } = self
   _ = @duties.remove_range(:under(tx.user_id))
 }
 
@@ -57,7 +59,7 @@ pub State is saved_state.Stored {
 
   fn rules(before: State, after: State, edit tx: Tx) {
     // A new table won't compile until it's listed here.
-    State { duties, book, children, approvals } = after
+    State { duties, book, children, approvals, messages } = after
 
     by_admin = duties.all_changes(before.duties, ((member_id, _), _, appointed) => {
       tx.role >= admin_role or (appointed is none and member_id == tx.user_id)
@@ -79,6 +81,12 @@ pub State is saved_state.Stored {
     })
 
     tx.guard_rule("only a child's guardian approves their friends", own_approval)
+
+    by_author = messages.all_changes(before.messages, (_, was, now) => {
+      (was is none or now is none) and (was else now)?.author == tx.user_id
+    })
+
+    tx.guard_rule("only its author sends or removes a message, and nobody edits one", by_author)
 
     keeps_fallbacks = book.languages.all_changes(before.book.languages, (id, _, language) => {
       language?.is_fallback == true or children.count_by(it => it.fallback, id) == 0

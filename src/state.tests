@@ -2,6 +2,7 @@
 // would notice if a rule were weakened or removed.
 import ./families { Child, Profile }
 import ./grammar { Language }
+import ./messages { Message }
 import ./phrases { Phrase }
 import ./render { Languages }
 
@@ -20,7 +21,12 @@ fn sample() -> State {
   state.duties.put(("mo", "moderator"), Moment.epoch())
   state.children.put("ade", child_of("ann"))
   state.children.put("bo", child_of("ben"))
+  state.messages.put("1", message_by("ade", "lion"))
   state
+}
+
+fn message_by(author: Str, entry: Str) -> Message {
+  Message { author, sent_at: Moment.epoch(), phrase: Phrase { entry } }
 }
 
 fn child_of(guardian: Str) -> Child {
@@ -60,4 +66,12 @@ test "only a child's guardian approves their friends" {
     each("ben", "ade"),
     state => state.approvals.put(("ade", "bo"), Moment.epoch()),
   )
+}
+
+test "only its author sends or removes a message, and nobody edits one" {
+  expect is_allowed("ade", state => state.messages.put("2", message_by("ade", "cat")))
+  expect is_allowed("ade", state => state.messages.remove("1"))
+  expect not is_allowed("bo", state => state.messages.put("2", message_by("ade", "cat")))
+  expect not is_allowed("bo", state => state.messages.remove("1"))
+  expect not is_allowed("ade", state => state.messages.put("1", message_by("ade", "cat")))
 }
