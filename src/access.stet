@@ -44,10 +44,13 @@ pub fn reader_for_ward(state: State, guardian: Str, child_id: Str) -> Reader {
   Reader { id: child_id, profile: ward(state, guardian, child_id).profile }
 }
 
-// Returns none unless there's such a message, and it's from the reader's circle.
+// Returns none unless there's such a message, and it's from the reader's circle. For a reply, so
+// are the post and the message that it answers, so that a friend's friend stays a stranger.
 pub fn message(state: State, viewer: Reader, id: Str) -> Message? {
   found = try state.messages.get(id)
-  if is_in_circle(state, viewer, found.author) { found } else { none }
+  var involved: List<Text> = [found.author]
+  if found.thread is some(thread) { involved += [thread.parent.author, thread.post.author] }
+  if involved.all(child_id => is_in_circle(state, viewer, child_id)) { found } else { none }
 }
 
 fn is_in_circle(state: State, viewer: Reader, child_id: Str) -> Bool {

@@ -16,7 +16,11 @@ const max_daily_messages = 500
 pub fn add_routes(edit router: http.Router<Text>) {
   // allow(mass-assignment): a child chooses all of a phrase.
   router.write("POST /posts", post)
+
+  // allow(mass-assignment): a child chooses all of a phrase.
+  router.write("POST /messages/:id/replies", reply)
   router.read("GET /feed", feed)
+  router.read("GET /posts/:id/replies", list_replies)
 }
 
 // This has no text, since it's kept for a repeat of the request, and the text may be hidden by
@@ -28,6 +32,16 @@ fn post(caller: SignedIn<Text>, request: Request, phrase: Phrase) -> Response {
     author = access.reader(state, tx.user_id)
     reading.check_usable(state, phrase, :post)
     send(edit state, edit tx, Message { author: author.id, sent_at: tx.now, phrase })
+  })
+}
+
+fn reply(caller: SignedIn<Text>, request: Request, id: Str, phrase: Phrase) -> Response {
+  database.write(request, caller, (state, tx) => {
+    author = access.reader(state, tx.user_id)
+    parent = reading.open_message(state, author, id)
+    reading.check_usable(state, phrase, :reply_to(parent.phrase))
+    thread = parent.thread_of_reply(id)
+    send(edit state, edit tx, Message { author: author.id, sent_at: tx.now, phrase, thread })
   })
 }
 
@@ -70,4 +84,19 @@ fn newest_posts(state: State, authors: [Text], paging: Paging) -> List<Text> {
   ids.sort()
   ids.reverse()
   ids
+}
+
+// The whole conversation under a post, oldest first.
+fn list_replies(caller: SignedIn<Text>, request: Request, id: Str, paging: Paging) -> MessagePage {
+  database.read(request, state => {
+    reader = access.reader(state, caller.id)
+    if reading.open_message(state, reader, id).thread is not none { fail error.not_found() }
+    rows = state.messages.all_with_key(it => it.under_post, id)
+    page = rows.page(
+      paging.from,
+      paging.limit,
+      (reply_id, _) => reading.message(state, reader, reply_id),
+    )
+    MessagePage { messages: page.items, next: page.next }
+  })
 }

@@ -236,3 +236,38 @@ test "a child can send 500 messages in a day" with scenarios {
     expect ade.post("how-are-you").status() == 201
   })
 }
+
+test "a reply has to fit, and addresses the child whom it answers" with scenarios {
+  with_server(() => {
+    _ = open_studio()
+    (ade, bisi, chi) =
+      (add_fan("ade", "yo", 2015), add_fan("bisi", "en", 2019), add_fan("chi", "yo", 2019))
+    for (one, other) in [(ade, bisi), (ade, chi), (bisi, chi)] { befriend(one, other) }
+    post = ade.post("how-are-you").text_at("id")
+    expect bisi.reply(post, "wow").text_at("error") == "does_not_fit"
+    fine = bisi.reply(post, "fine").text_at("id")
+    expect ade.reply(fine, "wow").status() == 201
+
+    // Chi is Bisi's age, but reads the respect that Bisi owes to Ade.
+    expect chi.replies(post) == ["mo wà dáadáa, ẹ ṣé", "ó dára gan-an!"]
+    expect chi.app.get("/posts/{post}/replies").text_at("messages.1.reply_to") == fine
+    expect chi.feed() == ["ṣé o wà dáadáa?"]
+    expect chi.app.get("/posts/{fine}/replies").status() == 404
+  })
+}
+
+test "a friend's friend isn't heard, answered or overheard" with scenarios {
+  with_server(() => {
+    _ = open_studio()
+    (ade, bisi, chi, dan) = (add_fan("ade"), add_fan("bisi"), add_fan("chi"), add_fan("dan"))
+    for (one, other) in [(ade, bisi), (ade, chi), (bisi, dan)] { befriend(one, other) }
+    post = ade.post("how-are-you").text_at("id")
+    fine = bisi.reply(post, "fine").text_at("id")
+    wow = ade.reply(fine, "wow").text_at("id")
+    expect bisi.replies(post).size == 2
+    expect chi.replies(post) == []
+    expect dan.app.get("/posts/{post}/replies").status() == 404
+    for id in [post, fine, wow] { expect dan.reply(id, "wow").status() == 404 }
+    expect chi.reply(fine, "wow").status() == 404
+  })
+}

@@ -1,7 +1,9 @@
 // What a child may read and say. All the text that one is shown comes through this module.
+import error
 import json { Json }
 import ./access { Reader }
 import ./families { Child }
+import ./messages { Message }
 import ./phrases { Phrase, Place }
 import ./render { Rendered }
 import ./state { State }
@@ -11,6 +13,7 @@ pub data MessageView is Json {
   author: Text,
   nickname: Text?,
   sent_at: Moment,
+  reply_to: Text?,
   language: Text,
   text: Text,
 }
@@ -19,15 +22,25 @@ pub data MessageView is Json {
 pub fn message(state: State, reader: Reader, id: Str) -> MessageView? {
   found = try access.message(state, reader, id)
   author = try state.children.get(found.author)
-  rendered = try show(state, reader, found.phrase, author.profile.born - reader.profile.born)
+  addressee = try state.children.get(messages.addressee(found.author, found.thread, reader.id))
+  rendered = try show(state, reader, found.phrase, author.profile.born - addressee.profile.born)
   MessageView {
     id,
     author: found.author,
     nickname: nickname(state, reader, author),
     sent_at: found.sent_at,
+    reply_to: found.thread?.parent.id,
     language: rendered.language,
     text: rendered.text(),
   }
+}
+
+// Fails with 404 unless the reader is shown both the message and the post that it's under.
+pub fn open_message(state: State, reader: Reader, id: Str) -> Message {
+  found = error.found(access.message(state, reader, id))
+  _ = error.found(message(state, reader, id))
+  if found.thread is some(thread) { _ = error.found(message(state, reader, thread.post.id)) }
+  found
 }
 
 // Returns none if it can't be shown any longer.

@@ -75,8 +75,14 @@ pub fn befriend(one: Fan, other: Fan) {
 
 pub fn Fan.post(self, text: Str) -> Reply { @app.post("/posts", phrase_json(text)) }
 
+pub fn Fan.reply(self, id: Str, text: Str) -> Reply {
+  @app.post("/messages/{id}/replies", phrase_json(text))
+}
+
 pub fn texts_in(page: Reply) -> List<Text> {
   List.filled_by(page.int_at("messages.size"), at => page.text_at("messages.{at}.text"))
 }
 
 pub fn Fan.feed(self) -> List<Text> { texts_in(@app.get("/feed")) }
+
+pub fn Fan.replies(self, id: Str) -> List<Text> { texts_in(@app.get("/posts/{id}/replies")) }
