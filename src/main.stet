@@ -14,6 +14,7 @@ import ./chat_routes
 import ./editor_routes
 import ./friend_routes
 import ./guardian_routes
+import ./moderator_routes
 import ./staff_routes
 import ./state { admin_role, database }
 
@@ -24,6 +25,7 @@ fn add_routes(edit router: http.Router<Text>) {
   guardian_routes.add_routes(edit router)
   friend_routes.add_routes(edit router)
   chat_routes.add_routes(edit router)
+  moderator_routes.add_routes(edit router)
   router.health("/healthz", () => true)
 }
 

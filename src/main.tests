@@ -1,7 +1,7 @@
 // These tests run the real server on a simulated network, disk and clock.
 import server/scenarios { anonymous, wait }
 import ./scenes {
-  add_fan, admin_settings, befriend, hire, log_in, new_child, open_studio, profile, sign_up,
+  add_fan, admin_settings, befriend, hire, log_in, new_child, open_studio, profile, retire, sign_up,
   texts_in,
 }
 
@@ -269,5 +269,65 @@ test "a friend's friend isn't heard, answered or overheard" with scenarios {
     expect dan.app.get("/posts/{post}/replies").status() == 404
     for id in [post, fine, wow] { expect dan.reply(id, "wow").status() == 404 }
     expect chi.reply(fine, "wow").status() == 404
+  })
+}
+
+test "a retired combination is hidden in old posts and replies, until it's brought back"
+    with scenarios {
+  with_server(() => {
+    (editor, mo) = (open_studio(), hire("mo", "moderator"))
+    (ade, bo) = (add_fan("ade"), add_fan("bo", "fr"))
+    befriend(ade, bo)
+    kind = ade.post("you-are(lion)").text_at("id")
+    unkind = ade.post("i-think(you-are(big(pig)))").text_at("id")
+    _ = bo.reply(kind, "you-are(pig)")
+    under_unkind = bo.reply(unkind, "you-are(cat)").text_at("id")
+
+    for other in [editor, ade.guardian, ade.app] {
+      expect retire(other, "you-are(pig)").status() == 403
+    }
+
+    id = retire(mo, "you-are(pig)").text_at("id")
+    expect ade.feed() == ["you are a lion"] and bo.feed() == ["tu es un lion"]
+    expect ade.replies(kind) == []
+    expect ade.app.get("/posts/{unkind}/replies").status() == 404
+    for hidden in [unkind, under_unkind] {
+      expect ade.reply(hidden, "you-are(cat)").status() == 404
+    }
+
+    expect ade.post("and(you-are(cat) you-are(pig))").text_at("error") == "retired"
+    expect ade.reply(kind, "you-are(pig)").text_at("error") == "retired"
+    expect ade.post("i-saw(some(one pig))").status() == 201
+
+    expect editor.get("/retired").text_at("retired.0.all_of.0.entry") == "you-are"
+    expect editor.delete("/retired/{id}").status() == 403
+    expect mo.delete("/retired/{id}").status() == 204
+    expect ade.replies(kind) == ["you are a pig"]
+  })
+}
+
+test "a retired combination is hidden in nicknames too" with scenarios {
+  with_server(() => {
+    (_, mo) = (open_studio(), hire("mo", "moderator"))
+    ade = add_fan("ade")
+    _ = ade.post("how-are-you")
+    _ = retire(mo, "brave(lion)")
+    expect ade.feed() == ["how are you?"]
+    expect not ade.app.get(each("/feed", "/friends")).contains("lion")
+    expect ade.guardian.post("/children", new_child(profile("en", 2020))).text_at("error")
+      == "retired"
+  })
+}
+
+test "a moderator reads every message, but not who sent it" with scenarios {
+  with_server(() => {
+    (editor, mo) = (open_studio(), hire("mo", "moderator"))
+    ade = add_fan("ade", "yo")
+    _ = ade.post("you-are(pig)")
+    _ = retire(mo, "you-are(pig)")
+    seen = mo.get("/moderation/messages/en")
+    expect texts_in(seen) == ["you are a pig"] and seen.json_at("messages.0.is_retired") == "true"
+    expect seen.text_at("messages.0.phrase.parts.0.entry") == "pig" and not seen.contains(ade.id)
+    expect each(editor, ade.app).get("/moderation/messages/en").status() == 403
   })
 }

@@ -4,8 +4,8 @@ import json { Json }
 import ./grammar { Key }
 import ./phrasebook { Entry, Phrasebook }
 
-const max_entries = 40
-const max_depth_of_phrase = 8
+pub const max_entries = 40
+pub const deepest = 8
 
 // An entry, with a part for each of its slots, in their order. It holds no text of its own.
 pub data Phrase is Json { entry: Key, parts: List<Phrase> = [] }
@@ -31,7 +31,7 @@ pub fn fault_in(book: Phrasebook, phrase: Phrase, place: Place) -> Fault? {
 }
 
 pub fn fault_in_structure(book: Phrasebook, phrase: Phrase) -> Fault? {
-  if phrase.depth() > max_depth_of_phrase or phrase.entry_count() > max_entries { return :too_long }
+  if phrase.depth() > deepest or phrase.entry_count() > max_entries { return :too_long }
   fault_in_parts(book, phrase)
 }
 

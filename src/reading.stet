@@ -6,6 +6,7 @@ import ./families { Child }
 import ./messages { Message }
 import ./phrases { Phrase, Place }
 import ./render { Rendered }
+import ./retired
 import ./state { State }
 
 pub data MessageView is Json {
@@ -49,9 +50,13 @@ pub fn nickname(state: State, reader: Reader, child: Child) -> Text? {
 }
 
 fn show(state: State, reader: Reader, phrase: Phrase, years_older: Int) -> Rendered? {
+  if retired.hides(state.retired, phrase) { return none }
   render.render(state.book, phrase, reader.profile.languages, years_older)
 }
 
 pub fn check_usable(state: State, phrase: Phrase, place: Place) {
   if phrases.fault_in(state.book, phrase, place) is some(fault) { fail fault.error() }
+  if retired.hides(state.retired, phrase) {
+    fail error.new(422, "it has a retired combination", code: "retired")
+  }
 }

@@ -4,6 +4,7 @@ import scan
 import ./grammar { Key, Language }
 import ./phrasebook { Entry, Phrasebook }
 import ./phrases { Phrase }
+import ./retired { Combination, Shape }
 import ./wording { Draft }
 
 pub data SampleEntry { id: Key, entry: Entry, wordings: Map<Text, List<Draft>> }
@@ -41,4 +42,14 @@ fn read_phrase(edit input: scan.Scanner) -> Phrase {
   }
 
   found
+}
+
+// Each text is written as a phrase is, with "any" for a part that's left open.
+pub fn combination(texts: [Str]) -> Combination {
+  Combination { all_of: texts.map(text => shape_of(phrase(text))) }
+}
+
+fn shape_of(source: Phrase) -> Shape {
+  parts = source.parts.map(inner => if inner.entry == "any" { none } else { some(shape_of(inner)) })
+  Shape { entry: source.entry, parts }
 }

@@ -1,7 +1,7 @@
 // Steps that the scenes share.
 import json
 import server/scenarios { Reply, TestClient, anonymous, as_user }
-import ./sample { phrase, read_sample }
+import ./sample { combination, phrase, read_sample }
 
 pub const admin_settings: List<Text> = ["ADMIN_NAME=admin", "ADMIN_PASSWORD=admin password"]
 
@@ -86,3 +86,7 @@ pub fn texts_in(page: Reply) -> List<Text> {
 pub fn Fan.feed(self) -> List<Text> { texts_in(@app.get("/feed")) }
 
 pub fn Fan.replies(self, id: Str) -> List<Text> { texts_in(@app.get("/posts/{id}/replies")) }
+
+pub fn retire(moderator: TestClient, text: Str) -> Reply {
+  moderator.post("/retired", json.encode_deep(combination([text])))
+}

@@ -5,6 +5,7 @@ import server/store
 import ./families { Approvals, Children }
 import ./messages { Messages }
 import ./phrasebook { Phrasebook }
+import ./retired { Retired }
 
 // The studio's jobs. Neither includes the other, so they aren't roles of server/members.
 pub type Duty = editor | moderator
@@ -19,6 +20,7 @@ pub type State {
   pub children: Children = store.Table(),
   pub approvals: Approvals = store.Table(),
   pub messages: Messages = store.Table(),
+  pub retired: Retired = store.Table(),
 }
 
 pub State is store.Tables
@@ -50,7 +52,7 @@ pub fn State.end_friendship(edit self, one: Str, other: Str) {
 // Deletes a removed member's rows. The library calls it as that member.
 pub fn State.remove_member(edit self, edit tx: Tx, _member_id: Str) {
   // A new table won't compile until it's listed here.
-  State { duties: _, book: _, children: _, approvals: _, messages: _ } = self
+  State { duties: _, book: _, children: _, approvals: _, messages: _, retired: _ } = self
   _ = @duties.remove_range(:under(tx.user_id))
 }
 
@@ -59,7 +61,7 @@ pub State is saved_state.Stored {
 
   fn rules(before: State, after: State, edit tx: Tx) {
     // A new table won't compile until it's listed here.
-    State { duties, book, children, approvals, messages } = after
+    State { duties, book, children, approvals, messages, retired: combinations } = after
 
     by_admin = duties.all_changes(before.duties, ((member_id, _), _, appointed) => {
       tx.role >= admin_role or (appointed is none and member_id == tx.user_id)
@@ -69,6 +71,10 @@ pub State is saved_state.Stored {
 
     by_editor = before.has_duty(tx.user_id, :editor) or book.is_same_as(before.book)
     tx.guard_rule("only an editor changes the phrasebook", by_editor)
+
+    by_moderator =
+      combinations.all_changes(before.retired, (_, _, _) => before.has_duty(tx.user_id, :moderator))
+    tx.guard_rule("only a moderator retires a combination or brings one back", by_moderator)
 
     by_guardian = children.all_changes(before.children, (_, was, now) => {
       (was is none or was?.guardian == tx.user_id) and (now is none or now?.guardian == tx.user_id)

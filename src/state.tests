@@ -5,23 +5,25 @@ import ./grammar { Language }
 import ./messages { Message }
 import ./phrases { Phrase }
 import ./render { Languages }
+import ./sample { combination }
 
-// Returns whether the rules let `user_id` make this edit to `sample()`.
+// Returns whether the rules let `user_id` make this edit to `sample_state()`.
 fn is_allowed(user_id: Str, make_edit: fn(edit State), role: Int = 0) -> Bool {
-  before = sample()
+  before = sample_state()
   var after = copy before, tx = saved_state.fake_tx(user_id, Moment.epoch(), role)
   make_edit(edit after)
   saved_state.run_rules(before, after, edit tx)
   tx.broken_rule is none
 }
 
-fn sample() -> State {
+fn sample_state() -> State {
   var state = State {}
   state.duties.put(("eve", "editor"), Moment.epoch())
   state.duties.put(("mo", "moderator"), Moment.epoch())
   state.children.put("ade", child_of("ann"))
   state.children.put("bo", child_of("ben"))
   state.messages.put("1", message_by("ade", "lion"))
+  state.retired.put("1", combination(["you-are(pig)"]))
   state
 }
 
@@ -74,4 +76,10 @@ test "only its author sends or removes a message, and nobody edits one" {
   expect not is_allowed("bo", state => state.messages.put("2", message_by("ade", "cat")))
   expect not is_allowed("bo", state => state.messages.remove("1"))
   expect not is_allowed("ade", state => state.messages.put("1", message_by("ade", "cat")))
+}
+
+test "only a moderator retires a combination or brings one back" {
+  expect is_allowed("mo", state => state.retired.remove("1"))
+  expect not is_allowed("eve", state => state.retired.remove("1"))
+  expect not is_allowed("eve", state => state.retired.put("2", combination(["lion"])))
 }

@@ -1,0 +1,87 @@
+// The combinations that moderators have retired, and how they're found in a phrase.
+import error
+import json { Json }
+import server/store
+import ./grammar { Key }
+import ./phrasebook { Phrasebook }
+import ./phrases { Phrase }
+
+// Like a phrase, but a part that's none, or left off the end, stands for anything.
+pub data Shape { entry: Key, parts: List<Shape?> = [] }
+
+pub type Shapes = List<Shape> where 1 <= it.size <= 8
+
+// A message is hidden if all of these appear in it.
+pub data Combination is Json { all_of: Shapes }
+
+pub data RetiredIndexes { first_entry: store.Index<Text> }
+
+pub RetiredIndexes is store.Indexes<Text, Combination> {
+  fn add_keys(edit self, _id: Text, combination: Combination) {
+    @first_entry.add(combination.all_of[0].entry)
+  }
+}
+
+pub type Retired = store.Table<Text, Combination, store.InMemory, RetiredIndexes>
+
+pub fn hides(retired: Retired, phrase: Phrase) -> Bool {
+  for entry in Set.of(entries_in(phrase)) {
+    for combination in retired.all_with_key(it => it.first_entry, entry).values() {
+      if combination.all_of.all(shape => appears(shape, phrase)) { return true }
+    }
+  }
+
+  false
+}
+
+fn entries_in(phrase: Phrase) -> List<Text> {
+  var entries: List<Text> = [phrase.entry]
+  for inner in phrase.parts { entries.append(entries_in(inner)) }
+  entries
+}
+
+// A shape may be at any depth, and each of its parts at any depth within its slot. So neither
+// wrapping a combination nor padding it gets round this.
+fn appears(shape: Shape, phrase: Phrase) -> Bool {
+  begins(shape, phrase) or phrase.parts.any(inner => appears(shape, inner))
+}
+
+fn begins(shape: Shape, phrase: Phrase) -> Bool {
+  if shape.entry != phrase.entry { return false }
+  for at, wanted in shape.parts {
+    if wanted is some(inner) and not (at < phrase.parts.size and appears(inner, phrase.parts[at])) {
+      return false
+    }
+  }
+
+  true
+}
+
+// A misspelled combination would hide nothing, and its moderator wouldn't know.
+pub fn Combination.check_against(self, book: Phrasebook) {
+  for shape in @all_of {
+    if shape.depth() > phrases.deepest or shape.entry_count() > phrases.max_entries {
+      fail phrases.Fault.too_long.error()
+    }
+
+    shape.check_against(book)
+  }
+}
+
+fn Shape.check_against(self, book: Phrasebook) {
+  entry = book.entries.get(@entry)
+    else fail error.new(422, "there's no such entry", code: "unknown_entry")
+  if @parts.size > entry.slots.size {
+    fail error.new(422, "it has more parts than its entry has slots", code: "wrong_parts")
+  }
+
+  for wanted in @parts {
+    if wanted is some(inner) { inner.check_against(book) }
+  }
+}
+
+fn Shape.entry_count(self) -> Int { 1 + @parts.sum(wanted => wanted?.entry_count() else 0) }
+
+fn Shape.depth(self) -> Int {
+  1 + (@parts.filter_map(wanted => wanted?.depth()).max() else 0)
+}
