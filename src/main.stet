@@ -11,6 +11,7 @@ import server/members
 import server/saved_state
 import ./accounts
 import ./chat_routes
+import ./choice_routes
 import ./editor_routes
 import ./friend_routes
 import ./guardian_routes
@@ -26,6 +27,7 @@ fn add_routes(edit router: http.Router<Text>) {
   friend_routes.add_routes(edit router)
   chat_routes.add_routes(edit router)
   moderator_routes.add_routes(edit router)
+  choice_routes.add_routes(edit router)
   router.health("/healthz", () => true)
 }
 

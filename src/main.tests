@@ -331,3 +331,22 @@ test "a moderator reads every message, but not who sent it" with scenarios {
     expect each(editor, ade.app).get("/moderation/messages/en").status() == 403
   })
 }
+
+test "a child is led through a post and a reply, and a guardian through a nickname" with scenarios {
+  with_server(() => {
+    _ = open_studio()
+    (ade, bisi, stranger) =
+      (add_fan("ade", "en", 2015), add_fan("bisi", "yo", 2019), add_fan("dan"))
+    befriend(ade, bisi)
+    expect ade.app.post("/choices?limit=3", `{}`).text_at("choices.2.label.0.text")
+      == "how are you?"
+    expect ade.app.post("/choices", `{"draft":{"entry":"how-are-you"}}`).text_at("text")
+      == "how are you?"
+
+    path = "/messages/{ade.post("how-are-you").text_at("id")}/choices"
+    expect bisi.app.post(path, `{}`).text_at("choices.0.label.0.text") == "mo wà dáadáa, ẹ ṣé"
+    expect stranger.app.post(path, `{}`).status() == 404
+    animals = ade.guardian.post("/nickname-choices/fr", `{"draft":{"entry":"brave"}}`)
+    expect animals.text_at("choices.1.label.0.text") == "chat"
+  })
+}

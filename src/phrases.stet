@@ -18,28 +18,27 @@ pub table Fault | why: Literal {
   unknown_entry | "it has an entry that isn't approved"
   wrong_parts   | "each slot needs exactly one part"
   wrong_kind    | "a part isn't of a kind that its slot takes"
+  retired       | "it has a retired combination"
   does_not_fit  | "it can't be used here"
 }
 
 pub fn Fault.error(self) -> error.Error { error.new(422, "{@why}", code: "{self}") }
 
-// Returns none if the phrase may be used in that place.
-pub fn fault_in(book: Phrasebook, phrase: Phrase, place: Place) -> Fault? {
-  if fault_in_structure(book, phrase) is some(fault) { return fault }
+// Returns none if the phrase is well built and fits that place. A draft may stop early.
+pub fn fault_in(book: Phrasebook, phrase: Phrase, place: Place, is_draft: Bool = false) -> Fault? {
+  if phrase.depth() > deepest or phrase.entry_count() > max_entries { return :too_long }
+  if fault_in_parts(book, phrase, is_draft) is some(fault) { return fault }
   entry = book.entries.get(phrase.entry) else panic("its structure has been checked")
   if fits(entry, place, book) { none } else { :does_not_fit }
 }
 
-pub fn fault_in_structure(book: Phrasebook, phrase: Phrase) -> Fault? {
-  if phrase.depth() > deepest or phrase.entry_count() > max_entries { return :too_long }
-  fault_in_parts(book, phrase)
-}
-
-fn fault_in_parts(book: Phrasebook, phrase: Phrase) -> Fault? {
+fn fault_in_parts(book: Phrasebook, phrase: Phrase, is_draft: Bool) -> Fault? {
   entry = book.approved_entry(phrase.entry) else return :unknown_entry
-  if phrase.parts.size != entry.slots.size { return :wrong_parts }
+  missing = entry.slots.size - phrase.parts.size
+  if missing < 0 or (missing > 0 and not is_draft) { return :wrong_parts }
   for at, inner in phrase.parts {
-    if fault_in_parts(book, inner) is some(fault) { return fault }
+    may_stop_early = is_draft and at == phrase.parts.size - 1
+    if fault_in_parts(book, inner, may_stop_early) is some(fault) { return fault }
     if not is_of_kind(book, inner, entry.slots[at].kinds) { return :wrong_kind }
   }
 

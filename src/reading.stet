@@ -1,11 +1,11 @@
-// What a child may read and say. All the text that one is shown comes through this module.
+// What a child may read and say. Each phrase that one is shown comes through `show`.
 import error
 import json { Json }
 import ./access { Reader }
 import ./families { Child }
 import ./messages { Message }
-import ./phrases { Phrase, Place }
-import ./render { Rendered }
+import ./phrases { Fault, Phrase, Place }
+import ./render { Languages, Rendered }
 import ./retired
 import ./state { State }
 
@@ -24,7 +24,8 @@ pub fn message(state: State, reader: Reader, id: Str) -> MessageView? {
   found = try access.message(state, reader, id)
   author = try state.children.get(found.author)
   addressee = try state.children.get(messages.addressee(found.author, found.thread, reader.id))
-  rendered = try show(state, reader, found.phrase, author.profile.born - addressee.profile.born)
+  years_older = author.profile.born - addressee.profile.born
+  rendered = try show(state, found.phrase, reader.profile.languages, years_older)
   MessageView {
     id,
     author: found.author,
@@ -46,17 +47,21 @@ pub fn open_message(state: State, reader: Reader, id: Str) -> Message {
 
 // Returns none if it can't be shown any longer.
 pub fn nickname(state: State, reader: Reader, child: Child) -> Text? {
-  show(state, reader, child.profile.nickname, 0)?.text()
+  show(state, child.profile.nickname, reader.profile.languages, 0)?.text()
 }
 
-fn show(state: State, reader: Reader, phrase: Phrase, years_older: Int) -> Rendered? {
+// Returns none if the phrase has a retired combination or a withdrawn entry.
+pub fn show(state: State, phrase: Phrase, languages: Languages, years_older: Int) -> Rendered? {
   if retired.hides(state.retired, phrase) { return none }
-  render.render(state.book, phrase, reader.profile.languages, years_older)
+  render.render(state.book, phrase, languages, years_older)
 }
 
-pub fn check_usable(state: State, phrase: Phrase, place: Place) {
-  if phrases.fault_in(state.book, phrase, place) is some(fault) { fail fault.error() }
-  if retired.hides(state.retired, phrase) {
-    fail error.new(422, "it has a retired combination", code: "retired")
-  }
+// Returns none if a child may use the phrase in that place.
+pub fn fault_in(state: State, phrase: Phrase, place: Place, is_draft: Bool) -> Fault? {
+  if phrases.fault_in(state.book, phrase, place, is_draft) is some(fault) { return fault }
+  if retired.hides(state.retired, phrase) { :retired } else { none }
+}
+
+pub fn check_usable(state: State, phrase: Phrase, place: Place, is_draft: Bool = false) {
+  if fault_in(state, phrase, place, is_draft) is some(fault) { fail fault.error() }
 }

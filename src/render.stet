@@ -3,7 +3,7 @@ import json { Json }
 import ./grammar { Address, Count, Key, Language }
 import ./phrasebook { Phrasebook }
 import ./phrases { Phrase }
-import ./wording { Form }
+import ./wording { Form, Piece }
 
 pub data Languages is Json { own: Key, fallback: Key }
 
@@ -30,6 +30,20 @@ pub fn render(
 fn render_in(book: Phrasebook, phrase: Phrase, language: Str, years_older: Int) -> Rendered? {
   voice = try voice_of(book, language, years_older)
   Rendered { language, pieces: try say(book, voice, phrase, 1) }
+}
+
+// One entry with its slots left empty, as it's offered for a child to choose.
+pub type Label { pub readonly language: Text, pub readonly pieces: List<Piece> }
+
+pub fn label(book: Phrasebook, id: Str, languages: Languages, years_older: Int) -> Label? {
+  label_in(book, id, languages.own, years_older)
+    else label_in(book, id, languages.fallback, years_older)
+}
+
+fn label_in(book: Phrasebook, id: Str, language: Str, years_older: Int) -> Label? {
+  entry = try book.approved_entry(id)
+  voice = try voice_of(book, language, years_older)
+  Label { language, pieces: (try form_for(book, voice, id, entry.count else 1)).pieces }
 }
 
 fn voice_of(book: Phrasebook, id: Str, years_older: Int) -> Voice? {

@@ -10,6 +10,8 @@ pub type Template = Text where 1 <= it.size <= 500
 pub data Draft is Json { text: Template, number: NumberForm? = none, address: Address? = none }
 
 pub type Piece = text(Text) | slot(Size)
+pub Piece is Json
+
 pub data Form { pieces: List<Piece>, number: NumberForm?, address: Address? }
 
 // No form leaves a slot out, so a message can't lose a part in translation.
