@@ -15,6 +15,7 @@ const max_children = 30
 
 pub fn add_routes(edit router: http.Router<Text>) {
   router.read("GET /children", list_children)
+  router.write("DELETE /children/:id", remove_child)
 
   // allow(mass-assignment): a guardian sets every field of a profile.
   router.write("PUT /children/:id/profile", put_profile)
@@ -88,6 +89,16 @@ fn put_password(caller: SignedIn<Text>, request: Request, id: Str, new: NewPassw
   database.write(request, caller, (state, tx) => {
     _ = access.ward(state, tx.user_id, id)
     members.set_password(edit tx, id, hash, members.allowed_by_app(), database)
+    http.empty(204)
+  })
+}
+
+// Without this row, nobody is shown the child's messages. `State.remove_rows` then deletes them.
+fn remove_child(caller: SignedIn<Text>, request: Request, id: Str) -> Response {
+  database.write(request, caller, (state, tx) => {
+    _ = access.ward(state, tx.user_id, id)
+    state.children.remove(id)
+    members.remove_account(edit tx, id, members.allowed_by_app(), database)
     http.empty(204)
   })
 }

@@ -1,5 +1,5 @@
 // These tests run the real server on a simulated network, disk and clock.
-import server/scenarios { anonymous, wait }
+import server/scenarios { anonymous, becomes_true, wait }
 import ./scenes {
   add_fan, admin_settings, befriend, hire, log_in, new_child, open_studio, profile, retire, sign_up,
   texts_in,
@@ -348,5 +348,25 @@ test "a child is led through a post and a reply, and a guardian through a nickna
     expect stranger.app.post(path, `{}`).status() == 404
     animals = ade.guardian.post("/nickname-choices/fr", `{"draft":{"entry":"brave"}}`)
     expect animals.text_at("choices.1.label.0.text") == "chat"
+  })
+}
+
+test "a child who's removed is gone at once, and their messages are deleted" with scenarios {
+  with_server(() => {
+    (_, mo) = (open_studio(), hire("mo", "moderator"))
+    (ade, bo) = (add_fan("ade"), add_fan("bo"))
+    befriend(ade, bo)
+    _ = ade.post("you-are(cat)")
+    post = bo.post("how-are-you").text_at("id")
+    _ = ade.reply(post, "fine")
+
+    expect bo.guardian.delete("/children/{ade.id}").status() == 404
+    expect ade.guardian.delete("/children/{ade.id}").status() == 204
+    expect ade.app.get("/feed").status() == 401
+    expect bo.feed() == ["how are you?"] and bo.replies(post) == []
+    expect bo.app.get("/friends").int_at("friends.size") == 0
+    expect becomes_true(5m, () => texts_in(mo.get("/moderation/messages/en")) == ["how are you?"])
+    leaving = `{"password":"ade-guardian password"}`
+    expect ade.guardian.call("DELETE", "/me", leaving).status() == 204
   })
 }

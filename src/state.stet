@@ -49,11 +49,16 @@ pub fn State.end_friendship(edit self, one: Str, other: Str) {
   @approvals.remove((other, one))
 }
 
-// Deletes a removed member's rows. The library calls it as that member.
-pub fn State.remove_member(edit self, edit tx: Tx, _member_id: Str) {
-  // A new table won't compile until it's listed here.
+// Deletes a batch of a removed member's rows, and returns whether there may be more. The library
+// calls it as that member.
+pub fn State.remove_rows(edit self, edit tx: Tx, _member_id: Str) -> Bool {
+  // A new table won't compile until it's listed here. A child's own row goes with their account.
   State { duties: _, book: _, children: _, approvals: _, messages: _, retired: _ } = self
   _ = @duties.remove_range(:under(tx.user_id))
+  _ = @approvals.remove_range(:under(tx.user_id))
+  approvals = @approvals.remove_range_by(it => it.friend, :exactly(tx.user_id), limit: 1000)
+  sent = @messages.remove_range_by(it => it.sent, :under(tx.user_id), limit: 1000)
+  not approvals.is_empty() or not sent.is_empty()
 }
 
 pub State is saved_state.Stored {

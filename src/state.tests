@@ -83,3 +83,15 @@ test "only a moderator retires a combination or brings one back" {
   expect not is_allowed("eve", state => state.retired.remove("1"))
   expect not is_allowed("eve", state => state.retired.put("2", combination(["lion"])))
 }
+
+test "all of a removed child's rows are deleted, and nobody else's are" {
+  var state = sample_state(), tx = saved_state.fake_tx("ade", Moment.epoch())
+  for key in [("ade", "bo"), ("bo", "ade"), ("bo", "chi")] {
+    state.approvals.put(key, Moment.epoch())
+  }
+
+  for number in 2..2500 { state.messages.put("{number}", message_by("ade", "cat")) }
+  state.messages.put("kept", message_by("adele", "cat"))
+  while state.remove_rows(edit tx, "ade") {}
+  expect state.approvals.all().keys() == [("bo", "chi")] and state.messages.all().keys() == ["kept"]
+}
