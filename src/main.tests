@@ -1,8 +1,12 @@
 // These tests run the real server on a simulated network, disk and clock.
-import server/scenarios { anonymous, becomes_true, wait }
+import json
+import tasks
+import server/access_test { Customer }
+import server/request_search
+import server/scenarios { Reply, anonymous, becomes_true, power_loss, start, wait }
 import ./scenes {
-  add_fan, admin_settings, befriend, hire, log_in, new_child, open_studio, profile, retire, sign_up,
-  texts_in,
+  Fan, add_child, add_fan, admin_settings, befriend, hire, log_in, new_child, open_small_studio,
+  open_studio, phrase_json, profile, retire, sign_up, texts_in,
 }
 
 fn with_server(scene: fn()) { scenarios.run(main, settings: admin_settings, scene) }
@@ -26,7 +30,7 @@ test "leaving takes the password, and leaves no child without a guardian" with s
     expect ann.call("DELETE", "/me", `{"password":"wrong password"}`).status() == 403
     expect ann.call("DELETE", "/me", `{"password":"ann password"}`).status() == 204
     expect ann.get("/children").status() == 401
-    expect ade.app.call("DELETE", "/me", `{"password":"child password"}`).status() == 403
+    expect ade.app.call("DELETE", "/me", `{"password":"ade password"}`).status() == 403
     expect ade.guardian.call("DELETE", "/me", `{"password":"ade-guardian password"}`).status()
       == 409
   })
@@ -369,4 +373,119 @@ test "a child who's removed is gone at once, and their messages are deleted" wit
     leaving = `{"password":"ade-guardian password"}`
     expect ade.guardian.call("DELETE", "/me", leaving).status() == 204
   })
+}
+
+fn post_once(fan: Fan, number: Int) -> Reply {
+  fan.app.with_header("idempotency-key", "key-{number}")
+    .post("/posts", phrase_json("you-are(lion)"))
+}
+
+// This runs many times, with a crash, a power loss or a bad disk at each write in turn.
+test "whatever fails, a confirmed post is kept and a retry doesn't send it twice" with scenarios {
+  with_server(() => {
+    _ = open_small_studio()
+    ade = add_fan("ade")
+    replies = simulate(() => tasks.map_index(3, number => post_once(ade, number)))
+    feed = ade.app.get("/feed")
+    for reply in replies {
+      if reply.end is :status(201) { expect feed.contains(reply.text_at("id")) }
+    }
+
+    expect tasks.map_index(3, number => post_once(ade, number)).all(reply => reply.status() == 201)
+    expect ade.feed().size == 3
+  })
+}
+
+test "a retirement and the end of a friendship outlast a power loss" with scenarios {
+  with_server(() => {
+    (_, mo) = (open_small_studio(), hire("mo", "moderator"))
+    (ade, bo) = (add_fan("ade"), add_fan("bo"))
+    befriend(ade, bo)
+    for text in ["you-are(lion)", "you-are(pig)"] { _ = ade.post(text) }
+    expect retire(mo, "you-are(pig)").status() == 201
+    expect bo.guardian.delete("/children/{bo.id}/friends/{ade.id}").status() == 204
+    power_loss()
+    start([])
+    expect ade.feed() == ["you are a lion"] and bo.feed() == []
+  })
+}
+
+test "a post that races its retirement is refused or hidden" with scenarios {
+  with_server(() => {
+    (_, mo) = (open_small_studio(), hire("mo", "moderator"))
+    ade = add_fan("ade")
+    statuses = simulate(only: [], () => tasks.map_index(2, who => {
+      (if who == 0 { ade.post("you-are(pig)") } else { retire(mo, "you-are(pig)") }).status()
+    }))
+
+    expect statuses == [201, 201] or statuses == [422, 201]
+    expect ade.feed() == []
+  })
+}
+
+test "an approval that races the other guardian's withdrawal makes no friendship" with scenarios {
+  with_server(() => {
+    _ = open_small_studio()
+    (ade, bo) = (add_fan("ade"), add_fan("bo"))
+    ade.approve(bo)
+    _ = simulate(only: [], () => tasks.map_index(2, who => {
+      if who == 0 { return bo.approve(ade) }
+      expect ade.guardian.delete("/children/{ade.id}/friends/{bo.id}").status() == 204
+    }))
+
+    expect bo.app.get("/friends").int_at("friends.size") == 0
+  })
+}
+
+fn with_studio(scene: fn()) {
+  with_server(() => {
+    _ = open_small_studio()
+    _ = hire("mo", "moderator")
+    scene()
+  })
+}
+
+// A customer is a guardian with two children, who are friends and have talked.
+fn set_up_family(name: Str) -> Customer {
+  first = add_fan(name)
+  second = add_child(first.guardian, "{name}-2")
+  befriend(first, second)
+  post = first.post("you-are(lion)").text_at("id")
+  _ = second.reply(post, "you-are(lion)")
+  draft = `{"draft":{"entry":"you-are","parts":[{"entry":"lion"}]}}`
+  for path in ["/choices", "/messages/{post}/choices"] { _ = second.app.post(path, draft) }
+  _ = first.guardian.post("/nickname-choices/en", draft.replace("you-are", "brave"))
+  add_child(first.guardian, "{name}-3").approve(first)
+  _ = first.guardian.put("/children/{first.id}/profile", profile("en", 2017))
+  (editor, moderator) = (log_in("eve"), log_in("mo"))
+  _ = editor.put(
+    "/languages/ha",
+    `{"name":"Hausa","numbers":[],"respect":"nobody","is_fallback":false}`,
+  )
+  forms = `{"forms":[{"text":"zaki","number":"one"},{"text":"zakoki","number":"other"}]}`
+  _ = editor.put("/entries/lion/wordings/ha", forms)
+  _ = retire(moderator, "you-are(pig)")
+  leaver = sign_up("{name}-leaver")
+  _ = leaver.call("DELETE", "/me", json.object().put("password", "{name}-leaver password").finish())
+  Customer {
+    people: [first.guardian, first.app, second.app],
+    staff: [log_in("admin"), editor, moderator],
+    staff_only: ["/staff/*", "/entries/*", "/retired/*", "/moderation/*", "PUT /languages/:id"],
+  }
+}
+
+// This finds each route by itself, and fails if one family can see or change another's data.
+test "each route keeps families apart" with scenarios {
+  set_time_limit(5m)
+
+  // Naming another family's child is how a guardian asks for a friendship, or declines one.
+  access_test.run(with_studio, set_up_family, [
+    :shared_input("/children/:id/friends/:friend", "friend"),
+  ])
+}
+
+// This fails if a generated request breaks a rule in state.stet, causes a panic or gets a 500.
+test "no sequence of requests breaks a rule" (seed: request_search.Seed) with scenarios {
+  set_time_limit(5m)
+  request_search.run(with_studio, seed, set_up_family)
 }

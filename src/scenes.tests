@@ -1,7 +1,7 @@
 // Steps that the scenes share.
 import json
 import server/scenarios { Reply, TestClient, anonymous, as_user }
-import ./sample { combination, phrase, read_sample }
+import ./sample { Sample, combination, phrase, read_sample }
 
 pub const admin_settings: List<Text> = ["ADMIN_NAME=admin", "ADMIN_PASSWORD=admin password"]
 
@@ -22,9 +22,19 @@ pub fn hire(name: Str, duty: Str) -> TestClient {
 }
 
 // Hires an editor, who loads the demo's phrasebook.
-pub fn open_studio() -> TestClient {
+pub fn open_studio() -> TestClient { load(read_sample()) }
+
+// The same with a few of its entries, for a scene that's run many times.
+pub fn open_small_studio() -> TestClient {
+  var sample = read_sample()
+  sample.languages.retain((id, _) => id == "en")
+  sample.entries.retain(item => ["lion", "pig", "brave", "you-are"].has(item.id))
+  for edit item in sample.entries { item.wordings.retain((id, _) => id == "en") }
+  load(sample)
+}
+
+fn load(sample: Sample) -> TestClient {
   editor = hire("eve", "editor")
-  sample = read_sample()
   for id, language in sample.languages {
     expect editor.put("/languages/{id}", json.encode(language)).status() == 204
   }
@@ -42,25 +52,30 @@ pub fn open_studio() -> TestClient {
   editor
 }
 
-pub fn phrase_json(text: Str) -> Text { json.encode_deep(phrase(text)) }
+pub fn phrase_json(text: Str) -> Text {
+  json.encode_deep(phrase(text)) catch _ { panic("too deep") }
+}
 
 pub fn profile(own: Str, born: Int, nickname: Str = "brave(lion)", fallback: Str = "en") -> Text {
   languages = json.object().put("own", own).put("fallback", fallback).finish()
   "\{\"nickname\":{phrase_json(nickname)},\"born\":{born},\"languages\":{languages}}"
 }
 
-pub fn new_child(profile_json: Str) -> Text {
-  "\{\"password\":\"child password\",\"profile\":{profile_json}}"
+pub fn new_child(profile_json: Str, name: Str = "child") -> Text {
+  "\{\"password\":\"{name} password\",\"profile\":{profile_json}}"
 }
 
 pub data Fan { id: Text, login: Text, app: TestClient, guardian: TestClient }
 
 // Signs up a guardian, who adds a child, who logs in.
 pub fn add_fan(name: Str, own: Str = "en", born: Int = 2018) -> Fan {
-  guardian = sign_up("{name}-guardian")
-  added = guardian.post("/children", new_child(profile(own, born)))
+  add_child(sign_up("{name}-guardian"), name, own, born)
+}
+
+pub fn add_child(guardian: TestClient, name: Str, own: Str = "en", born: Int = 2018) -> Fan {
+  added = guardian.post("/children", new_child(profile(own, born), name))
   login = added.text_at("login")
-  session = anonymous().post("/login", "name={login}&password=child+password", :form)
+  session = anonymous().post("/login", "name={login}&password={name}+password", :form)
   Fan { id: added.text_at("id"), login, app: as_user(name).with_login(session), guardian }
 }
 
@@ -88,5 +103,5 @@ pub fn Fan.feed(self) -> List<Text> { texts_in(@app.get("/feed")) }
 pub fn Fan.replies(self, id: Str) -> List<Text> { texts_in(@app.get("/posts/{id}/replies")) }
 
 pub fn retire(moderator: TestClient, text: Str) -> Reply {
-  moderator.post("/retired", json.encode_deep(combination([text])))
+  moderator.post("/retired", json.encode_deep(combination([text])) catch _ { panic("too deep") })
 }
