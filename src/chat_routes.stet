@@ -92,11 +92,12 @@ fn list_replies(caller: SignedIn<Text>, request: Request, id: Str, paging: Pagin
     reader = access.reader(state, caller.id)
     if reading.open_message(state, reader, id).thread is not none { fail error.not_found() }
     rows = state.messages.all_with_key(it => it.under_post, id)
-    page = rows.page(
-      paging.from,
-      paging.limit,
-      (reply_id, _) => reading.message(state, reader, reply_id),
-    )
-    MessagePage { messages: page.items, next: page.next }
+    page = rows.page(paging.from, paging.limit, (reply_id, _) => {
+      if access.message(state, reader, reply_id) is none { none } else { some(reply_id) }
+    })
+
+    // Hidden replies leave the page short, since looking past them all could take any time.
+    shown = page.items.filter_map(reply_id => reading.message(state, reader, reply_id))
+    MessagePage { messages: shown, next: page.next }
   })
 }

@@ -43,13 +43,17 @@ fn choices_where(
   extend: fn(Text, Entry) -> Phrase?,
 ) -> Offer {
   page = state.book.entries.all().page(paging.from, paging.limit, (id, entry) => {
-    longer = try extend(id, entry)
+    if state.book.approvals.has(id) { some((id, try extend(id, entry))) } else { none }
+  })
+
+  // Those that are ruled out here leave the page short, so that a page's work is limited.
+  choices = page.items.filter_map(((id, longer)) => {
     if reading.fault_in(state, longer, setting.place, is_draft: true) is not none { return none }
     label = try render.label(state.book, id, setting.languages, setting.years_older)
     Choice { entry: id, language: label.language, label: label.pieces }
   })
 
-  Offer { choices: page.items, next: page.next }
+  Offer { choices, next: page.next }
 }
 
 fn first_gap(book: Phrasebook, draft: Phrase) -> Gap? {

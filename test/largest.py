@@ -1,0 +1,163 @@
+#!/usr/bin/env python3
+"""Runs the built server at its limits, kills it, and checks what a child then reads."""
+import http.client
+import json
+import os
+import subprocess
+import threading
+import time
+from concurrent.futures import ThreadPoolExecutor
+
+ENTRIES, LANGUAGES, RETIRED, FRIENDS, CHILDREN_EACH, PAGE = 10_000, 100, 5_000, 200, 30, 100
+PASSWORD = "a long password"
+local = threading.local()
+
+
+def start():
+    settings = {**os.environ, "ADMIN_NAME": "admin", "ADMIN_PASSWORD": PASSWORD}
+    with open("server.log", "a") as log:
+        server = subprocess.Popen(
+            [os.environ["PROGRAM"]], env=settings, stdout=subprocess.PIPE, stderr=log
+        )
+    assert server.stdout.readline(), "the server didn't start"
+    return server
+
+
+def call(token, method, path, body=None, status=(200, 201, 204)):
+    if not hasattr(local, "connection"):
+        local.connection = http.client.HTTPConnection("127.0.0.1", int(os.environ["PORT"]))
+    headers = {"content-type": "application/json"}
+    if token:
+        headers["authorization"] = f"Bearer {token}"
+    text = body if body is None or isinstance(body, str) else json.dumps(body)
+    local.connection.request(method, path, text, headers)
+    response = local.connection.getresponse()
+    reply = response.read()
+    assert response.status in status, (method, path, response.status, reply)
+    return json.loads(reply) if reply else None
+
+
+def timed(token, method, path, body=None, **options):
+    began = time.monotonic()
+    reply = call(token, method, path, body, **options)
+    print(f"{(time.monotonic() - began) * 1000:6.0f} ms  {method} {path}")
+    return reply
+
+
+def each(work, items, workers=16):
+    with ThreadPoolExecutor(workers) as pool:
+        return list(pool.map(work, items))
+
+
+def enter(path, name):
+    return call(None, "POST", path, {"name": name, "password": PASSWORD})["token"]
+
+
+def phrase(entry, *parts):
+    return {"entry": entry, "parts": list(parts)}
+
+
+def language(is_fallback):
+    return {"name": "x", "numbers": [], "respect": "nobody", "is_fallback": is_fallback}
+
+
+def fill_phrasebook(admin):
+    for number in range(LANGUAGES):
+        call(admin, "PUT", f"/languages/l{number}", language(number == 0))
+
+    def add(entry_id, entry, text):
+        call(admin, "PUT", f"/entries/{entry_id}", entry)
+        call(admin, "PUT", f"/entries/{entry_id}/wordings/l0", {"forms": [{"text": text}]})
+        call(admin, "PUT", f"/entries/{entry_id}/approval")
+
+    for name, count in [("one", 1), ("two", 2), ("eight", 8)]:
+        slots = [{"name": f"s{at}", "kinds": ["word"], "agrees": True} for at in range(count)]
+        text = " ".join(f"{{s{at}}}" for at in range(count))
+        add(name, {"kind": "word", "opens": True, "answers": ["word"], "slots": slots}, text)
+    add("nick", {"kind": "nickname"}, "nick")
+    each(lambda number: add(f"w{number}", {"kind": "word"}, "w" * 500), range(ENTRIES - 4))
+    call(admin, "PUT", "/entries/extra", {"kind": "word"}, status=[409])
+    call(admin, "PUT", "/languages/extra", language(False), status=[409])
+
+
+def make_friends():
+    """Returns the token of a child who has all the friends allowed, and a friend's token."""
+    profile = {"nickname": phrase("nick"), "born": 2018, "languages": {"own": "l1", "fallback": "l0"}}
+    guardians = [enter("/join", f"guardian{at}") for at in range(FRIENDS // CHILDREN_EACH + 1)]
+
+    def add(number):
+        guardian = guardians[number // CHILDREN_EACH]
+        child = call(guardian, "POST", "/children", {"password": PASSWORD, "profile": profile})
+        return {**child, "guardian": guardian}
+
+    reader, *friends, extra = each(add, range(FRIENDS + 2), workers=2)
+    for friend in friends:
+        for one, other in [(reader, friend), (friend, reader)]:
+            call(one["guardian"], "PUT", f"/children/{one['id']}/friends/{other['id']}")
+    call(guardians[0], "PUT", f"/children/{reader['id']}/friends/{extra['id']}", status=[409])
+    call(guardians[0], "POST", "/children", {"password": PASSWORD, "profile": profile}, status=[409])
+    timed(guardians[0], "GET", "/children")
+    timed(guardians[0], "GET", f"/children/{reader['id']}/friends?limit={PAGE}")
+    return enter("/login", reader["login"]), enter("/login", friends[0]["login"])
+
+
+def largest_message():
+    """It has 40 entries, and is 8 deep."""
+    words = [phrase(f"w{number}") for number in range(30)]
+    groups = [phrase("eight", *words[at : at + 8]) for at in (0, 8, 16)]
+    message = phrase("eight", *groups, *words[24:29])
+    for _ in range(3):
+        message = phrase("one", message)
+    return phrase("two", phrase("one", message), phrase("one", words[29]))
+
+
+def check(servers):
+    admin = enter("/login", "admin")
+    for duty in ["editor", "moderator"]:
+        call(admin, "PUT", f"/staff/admin/{duty}")
+    fill_phrasebook(admin)
+    reader, friend = make_friends()
+    message = largest_message()
+    posts = each(lambda _: call(friend, "POST", "/posts", message)["id"], range(PAGE))
+    each(lambda _: call(friend, "POST", f"/messages/{posts[0]}/replies", message), range(PAGE))
+
+    # Each of these nearly matches the message, which is the most work to rule out.
+    def retire(number, **options):
+        shape = phrase("two", phrase("one", phrase("eight", phrase(f"w{100 + number}"))))
+        call(admin, "POST", "/retired", {"all_of": [shape]}, **options)
+
+    each(retire, range(RETIRED - 1))
+    timed(reader, "POST", "/posts", message)
+    timed(reader, "POST", f"/messages/{posts[0]}/replies", message)
+    call(reader, "POST", "/posts", '{"entry":"one","parts":[' * 2000 + "]}" * 2000, status=[400])
+    timed(admin, "PUT", "/languages/l0", language(True))
+
+    servers[0].kill()
+    servers[0].wait()
+    del local.connection
+    servers.append(start())
+
+    feed = timed(reader, "GET", f"/feed?limit={PAGE}")["messages"]
+    assert [shown["text"] for shown in feed] == [" ".join(["w" * 500] * 30)] * PAGE
+    assert len(timed(reader, "GET", f"/posts/{posts[0]}/replies?limit={PAGE}")["messages"]) == PAGE
+    assert len(timed(reader, "GET", "/friends")["friends"]) == FRIENDS
+    draft = {**message, "parts": [message["parts"][0], phrase("one")]}
+    assert len(timed(reader, "POST", f"/choices?limit={PAGE}", {"draft": draft})["choices"]) == PAGE
+    timed(reader, "POST", f"/messages/{posts[0]}/choices", {})
+    timed(reader, "POST", "/nickname-choices/l0", {})
+    for path in ["/entries", "/retired", "/moderation/messages/l0"]:
+        timed(admin, "GET", f"{path}?limit={PAGE}")
+
+    call(admin, "POST", "/retired", {"all_of": [phrase("one", phrase("w28"))]})
+    retire(RETIRED, status=[409])
+    assert timed(reader, "GET", f"/feed?limit={PAGE}")["messages"] == []
+    servers[1].terminate()
+    assert servers[1].wait(30) == 0, "the server didn't stop cleanly"
+
+
+running = [start()]
+try:
+    check(running)
+finally:
+    for process in running:
+        process.kill()
