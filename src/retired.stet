@@ -24,29 +24,104 @@ pub RetiredIndexes is store.Indexes<Text, Combination> {
 
 pub type Retired = store.Table<Text, Combination, store.InMemory, RetiredIndexes>
 
+// A shape may be at any depth, and each of its parts at any depth within its slot. So neither
+// wrapping a combination nor padding it gets round this.
+pub spec fn has_shape(phrase: Phrase, shape: Shape) -> Bool {
+  (phrase.entry == shape.entry and every at in 0..shape.parts.size {
+    if shape.parts[at] is some(wanted) {
+      at < phrase.parts.size and has_shape(phrase.parts[at], wanted)
+    }
+  }) or any inner in phrase.parts { has_shape(inner, shape) }
+}
+
+pub spec fn has_all(phrase: Phrase, combination: Combination) -> Bool {
+  every shape in combination.all_of { has_shape(phrase, shape) }
+}
+
+pub spec fn is_retired(retired: Retired, phrase: Phrase) -> Bool {
+  any id: Text {
+    retired.row(id) is some(combination) and has_all(phrase, combination)
+  }
+}
+
+spec fn is_within(inner: Phrase, outer: Phrase) -> Bool {
+  inner == outer or any next in outer.parts { is_within(inner, next) }
+}
+
+// No message can be built around a retired one without being retired too.
+pub proof fn wrapping_stays_retired(retired: Retired, unkind: Phrase, message: Phrase) {
+  require is_retired(retired, unkind), is_within(unkind, message)
+  claim is_retired(retired, message)
+
+  prove every shape: Shape {
+    if has_shape(unkind, shape) { has_shape(message, shape) }
+  } by {
+    if has_shape(unkind, shape) { shape_is_inherited(unkind, message, shape) }
+  }
+}
+
+proof fn shape_is_inherited(inner: Phrase, outer: Phrase, shape: Shape) {
+  claim if is_within(inner, outer) and has_shape(inner, shape) { has_shape(outer, shape) }
+
+  prove every next in outer.parts {
+    if is_within(inner, next) and has_shape(inner, shape) { has_shape(next, shape) }
+  } by {
+    shape_is_inherited(inner, next, shape)
+  }
+}
+
 pub fn hides(retired: Retired, phrase: Phrase) -> Bool {
-  for entry in Set.of(entries_in(phrase)) {
-    for combination in retired.all_with_key(it => it.first_entry, entry).values() {
-      if combination.all_of.all(shape => appears(shape, phrase)) { return true }
+  claim result == is_retired(retired, phrase)
+
+  // Only a combination whose first entry is in the phrase can be in it.
+  entries = entries_in(phrase)
+  prove every id: Text {
+    if retired.row(id) is some(combination) and has_shape(phrase, combination.all_of[0]) {
+      entries.has(combination.all_of[0].entry)
     }
   }
 
-  false
+  Set.of(entries).any(entry => hides_from(retired, entry, phrase))
+}
+
+fn hides_from(retired: Retired, first_entry: Text, phrase: Phrase) -> Bool {
+  claim if result { is_retired(retired, phrase) }
+  claim every id: Text {
+    if retired.row(id) is some(combination)
+        and combination.all_of[0].entry == first_entry
+        and has_all(phrase, combination) {
+      result
+    }
+  }
+
+  candidates = retired.all_with_key(it => it.first_entry, first_entry).values()
+  candidates.any(combination => combination.all_of.all(shape => appears(shape, phrase)))
 }
 
 fn entries_in(phrase: Phrase) -> List<Text> {
+  claim every shape: Shape {
+    if has_shape(phrase, shape) { result.has(shape.entry) }
+  }
+
   var entries: List<Text> = [phrase.entry]
   for inner in phrase.parts { entries.append(entries_in(inner)) }
   entries
 }
 
-// A shape may be at any depth, and each of its parts at any depth within its slot. So neither
-// wrapping a combination nor padding it gets round this.
 fn appears(shape: Shape, phrase: Phrase) -> Bool {
+  claim result == has_shape(phrase, shape)
+
   begins(shape, phrase) or phrase.parts.any(inner => appears(shape, inner))
 }
 
 fn begins(shape: Shape, phrase: Phrase) -> Bool {
+  claim result
+    == (phrase.entry == shape.entry and every at in 0..shape.parts.size {
+      if shape.parts[at] is some(wanted) {
+        at < phrase.parts.size and has_shape(phrase.parts[at], wanted)
+      }
+    })
+
   if shape.entry != phrase.entry { return false }
   for at, wanted in shape.parts {
     if wanted is some(inner) and not (at < phrase.parts.size and appears(inner, phrase.parts[at])) {
