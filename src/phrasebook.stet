@@ -44,11 +44,30 @@ pub Phrasebook is store.Tables
 
 pub fn Phrasebook.new() -> Phrasebook { Phrasebook {} }
 
+// Every approved entry can be said in this language, whatever the count and whoever is addressed.
+pub spec fn Phrasebook.is_complete_in(self, language_id: Text, language: Language) -> Bool {
+  every id: Text {
+    if @approvals.row(id) is not none {
+      @wordings.row((id, language_id)) is some(found) and found.always_serves(language)
+    }
+  }
+}
+
+pub spec fn Phrasebook.has_complete_fallbacks(self) -> Bool {
+  every id: Text {
+    if @languages.row(id) is some(language) and language.is_fallback {
+      @is_complete_in(id, language)
+    }
+  }
+}
+
 pub fn Phrasebook.approved_entry(self, id: Str) -> Entry? {
   if @approvals.has(id) { @entries.get(id) } else { none }
 }
 
 pub fn Phrasebook.put_language(edit self, id: Key, take language: Language) {
+  claim if (old self).has_complete_fallbacks() { @has_complete_fallbacks() }
+
   if not @languages.has(id) and @languages.size() >= max_languages {
     fail error.conflict("there can be at most {max_languages} languages", code: "too_many")
   }
@@ -64,6 +83,8 @@ pub fn Phrasebook.put_language(edit self, id: Key, take language: Language) {
 
 // Saved messages refer to an entry, so what it means and how it's built can't change.
 pub fn Phrasebook.put_entry(edit self, id: Key, take entry: Entry) {
+  claim if (old self).has_complete_fallbacks() { @has_complete_fallbacks() }
+
   if @entries.get(id) is some(saved) {
     if entry.kind != saved.kind or entry.slots != saved.slots or entry.count != saved.count {
       fail error.conflict("an entry's kind, slots and count can't change", code: "fixed")
@@ -76,6 +97,8 @@ pub fn Phrasebook.put_entry(edit self, id: Key, take entry: Entry) {
 }
 
 pub fn Phrasebook.put_wording(edit self, id: Str, language_id: Str, drafts: [Draft]) {
+  claim if (old self).has_complete_fallbacks() { @has_complete_fallbacks() }
+
   entry = error.found(@entries.get(id))
   language = error.found(@languages.get(language_id))
   parsed = wording.parse(drafts, entry.slot_names())
@@ -87,6 +110,8 @@ pub fn Phrasebook.put_wording(edit self, id: Str, language_id: Str, drafts: [Dra
 }
 
 pub fn Phrasebook.approve(edit self, id: Str, now: Moment) {
+  claim if (old self).has_complete_fallbacks() { @has_complete_fallbacks() }
+
   if not @entries.has(id) { fail error.not_found() }
   for (language_id, language) in @languages.all().to_list() {
     if language.is_fallback and not @is_complete(id, language_id, language) {
@@ -98,6 +123,8 @@ pub fn Phrasebook.approve(edit self, id: Str, now: Moment) {
 }
 
 pub fn Phrasebook.withdraw(edit self, id: Str) {
+  claim if (old self).has_complete_fallbacks() { @has_complete_fallbacks() }
+
   if not @entries.has(id) { fail error.not_found() }
   @approvals.remove(id)
 }

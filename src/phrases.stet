@@ -24,8 +24,40 @@ pub table Fault | why: Literal {
 
 pub fn Fault.error(self) -> error.Error { error.new(422, "{@why}", code: "{self}") }
 
+// Each entry is approved, and each slot has one part, of a kind that it takes.
+pub spec fn is_well_built(book: Phrasebook, phrase: Phrase) -> Bool {
+  book.approvals.row(phrase.entry) is not none
+    and book.entries.row(phrase.entry) is some(entry)
+    and phrase.parts.size == entry.slots.size
+    and every at in 0..phrase.parts.size {
+      is_well_built(book, phrase.parts[at])
+        and begins_with_kind(book, phrase.parts[at], entry.slots[at].kinds)
+    }
+}
+
+pub spec fn belongs(book: Phrasebook, phrase: Phrase, place: Place) -> Bool {
+  book.entries.row(phrase.entry) is some(entry) and match place {
+    :post => entry.opens
+    :reply_to(message) => has_kind(book, message, entry.answers)
+    :nickname => entry.kind == "nickname"
+  }
+}
+
+spec fn begins_with_kind(book: Phrasebook, phrase: Phrase, kinds: [Key]) -> Bool {
+  book.entries.row(phrase.entry) is some(entry) and kinds.has(entry.kind)
+}
+
+spec fn has_kind(book: Phrasebook, phrase: Phrase, kinds: [Key]) -> Bool {
+  begins_with_kind(book, phrase, kinds)
+    or any inner in phrase.parts { has_kind(book, inner, kinds) }
+}
+
 // Returns none if the phrase is well built and fits that place. A draft may stop early.
 pub fn fault_in(book: Phrasebook, phrase: Phrase, place: Place, is_draft: Bool = false) -> Fault? {
+  claim if not is_draft and result != :too_long {
+    (result is none) == (is_well_built(book, phrase) and belongs(book, phrase, place))
+  }
+
   if phrase.depth() > deepest or phrase.entry_count() > max_entries { return :too_long }
   if fault_in_parts(book, phrase, is_draft) is some(fault) { return fault }
   entry = book.entries.get(phrase.entry) else panic("its structure has been checked")
@@ -33,6 +65,8 @@ pub fn fault_in(book: Phrasebook, phrase: Phrase, place: Place, is_draft: Bool =
 }
 
 fn fault_in_parts(book: Phrasebook, phrase: Phrase, is_draft: Bool) -> Fault? {
+  claim if not is_draft { (result is none) == is_well_built(book, phrase) }
+
   entry = book.approved_entry(phrase.entry) else return :unknown_entry
   missing = entry.slots.size - phrase.parts.size
   if missing < 0 or (missing > 0 and not is_draft) { return :wrong_parts }
@@ -55,6 +89,8 @@ pub fn fits(entry: Entry, place: Place, book: Phrasebook) -> Bool {
 }
 
 fn mentions(book: Phrasebook, phrase: Phrase, kinds: [Key]) -> Bool {
+  claim result == has_kind(book, phrase, kinds)
+
   is_of_kind(book, phrase, kinds) or phrase.parts.any(inner => mentions(book, inner, kinds))
 }
 

@@ -1,7 +1,7 @@
 // How one language says one entry: its forms for number and address, and the order of its slots.
 import error
 import json { Json }
-import ./grammar { Address, Key, Language, NumberForm }
+import ./grammar { Address, Count, Key, Language, NumberForm }
 
 // Text such as "do you like {thing}?", in which each of the entry's slots appears once.
 pub type Template = Text where 1 <= it.size <= 500
@@ -81,8 +81,20 @@ pub fn Form.serves(self, number: NumberForm, address: Address) -> Bool {
   (@number else number) == number and (@address else address) == address
 }
 
+pub spec fn Wording.always_serves(self, language: Language) -> Bool {
+  every count: Count {
+    every years_older: Int {
+      any form in @forms {
+        form.serves(language.number_form(count), language.address(years_older))
+      }
+    }
+  }
+}
+
 // Whether it has a form for every number and address that the language can ask for.
 pub fn Wording.is_complete(self, language: Language) -> Bool {
+  claim if result { @always_serves(language) }
+
   @has_number(:other, language) and language.numbers.all(rule => @has_number(rule.form, language))
 }
 
