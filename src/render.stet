@@ -1,7 +1,9 @@
 // Turns a phrase into the editors' words, in one language.
+part render_terms
+
 import json { Json }
-import ./grammar { Address, Count, Key, Language }
-import ./phrasebook { Phrasebook }
+import ./grammar { Count, Key, Language }
+import ./phrasebook { Entry, Phrasebook }
 import ./phrases { Phrase }
 import ./wording { Form, Piece }
 
@@ -13,7 +15,7 @@ pub type Rendered { pub readonly language: Text, pub readonly pieces: List<Text>
 pub fn Rendered.text(self) -> Text { @pieces.join("") }
 
 // One language, as it's spoken to one child.
-data Voice { id: Text, language: Language, address: Address }
+data Voice { id: Text, language: Language, years_older: Int }
 
 // `years_older` is by how much the one who is addressed is older than the speaker. Returns none if
 // neither language can say it all, as when one of its entries has been withdrawn.
@@ -23,11 +25,30 @@ pub fn render(
   languages: Languages,
   years_older: Int,
 ) -> Rendered? {
+  claim if result is some(rendered) {
+    is_faithful(book, phrase, rendered)
+      and (rendered.language == languages.own or rendered.language == languages.fallback)
+  }
+
+  claim if can_say(book, languages.own, phrase) { result?.language == languages.own }
+  claim if book.has_complete_fallbacks()
+      and book.languages.row(languages.fallback)?.is_fallback == true
+      and phrases.is_well_built(book, phrase) {
+    result is not none
+  }
+
+  proof fallback_can_say(book, languages.fallback, phrase)
   render_in(book, phrase, languages.own, years_older)
     else render_in(book, phrase, languages.fallback, years_older)
 }
 
 fn render_in(book: Phrasebook, phrase: Phrase, language: Str, years_older: Int) -> Rendered? {
+  claim if result is some(rendered) {
+    rendered.language == language and is_faithful(book, phrase, rendered)
+  }
+
+  claim if can_say(book, language, phrase) { result is not none }
+
   voice = try voice_of(book, language, years_older)
   Rendered { language, pieces: try say(book, voice, phrase, 1) }
 }
@@ -36,6 +57,12 @@ fn render_in(book: Phrasebook, phrase: Phrase, language: Str, years_older: Int) 
 pub type Label { pub readonly language: Text, pub readonly pieces: List<Piece> }
 
 pub fn label(book: Phrasebook, id: Str, languages: Languages, years_older: Int) -> Label? {
+  claim if result is some(found) {
+    every piece in found.pieces {
+      if piece is :text(text) { is_approved_piece(book, found.language, id, text) }
+    }
+  }
+
   label_in(book, id, languages.own, years_older)
     else label_in(book, id, languages.fallback, years_older)
 }
@@ -43,30 +70,68 @@ pub fn label(book: Phrasebook, id: Str, languages: Languages, years_older: Int) 
 fn label_in(book: Phrasebook, id: Str, language: Str, years_older: Int) -> Label? {
   entry = try book.approved_entry(id)
   voice = try voice_of(book, language, years_older)
-  Label { language, pieces: (try form_for(book, voice, id, entry.count else 1)).pieces }
+  Label { language, pieces: (try form_for(book, voice, id, entry, entry.count else 1)).pieces }
 }
 
 fn voice_of(book: Phrasebook, id: Str, years_older: Int) -> Voice? {
   language = try book.languages.get(id)
-  Voice { id, language, address: language.address(years_older) }
+  Voice { id, language, years_older }
 }
 
 // `inherited` is the count that the phrase takes if it has none of its own.
 fn say(book: Phrasebook, voice: Voice, phrase: Phrase, inherited: Count) -> List<Text>? {
+  claim if result is some(pieces) {
+    is_whole(book, voice.id, phrase, pieces)
+      and every text in pieces { is_approved_text(book, voice.id, text) }
+  }
+
+  claim if phrases.is_well_built(book, phrase)
+      and has_every_form(book, voice.id, voice.language, phrase) {
+    result is not none
+  }
+
   entry = try book.approved_entry(phrase.entry)
   if phrase.parts.size != entry.slots.size { return none }
   count = count_of(book, phrase) else inherited
-  form = try form_for(book, voice, phrase.entry, count)
+  form = try form_for(book, voice, phrase.entry, entry, count)
 
   var parts = List<List<Text>>()
   for at, inner in phrase.parts {
+    invariant parts.size == at
+    invariant every done in 0..at { is_whole(book, voice.id, phrase.parts[done], parts[done]) }
+    invariant every said in parts {
+      every text in said { is_approved_text(book, voice.id, text) }
+    }
+
     parts.push(try say(book, voice, inner, if entry.slots[at].agrees { count } else { 1 }))
   }
 
-  fill(form, parts)
+  pieces = fill(form, parts)
+  prove every piece in form.pieces {
+    if piece is :text(text) { is_approved_piece(book, voice.id, phrase.entry, text) }
+  }
+
+  prove every at in 0..parts.size { form.pieces.has(:slot(at)) }
+  prove every at in 0..parts.size { is_whole(book, voice.id, phrase.parts[at], pieces) } by {
+    stays_whole(book, voice.id, phrase.parts[at], parts[at], pieces)
+  }
+
+  pieces
 }
 
 fn fill(form: Form, parts: [List<Text>]) -> List<Text> {
+  claim has_text_of(result, form)
+  claim every piece in form.pieces {
+    if piece is :slot(at) {
+      at < parts.size and every text in parts[at] { result.has(text) }
+    }
+  }
+
+  claim every text in result {
+    (any piece in form.pieces { piece is :text(own) and own == text })
+      or any said in parts { said.has(text) }
+  }
+
   var pieces = List<Text>()
   for piece in form.pieces {
     match piece {
@@ -78,10 +143,12 @@ fn fill(form: Form, parts: [List<Text>]) -> List<Text> {
   pieces
 }
 
-fn form_for(book: Phrasebook, voice: Voice, id: Str, count: Count) -> Form? {
+fn form_for(book: Phrasebook, voice: Voice, id: Str, entry: Entry, count: Count) -> Form? {
   wording = try book.wordings.get((id, voice.id))
+  if wording.slot_count != entry.slots.size { panic("a wording is parsed with its entry's slots") }
   number = voice.language.number_form(count)
-  wording.forms.first_where(form => form.serves(number, voice.address))
+  address = voice.language.address(voice.years_older)
+  wording.forms.first_where(form => form.serves(number, address))
 }
 
 // The count of the phrase's entry, or else that of the first agreeing part that has one.
