@@ -44,9 +44,27 @@ pub fn reader_for_ward(state: State, guardian: Str, child_id: Str) -> Reader {
   Reader { id: child_id, profile: ward(state, guardian, child_id).profile }
 }
 
+spec fn both_approve(state: State, one: Text, other: Text) -> Bool {
+  one == other
+    or (state.approvals.row((one, other)) is not none
+      and state.approvals.row((other, one)) is not none)
+}
+
+pub spec fn may_hear(state: State, child_id: Text, sent: Message) -> Bool {
+  both_approve(state, child_id, sent.author)
+    and if sent.thread is some(thread) {
+      both_approve(state, child_id, thread.parent.author)
+        and both_approve(state, child_id, thread.post.author)
+    }
+}
+
 // Returns none unless there's such a message, and it's from the reader's circle. For a reply, so
 // are the post and the message that it answers, so that a friend's friend stays a stranger.
 pub fn message(state: State, viewer: Reader, id: Str) -> Message? {
+  claim if result is some(found) {
+    state.messages.row(id) == found and may_hear(state, viewer.id, found)
+  }
+
   found = try state.messages.get(id)
   var involved: List<Text> = [found.author]
   if found.thread is some(thread) { involved += [thread.parent.author, thread.post.author] }

@@ -1,4 +1,5 @@
 // Editors keep the phrasebook.
+import error
 import json { Json }
 import server/http { Request, Response, SignedIn }
 import server/verbs { Verbs }
@@ -34,6 +35,10 @@ fn list_languages(_: SignedIn<Text>, request: Request) -> Languages {
 fn put_language(caller: SignedIn<Text>, request: Request, id: Key, language: Language) -> Response {
   database.write(request, caller, (state, tx) => {
     access.require_duty(state, tx.user_id, :editor)
+    if not language.is_fallback and state.children.count_by(it => it.fallback, id) > 0 {
+      fail error.conflict("some children have that language as their fallback", code: "in_use")
+    }
+
     state.book.put_language(id, language)
     http.empty(204)
   })

@@ -66,6 +66,8 @@ pub fn Phrasebook.approved_entry(self, id: Str) -> Entry? {
 }
 
 pub fn Phrasebook.put_language(edit self, id: Key, take language: Language) {
+  claim @languages.differs_only_at(old @languages, id)
+  claim if succeeds { @languages.row(id) == language }
   claim if (old self).has_complete_fallbacks() { @has_complete_fallbacks() }
 
   if not @languages.has(id) and @languages.size() >= max_languages {

@@ -21,6 +21,17 @@ pub data MessageView is Json {
 
 // Returns none unless there's such a message, and the reader may see it.
 pub fn message(state: State, reader: Reader, id: Str) -> MessageView? {
+  claim if result is some(view) {
+    state.messages.row(id) is some(sent)
+      and access.may_hear(state, reader.id, sent)
+      and not retired.is_retired(state.retired, sent.phrase)
+      and any rendered: Rendered {
+        render.is_faithful(state.book, sent.phrase, rendered)
+          and view.text == rendered.text()
+          and view.language == rendered.language
+      }
+  }
+
   found = try access.message(state, reader, id)
   author = try state.children.get(found.author)
   addressee = try state.children.get(messages.addressee(found.author, found.thread, reader.id))
@@ -47,11 +58,24 @@ pub fn open_message(state: State, reader: Reader, id: Str) -> Message {
 
 // Returns none if it can't be shown any longer.
 pub fn nickname(state: State, reader: Reader, child: Child) -> Text? {
+  claim if result is some(text) {
+    not retired.is_retired(state.retired, child.profile.nickname) and any rendered: Rendered {
+      render.is_faithful(state.book, child.profile.nickname, rendered) and text == rendered.text()
+    }
+  }
+
   show(state, child.profile.nickname, reader.profile.languages, 0)?.text()
 }
 
 // Returns none if the phrase has a retired combination or a withdrawn entry.
 pub fn show(state: State, phrase: Phrase, languages: Languages, years_older: Int) -> Rendered? {
+  claim result
+    == if retired.is_retired(state.retired, phrase) {
+      none
+    } else {
+      render.render(state.book, phrase, languages, years_older)
+    }
+
   if retired.hides(state.retired, phrase) { return none }
   render.render(state.book, phrase, languages, years_older)
 }

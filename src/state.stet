@@ -49,6 +49,17 @@ pub fn State.end_friendship(edit self, one: Str, other: Str) {
   @approvals.remove((other, one))
 }
 
+// Each child's fallback language can say every approved entry.
+spec fn State.can_always_fall_back(self) -> Bool {
+  @book.has_complete_fallbacks() and every id: Text {
+    if @children.row(id) is some(child) {
+      @book.languages.row(child.profile.languages.fallback)?.is_fallback == true
+    }
+  }
+}
+
+pub proof fn new_state_can_fall_back() { claim State {}.can_always_fall_back() }
+
 // Deletes a batch of a removed member's rows, and returns whether there may be more. The library
 // calls it as that member.
 pub fn State.remove_rows(edit self, edit tx: Tx, _member_id: Str) -> Bool {
@@ -57,7 +68,8 @@ pub fn State.remove_rows(edit self, edit tx: Tx, _member_id: Str) -> Bool {
   _ = @duties.remove_range(:under(tx.user_id))
   _ = @approvals.remove_range(:under(tx.user_id))
   approvals = @approvals.remove_range_by(it => it.friend, :exactly(tx.user_id), limit: 1000)
-  sent = @messages.remove_range_by(it => it.sent, :under(tx.user_id), limit: 1000)
+  sent = @messages.all_by(it => it.sent).under(tx.user_id).limit(1000).keys()
+  for id in sent { @messages.remove(id) }
   not approvals.is_empty() or not sent.is_empty()
 }
 
@@ -72,41 +84,50 @@ pub State is saved_state.Stored {
       tx.role >= admin_role or (appointed is none and member_id == tx.user_id)
     })
 
-    tx.guard_rule("only an admin appoints staff or dismisses others", by_admin)
+    kept_by_admin = tx.keeps_rule("only an admin appoints staff or dismisses others", by_admin)
+    proved require kept_by_admin
 
     by_editor = before.has_duty(tx.user_id, :editor) or book.is_same_as(before.book)
-    tx.guard_rule("only an editor changes the phrasebook", by_editor)
+    kept_by_editor = tx.keeps_rule("only an editor changes the phrasebook", by_editor)
+    proved require kept_by_editor
 
     by_moderator =
       combinations.all_changes(before.retired, (_, _, _) => before.has_duty(tx.user_id, :moderator))
-    tx.guard_rule("only a moderator retires a combination or brings one back", by_moderator)
+    kept_by_moderator =
+      tx.keeps_rule("only a moderator retires a combination or brings one back", by_moderator)
+    proved require kept_by_moderator
 
     by_guardian = children.all_changes(before.children, (_, was, now) => {
       (was is none or was?.guardian == tx.user_id) and (now is none or now?.guardian == tx.user_id)
     })
 
-    tx.guard_rule("only a child's guardian changes their profile", by_guardian)
+    kept_by_guardian = tx.keeps_rule("only a child's guardian changes their profile", by_guardian)
+    proved require kept_by_guardian
 
     own_approval = approvals.all_changes(before.approvals, ((child_id, _), _, now) => {
       now is none or children.get(child_id)?.guardian == tx.user_id
     })
 
-    tx.guard_rule("only a child's guardian approves their friends", own_approval)
+    kept_own_approval =
+      tx.keeps_rule("only a child's guardian approves their friends", own_approval)
+    proved require kept_own_approval
 
     by_author = messages.all_changes(before.messages, (_, was, now) => {
       (was is none or now is none) and (was else now)?.author == tx.user_id
     })
 
-    tx.guard_rule("only its author sends or removes a message, and nobody edits one", by_author)
+    kept_by_author =
+      tx.keeps_rule("only its author sends or removes a message, and nobody edits one", by_author)
+    proved require kept_by_author
 
     keeps_fallbacks = book.languages.all_changes(before.book.languages, (id, _, language) => {
       language?.is_fallback == true or children.count_by(it => it.fallback, id) == 0
     })
 
-    tx.guard_rule(
-      "a child's fallback stays one",
-      keeps_fallbacks,
-      message: "Some children have that language as their fallback.",
-    )
+    tx.guard_rule("a child's fallback stays one", keeps_fallbacks)
+
+    if not tx.skips_proof {
+      proved require if before.can_always_fall_back() { after.can_always_fall_back() }
+    }
   }
 }

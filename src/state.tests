@@ -12,6 +12,7 @@ fn is_allowed(user_id: Str, make_edit: fn(edit State), role: Int = 0) -> Bool {
   before = sample_state()
   var after = copy before, tx = saved_state.fake_tx(user_id, Moment.epoch(), role)
   make_edit(edit after)
+  tx.skip_proof()
   saved_state.run_rules(before, after, edit tx)
   tx.broken_rule is none
 }
@@ -94,4 +95,19 @@ test "all of a removed child's rows are deleted, and nobody else's are" {
   state.messages.put("kept", message_by("adele", "cat"))
   while state.remove_rows(edit tx, "ade") {}
   expect state.approvals.all().keys() == [("bo", "chi")] and state.messages.all().keys() == ["kept"]
+}
+
+test "a child's fallback stays one" {
+  english = Language {
+    name: "English",
+    numbers: [],
+    respect: :nobody,
+    is_fallback: each(true, false),
+  }
+
+  allowed = is_allowed("eve", state => state.book.put_language("en", english) catch _ {
+    panic("it was refused")
+  })
+
+  expect allowed == english.is_fallback
 }
