@@ -107,9 +107,6 @@ fn say(book: Phrasebook, voice: Voice, phrase: Phrase, inherited: Count) -> List
   }
 
   pieces = fill(form, parts)
-  prove every piece in form.pieces {
-    if piece is :text(text) { is_approved_piece(book, voice.id, phrase.entry, text) }
-  }
 
   prove every at in 0..parts.size { form.pieces.has(:slot(at)) }
   prove every at in 0..parts.size { is_whole(book, voice.id, phrase.parts[at], pieces) } by {

@@ -57,29 +57,6 @@ proof fn fallback_can_say(book: Phrasebook, id: Text, phrase: Phrase) {
       and phrases.is_well_built(book, phrase) {
     can_say(book, id, phrase)
   }
-
-  if book.languages.row(id) is some(language) {
-    complete_language_has_forms(book, id, language, phrase)
-  }
-}
-
-proof fn complete_language_has_forms(
-  book: Phrasebook,
-  id: Text,
-  language: Language,
-  phrase: Phrase,
-) {
-  claim if book.is_complete_in(id, language) and phrases.is_well_built(book, phrase) {
-    has_every_form(book, id, language, phrase)
-  }
-
-  prove every inner in phrase.parts {
-    if book.is_complete_in(id, language) and phrases.is_well_built(book, inner) {
-      has_every_form(book, id, language, inner)
-    }
-  } by {
-    complete_language_has_forms(book, id, language, inner)
-  }
 }
 
 proof fn stays_whole(

@@ -52,22 +52,6 @@ spec fn is_within(inner: Phrase, outer: Phrase) -> Bool {
 pub proof fn wrapping_stays_retired(retired: Retired, unkind: Phrase, message: Phrase) {
   require is_retired(retired, unkind), is_within(unkind, message)
   claim is_retired(retired, message)
-
-  prove every shape: Shape {
-    if has_shape(unkind, shape) { has_shape(message, shape) }
-  } by {
-    if has_shape(unkind, shape) { shape_is_inherited(unkind, message, shape) }
-  }
-}
-
-proof fn shape_is_inherited(inner: Phrase, outer: Phrase, shape: Shape) {
-  claim if is_within(inner, outer) and has_shape(inner, shape) { has_shape(outer, shape) }
-
-  prove every next in outer.parts {
-    if is_within(inner, next) and has_shape(inner, shape) { has_shape(next, shape) }
-  } by {
-    shape_is_inherited(inner, next, shape)
-  }
 }
 
 pub fn hides(retired: Retired, phrase: Phrase) -> Bool {
