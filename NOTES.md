@@ -21,3 +21,25 @@
 5. A message is accepted only if it's well built and fits the conversation.
 6. Only editors change the tables, and only moderators retire a combination or bring it back.
 7. A message or a decision that the service has confirmed isn't lost.
+
+## Other rules that a user would notice
+- Ids, kinds and error messages are for the app, which mustn't show them to a child.
+- Text is shown exactly as editors wrote it, so nothing is capitalized.
+- Numbers are entries like any other word, so a child can't type digits.
+- In a post, "you" is whoever reads it. In a reply, it's the child who is answered, unless that's the
+  reply's own author. Ages are compared by year of birth.
+- An entry's kind, slots and count never change, and it's never deleted. Make another instead.
+- Messages are rendered as they're read, so a changed wording changes old messages too.
+- A hidden message is left out with no placeholder, even for its author, and can't be answered. A
+  hidden post takes its conversation with it. A hidden nickname is left out, and the child's messages
+  still show.
+- Retiring a single word is allowed, and hides it everywhere.
+- A new friend can read earlier posts. When a friendship ends, both approvals go, and neither child
+  can read the other's messages.
+- A child sees a reply only if its author, the child it answers and the post's author are each their
+  friend or themselves.
+- Guardians swap their children's ids outside the service. One learns the other child's nickname and
+  guardian's name only after that guardian has approved.
+- A language can't stop being a fallback while a child has it as theirs.
+- Removing a child deletes what they sent. Others' replies to them are kept, but no child sees those.
+- A draft can reach a slot that has no choices, as when it's too long, and the child has to go back.
