@@ -1,8 +1,8 @@
 // A chat service in which children build messages from approved phrases, and each reads them in
 // their own language. NOTES.md has the rules that must always hold, and these keep them:
 // - render.stet builds text only from approved wordings, whole and in one language.
-// - reading.stet is the way to a child's screen. It asks retired.stet what's hidden, access.stet who
-//   may hear whom, and phrases.stet what may be said.
+// - reading.stet is the way to a child's screen. It asks retired.stet what's hidden, access.stet
+//   who may hear whom, and phrases.stet what may be said.
 // - `State.rules` in state.stet says who may change each table.
 
 import cores
