@@ -4,6 +4,7 @@ import tasks
 import server/access_test { Customer }
 import server/request_search
 import server/scenarios { Reply, anonymous, becomes_true, power_loss, start, wait }
+import server/two_worlds
 import ./scenes {
   Fan, add_child, add_fan, admin_settings, befriend, hire, log_in, new_child, open_small_studio,
   open_studio, phrase_json, profile, retire, sign_up, texts_in,
@@ -488,4 +489,69 @@ test "each route keeps families apart" with scenarios {
 test "no sequence of requests breaks a rule" (seed: request_search.Seed) with scenarios {
   set_time_limit(5m)
   request_search.run(with_studio, seed, set_up_family)
+}
+
+// `two_worlds` can't make up a body for these routes.
+fn try_other_writes(fan: Fan) {
+  for client in [fan.app, fan.guardian] {
+    _ = retire(client, "you-are(pig)")
+    _ = client.put("/children/{fan.id}/profile", profile("en", 2018))
+  }
+}
+
+// Bisi is a stranger to Chi, but they share a friend, and answer the same post. Chi sends more
+// afterward, in case ids or cursors count what Bisi sent.
+test "a child and their guardian can't tell what a stranger has sent" with scenarios {
+  set_time_limit(5m)
+  two_worlds.run(with_studio, worlds => {
+    (ade, bisi, chi) = (add_fan("ade"), add_fan("bisi"), add_fan("chi"))
+    for friend in [bisi, chi] { befriend(ade, friend) }
+    bisi.approve(chi)
+    post = ade.post("you-are(lion)").text_at("id")
+    _ = chi.reply(post, "you-are(lion)")
+    secret = worlds.secretly(owner: bisi.app, outsiders: [chi.app, chi.guardian], () => {
+      _ = bisi.post("you-are(pig)")
+      bisi.reply(post, "you-are(pig)")
+    })
+
+    // Here, a `next` could only be for one of the stranger's messages.
+    lists = ["/posts/{post}/replies?limit=1", "/feed?limit=1"]
+    for list in lists { expect not chi.app.get(list).contains("next") }
+
+    // A phrase that fits is refused just as one that doesn't.
+    id = secret.text_at("id")
+    for text in ["you-are(lion)", "lion"] { expect chi.reply(id, text).status() == 404 }
+    expect chi.app.post("/messages/{id}/choices", `{}`).status() == 404
+
+    _ = chi.reply(post, "you-are(pig)")
+    _ = chi.post("you-are(pig)")
+    for list in lists {
+      worlds.also_get(["{list}&from={chi.app.get(list).text_at("next")}", "{list}&from={id}"])
+    }
+
+    try_other_writes(chi)
+  })
+}
+
+// Bo's guardian has ended the friendship, and Ade's has asked again. They still share a friend.
+test "a family can't tell who a child is unless that child's guardian approves" with scenarios {
+  set_time_limit(5m)
+  two_worlds.run(with_studio, worlds => {
+    (ade, bo, chi) = (add_fan("ade"), add_fan("bo"), add_fan("chi"))
+    for (one, other) in [(ade, bo), (ade, chi), (bo, chi)] { befriend(one, other) }
+    _ = bo.reply(chi.post("you-are(lion)").text_at("id"), "you-are(lion)")
+    expect bo.guardian.delete("/children/{bo.id}/friends/{ade.id}").status() == 204
+    ade.approve(bo)
+
+    path = "/children/{bo.id}/profile"
+    _ = worlds.secretly_either(
+      owner: bo.guardian,
+      outsiders: [ade.app, ade.guardian],
+      () => bo.guardian.put(path, profile("en", 2012, "brave(pig)")),
+      () => bo.guardian.put(path, profile("en", 2020, "brave(lion)")),
+    )
+
+    worlds.also_get(["friends", "requests"].map(list => "/children/{ade.id}/{list}?limit=1"))
+    try_other_writes(ade)
+  })
 }
