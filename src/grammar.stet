@@ -39,12 +39,31 @@ fn NumberRule.covers(self, count: Count) -> Bool {
 }
 
 // The first rule that covers the count decides.
+pub spec fn number_for(language: Language, count: Count) -> NumberForm {
+  deciding = language.numbers.first_where(rule => match rule.modulo {
+    none => rule.from <= count <= rule.to
+    some(modulus) => rule.from <= count % modulus <= rule.to
+  })
+
+  if deciding is some(rule) { rule.form } else { :other }
+}
+
+pub spec fn address_for(language: Language, years_older: Int) -> Address {
+  is_owed_respect = language.respect is :everybody
+    or (language.respect is :older_by(years) and years_older >= years)
+  if is_owed_respect { :respectful } else { :familiar }
+}
+
 pub fn Language.number_form(self, count: Count) -> NumberForm {
+  claim result == number_for(self, count)
+
   @numbers.first_where(rule => rule.covers(count))?.form else :other
 }
 
 // `years_older` is by how much the one who is addressed is older than the speaker.
 pub fn Language.address(self, years_older: Int) -> Address {
+  claim result == address_for(self, years_older)
+
   match @respect {
     :nobody => :familiar
     :everybody => :respectful

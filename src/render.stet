@@ -25,6 +25,9 @@ pub fn render(
   languages: Languages,
   years_older: Int,
 ) -> Rendered? {
+  claim is_reading(book, phrase, languages, years_older, result)
+
+  // Whatever the rules of grammar are, no word is made up or lost, and the fallback always works.
   claim if result is some(rendered) {
     is_faithful(book, phrase, rendered)
       and (rendered.language == languages.own or rendered.language == languages.fallback)
@@ -42,12 +45,14 @@ pub fn render(
     else render_in(book, phrase, languages.fallback, years_older)
 }
 
-fn render_in(book: Phrasebook, phrase: Phrase, language: Str, years_older: Int) -> Rendered? {
+fn render_in(book: Phrasebook, phrase: Phrase, language: Key, years_older: Int) -> Rendered? {
   claim if result is some(rendered) {
     rendered.language == language and is_faithful(book, phrase, rendered)
   }
 
   claim if can_say(book, language, phrase) { result is not none }
+  claim (result is not none) == can_say_to(book, language, years_older, phrase)
+  claim if result is some(rendered) { is_said_in(book, language, years_older, phrase, rendered) }
 
   voice = try voice_of(book, language, years_older)
   Rendered { language, pieces: try say(book, voice, phrase, 1) }
@@ -56,18 +61,20 @@ fn render_in(book: Phrasebook, phrase: Phrase, language: Str, years_older: Int) 
 // One entry with its slots left empty, as it's offered for a child to choose.
 pub type Label { pub readonly language: Text, pub readonly pieces: List<Piece> }
 
-pub fn label(book: Phrasebook, id: Str, languages: Languages, years_older: Int) -> Label? {
+pub fn label(book: Phrasebook, id: Key, languages: Languages, years_older: Int) -> Label? {
   claim if result is some(found) {
     every piece in found.pieces {
       if piece is :text(text) { is_approved_piece(book, found.language, id, text) }
     }
   }
 
+  claim is_label(book, id, languages, years_older, result)
+
   label_in(book, id, languages.own, years_older)
     else label_in(book, id, languages.fallback, years_older)
 }
 
-fn label_in(book: Phrasebook, id: Str, language: Str, years_older: Int) -> Label? {
+fn label_in(book: Phrasebook, id: Key, language: Key, years_older: Int) -> Label? {
   entry = try book.approved_entry(id)
   voice = try voice_of(book, language, years_older)
   Label { language, pieces: (try form_for(book, voice, id, entry, entry.count else 1)).pieces }
@@ -90,6 +97,9 @@ fn say(book: Phrasebook, voice: Voice, phrase: Phrase, inherited: Count) -> List
     result is not none
   }
 
+  claim (result is not none) == has_right_forms(book, voice, phrase, inherited)
+  claim if result is some(pieces) { pieces == words(book, voice, phrase, inherited) }
+
   entry = try book.approved_entry(phrase.entry)
   if phrase.parts.size != entry.slots.size { return none }
   count = count_of(book, phrase) else inherited
@@ -98,6 +108,16 @@ fn say(book: Phrasebook, voice: Voice, phrase: Phrase, inherited: Count) -> List
   var parts = List<List<Text>>()
   for at, inner in phrase.parts {
     invariant parts.size == at
+    invariant every done in 0..at {
+      has_right_forms(
+        book,
+        voice,
+        phrase.parts[done],
+        count_for_part(book, phrase, done, inherited),
+      )
+    }
+
+    invariant parts == words_of_parts(book, voice, phrase, inherited, at)
     invariant every done in 0..at { is_whole(book, voice.id, phrase.parts[done], parts[done]) }
     invariant every said in parts {
       every text in said { is_approved_text(book, voice.id, text) }
@@ -107,6 +127,8 @@ fn say(book: Phrasebook, voice: Voice, phrase: Phrase, inherited: Count) -> List
   }
 
   pieces = fill(form, parts)
+  prove right_form(book, voice, phrase.entry, count) == form
+  prove pieces == filled(form, words_of_parts(book, voice, phrase, inherited, phrase.parts.size))
 
   prove every at in 0..parts.size { form.pieces.has(:slot(at)) }
   prove every at in 0..parts.size { is_whole(book, voice.id, phrase.parts[at], pieces) } by {
@@ -118,6 +140,7 @@ fn say(book: Phrasebook, voice: Voice, phrase: Phrase, inherited: Count) -> List
 
 fn fill(form: Form, parts: [List<Text>]) -> List<Text> {
   claim has_text_of(result, form)
+  claim result == filled(form, parts)
   claim every piece in form.pieces {
     if piece is :slot(at) {
       at < parts.size and every text in parts[at] { result.has(text) }
@@ -140,7 +163,11 @@ fn fill(form: Form, parts: [List<Text>]) -> List<Text> {
   pieces
 }
 
-fn form_for(book: Phrasebook, voice: Voice, id: Str, entry: Entry, count: Count) -> Form? {
+fn form_for(book: Phrasebook, voice: Voice, id: Key, entry: Entry, count: Count) -> Form? {
+  claim if book.approvals.row(id) is not none and book.entries.row(id) is not none {
+    result == right_form(book, voice, id, count)
+  }
+
   wording = try book.wordings.get((id, voice.id))
   if wording.slot_count != entry.slots.size { panic("a wording is parsed with its entry's slots") }
   number = voice.language.number_form(count)
@@ -150,6 +177,8 @@ fn form_for(book: Phrasebook, voice: Voice, id: Str, entry: Entry, count: Count)
 
 // The count of the phrase's entry, or else that of the first agreeing part that has one.
 fn count_of(book: Phrasebook, phrase: Phrase) -> Count? {
+  claim result == own_count(book, phrase)
+
   entry = try book.entries.get(phrase.entry)
   if entry.count is not none { return entry.count }
   for at, inner in phrase.parts {
