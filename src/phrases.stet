@@ -35,6 +35,36 @@ pub spec fn is_well_built(book: Phrasebook, phrase: Phrase) -> Bool {
     }
 }
 
+// The same for a draft, which is filled from left to right and may stop at any slot.
+pub spec fn is_well_begun(book: Phrasebook, phrase: Phrase) -> Bool {
+  book.approvals.row(phrase.entry) is not none
+    and book.entries.row(phrase.entry) is some(entry)
+    and phrase.parts.size <= entry.slots.size
+    and every at in 0..phrase.parts.size {
+      begins_with_kind(book, phrase.parts[at], entry.slots[at].kinds)
+        and if at == phrase.parts.size - 1 {
+          is_well_begun(book, phrase.parts[at])
+        } else {
+          is_well_built(book, phrase.parts[at])
+        }
+    }
+}
+
+// These are README.md's limits, written out so that a change to the code's is noticed.
+pub spec fn is_short(phrase: Phrase) -> Bool { size_of(phrase) <= 40 and is_no_deeper(phrase, 8) }
+
+spec fn size_of(phrase: Phrase) -> Int { 1 + phrase.parts.sum(inner => size_of(inner)) }
+
+spec fn is_no_deeper(phrase: Phrase, levels: Int) -> Bool {
+  levels >= 1 and every inner in phrase.parts { is_no_deeper(inner, levels - 1) }
+}
+
+pub spec fn is_acceptable(book: Phrasebook, phrase: Phrase, place: Place, is_draft: Bool) -> Bool {
+  is_short(phrase)
+    and belongs(book, phrase, place)
+    and if is_draft { is_well_begun(book, phrase) } else { is_well_built(book, phrase) }
+}
+
 pub spec fn belongs(book: Phrasebook, phrase: Phrase, place: Place) -> Bool {
   book.entries.row(phrase.entry) is some(entry) and match place {
     :post => entry.opens
@@ -54,9 +84,7 @@ spec fn has_kind(book: Phrasebook, phrase: Phrase, kinds: [Key]) -> Bool {
 
 // Returns none if the phrase is well built and fits that place. A draft may stop early.
 pub fn fault_in(book: Phrasebook, phrase: Phrase, place: Place, is_draft: Bool = false) -> Fault? {
-  claim if not is_draft and result != :too_long {
-    (result is none) == (is_well_built(book, phrase) and belongs(book, phrase, place))
-  }
+  claim (result is none) == is_acceptable(book, phrase, place, is_draft)
 
   if phrase.depth() > deepest or phrase.entry_count() > max_entries { return :too_long }
   if fault_in_parts(book, phrase, is_draft) is some(fault) { return fault }
@@ -66,6 +94,7 @@ pub fn fault_in(book: Phrasebook, phrase: Phrase, place: Place, is_draft: Bool =
 
 fn fault_in_parts(book: Phrasebook, phrase: Phrase, is_draft: Bool) -> Fault? {
   claim if not is_draft { (result is none) == is_well_built(book, phrase) }
+  claim if is_draft { (result is none) == is_well_begun(book, phrase) }
 
   entry = book.approved_entry(phrase.entry) else return :unknown_entry
   missing = entry.slots.size - phrase.parts.size
@@ -98,6 +127,25 @@ fn is_of_kind(book: Phrasebook, phrase: Phrase, kinds: [Key]) -> Bool {
   book.entries.get(phrase.entry) is some(entry) and kinds.has(entry.kind)
 }
 
-fn Phrase.entry_count(self) -> Int { 1 + @parts.sum(inner => inner.entry_count()) }
+fn Phrase.entry_count(self) -> Int {
+  claim result == size_of(self)
 
-fn Phrase.depth(self) -> Int { 1 + (@parts.map(inner => inner.depth()).max() else 0) }
+  1 + @parts.sum(inner => inner.entry_count())
+}
+
+fn Phrase.depth(self) -> Int {
+  claim result >= 1 and every levels: Int { is_no_deeper(self, levels) == (result <= levels) }
+
+  var deepest_part = 0
+  for at, inner in @parts {
+    invariant deepest_part >= 0
+    invariant every levels: Int {
+      (levels >= 1 and every done in 0..at { is_no_deeper(@parts[done], levels - 1) })
+        == (deepest_part < levels)
+    }
+
+    deepest_part = max(deepest_part, inner.depth())
+  }
+
+  1 + deepest_part
+}

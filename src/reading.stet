@@ -80,12 +80,21 @@ pub fn show(state: State, phrase: Phrase, languages: Languages, years_older: Int
   render.render(state.book, phrase, languages, years_older)
 }
 
+pub spec fn is_usable(state: State, phrase: Phrase, place: Place, is_draft: Bool) -> Bool {
+  phrases.is_acceptable(state.book, phrase, place, is_draft)
+    and not retired.is_retired(state.retired, phrase)
+}
+
 // Returns none if a child may use the phrase in that place.
 pub fn fault_in(state: State, phrase: Phrase, place: Place, is_draft: Bool) -> Fault? {
+  claim (result is none) == is_usable(state, phrase, place, is_draft)
+
   if phrases.fault_in(state.book, phrase, place, is_draft) is some(fault) { return fault }
   if retired.hides(state.retired, phrase) { :retired } else { none }
 }
 
 pub fn check_usable(state: State, phrase: Phrase, place: Place, is_draft: Bool = false) {
+  claim succeeds == is_usable(state, phrase, place, is_draft)
+
   if fault_in(state, phrase, place, is_draft) is some(fault) { fail fault.error() }
 }
