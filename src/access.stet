@@ -33,7 +33,14 @@ pub fn ward(state: State, guardian: Str, child_id: Str) -> Child {
 // The child for whom something is read or written.
 pub check Reader { pub readonly id: Text, pub readonly profile: Profile }
 
+pub spec fn is_current(state: State, child: Reader) -> Bool {
+  state.children.row(child.id)?.profile == child.profile
+}
+
 pub fn reader(state: State, member_id: Str) -> Reader {
+  claim succeeds == (state.children.row(member_id) is not none)
+  claim if succeeds { result.id == member_id and is_current(state, result) }
+
   child = state.children.get(member_id)
     else fail error.forbidden("only a child's account can do that", code: "not_allowed")
   Reader { id: member_id, profile: child.profile }
@@ -46,7 +53,9 @@ pub fn reader_for_ward(state: State, guardian: Str, child_id: Str) -> Reader {
 
 spec fn both_approve(state: State, one: Text, other: Text) -> Bool {
   one == other
-    or (state.approvals.row((one, other)) is not none
+    or (state.children.row(one) is not none
+      and state.children.row(other) is not none
+      and state.approvals.row((one, other)) is not none
       and state.approvals.row((other, one)) is not none)
 }
 
@@ -63,6 +72,10 @@ pub spec fn may_hear(state: State, child_id: Text, sent: Message) -> Bool {
 pub fn message(state: State, viewer: Reader, id: Str) -> Message? {
   claim if result is some(found) {
     state.messages.row(id) == found and may_hear(state, viewer.id, found)
+  }
+
+  claim if state.messages.row(id) is some(sent) and may_hear(state, viewer.id, sent) {
+    result is not none
   }
 
   found = try state.messages.get(id)

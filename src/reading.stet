@@ -1,4 +1,6 @@
 // What a child may read and say. Each phrase that one is shown comes through `show`.
+part reading_terms
+
 import error
 import json { Json }
 import ./access { Reader }
@@ -21,6 +23,22 @@ pub data MessageView is Json {
 
 // Returns none unless there's such a message, and the reader may see it.
 pub fn message(state: State, reader: Reader, id: Str) -> MessageView? {
+  claim (result is not none) == is_shown(state, reader.id, reader.profile.languages, id)
+  claim if result is some(view) {
+    view.id == id and is_view_for(state, reader.id, reader.profile.languages, view)
+  }
+
+  // A friend's message isn't lost for want of a translation.
+  claim if state.can_always_fall_back()
+      and access.is_current(state, reader)
+      and state.messages.row(id) is some(sent)
+      and access.may_hear(state, reader.id, sent)
+      and phrases.is_well_built(state.book, sent.phrase)
+      and not retired.is_retired(state.retired, sent.phrase) {
+    result is not none
+  }
+
+  // Nothing is shown that's a stranger's, retired or made up.
   claim if result is some(view) {
     state.messages.row(id) is some(sent)
       and access.may_hear(state, reader.id, sent)
@@ -50,6 +68,9 @@ pub fn message(state: State, reader: Reader, id: Str) -> MessageView? {
 
 // Fails with 404 unless the reader is shown both the message and the post that it's under.
 pub fn open_message(state: State, reader: Reader, id: Str) -> Message {
+  claim succeeds == may_open(state, reader.id, reader.profile.languages, id)
+  claim if succeeds { state.messages.row(id) == result }
+
   found = error.found(access.message(state, reader, id))
   _ = error.found(message(state, reader, id))
   if found.thread is some(thread) { _ = error.found(message(state, reader, thread.post.id)) }
@@ -58,6 +79,7 @@ pub fn open_message(state: State, reader: Reader, id: Str) -> Message {
 
 // Returns none if it can't be shown any longer.
 pub fn nickname(state: State, reader: Reader, child: Child) -> Text? {
+  claim is_shown_as(state, child.profile.nickname, reader.profile.languages, 0, result)
   claim if result is some(text) {
     not retired.is_retired(state.retired, child.profile.nickname) and any rendered: Rendered {
       render.is_faithful(state.book, child.profile.nickname, rendered) and text == rendered.text()
@@ -78,11 +100,6 @@ pub fn show(state: State, phrase: Phrase, languages: Languages, years_older: Int
 
   if retired.hides(state.retired, phrase) { return none }
   render.render(state.book, phrase, languages, years_older)
-}
-
-pub spec fn is_usable(state: State, phrase: Phrase, place: Place, is_draft: Bool) -> Bool {
-  phrases.is_acceptable(state.book, phrase, place, is_draft)
-    and not retired.is_retired(state.retired, phrase)
 }
 
 // Returns none if a child may use the phrase in that place.

@@ -1,25 +1,46 @@
 // The terms that render's claims use, and their lemmas. None of this is built.
 part of render
 
-// It's in the reader's own language if that can say all of the phrase, or else in their fallback if
-// that can, and is otherwise none. It has exactly that language's words for the phrase.
-pub spec fn is_reading(
+// The reader's own language if that can say all of the phrase, or else their fallback if that can.
+pub spec fn language_for(
+  book: Phrasebook,
+  phrase: Phrase,
+  languages: Languages,
+  years_older: Int,
+) -> Key? {
+  if can_say_to(book, languages.own, years_older, phrase) { return languages.own }
+  if can_say_to(book, languages.fallback, years_older, phrase) { return languages.fallback }
+  none
+}
+
+// It has exactly that language's words for the phrase, and is none if there's no such language.
+spec fn is_reading(
   book: Phrasebook,
   phrase: Phrase,
   languages: Languages,
   years_older: Int,
   rendered: Rendered?,
 ) -> Bool {
-  if can_say_to(book, languages.own, years_older, phrase) {
-    rendered is some(found) and is_said_in(book, languages.own, years_older, phrase, found)
-  } else if can_say_to(book, languages.fallback, years_older, phrase) {
-    rendered is some(found) and is_said_in(book, languages.fallback, years_older, phrase, found)
-  } else {
-    rendered is none
+  match language_for(book, phrase, languages, years_older) {
+    none => rendered is none
+    some(id) => rendered is some(found) and is_said_in(book, id, years_older, phrase, found)
   }
 }
 
-pub spec fn can_say_to(book: Phrasebook, id: Key, years_older: Int, phrase: Phrase) -> Bool {
+// The same words, joined with nothing between them.
+pub spec fn is_text_of(
+  book: Phrasebook,
+  phrase: Phrase,
+  languages: Languages,
+  years_older: Int,
+  text: Text,
+) -> Bool {
+  language_for(book, phrase, languages, years_older) is some(id)
+    and book.languages.row(id) is some(language)
+    and text == words(book, Voice { id, language, years_older }, phrase, 1).join("")
+}
+
+spec fn can_say_to(book: Phrasebook, id: Key, years_older: Int, phrase: Phrase) -> Bool {
   book.languages.row(id) is some(language)
     and has_right_forms(book, Voice { id, language, years_older }, phrase, 1)
 }

@@ -50,7 +50,7 @@ pub fn State.end_friendship(edit self, one: Str, other: Str) {
 }
 
 // Each child's fallback language can say every approved entry.
-spec fn State.can_always_fall_back(self) -> Bool {
+pub spec fn State.can_always_fall_back(self) -> Bool {
   @book.has_complete_fallbacks() and every id: Text {
     if @children.row(id) is some(child) {
       @book.languages.row(child.profile.languages.fallback)?.is_fallback == true

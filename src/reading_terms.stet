@@ -1,0 +1,73 @@
+// The terms that reading's claims use. None of this is built.
+part of reading
+
+pub spec fn is_usable(state: State, phrase: Phrase, place: Place, is_draft: Bool) -> Bool {
+  phrases.is_acceptable(state.book, phrase, place, is_draft)
+    and not retired.is_retired(state.retired, phrase)
+}
+
+// The message is from the child's circle, isn't retired, and one of their languages can say it.
+pub spec fn is_shown(state: State, child_id: Text, languages: Languages, id: Text) -> Bool {
+  state.messages.row(id) is some(sent)
+    and access.may_hear(state, child_id, sent)
+    and years_older_in(state, sent, child_id) is some(years_older)
+    and is_readable(state, sent.phrase, languages, years_older)
+}
+
+// The child is shown the message, and the post that it's under.
+pub spec fn may_open(state: State, child_id: Text, languages: Languages, id: Text) -> Bool {
+  is_shown(state, child_id, languages, id)
+    and if state.messages.row(id)?.thread is some(thread) {
+      is_shown(state, child_id, languages, thread.post.id)
+    }
+}
+
+// The view is of a message that the child is shown, and each of its fields is right for them.
+pub spec fn is_view_for(
+  state: State,
+  child_id: Text,
+  languages: Languages,
+  view: MessageView,
+) -> Bool {
+  is_shown(state, child_id, languages, view.id)
+    and state.messages.row(view.id) is some(sent)
+    and view.author == sent.author
+    and view.sent_at == sent.sent_at
+    and view.reply_to == sent.thread?.parent.id
+    and state.children.row(sent.author) is some(author)
+    and is_shown_as(state, author.profile.nickname, languages, 0, view.nickname)
+    and years_older_in(state, sent, child_id) is some(years_older)
+    and render.is_text_of(state.book, sent.phrase, languages, years_older, view.text)
+    and view.language == render.language_for(state.book, sent.phrase, languages, years_older)
+}
+
+// The phrase's text, or none if it's hidden.
+pub spec fn is_shown_as(
+  state: State,
+  phrase: Phrase,
+  languages: Languages,
+  years_older: Int,
+  shown: Text?,
+) -> Bool {
+  (shown is not none) == is_readable(state, phrase, languages, years_older)
+    and if shown is some(text) {
+      render.is_text_of(state.book, phrase, languages, years_older, text)
+    }
+}
+
+spec fn is_readable(state: State, phrase: Phrase, languages: Languages, years_older: Int) -> Bool {
+  not retired.is_retired(state.retired, phrase)
+    and render.language_for(state.book, phrase, languages, years_older) is not none
+}
+
+// By how much "you" is older than the author. In a reply to another child that's them, and
+// otherwise it's the reader.
+spec fn years_older_in(state: State, sent: Message, reader_id: Text) -> Int? {
+  author = state.children.row(sent.author) else return none
+  addressed = match sent.thread {
+    some(thread) if thread.parent.author != sent.author => state.children.row(thread.parent.author)
+    else => state.children.row(reader_id)
+  }
+
+  if addressed is some(you) { author.profile.born - you.profile.born } else { none }
+}
