@@ -8,8 +8,9 @@ import ./access
 import ./messages { Message }
 import ./paging { Paging }
 import ./phrases { Phrase }
-import ./reading { MessageView }
+import ./reading
 import ./state { database, State }
+import ./timeline { MessagePage }
 
 const max_daily_messages = 500
 
@@ -57,47 +58,13 @@ fn send(edit state: State, edit tx: Tx, take message: Message) -> Response {
   Created(Sent { id }).respond()
 }
 
-data MessagePage is Json { messages: List<MessageView>, next: Text? }
-
-// The posts of the reader and their friends, newest first. Hidden posts leave a page short.
 fn feed(caller: SignedIn<Text>, request: Request, paging: Paging) -> MessagePage {
-  database.read(request, state => {
-    reader = access.reader(state, caller.id)
-    newest = newest_posts(state, state.friends_of(reader.id) + [copy reader.id], paging)
-    ids = newest.first_items(paging.limit)
-    MessagePage {
-      messages: ids.filter_map(id => reading.message(state, reader, id)),
-      next: if newest.size > ids.size { ids.last() } else { none },
-    }
-  })
+  database.read(request, state => timeline.feed(state, access.reader(state, caller.id), paging))
 }
 
-// Takes one more than a page from each author, which shows whether there's another page.
-fn newest_posts(state: State, authors: [Text], paging: Paging) -> List<Text> {
-  var ids = List<Text>()
-  for author in authors {
-    var posts = state.messages.all_with_key(it => it.posted_by, author)
-    if not paging.from.is_empty() { posts = posts.before(paging.from) }
-    ids.append(posts.reversed().limit(paging.limit + 1).keys())
-  }
-
-  ids.sort()
-  ids.reverse()
-  ids
-}
-
-// The whole conversation under a post, oldest first.
 fn list_replies(caller: SignedIn<Text>, request: Request, id: Str, paging: Paging) -> MessagePage {
-  database.read(request, state => {
-    reader = access.reader(state, caller.id)
-    if reading.open_message(state, reader, id).thread is not none { fail error.not_found() }
-    rows = state.messages.all_with_key(it => it.under_post, id)
-    page = rows.page(paging.from, paging.limit, (reply_id, _) => {
-      if access.message(state, reader, reply_id) is none { none } else { some(reply_id) }
-    })
-
-    // Hidden replies leave the page short, since looking past them all could take any time.
-    shown = page.items.filter_map(reply_id => reading.message(state, reader, reply_id))
-    MessagePage { messages: shown, next: page.next }
-  })
+  database.read(
+    request,
+    state => timeline.replies(state, access.reader(state, caller.id), id, paging),
+  )
 }

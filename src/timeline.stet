@@ -1,0 +1,68 @@
+// The pages of messages that a child reads.
+import error
+import json { Json }
+import ./access { Reader }
+import ./paging { Paging }
+import ./reading { MessageView }
+import ./state { State }
+
+pub data MessagePage is Json { messages: List<MessageView>, next: Text? }
+
+// The posts of the reader and their friends, newest first. Hidden posts leave a page short.
+pub fn feed(state: State, reader: Reader, paging: Paging) -> MessagePage {
+  // It has no replies, which could otherwise outlast a hidden post.
+  claim every view in result.messages {
+    reading.is_view_for(state, reader.id, reader.profile.languages, view)
+      and is_post(state, view.id)
+  }
+
+  newest = newest_posts(state, state.friends_of(reader.id) + [copy reader.id], paging)
+  ids = newest.first_items(paging.limit)
+  MessagePage {
+    messages: ids.filter_map(id => reading.message(state, reader, id)),
+    next: if newest.size > ids.size { ids.last() } else { none },
+  }
+}
+
+// Takes one more than a page from each author, which shows whether there's another page.
+fn newest_posts(state: State, authors: [Text], paging: Paging) -> List<Text> {
+  claim every id in result { is_post(state, id) }
+
+  var ids = List<Text>()
+  for author in authors {
+    var posts = state.messages.all_with_key(it => it.posted_by, author)
+    if not paging.from.is_empty() { posts = posts.before(paging.from) }
+    ids.append(posts.reversed().limit(paging.limit + 1).keys())
+  }
+
+  ids.sort()
+  ids.reverse()
+  ids
+}
+
+// The whole conversation under a post, oldest first.
+pub fn replies(state: State, reader: Reader, id: Str, paging: Paging) -> MessagePage {
+  // A hidden post takes its conversation with it.
+  claim succeeds
+    == (is_post(state, id) and reading.is_shown(state, reader.id, reader.profile.languages, id))
+  claim if succeeds {
+    every view in result.messages {
+      reading.is_view_for(state, reader.id, reader.profile.languages, view)
+        and state.messages.row(view.id)?.thread?.post.id == id
+    }
+  }
+
+  if reading.open_message(state, reader, id).thread is not none { fail error.not_found() }
+  rows = state.messages.all_with_key(it => it.under_post, id)
+  page = rows.page(paging.from, paging.limit, (reply_id, _) => {
+    if access.message(state, reader, reply_id) is none { none } else { some(reply_id) }
+  })
+
+  // Hidden replies leave the page short, since looking past them all could take any time.
+  shown = page.items.filter_map(reply_id => reading.message(state, reader, reply_id))
+  MessagePage { messages: shown, next: page.next }
+}
+
+spec fn is_post(state: State, id: Text) -> Bool {
+  state.messages.row(id) is some(sent) and sent.thread is none
+}
