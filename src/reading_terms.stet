@@ -6,6 +6,18 @@ pub spec fn is_usable(state: State, phrase: Phrase, place: Place, is_draft: Bool
     and not retired.is_retired(state.retired, phrase)
 }
 
+// A child wrote it, and it's usable as a post, or else as a reply to a message that they may open.
+// A reply names that message's author and post truly, since those decide who hears it.
+pub spec fn may_send(state: State, sent: Message) -> Bool {
+  author = state.children.row(sent.author) else return false
+  thread = sent.thread else return is_usable(state, sent.phrase, :post, false)
+  state.messages.row(thread.parent.id) is some(parent)
+    and may_open(state, sent.author, author.profile.languages, thread.parent.id)
+    and is_usable(state, sent.phrase, :reply_to(parent.phrase), false)
+    and thread.parent.author == parent.author
+    and thread.post == if parent.thread is some(above) { above.post } else { thread.parent }
+}
+
 // The message is from the child's circle, isn't retired, and one of their languages can say it.
 pub spec fn is_shown(state: State, child_id: Text, languages: Languages, id: Text) -> Bool {
   state.messages.row(id) is some(sent)

@@ -5,6 +5,7 @@ import server/store
 import ./families { Approvals, Children }
 import ./messages { Messages }
 import ./phrasebook { Phrasebook }
+import ./reading
 import ./retired { Retired }
 
 // The studio's jobs. Neither includes the other, so they aren't roles of server/members.
@@ -126,7 +127,21 @@ pub State is saved_state.Stored {
 
     tx.guard_rule("a child's fallback stays one", keeps_fallbacks)
 
+    // These are only proved, which costs a request nothing.
     if not tx.skips_proof {
+      proved require every id: Text {
+        if messages.row(id) is some(sent) and before.messages.row(id) is none {
+          reading.may_send(before, sent)
+        }
+      }
+
+      proved require every id: Text {
+        if children.row(id) is some(child)
+            and before.children.row(id)?.profile.nickname != child.profile.nickname {
+          reading.is_usable(before, child.profile.nickname, :nickname, false)
+        }
+      }
+
       proved require if before.can_always_fall_back() { after.can_always_fall_back() }
     }
   }
