@@ -50,6 +50,10 @@ pub fn State.end_friendship(edit self, one: Str, other: Str) {
   @approvals.remove((other, one))
 }
 
+fn State.speaks_for(self, member_id: Str, child_id: Str) -> Bool {
+  member_id == child_id or @children.get(child_id)?.guardian == member_id
+}
+
 // Each child's fallback language can say every approved entry.
 pub spec fn State.can_always_fall_back(self) -> Bool {
   @book.has_complete_fallbacks() and every id: Text {
@@ -67,8 +71,9 @@ pub fn State.remove_rows(edit self, edit tx: Tx, _member_id: Str) -> Bool {
   // A new table won't compile until it's listed here. A child's own row goes with their account.
   State { duties: _, book: _, children: _, approvals: _, messages: _, retired: _ } = self
   _ = @duties.remove_range(:under(tx.user_id))
-  _ = @approvals.remove_range(:under(tx.user_id))
-  approvals = @approvals.remove_range_by(it => it.friend, :exactly(tx.user_id), limit: 1000)
+  approvals = @approvals.keys_in(:under(tx.user_id))
+    + @approvals.all_with_key(it => it.friend, tx.user_id).limit(1000).keys()
+  for (one, other) in approvals { @end_friendship(one, other) }
   sent = @messages.all_by(it => it.sent).under(tx.user_id).limit(1000).keys()
   for id in sent { @messages.remove(id) }
   not approvals.is_empty() or not sent.is_empty()
@@ -112,6 +117,23 @@ pub State is saved_state.Stored {
     kept_own_approval =
       tx.keeps_rule("only a child's guardian approves their friends", own_approval)
     proved require kept_own_approval
+
+    // With the rule above, this means that it takes both guardians to bring a friendship back.
+    ends_whole = approvals.all_changes(before.approvals, ((child_id, friend), _, now) => {
+      now is not none or not approvals.has((friend, child_id))
+    })
+
+    kept_ends_whole = tx.keeps_rule("an approval takes the other family's with it", ends_whole)
+    proved require kept_ends_whole
+
+    by_family = approvals.all_changes(before.approvals, ((child_id, friend), _, now) => {
+      now is not none
+        or before.speaks_for(tx.user_id, child_id)
+        or before.speaks_for(tx.user_id, friend)
+    })
+
+    kept_by_family = tx.keeps_rule("only its two families end a friendship", by_family)
+    proved require kept_by_family
 
     by_author = messages.all_changes(before.messages, (_, was, now) => {
       (was is none or now is none) and (was else now)?.author == tx.user_id

@@ -23,6 +23,8 @@ fn sample_state() -> State {
   state.duties.put(("mo", "moderator"), Moment.epoch())
   state.children.put("ade", child_of("ann"))
   state.children.put("bo", child_of("ben"))
+  state.children.put("chi", child_of("cleo"))
+  for key in [("bo", "chi"), ("chi", "bo")] { state.approvals.put(key, Moment.epoch()) }
   state.messages.put("1", message_by("ade", "lion"))
   state.retired.put("1", combination(["you-are(pig)"]))
   state
@@ -59,7 +61,7 @@ test "only a child's guardian changes their profile" {
   expect is_allowed("ann", state => _ =
     state.children.update("ade", it => { it.profile.born = 2019 }))
   expect not is_allowed("ben", state => state.children.put("ade", child_of("ben")))
-  expect not is_allowed("ben", state => state.children.put("chi", child_of("ann")))
+  expect not is_allowed("ben", state => state.children.put("dan", child_of("ann")))
   expect not is_allowed("ade", state => state.children.remove("ade"))
 }
 
@@ -69,6 +71,16 @@ test "only a child's guardian approves their friends" {
     each("ben", "ade"),
     state => state.approvals.put(("ade", "bo"), Moment.epoch()),
   )
+}
+
+test "an approval takes the other family's with it" {
+  expect is_allowed("ben", state => state.end_friendship("bo", "chi"))
+  expect not is_allowed("ben", state => state.approvals.remove(each(("bo", "chi"), ("chi", "bo"))))
+}
+
+test "only its two families end a friendship" {
+  expect is_allowed(each("bo", "ben", "chi", "cleo"), state => state.end_friendship("bo", "chi"))
+  expect not is_allowed(each("ade", "ann", "mo", ""), state => state.end_friendship("bo", "chi"))
 }
 
 test "only its author sends or removes a message, and nobody edits one" {
@@ -85,16 +97,25 @@ test "only a moderator retires a combination or brings one back" {
   expect not is_allowed("eve", state => state.retired.put("2", combination(["lion"])))
 }
 
-test "all of a removed child's rows are deleted, and nobody else's are" {
+test "all of a removed child's rows are deleted within the rules, and nobody else's are" {
   var state = sample_state(), tx = saved_state.fake_tx("ade", Moment.epoch())
-  for key in [("ade", "bo"), ("bo", "ade"), ("bo", "chi")] {
-    state.approvals.put(key, Moment.epoch())
-  }
+  tx.skip_proof()
 
+  // Their friend comes after more requests than one batch removes.
+  for number in 0..1500 { state.approvals.put(("{number}", "ade"), Moment.epoch()) }
+  for key in [("ade", "bo"), ("bo", "ade")] { state.approvals.put(key, Moment.epoch()) }
   for number in 2..2500 { state.messages.put("{number}", message_by("ade", "cat")) }
   state.messages.put("kept", message_by("adele", "cat"))
-  while state.remove_rows(edit tx, "ade") {}
-  expect state.approvals.all().keys() == [("bo", "chi")] and state.messages.all().keys() == ["kept"]
+  loop {
+    before = copy state
+    has_more = state.remove_rows(edit tx, "ade")
+    saved_state.run_rules(before, state, edit tx)
+    expect tx.broken_rule is none
+    if not has_more { break }
+  }
+
+  expect state.approvals.all().keys() == [("bo", "chi"), ("chi", "bo")]
+  expect state.messages.all().keys() == ["kept"]
 }
 
 test "a child's fallback stays one" {
