@@ -9,5 +9,5 @@ limits src/main.stet
   nobody may use saved_state.Tx.skip_proof
   // Rendering doesn't look at what's retired, so a child's text has to come through src/reading.
   only src/reading, src/moderator_routes may use src/render.render
-  // Only there is a reply known to be under a post that's shown.
-  only src/timeline may use src/reading.message
+  // src/timeline hides the replies under a hidden post. src/privacy is only a proof.
+  only src/timeline, src/privacy may use src/reading.message

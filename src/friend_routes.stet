@@ -83,6 +83,22 @@ fn list_requests(caller: SignedIn<Text>, request: Request, id: Str, paging: Pagi
 }
 
 fn family(state: State, accounts: Members, ward: Reader, id: Str) -> Family? {
+  claim (result is not none) == (state.children.row(id) is not none)
+  claim if result is some(found) and state.children.row(id) is some(other) {
+    if state.approvals.row((id, ward.id)) is none {
+      found == Family { id, is_friend: false, nickname: none, guardian: none }
+    } else {
+      found.id == id
+        and reading.is_shown_as(
+          state,
+          other.profile.nickname,
+          ward.profile.languages,
+          0,
+          found.nickname,
+        )
+    }
+  }
+
   child = try state.children.get(id)
   if not state.approvals.has((id, ward.id)) { return Family { id, is_friend: false } }
   Family {

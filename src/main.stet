@@ -20,6 +20,7 @@ import ./editor_routes
 import ./friend_routes
 import ./guardian_routes
 import ./moderator_routes
+import ./privacy
 import ./staff_routes
 import ./state { admin_role, database }
 
