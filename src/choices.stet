@@ -1,6 +1,9 @@
 // What may come next as a phrase is assembled. A draft is a phrase that's filled from left to
 // right, and stops at its first empty slot.
+part choices_terms
+
 import json { Json }
+import ./grammar { Key }
 import ./paging { Paging }
 import ./phrasebook { Entry, Kinds, Phrasebook }
 import ./phrases { Phrase, Place }
@@ -9,7 +12,7 @@ import ./render { Languages }
 import ./state { State }
 import ./wording { Piece }
 
-pub data Choice { entry: Text, language: Text, label: List<Piece> }
+pub data Choice { entry: Key, language: Text, label: List<Piece> }
 
 // A draft that's finished has `text`, and no choices.
 pub data Offer is Json { choices: List<Choice> = [], next: Text? = none, text: Text? = none }
@@ -21,42 +24,67 @@ pub data Setting { place: Place, languages: Languages, years_older: Int = 0 }
 data Gap { depth: Int, kinds: Kinds }
 
 pub fn offer(state: State, setting: Setting, draft: Phrase?, paging: Paging) -> Offer {
-  started = draft else return choices_where(state, setting, paging, (id, entry) => {
-    if phrases.fits(entry, setting.place, state.book) { Phrase { entry: id } } else { none }
-  })
+  claim succeeds
+    == (draft is not some(begun) or reading.is_usable(state, begun, setting.place, true))
+  claim if succeeds {
+    every choice in result.choices { is_fair_choice(state, setting, draft, choice) }
+  }
+
+  claim if succeeds and result.text is not none {
+    draft is some(finished)
+      and reading.is_usable(state, finished, setting.place, false)
+      and reading.is_shown_as(state, finished, setting.languages, setting.years_older, result.text)
+  }
+
+  started = draft else return choices_where(
+    state,
+    setting,
+    paging,
+    draft,
+    0,
+    entry => phrases.fits(entry, setting.place, state.book),
+  )
 
   reading.check_usable(state, started, setting.place, is_draft: true)
   gap = first_gap(state.book, started) else return Offer {
     text: reading.show(state, started, setting.languages, setting.years_older)?.text(),
   }
 
-  choices_where(state, setting, paging, (id, entry) => {
-    if gap.kinds.has(entry.kind) { with_part(started, gap.depth, id) } else { none }
-  })
+  choices_where(state, setting, paging, draft, gap.depth, entry => gap.kinds.has(entry.kind))
 }
 
-// `extend` returns the draft that choosing an entry would make, or none if it doesn't belong there.
+// Offers the entries that belong in the draft's gap, which is at that depth.
 fn choices_where(
   state: State,
   setting: Setting,
   paging: Paging,
-  extend: fn(Text, Entry) -> Phrase?,
+  draft: Phrase?,
+  depth: Int,
+  belongs: fn(Entry) -> Bool,
 ) -> Offer {
   page = state.book.entries.all().page(paging.from, paging.limit, (id, entry) => {
-    if state.book.approvals.has(id) { some((id, try extend(id, entry))) } else { none }
+    if state.book.approvals.has(id) and belongs(entry) { some(id) } else { none }
   })
 
   // Those that are ruled out here leave the page short, so that a page's work is limited.
-  choices = page.items.filter_map(((id, longer)) => {
-    if reading.fault_in(state, longer, setting.place, is_draft: true) is not none { return none }
-    label = try render.label(state.book, id, setting.languages, setting.years_older)
-    Choice { entry: id, language: label.language, label: label.pieces }
-  })
-
+  choices = page.items.filter_map(id => choice_of(state, setting, draft, depth, id))
   Offer { choices, next: page.next }
 }
 
+fn choice_of(state: State, setting: Setting, draft: Phrase?, depth: Int, id: Key) -> Choice? {
+  claim if result is some(choice) { is_fair_choice(state, setting, draft, choice) }
+
+  longer = if draft is some(started) { with_part(started, depth, id) } else { Phrase { entry: id } }
+  if reading.fault_in(state, longer, setting.place, is_draft: true) is not none { return none }
+  label = try render.label(state.book, id, setting.languages, setting.years_older)
+  Choice { entry: id, language: label.language, label: label.pieces }
+}
+
 fn first_gap(book: Phrasebook, draft: Phrase) -> Gap? {
+  claim if result is none and phrases.is_well_begun(book, draft) {
+    phrases.is_well_built(book, draft)
+  }
+
   if draft.parts.last() is some(last) and first_gap(book, last) is some(inner) {
     return Gap { ..inner, depth: inner.depth + 1 }
   }
@@ -66,6 +94,8 @@ fn first_gap(book: Phrasebook, draft: Phrase) -> Gap? {
 }
 
 fn with_part(draft: Phrase, depth: Int, id: Str) -> Phrase {
+  claim grows_by(draft, id, result)
+
   if depth == 0 {
     return Phrase { ..draft, parts: draft.parts + [Phrase { entry: id }] }
   }

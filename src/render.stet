@@ -68,7 +68,11 @@ pub fn label(book: Phrasebook, id: Key, languages: Languages, years_older: Int) 
     }
   }
 
-  claim is_label(book, id, languages, years_older, result)
+  claim match result {
+    some(found) => is_label_of(book, id, languages, years_older, found.language, found.pieces)
+    none => form_alone(book, id, languages.own, years_older) is none
+      and form_alone(book, id, languages.fallback, years_older) is none
+  }
 
   label_in(book, id, languages.own, years_older)
     else label_in(book, id, languages.fallback, years_older)

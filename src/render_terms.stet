@@ -127,19 +127,20 @@ spec fn agrees(book: Phrasebook, phrase: Phrase, at: Int) -> Bool {
 }
 
 // It's the entry's form in the reader's own language if there's one, or else in their fallback.
-pub spec fn is_label(
+pub spec fn is_label_of(
   book: Phrasebook,
   id: Key,
   languages: Languages,
   years_older: Int,
-  shown: Label?,
+  language: Text,
+  pieces: [Piece],
 ) -> Bool {
   if form_alone(book, id, languages.own, years_older) is some(own) {
-    shown is some(found) and found.language == languages.own and found.pieces == own.pieces
-  } else if form_alone(book, id, languages.fallback, years_older) is some(other) {
-    shown is some(found) and found.language == languages.fallback and found.pieces == other.pieces
+    language == languages.own and pieces == own.pieces
   } else {
-    shown is none
+    form_alone(book, id, languages.fallback, years_older) is some(other)
+      and language == languages.fallback
+      and pieces == other.pieces
   }
 }
 
