@@ -99,6 +99,12 @@ pub fn Phrasebook.put_entry(edit self, id: Key, take entry: Entry) {
 }
 
 pub fn Phrasebook.put_wording(edit self, id: Str, language_id: Str, drafts: [Draft]) {
+  claim @wordings.differs_only_at(old @wordings, (id, language_id))
+  claim if succeeds {
+    @entries.row(id) is some(worded)
+      and @wordings.row((id, language_id)) == wording.parse(drafts, worded.slot_names())
+  }
+
   claim if (old self).has_complete_fallbacks() { @has_complete_fallbacks() }
 
   entry = error.found(@entries.get(id))

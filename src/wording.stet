@@ -23,7 +23,43 @@ fn places_each_slot(pieces: [Piece], slot_count: Size) -> Bool {
     and every at in 0..slot_count { pieces.count(piece => piece == :slot(at)) == 1 }
 }
 
+spec fn is_form_of(form: Form, draft: Draft, slot_names: [Key]) -> Bool {
+  form.number == draft.number
+    and form.address == draft.address
+    and spelled(form.pieces, slot_names) == draft.text.bytes
+}
+
+spec fn spelled(pieces: [Piece], slot_names: [Key]) -> [u8] {
+  pieces.flat_map(piece => match piece {
+    :text(text) => text.bytes
+    :slot(at) => if at < slot_names.size { ['{'] + slot_names[at].bytes + ['}'] } else { [] }
+  })
+}
+
+spec fn can_both_serve(one: Form, other: Form) -> Bool {
+  any number: NumberForm {
+    any address: Address {
+      one.serves(number, address) and other.serves(number, address)
+    }
+  }
+}
+
 pub fn parse(drafts: [Draft], slot_names: [Key]) -> Wording {
+  // Each form is the editor's text, for the number and address that they gave it.
+  claim if succeeds {
+    result.forms.size == drafts.size
+      and every at in 0..drafts.size { is_form_of(result.forms[at], drafts[at], slot_names) }
+  }
+
+  // So there's never a choice between two.
+  claim if succeeds {
+    every later in 0..result.forms.size {
+      every earlier in 0..later {
+        not can_both_serve(result.forms[earlier], result.forms[later])
+      }
+    }
+  }
+
   var forms = List<Form>()
   for draft in drafts {
     pieces = parse_template(draft.text, slot_names)
@@ -43,9 +79,13 @@ pub fn parse(drafts: [Draft], slot_names: [Key]) -> Wording {
 }
 
 fn parse_template(template: Str, slot_names: [Key]) -> List<Piece> {
+  claim if succeeds { spelled(result, slot_names) == template.bytes }
+
   if template.is_blank() { fail bad_template("a form can't be blank") }
   var pieces = List<Piece>(), rest = template
   loop {
+    invariant spelled(pieces, slot_names) + rest.bytes == template.bytes
+
     (text, after_brace) = rest.cut('{')
     if text.has('}') { fail bad_template("a brace was never opened") }
     if not text.is_empty() { pieces.push(:text(text)) }
