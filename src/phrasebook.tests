@@ -1,4 +1,6 @@
+import server/saved_state
 import ./grammar { NumberRule }
+import ./state { State }
 
 const plain = Language { name: "plain", numbers: [], respect: :nobody, is_fallback: true }
 
@@ -40,14 +42,47 @@ test "a fallback language can't be added or changed so that it lacks a form" {
   expect book.put_language("yo", plain) fails error.Error { code: "incomplete", .. }
 }
 
-test "where an entry may be used can change, but not what it is" {
-  var book = book_with_lion()
-  book.put_entry("lion", Entry { kind: "animal", opens: true, answers: ["question"] })
-  other = each(
+fn other_lions() -> List<Entry> {
+  [
     Entry { kind: "food" },
     Entry { kind: "animal", count: 2 },
     Entry { kind: "animal", slots: [Slot { name: "size", kinds: ["size"] }] },
-  )
+  ]
+}
 
-  expect book.put_entry("lion", other) fails error.Error { code: "fixed", .. }
+test "where an entry may be used can change, but not what it is" {
+  var book = book_with_lion()
+  book.put_entry("lion", Entry { kind: "animal", opens: true, answers: ["question"] })
+  expect book.put_entry("lion", each(other_lions())) fails error.Error { code: "fixed", .. }
+}
+
+// Whether `State.rules` lets that member make this edit. Only here can one go round the methods.
+fn is_allowed(user_id: Str, make_edit: fn(edit Phrasebook)) -> Bool {
+  var before = State { book: book_with_lion() }
+  before.duties.put(("eve", "editor"), Moment.epoch())
+  var after = copy before, tx = saved_state.fake_tx(user_id, Moment.epoch())
+  make_edit(edit after.book)
+  tx.skip_proof()
+  saved_state.run_rules(before, after, edit tx)
+  tx.broken_rule is none
+}
+
+test "the rules let only an editor change each of its tables" {
+  user_id = each("eve", "mo")
+  allowed = is_allowed(user_id, book => match each(0..4) {
+    0 => book.languages.put("yo", plain)
+    1 => book.entries.put("cat", Entry { kind: "animal" })
+    2 => book.wordings.remove(("lion", "en"))
+    else => book.approvals.remove("lion")
+  })
+
+  expect allowed == (user_id == "eve")
+}
+
+test "the rules keep an entry's kind, slots and count" {
+  expect is_allowed("eve", book => book.entries.put("lion", Entry { kind: "animal", opens: true }))
+  expect not is_allowed("eve", book => book.entries.remove("lion"))
+  for other in other_lions() {
+    expect not is_allowed("eve", book => book.entries.put("lion", other))
+  }
 }

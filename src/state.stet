@@ -97,6 +97,16 @@ pub State is saved_state.Stored {
     kept_by_editor = tx.keeps_rule("only an editor changes the phrasebook", by_editor)
     proved require kept_by_editor
 
+    // Saved messages and retired combinations refer to entries, and have to keep their meaning.
+    are_fixed = book.entries.all_changes(before.book.entries, (_, was, now) => {
+      was is not some(saved)
+        or (now is some(entry)
+          and (entry.kind, entry.slots, entry.count) == (saved.kind, saved.slots, saved.count))
+    })
+
+    kept_are_fixed = tx.keeps_rule("an entry keeps its kind, slots and count", are_fixed)
+    proved require kept_are_fixed
+
     by_moderator =
       combinations.all_changes(before.retired, (_, _, _) => before.has_duty(tx.user_id, :moderator))
     kept_by_moderator =
