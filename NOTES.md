@@ -26,6 +26,8 @@
 - Ids, kinds and error messages are for the app, which mustn't show them to a child.
 - Text is shown exactly as editors wrote it, so nothing is capitalized.
 - Numbers are entries like any other word, so a child can't type digits.
+- If agreeing parts have different counts, each keeps its own. Their pattern takes the first, unless
+  it has a count itself, and passes that to the agreeing parts that have none.
 - In a post, "you" is whoever reads it. In a reply, it's the child who is answered, unless that's the
   reply's own author. Ages are compared by year of birth.
 - An entry's kind, slots and count never change, and it's never deleted. Make another instead.

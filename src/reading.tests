@@ -1,7 +1,10 @@
-// Compares `show` with a slow, plain model of the demo's phrasebook, which shares none of its code.
-import ./grammar { Address, Key, NumberForm }
+// Compares `show` with slow, plain models that share none of its code: first on the demo's
+// phrasebook, and then on generated ones.
+import ./grammar { Address, Count, Key, Language, NumberForm, NumberRule }
+import ./phrasebook { Entry, Phrasebook, Slot }
 import ./retired { Combination, Shape }
 import ./sample { Sample, SampleEntry, read_sample, sample_book }
+import ./wording { Draft }
 
 // Builds a phrase of one of these kinds. When the picks run out, it takes the first that fits.
 fn grow(sample: Sample, kinds: [Key], edit picks: List<u8>) -> Phrase {
@@ -95,4 +98,187 @@ test "a story is hidden just when the model says" (
     shown = show(state, story, Languages { own: "yo", fallback: "en" }, 0)
     expect (shown is none) == model_has(story, shape)
   }
+}
+
+type Few = List<u8> where 1 <= it.size <= 3
+type FewOfFew = List<Few> where it.size <= 3
+
+test "several combinations of several shapes hide just what the model says" (
+  picks: List<u8>,
+  unkind: List<u8>,
+  opens: List<Bool>,
+  chosen: FewOfFew,
+) {
+  sample = read_sample()
+  story = grow_story(sample, picks)
+
+  // Some of these are in the story, so that a combination is often there only in part.
+  var left = copy opens, shapes = List<Shape>()
+  for source in subphrases(story) + subphrases(grow_story(sample, unkind)) {
+    shapes.push(blur(source, edit left))
+  }
+
+  combinations = chosen.map(few => few.map(pick => shapes[pick % shapes.size]))
+  var state = State { book: sample_book() }
+  for at, all_of in combinations { state.retired.put("{at}", Combination { all_of }) }
+  is_hidden = combinations.any(all_of => all_of.all(shape => model_has(story, shape)))
+  expect (show(state, story, Languages { own: "yo", fallback: "en" }, 0) is none) == is_hidden
+}
+
+// Each amount's number in the two generated languages.
+table Amount | count: Count | in_own: NumberForm | in_fallback: NumberForm {
+  zero       | 0            | :other             | :one
+  one        | 1            | :one               | :one
+  two        | 2            | :few               | :other
+  five       | 5            | :other             | :other
+  eleven     | 11           | :many              | :other
+  twenty_one | 21           | :one               | :other
+}
+
+// One entry of a generated phrase. Each but the first is a part of an earlier one.
+data Node {
+  parent: u8 = 0,
+  agrees: Bool = true,
+  amount: Amount? = none,
+  is_reversed: Bool = false,         // whether the own language puts its parts backward
+  lacks: (Amount, Address)? = none,  // the form that the own language doesn't have
+}
+
+type Nodes = List<Node> where 1 <= it.size <= 9
+
+fn parts_of(nodes: [Node], at: Int) -> List<Int> {
+  List.filled_by(nodes.size, i => i).filter(i => i > 0 and nodes[i].parent % i == at)
+}
+
+fn phrase_of(nodes: [Node], at: Int) -> Phrase {
+  Phrase { entry: "e{at}", parts: parts_of(nodes, at).map(i => phrase_of(nodes, i)) }
+}
+
+// Each form's text says whose it is, and what it's for.
+fn form_text(language: Str, at: Int, number: NumberForm, address: Address, parts: [Text]) -> Text {
+  "{language} e{at} {number} {address}({parts.join(", ")})"
+}
+
+fn book_of(nodes: [Node]) -> Phrasebook {
+  var book = Phrasebook()
+  numbers: List<NumberRule> = [
+    NumberRule { form: :many, from: 11, to: 14, modulo: 100 },
+    NumberRule { form: :one, from: 1, to: 1, modulo: 10 },
+    NumberRule { form: :few, from: 2, to: 4, modulo: 10 },
+  ]
+
+  book.put_language("own", Language {
+    name: "own",
+    numbers,
+    respect: :older_by(2),
+    is_fallback: false,
+  })
+
+  book.put_language("fallback", Language {
+    name: "fallback",
+    numbers: [NumberRule { form: :one, from: 0, to: 1 }],
+    respect: :older_by(4),
+    is_fallback: true,
+  })
+
+  for at, node in nodes {
+    slots =
+      parts_of(nodes, at).map(i => Slot { name: "s{i}", kinds: ["word"], agrees: nodes[i].agrees })
+    book.put_entry("e{at}", Entry { kind: "word", slots, count: node.amount?.count })
+    holes = slots.map(slot => "\{{slot.name}}")
+    own_holes = if node.is_reversed { holes.reversed() } else { copy holes }
+    var own = List<Draft>(), fallback = List<Draft>()
+    for number in NumberForm.all {
+      for address in Address.all {
+        fallback.push(Draft {
+          text: form_text("fallback", at, number, address, holes),
+          number,
+          address,
+        })
+
+        if node.lacks is some(gap) and (gap.0.in_own, gap.1) == (number, address) { continue }
+        own.push(Draft { text: form_text("own", at, number, address, own_holes), number, address })
+      }
+    }
+
+    book.put_wording("e{at}", "own", own)
+    book.put_wording("e{at}", "fallback", fallback)
+    book.approve("e{at}", Moment.epoch())
+  }
+
+  book
+}
+
+// Amounts rise through the slots that agree, the first one winning, and then sink to the rest.
+fn model_amounts(nodes: [Node]) -> List<Amount> {
+  var risen = nodes.map(node => node.amount)
+  for at in reverse 0..nodes.size {
+    for i in parts_of(nodes, at) {
+      if nodes[i].agrees and risen[at] is none { risen[at] = risen[i] }
+    }
+  }
+
+  var amounts = List<Amount>()
+  for at, node in nodes {
+    amounts.push(
+      risen[at] else if at > 0 and node.agrees { amounts[node.parent % at] } else { :one }
+    )
+  }
+
+  amounts
+}
+
+fn model_reading_of(nodes: [Node], years_older: Int) -> (Text, Text) {
+  amounts = model_amounts(nodes)
+  own_address: Address = if years_older >= 2 { :respectful } else { :familiar }
+  is_own = every at, node in nodes {
+    node.lacks is not some(gap) or (gap.0.in_own, gap.1) != (amounts[at].in_own, own_address)
+  }
+
+  language = if is_own { "own" } else { "fallback" }
+  address: Address = if is_own {
+    own_address
+  } else if years_older >= 4 {
+    :respectful
+  } else {
+    :familiar
+  }
+
+  var texts = List.filled(nodes.size, Text())
+  for at in reverse 0..nodes.size {
+    var parts = parts_of(nodes, at).map(i => texts[i])
+    if is_own and nodes[at].is_reversed { parts.reverse() }
+    number = if is_own { amounts[at].in_own } else { amounts[at].in_fallback }
+    texts[at] = form_text(language, at, number, address, parts)
+  }
+
+  (language, texts[0])
+}
+
+fn reading_of(nodes: [Node], years_older: Int) -> (Text, Text) {
+  languages = Languages { own: "own", fallback: "fallback" }
+  shown = show(State { book: book_of(nodes) }, phrase_of(nodes, 0), languages, years_older)
+    else panic("nothing is retired or withdrawn")
+  (shown.language, shown.text())
+}
+
+test "a phrase of any counts, agreement, order and missing forms reads as the model says" (
+  nodes: Nodes,
+) {
+  for years_older in [-4, 1, 2, 4] {
+    expect reading_of(nodes, years_older) == model_reading_of(nodes, years_older)
+  }
+}
+
+test "agreeing parts keep their own counts, and the first gives its count to the rest" {
+  nodes = [
+    Node {},
+    Node {},
+    Node { amount: :two },
+    Node { amount: :eleven },
+    Node { agrees: false },
+  ]
+  expect reading_of(nodes, 0).1
+    == "own e0 few familiar(own e1 few familiar(), own e2 few familiar(), "
+      + "own e3 many familiar(), own e4 one familiar())"
 }
