@@ -33,8 +33,8 @@
 - An entry's kind, slots and count never change, and it's never deleted. Make another instead.
 - Messages are rendered as they're read, so a changed wording changes old messages too.
 - A hidden message is left out with no placeholder, even for its author, and can't be answered. A
-  hidden post takes its conversation with it. A hidden nickname is left out, and the child's messages
-  still show.
+  hidden post takes its conversation with it, but the answers to a hidden reply stay. A hidden
+  nickname is left out, and the child's messages still show.
 - Retiring a single word is allowed, and hides it everywhere.
 - A new friend can read earlier posts. When a friendship ends, both approvals go, and neither child
   can read the other's messages.

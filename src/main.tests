@@ -5,6 +5,7 @@ import server/access_test { Customer }
 import server/request_search
 import server/scenarios { Reply, anonymous, becomes_true, power_loss, start, wait }
 import server/two_worlds
+import ./club_model { Action, Club }
 import ./scenes {
   Fan, add_child, add_fan, admin_settings, befriend, hire, log_in, new_child, open_small_studio,
   open_studio, phrase_json, profile, retire, sign_up, texts_in,
@@ -373,6 +374,21 @@ test "a child who's removed is gone at once, and their messages are deleted" wit
     expect becomes_true(5m, () => texts_in(mo.get("/moderation/messages/en")) == ["how are you?"])
     leaving = `{"password":"ade-guardian password"}`
     expect ade.guardian.call("DELETE", "/me", leaving).status() == 204
+  })
+}
+
+type Actions = List<Action> where it.size <= 20
+
+test "whatever the club does, each child reads just what a plain model says" (actions: Actions)
+    with scenarios {
+  set_time_limit(5m)
+  with_server(() => {
+    var club = Club.open()
+    club.check()
+    for action in actions {
+      club.act(action)
+      club.check()
+    }
   })
 }
 

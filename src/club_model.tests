@@ -1,0 +1,206 @@
+// A plain model of a club of four children, written from NOTES.md. Each action is taken on both it
+// and the real server, and then each child reads all that they can.
+import server/scenarios { TestClient, power_loss, start }
+import ./scenes { Fan, add_fan, hire, open_studio, retire }
+
+table Who | own: Str | born: Int {
+  ade     | "yo"     | 2015
+  bisi    | "en"     | 2019
+  chi     | "yo"     | 2018
+  dayo    | "yo"     | 2017
+}
+
+// Every message is "you are a …". Yoruba has no word for a dragon.
+table Animal | in_yoruba: Str? {
+  cat        | "ológbò"
+  pig        | "ẹlẹ́dẹ̀"
+  dragon     | none
+}
+
+pub type Action =
+  | approve(Who, Who)
+  | withdraw(Who, Who)
+  | unfriend(Who, Who)
+  | post(Who, Animal)
+  | reply(Who, u8, Animal)
+  | retire_or_restore(Animal)
+  | withdraw_or_approve(Animal)
+  | remove(Who)
+  | lose_power
+
+// `parent` and `post` are positions in `Club.sent`. A post is its own.
+data Sent { id: Text, author: Who, animal: Animal, parent: Int, post: Int }
+
+pub type Club {
+  fans: List<Fan>,
+  editor: TestClient,
+  moderator: TestClient,
+  approvals: Set<(Who, Who)> = Set(),
+  sent: List<Sent> = [],
+  retired: Map<Animal, Text> = Map(),
+  withdrawn: Set<Animal> = Set(),
+  removed: Set<Who> = Set(),
+}
+
+// It opens with a conversation, in which all are friends but Chi and Dayo.
+pub fn Club.open() -> Club {
+  editor = open_studio()
+  fans = Who.all.map(who => add_fan(who.name, who.own, who.born))
+  var club = Club { fans, editor, moderator: hire("mo", "moderator") }
+  for (one, other) in [
+    (Who.ade, Who.bisi),
+    (:ade, :chi),
+    (:ade, :dayo),
+    (:bisi, :chi),
+    (:bisi, :dayo),
+  ] {
+    club.act(:approve(one, other))
+    club.act(:approve(other, one))
+  }
+
+  club.act(:post(:ade, :pig))
+  club.act(:reply(:chi, 0, :cat))
+  club.act(:reply(:bisi, 1, :cat))
+  club.act(:reply(:bisi, 2, :cat))
+  club.act(:reply(:dayo, 0, :dragon))
+  club
+}
+
+fn Club.fan(self, who: Who) -> Fan { @fans[Int(who)] }
+
+fn Club.hears(self, reader: Who, other: Who) -> Bool {
+  reader == other or (@approvals.has((reader, other)) and @approvals.has((other, reader)))
+}
+
+fn Club.is_hidden(self, animal: Animal) -> Bool { @retired.has(animal) or @withdrawn.has(animal) }
+
+fn Club.sees(self, reader: Who, at: Int) -> Bool {
+  Sent { parent, post, .. } = @sent[at]
+  [at, parent, post].all(i => @hears(reader, @sent[i].author))
+    and [at, post].all(i => not @is_hidden(@sent[i].animal))
+}
+
+// As "language: text".
+fn Club.text_for(self, reader: Who, at: Int) -> Text {
+  Sent { author, animal, parent, .. } = @sent[at]
+  you = if @sent[parent].author == author { reader } else { @sent[parent].author }
+  if reader.own == "yo" and animal.in_yoruba is some(word) {
+    "yo: {word} ni {if you.born <= author.born - 2 { "yín" } else { "ọ́" }}"
+  } else {
+    "en: you are a {animal}"
+  }
+}
+
+fn Club.part(edit self, one: Who, other: Who) {
+  @approvals.retain(pair => pair != (one, other) and pair != (other, one))
+}
+
+pub fn Club.act(edit self, action: Action) {
+  match action {
+    :approve(who, friend) => {
+      is_allowed = who != friend and not @removed.has(who) and not @removed.has(friend)
+      status =
+        @fan(who).guardian.put("/children/{@fan(who).id}/friends/{@fan(friend).id}", "").status()
+      expect status == if is_allowed { 204 } else { 404 }
+      if is_allowed { @approvals.add((who, friend)) }
+    }
+    :withdraw(who, friend) => {
+      status =
+        @fan(who).guardian.delete("/children/{@fan(who).id}/friends/{@fan(friend).id}").status()
+      expect status == if @removed.has(who) { 404 } else { 204 }
+      @part(who, friend)
+    }
+    :unfriend(who, friend) => {
+      are_friends = who != friend and @hears(who, friend)
+      status = @fan(who).app.delete("/friends/{@fan(friend).id}").status()
+      expect status == if @removed.has(who) { 401 } else if are_friends { 204 } else { 404 }
+      if are_friends { @part(who, friend) }
+    }
+    :post(who, animal) => @send(who, animal, none)
+    :reply(who, pick, animal) => @send(who, animal, pick % @sent.size)
+    :retire_or_restore(animal) => if @retired.swap_remove(animal) is some(id) {
+      expect @moderator.delete("/retired/{id}").status() == 204
+    } else {
+      @retired[animal] = retire(@moderator, "you-are({animal})").text_at("id")
+    }
+    :withdraw_or_approve(animal) => {
+      method = if @withdrawn.has(animal) { "PUT" } else { "DELETE" }
+      expect @editor.call(method, "/entries/{animal}/approval", "").status() == 204
+      if method == "PUT" { @withdrawn.swap_remove(animal) } else { @withdrawn.add(animal) }
+    }
+    :remove(who) => {
+      status = @fan(who).guardian.delete("/children/{@fan(who).id}").status()
+      expect status == if @removed.has(who) { 404 } else { 204 }
+      @removed.add(who)
+      for other in Who.all { @part(who, other) }
+    }
+    :lose_power => {
+      power_loss()
+      start([])
+    }
+  }
+}
+
+fn Club.send(edit self, author: Who, animal: Animal, parent: Int?) {
+  text = "you-are({animal})"
+  reply = if parent is some(at) {
+    @fan(author).reply(@sent[at].id, text)
+  } else {
+    @fan(author).post(text)
+  }
+
+  expected = if @removed.has(author) {
+    401
+  } else if parent is some(at) and not @sees(author, at) {
+    404
+  } else if @is_hidden(animal) {
+    422
+  } else {
+    201
+  }
+
+  expect reply.status() == expected
+  if expected != 201 { return }
+  post = if parent is some(at) { @sent[at].post } else { @sent.size }
+  @sent.push(Sent { id: reply.text_at("id"), author, animal, parent: parent else post, post })
+}
+
+// Each child's feed and conversations have just what they should, in order.
+pub fn Club.check(self) {
+  all = List.filled_by(@sent.size, at => at)
+  posts = all.filter(at => @sent[at].post == at)
+  for who in Who.all.filter(it => not @removed.has(it)) {
+    app = @fan(who).app
+    expect read_all(app, "/feed") == @lines_for(who, posts.reversed())
+    for post in posts {
+      path = "/posts/{@sent[post].id}/replies"
+      if @sees(who, post) {
+        expect read_all(app, path)
+          == @lines_for(who, all.filter(at => at != post and @sent[at].post == post))
+      } else {
+        expect app.get(path).status() == 404
+      }
+    }
+  }
+}
+
+fn Club.lines_for(self, reader: Who, positions: [Int]) -> List<Text> {
+  positions.filter(at => @sees(reader, at)).map(at => "{@sent[at].id} {@text_for(reader, at)}")
+}
+
+// The pages are small, so that hidden messages often fall at their ends.
+fn read_all(app: TestClient, path: Str) -> List<Text> {
+  var lines = List<Text>(), from = ""
+  loop {
+    page = app.get("{path}?limit=2&from={from}")
+    for at in 0..page.int_at("messages.size") {
+      [id, language, text] = ["id", "language", "text"].map(
+        field => page.text_at("messages.{at}.{field}")
+      ) else panic("there are three")
+      lines.push("{id} {language}: {text}")
+    }
+
+    if not page.contains(`"next"`) { return lines }
+    from = page.text_at("next")
+  }
+}
