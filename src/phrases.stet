@@ -137,15 +137,7 @@ fn Phrase.depth(self) -> Int {
   claim result >= 1 and every levels: Int { is_no_deeper(self, levels) == (result <= levels) }
 
   var deepest_part = 0
-  for at, inner in @parts {
-    invariant deepest_part >= 0
-    invariant every levels: Int {
-      (levels >= 1 and every done in 0..at { is_no_deeper(@parts[done], levels - 1) })
-        == (deepest_part < levels)
-    }
-
-    deepest_part = max(deepest_part, inner.depth())
-  }
+  for inner in @parts { deepest_part = max(deepest_part, inner.depth()) }
 
   1 + deepest_part
 }
