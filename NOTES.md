@@ -21,6 +21,8 @@
 5. A message is accepted only if it's well built and fits the conversation.
 6. Only editors change the tables, and only moderators retire a combination or bring it back.
 7. A message or a decision that the service has confirmed isn't lost.
+8. Nothing that my child or I get back depends on what a stranger has sent, or on who a child is
+   whose guardian hasn't approved mine.
 
 ## Other rules that a user would notice
 - Ids, kinds and error messages are for the app, which mustn't show them to a child.

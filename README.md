@@ -68,31 +68,66 @@ The limits are 100 languages, 10,000 entries, 5,000 retired combinations, 30 chi
 
 ## What's proved
 
-- The text of a message, a nickname or a choice's label is made only of pieces of approved entries'
-  wordings, all in one language. A message has a form for every one of its entries.
-- A well-built message is rendered in the reader's own language if its entries have all their forms
-  there. If it's rendered in another, that's their fallback. No request can leave a child with a
-  fallback that can't say an approved entry.
-- A child isn't shown a message or a nickname that has a retired combination, however deeply nested,
-  and the search for one finds none that isn't there.
-- A child is shown another's message only if each has been approved as the other's friend. For a
-  reply, that goes for the authors of the post and of the answered message too.
-- The check on a phrase that isn't too long accepts it just when it's well built and fits its place.
-- Whatever the route, only an editor changes the phrasebook, only a moderator changes what's retired,
-  only the admin appoints them, only a child's guardian edits their profile or approves a friend, and
-  nobody sends a message as another child or edits one. These are also checked on every change.
+**The words**
+- A message or a nickname is in the reader's own language if that has the form that each of its
+  entries needs, and is otherwise whole in their fallback. So is a choice's label.
+- Its text is exactly those forms' text, in their order, with each part in its slot. Each form is an
+  approved entry's, for the right count and address. A message's "you" is the child whom it answers,
+  or else the reader.
+- A saved wording is the text that the editor sent, and has at most one form for each number and
+  address.
 
-The proofs trust the library's store and sign-in.
+**Who sees what**
+- A child is shown a message just when it's their own or a friend's, has no retired combination at
+  any depth, and can be said in one of their languages. For a reply, the authors of the post and of
+  the answered message have to be their friends or themselves too. Its author, nickname, time and
+  `reply_to` are the right ones, and a retired nickname is left out.
+- A well-built message of approved entries is never hidden for want of a translation.
+- A feed has only such posts, and a conversation only such replies to its post. A conversation is
+  refused just when its post isn't shown. That a page misses nothing is only tested.
+- What's shown of one message, and the refusal to open or answer it, don't depend on whether a
+  stranger has sent a message or on a stranger's profile. For whole pages, that's only tested.
+- In a guardian's lists, a child whose own guardian hasn't approved has only an id.
+
+**What may be said**
+- The check on a phrase or a draft accepts it just when it's within the limits, is well built, fits
+  its place and isn't retired.
+- Each choice that's offered makes a draft that passes that check, and only a finished draft gets
+  its text. That every such choice is offered is only tested.
+
+**Whatever the route**
+- A new message is a child's, and passes that check. A reply answers a message that its author is
+  shown, under a post that they're shown. A new nickname passes the check too.
+- No child is left with a fallback that can't say an approved entry.
+- Only the admin appoints staff, only an editor changes the phrasebook, and only a moderator changes
+  what's retired. An entry is never deleted, and keeps its kind, slots and count.
+- Only a child's guardian edits their profile or approves a friend. Only the two children and their
+  guardians end a friendship, and then both approvals go, so one family can't bring it back.
+- Nobody sends a message as another child, or edits one.
+
+The last three are also checked on every change.
+
+The proofs trust the library's store and sign-in, and say nothing of a request that panics. Those
+about reading stop at the handlers, which pick the reader and turn the answer into JSON.
+
+## What's only checked at run time
+
+- That a wording places each of its entry's slots once, and that a language stays a fallback while a
+  child has it as theirs, are checked on each change to one. The proofs above rely on the first.
 
 ## What's only tested
 
-- That the right form is picked for number and address, that the pieces are in order, and that a
-  partly translated entry is used where it can be. These are compared with examples, and the first
-  two with a plain model too.
-- That the routes pass the right reader to the proved functions and send back only their answers,
-  that friends do get to see a message, and that a badly built or retired phrase is refused and isn't
-  offered.
-- That a confirmed post survives crashes and disk faults, that a retirement and the end of a
-  friendship survive a power loss, and that one family can't reach another's data.
-- The limits. With all of them reached but the daily one, a page of 100 of the largest messages
-  takes about a second (test/largest.py).
+- That the handlers pass the right reader, and accept a valid request, and that pages are complete
+  and in order. The whole server is compared with a plain model of a club (src/club_model.tests).
+- That no reply to a child or their guardian, with its `next` and its refusals, depends on what a
+  stranger has sent or on the profile of a child whose guardian hasn't approved. Each is one scene,
+  played with the secret and without. Nothing checks how long a reply takes.
+- The lists of friends, requests and children, the choices that are offered, and who is addressed in
+  a draft.
+- That a confirmed post survives crashes and disk faults, that the other changes in the club's model
+  survive a power loss, and that one family can't reach another's data.
+- The limits, other than a phrase's. With all of them reached but the daily one, a page of 100 of
+  the largest messages takes about a second (test/largest.py).
+
+A claim could misstate a rule, so rendering and hiding are also compared with plain models, on the
+demo's phrasebook and on generated ones (src/reading.tests).
