@@ -112,8 +112,8 @@ about reading stop at the handlers, which pick the reader and turn the answer in
 
 ## What's only checked at run time
 
-- That a wording places each of its entry's slots once, and that a language stays a fallback while a
-  child has it as theirs, are checked on each change to one. The proofs above rely on the first.
+- That a wording places each of its entry's slots once is checked as it's saved. The proofs about
+  words rely on that.
 
 ## What's only tested
 
