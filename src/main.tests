@@ -312,6 +312,21 @@ test "a retired combination is hidden in old posts and replies, until it's broug
   })
 }
 
+// Yoruba says "pigs two", but the slots of `some` are the count and then the animal.
+test "a moderator who swaps a combination's parts is told so" with scenarios {
+  with_server(() => {
+    (_, mo) = (open_studio(), hire("mo", "moderator"))
+    ade = add_fan("ade", "yo")
+    _ = ade.post("i-saw(some(two pig))")
+    swapped = retire(mo, "some(pig two)")
+    expect swapped.status() == 422 and swapped.text_at("error") == "wrong_kind"
+    expect mo.get("/retired").int_at("retired.size") == 0
+
+    expect retire(mo, "some(two pig)").status() == 201
+    expect ade.feed() == []
+  })
+}
+
 test "a retired combination is hidden in nicknames too" with scenarios {
   with_server(() => {
     (_, mo) = (open_studio(), hire("mo", "moderator"))
