@@ -38,6 +38,8 @@
   hidden post takes its conversation with it, but the answers to a hidden reply stay. A hidden
   nickname is left out, and the child's messages still show.
 - Retiring a single word is allowed, and hides it everywhere.
+- A combination's parts are checked against all entries, approved or not, so it can be retired ahead
+  of time. Nothing checks that its shapes can be in one message together, or fit the limits there.
 - A new friend can read earlier posts. When a friendship ends, both approvals go, and neither child
   can read the other's messages.
 - A child sees a reply only if its author, the child it answers and the post's author are each their

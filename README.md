@@ -62,6 +62,7 @@ page can be short or even empty. A refusal is `{"error": CODE, "message": …}`.
   finished draft gets its `text` instead.
 - **A combination** is `{"all_of": [SHAPE, …]}`, and hides any message that has all of those shapes.
   A shape is written like a phrase, but a part that's `null` or left off stands for anything.
+  The parts go in the order of the entry's slots, and one that can't be within its slot is refused.
 
 The limits are 100 languages, 10,000 entries, 5,000 retired combinations, 30 children for a guardian,
 200 friends and 500 messages a day for a child, and 40 entries in a phrase, at most 8 deep.

@@ -3,7 +3,7 @@ import error
 import json { Json }
 import server/store
 import ./grammar { Key }
-import ./phrasebook { Phrasebook }
+import ./phrasebook { Phrasebook, Slot }
 import ./phrases { Phrase }
 
 // Like a phrase, but a part that's none, or left off the end, stands for anything.
@@ -116,7 +116,7 @@ fn begins(shape: Shape, phrase: Phrase) -> Bool {
   true
 }
 
-// A misspelled combination would hide nothing, and its moderator wouldn't know.
+// A misspelled or misordered combination would hide nothing, and its moderator wouldn't know.
 pub fn Combination.check_against(self, book: Phrasebook) {
   for shape in @all_of {
     if shape.depth() > phrases.deepest or shape.entry_count() > phrases.max_entries {
@@ -134,9 +134,36 @@ fn Shape.check_against(self, book: Phrasebook) {
     fail error.new(422, "it has more parts than its entry has slots", code: "wrong_parts")
   }
 
-  for wanted in @parts {
-    if wanted is some(inner) { inner.check_against(book) }
+  for at, wanted in @parts {
+    inner = wanted else continue
+    inner.check_against(book)
+    part_entry = book.entries.get(inner.entry) else panic("the part has been checked")
+    if not can_be_within(book, part_entry.kind, entry.slots[at]) {
+      fail error.new(422, "a part can't be anywhere within its slot", code: "wrong_kind")
+    }
   }
+}
+
+// Whether the slot takes that kind, or takes padding that can have it. Entries that aren't approved
+// count too, since they may be later.
+fn can_be_within(book: Phrasebook, kind: Key, slot: Slot) -> Bool {
+  if slot.kinds.has(kind) { return true }
+
+  // Each pass follows at least one more level of padding.
+  var reached = Set.of(slot.kinds)
+  for _ in 0..phrases.deepest {
+    known = reached.size
+    for row in book.entries.all() {
+      padding = row.value()
+      if not reached.has(padding.kind) { continue }
+      for inner in padding.slots { reached.extend(inner.kinds) }
+      if reached.has(kind) { return true }
+    }
+
+    if reached.size == known { break }
+  }
+
+  false
 }
 
 fn Shape.entry_count(self) -> Int { 1 + @parts.sum(wanted => wanted?.entry_count() else 0) }

@@ -1,4 +1,4 @@
-import ./phrasebook { Entry, Slot }
+import ./phrasebook { Entry }
 import ./sample { combination, phrase, sample_book }
 
 fn is_hidden(retiring: [Str], message: Str) -> Bool {

@@ -127,6 +127,10 @@ def check(servers):
         call(admin, "POST", "/retired", {"all_of": [shape]}, **options)
 
     each(retire, range(RETIRED - 1))
+
+    # No entry can hold a nickname, and it takes a look at them all to know that.
+    impossible = phrase("eight", *[phrase("eight", *[phrase("nick")] * 8)] * 4)
+    timed(admin, "POST", "/retired", {"all_of": [impossible] * 8}, status=[422])
     timed(reader, "POST", "/posts", message)
     timed(reader, "POST", f"/messages/{posts[0]}/replies", message)
     call(reader, "POST", "/posts", '{"entry":"one","parts":[' * 2000 + "]}" * 2000, status=[400])
