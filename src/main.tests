@@ -353,6 +353,24 @@ test "a moderator reads every message, but not who sent it" with scenarios {
   })
 }
 
+test "a moderator reads a message that their language can't say" with scenarios {
+  with_server(() => {
+    (_, mo) = (open_studio(), hire("mo", "moderator"))
+    _ = add_fan("ade").post("and(you-are(pig) you-are(dragon))")
+    expect texts_in(mo.get("/moderation/messages/yo")) == ["you are a pig and you are a dragon"]
+  })
+}
+
+test "a guardian can assemble a nickname that their language can't say" with scenarios {
+  with_server(() => {
+    (_, ann) = (open_studio(), sign_up("ann"))
+    animals = ann.post("/nickname-choices/yo", "\{\"draft\":{phrase_json("brave")}}")
+    expect animals.text_at("choices.2.label.0.text") == "dragon"
+    finished = ann.post("/nickname-choices/yo", "\{\"draft\":{phrase_json("brave(dragon)")}}")
+    expect finished.text_at("text") == "brave dragon"
+  })
+}
+
 test "a child is led through a post and a reply, and a guardian through a nickname" with scenarios {
   with_server(() => {
     _ = open_studio()
