@@ -56,6 +56,8 @@ pub fn phrase_json(text: Str) -> Text {
   json.encode_deep(phrase(text)) catch _ { panic("too deep") }
 }
 
+pub fn draft_json(text: Str) -> Text { "\{\"draft\":{phrase_json(text)}}" }
+
 pub fn profile(own: Str, born: Int, nickname: Str = "brave(lion)", fallback: Str = "en") -> Text {
   languages = json.object().put("own", own).put("fallback", fallback).finish()
   "\{\"nickname\":{phrase_json(nickname)},\"born\":{born},\"languages\":{languages}}"
