@@ -46,6 +46,8 @@
   friend or themselves.
 - Guardians swap their children's ids outside the service. One learns the other child's nickname and
   guardian's name only after that guardian has approved.
+- A moderator, or a guardian who is choosing a nickname, names one language. Their fallback is the
+  first fallback language by id. A moderator gets no text for a message with a withdrawn entry.
 - A language can't stop being a fallback while a child has it as theirs.
 - Removing a child deletes what they sent. Others' replies to them are kept, but no child sees those.
 - A draft can reach a slot that has no choices, as when it's too long, and the child has to go back.

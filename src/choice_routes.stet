@@ -9,7 +9,7 @@ import ./grammar { Key }
 import ./paging { Paging }
 import ./phrases { Phrase }
 import ./reading
-import ./render { Languages }
+import ./render
 import ./state { database }
 
 // These save nothing, and are POSTs only because a draft doesn't fit in a URL.
@@ -63,12 +63,7 @@ fn for_nickname(
   asked: Asked,
 ) -> Offer {
   database.read(request, state => {
-    if not state.book.languages.has(language) { fail error.not_found() }
-    setting = Setting {
-      place: :nickname,
-      languages: Languages { own: language, fallback: language },
-    }
-
+    setting = Setting { place: :nickname, languages: render.with_a_fallback(state.book, language) }
     choices.offer(state, setting, asked.draft, paging)
   })
 }

@@ -359,7 +359,10 @@ test "a moderator reads a message that their language can't say" with scenarios 
   with_server(() => {
     (_, mo) = (open_studio(), hire("mo", "moderator"))
     _ = add_fan("ade").post("and(you-are(pig) you-are(dragon))")
-    expect texts_in(mo.get("/moderation/messages/yo")) == ["you are a pig and you are a dragon"]
+    seen = mo.get("/moderation/messages/yo")
+    expect texts_in(seen) == ["you are a pig and you are a dragon"]
+    expect seen.text_at("messages.0.language") == "en"
+    expect mo.get("/moderation/messages/xx").status() == 404
   })
 }
 

@@ -7,7 +7,7 @@ import ./access
 import ./grammar { Key }
 import ./paging { Paging }
 import ./phrases { Phrase }
-import ./render { Languages }
+import ./render
 import ./retired { Combination, Shapes }
 import ./state { database }
 
@@ -23,7 +23,7 @@ pub fn add_routes(edit router: http.Router<Text>) {
 }
 
 // A moderator judges the words, and isn't told which child sent them.
-data Reviewed { phrase: Phrase, text: Text?, is_retired: Bool, sent_at: Moment }
+data Reviewed { phrase: Phrase, language: Text?, text: Text?, is_retired: Bool, sent_at: Moment }
 data ReviewPage is Json { messages: List<Reviewed>, next: Text? }
 
 fn list_messages(
@@ -34,12 +34,13 @@ fn list_messages(
 ) -> Response {
   found = database.read(request, state => {
     access.require_duty(state, caller.id, :moderator)
-    if not state.book.languages.has(language) { fail error.not_found() }
-    languages = Languages { own: language, fallback: language }
+    languages = render.with_a_fallback(state.book, language)
     page = state.messages.all().reversed().page(paging.from, paging.limit, (_, message) => {
+      rendered = render.render(state.book, message.phrase, languages, 0)
       Reviewed {
         phrase: message.phrase,
-        text: render.render(state.book, message.phrase, languages, 0)?.text(),
+        language: rendered?.language,
+        text: rendered?.text(),
         is_retired: retired.hides(state.retired, message.phrase),
         sent_at: message.sent_at,
       }

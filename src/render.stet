@@ -1,6 +1,7 @@
 // Turns a phrase into the editors' words, in one language.
 part render_terms
 
+import error
 import json { Json }
 import ./grammar { Count, Key, Language }
 import ./phrasebook { Entry, Phrasebook }
@@ -8,6 +9,25 @@ import ./phrases { Phrase }
 import ./wording { Form, Piece }
 
 pub data Languages is Json { own: Key, fallback: Key }
+
+// For a moderator or a guardian, who names one language and has no profile to give a fallback.
+pub fn with_a_fallback(book: Phrasebook, own: Key) -> Languages {
+  claim succeeds == (book.languages.row(own) is not none)
+  claim if succeeds { result.own == own }
+  claim every id: Text {
+    if succeeds and book.languages.row(id)?.is_fallback == true {
+      book.languages.row(result.fallback)?.is_fallback == true
+    }
+  }
+
+  if not book.languages.has(own) { fail error.not_found() }
+  for (id, language) in book.languages.all().to_list() {
+    if language.is_fallback { return Languages { own, fallback: id } }
+  }
+
+  // Until there's a fallback, there are no children.
+  Languages { own, fallback: own }
+}
 
 // Only this module makes one, and only from the pieces of approved wordings.
 pub type Rendered { pub readonly language: Text, pub readonly pieces: List<Text> }
