@@ -93,8 +93,8 @@ The limits are 100 languages, 10,000 entries, 5,000 retired combinations, 30 chi
 **What may be said**
 - The check on a phrase or a draft accepts it just when it's within the limits, is well built, fits
   its place and isn't retired.
-- Each choice that's offered makes a draft that passes that check, and only a finished draft gets
-  its text. That every such choice is offered is only tested.
+- Each choice that's offered makes a draft that passes that check, and a draft gets its text just when
+  it's finished. That every such choice is offered is only tested.
 
 **Whatever the route**
 - A new message is a child's, and passes that check. A reply answers a message that its author is

@@ -36,6 +36,12 @@ pub fn offer(state: State, setting: Setting, draft: Phrase?, paging: Paging) -> 
       and reading.is_shown_as(state, finished, setting.languages, setting.years_older, result.text)
   }
 
+  claim if draft is some(finished) and reading.is_usable(state, finished, setting.place, false) {
+    succeeds
+      and result.choices.is_empty()
+      and reading.is_shown_as(state, finished, setting.languages, setting.years_older, result.text)
+  }
+
   started = draft else return choices_where(
     state,
     setting,
@@ -45,6 +51,7 @@ pub fn offer(state: State, setting: Setting, draft: Phrase?, paging: Paging) -> 
     entry => phrases.fits(entry, setting.place, state.book),
   )
 
+  proof phrases.built_is_begun(state.book, started)
   reading.check_usable(state, started, setting.place, is_draft: true)
   gap = first_gap(state.book, started) else return Offer {
     text: reading.show(state, started, setting.languages, setting.years_older)?.text(),
@@ -84,6 +91,8 @@ fn first_gap(book: Phrasebook, draft: Phrase) -> Gap? {
   claim if result is none and phrases.is_well_begun(book, draft) {
     phrases.is_well_built(book, draft)
   }
+
+  claim if phrases.is_well_built(book, draft) { result is none }
 
   if draft.parts.last() is some(last) and first_gap(book, last) is some(inner) {
     return Gap { ..inner, depth: inner.depth + 1 }

@@ -50,6 +50,10 @@ pub spec fn is_well_begun(book: Phrasebook, phrase: Phrase) -> Bool {
     }
 }
 
+pub proof fn built_is_begun(book: Phrasebook, phrase: Phrase) {
+  claim if is_well_built(book, phrase) { is_well_begun(book, phrase) }
+}
+
 // These are README.md's limits, written out so that a change to the code's is noticed.
 pub spec fn is_short(phrase: Phrase) -> Bool { size_of(phrase) <= 40 and is_no_deeper(phrase, 8) }
 
