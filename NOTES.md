@@ -11,7 +11,16 @@
   children. Gender isn't recorded, so a language whose "you" has one, as Hausa's does, needs neutral
   wordings.
 - **Who is a guardian?** Anyone who signs up. Nothing checks that they're an adult, so a guardian
-  should approve only a family that they know.
+  should approve only a family that they know. A child's year of birth isn't checked either. A name
+  can be made to look like another guardian's, so a request is known only by the child's id, and a
+  declined one can be sent again at once.
+- **How long are messages kept, and who can stop a flood?** They're kept for ever, in memory, and
+  staff can't remove a message or an account. One guardian's 30 children can add about 40 MB a day,
+  and one address can sign up 600 guardians an hour. Once memory is full, nobody can post or change
+  a child's password, though retiring and ending a friendship still work. Vetting guardians,
+  expiring messages or letting staff close accounts would each help.
+- **How does a moderator come across an unkind nickname or exchange?** Their list has each message
+  alone, in its familiar form, with no nicknames and not the message that it answers.
 
 ## Rules that must always hold
 1. Every word that my child sees comes from the editors' approved tables.
@@ -44,10 +53,14 @@
   can read the other's messages.
 - A child sees a reply only if its author, the child it answers and the post's author are each their
   friend or themselves.
+- An approval that's still waiting for the other guardian counts toward a child's 200 friends.
+- A guardian's request to end a friendship succeeds even if there's none with that id.
 - Guardians swap their children's ids outside the service. One learns the other child's nickname and
   guardian's name only after that guardian has approved.
 - A moderator, or a guardian who is choosing a nickname, names one language. Their fallback is the
   first fallback language by id. A moderator gets no text for a message with a withdrawn entry.
 - A language can't stop being a fallback while a child has it as theirs.
+- A profile is saved whole, so a hidden nickname has to be replaced before anything else can change.
+- The admin can close their own account. A restart with a new `ADMIN_NAME` adds another.
 - Removing a child deletes what they sent. Others' replies to them are kept, but no child sees those.
 - A draft can reach a slot that has no choices, as when it's too long, and the child has to go back.

@@ -109,7 +109,8 @@ The limits are 100 languages, 10,000 entries, 5,000 retired combinations, 30 chi
 The last three are also checked on every change.
 
 The proofs trust the library's store and sign-in, and say nothing of a request that panics. Those
-about reading stop at the handlers, which pick the reader and turn the answer into JSON.
+about reading stop at the handlers, which pick the reader and their languages, and turn the answer
+into JSON.
 
 ## What's only checked at run time
 
@@ -125,6 +126,8 @@ about reading stop at the handlers, which pick the reader and turn the answer in
   played with the secret and without. Nothing checks how long a reply takes.
 - The lists of friends, requests and children, the choices that are offered, and who is addressed in
   a draft.
+- That every route which shows words uses a fallback language, for moderators and guardians too.
+- That a new combination is refused if one of its parts can't be within its slot.
 - That a confirmed post survives crashes and disk faults, that the other changes in the club's model
   survive a power loss, and that one family can't reach another's data.
 - The limits, other than a phrase's. With all of them reached but the daily one, a page of 100 of
