@@ -1,26 +1,7 @@
 # Notes
 
 ## Open questions about the spec
-- **What if the fallback language can't say a message either?** The spec doesn't allow for it, so
-  it's prevented: editors mark the languages that may be a fallback, and an entry can't be approved
-  until it's complete in all of those.
-- **How far does a retired combination reach?** It's taken to cover padding too: retiring "you are
-  a pig" also hides "you are a big pig". That can hide an innocent message, which seemed the smaller
-  harm. It looks at one message at a time, and not across a question and its answer.
-- **Who is owed respect?** It's taken to go by age, since the service knows nothing else about two
-  children. Gender isn't recorded, so a language whose "you" has one, as Hausa's does, needs neutral
-  wordings.
-- **Who is a guardian?** Anyone who signs up. Nothing checks that they're an adult, so a guardian
-  should approve only a family that they know. A child's year of birth isn't checked either. A name
-  can be made to look like another guardian's, so a request is known only by the child's id, and a
-  declined one can be sent again at once.
-- **How long are messages kept, and who can stop a flood?** They're kept for ever, in memory, and
-  staff can't remove a message or an account. One guardian's 30 children can add about 40 MB a day,
-  and one address can sign up 600 guardians an hour. Once memory is full, nobody can post or change
-  a child's password, though retiring and ending a friendship still work. Vetting guardians,
-  expiring messages or letting staff close accounts would each help.
-- **How does a moderator come across an unkind nickname or exchange?** Their list has each message
-  alone, in its familiar form, with no nicknames and not the message that it answers.
+None.
 
 ## Rules that must always hold
 1. Every word that my child sees comes from the editors' approved tables.
@@ -34,11 +15,17 @@
    whose guardian hasn't approved mine.
 
 ## Other rules that a user would notice
+- Anyone may sign up as a guardian, under any free name.
+- Messages don't expire.
+- Editors mark the languages that may be a fallback, and an entry can't be approved until it's
+  complete in all of those.
 - Ids, kinds and error messages are for the app, which mustn't show them to a child.
 - Text is shown exactly as editors wrote it, so nothing is capitalized.
 - Numbers are entries like any other word, so a child can't type digits.
 - If agreeing parts have different counts, each keeps its own. Their pattern takes the first, unless
   it has a count itself, and passes that to the agreeing parts that have none.
+- Respect goes by age. Gender isn't recorded, so a language whose "you" has one, as Hausa's does,
+  needs neutral wordings.
 - In a post, "you" is whoever reads it. In a reply, it's the child who is answered, unless that's the
   reply's own author. Ages are compared by year of birth.
 - An entry's kind, slots and count never change, and it's never deleted. Make another instead.
@@ -46,6 +33,8 @@
 - A hidden message is left out with no placeholder, even for its author, and can't be answered. A
   hidden post takes its conversation with it, but the answers to a hidden reply stay. A hidden
   nickname is left out, and the child's messages still show.
+- A retired combination covers padding: retiring "you are a pig" also hides "you are a big pig". It
+  reaches over one message, and not across a question and its answer.
 - Retiring a single word is allowed, and hides it everywhere.
 - A combination's parts are checked against all entries, approved or not, so it can be retired ahead
   of time. Nothing checks that its shapes can be in one message together, or fit the limits there.
@@ -57,6 +46,8 @@
 - A guardian's request to end a friendship succeeds even if there's none with that id.
 - Guardians swap their children's ids outside the service. One learns the other child's nickname and
   guardian's name only after that guardian has approved.
+- A moderator's list has each message alone, in its familiar form, with no nicknames and not the
+  message that it answers.
 - A moderator, or a guardian who is choosing a nickname, names one language. Their fallback is the
   first fallback language by id. A moderator gets no text for a message with a withdrawn entry.
 - A language can't stop being a fallback while a child has it as theirs.

@@ -14,6 +14,11 @@ the phrasebook, guardians approve friendships, and moderators retire unkind comb
 It listens on `HOST` and `PORT` (127.0.0.1:8080). Its data is held in memory and saved in the folder
 `DATA` (data/). The demo's translations haven't been checked by a native speaker.
 
+## Strangers
+
+Anyone may sign up as a guardian, under any free name. **A name proves nothing,** and can be made to
+look just like another. Approve only an id that the other family gave you.
+
 ## The API
 
 Bodies are JSON. `POST /join` and `POST /login` take `name` and `password`, and return a `token` to
