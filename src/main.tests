@@ -8,8 +8,9 @@ import server/two_worlds
 import ./club_model { Action, Club }
 import ./grammar { Language, NumberRule }
 import ./scenes {
-  Fan, add_child, add_fan, admin_settings, befriend, draft_json, hire, log_in, new_child,
-  open_small_studio, open_studio, phrase_json, profile, retire, sign_up, texts_in,
+  Cast, Fan, add_child, add_fan, admin_settings, befriend, draft_json, guardians, hire, log_in,
+  new_child, open_small_studio, open_studio, phrase_json, profile, retire, sign_up, texts_in,
+  three_families,
 }
 import ./wording { Draft }
 
@@ -474,6 +475,34 @@ test "a child who's removed is gone at once, and their messages are deleted" wit
     expect becomes_true(5m, () => texts_in(mo.get("/moderation/messages/en")) == ["how are you?"])
     leaving = `{"password":"ade-guardian password"}`
     expect ade.guardian.call("DELETE", "/me", leaving).status() == 204
+  })
+}
+
+test "the admin lists the guardians and closes one, and nobody else can" with scenarios {
+  with_server(() => {
+    Cast { a, b, m, n, .. } = three_families()
+    (admin, mo) = (log_in("admin"), hire("mo", "moderator"))
+    posts = [m, m, a, b, b].map(fan => fan.post("how-are-you").text_at("id"))
+    expect a.reply(posts[0], "fine").status() == 201 and n.post("you-are(pig)").status() == 201
+    expect retire(mo, "pig").status() == 201
+    expect guardians(admin) == ["mallory 2 3", "claire 2 2", "funke 1 2"]
+    for other in [a.guardian, a.app, mo] {
+      expect other.get("/guardians").status() == 403
+      for name in ["mallory", "nobody"] { expect other.delete("/guardians/{name}").status() == 403 }
+    }
+
+    expect admin.delete("/guardians/mallory").status() == 204
+    for _ in 0..2 {
+      for gone in [m.guardian, m.app, n.app] { expect gone.get("/languages").status() == 401 }
+      feed = a.app.get("/feed")
+      expect feed.int_at("messages.size") == 3 and posts[2..].all(id => feed.contains(id))
+      expect a.friends() == [copy b.id]
+      expect guardians(admin) == ["claire 2 2", "funke 1 2"]
+      start([])
+    }
+
+    for name in ["mallory", a.login] { expect admin.delete("/guardians/{name}").status() == 404 }
+    expect admin.delete("/guardians/admin").status() == 403
   })
 }
 

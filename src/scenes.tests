@@ -90,6 +90,34 @@ pub fn befriend(one: Fan, other: Fan) {
   other.approve(one)
 }
 
+pub data Cast { a: Fan, b: Fan, c: Fan, m: Fan, n: Fan }
+
+// Funke's child is A, Claire's are B and C, and Mallory's are M and N. A's friends are B and M.
+pub fn three_families() -> Cast {
+  _ = open_studio()
+  (funke, claire, mallory) = (sign_up("funke"), sign_up("claire"), sign_up("mallory"))
+  (a, b, c) = (add_child(funke, "a"), add_child(claire, "b"), add_child(claire, "c"))
+  (m, n) = (add_child(mallory, "m"), add_child(mallory, "n"))
+  for friend in [b, m] { befriend(a, friend) }
+  Cast { a, b, c, m, n }
+}
+
+fn ids_in(page: Reply, list: Str) -> List<Text> {
+  List.filled_by(page.int_at("{list}.size"), at => page.text_at("{list}.{at}.id"))
+}
+
+pub fn Fan.friends(self) -> List<Text> { ids_in(@app.get("/friends"), "friends") }
+
+// The admin's list, with each guardian as "name children messages".
+pub fn guardians(admin: TestClient) -> List<Text> {
+  page = admin.get("/guardians")
+  List.filled_by(page.int_at("guardians.size"), at => {
+    row = "guardians.{at}"
+    counts = "{page.int_at("{row}.children")} {page.int_at("{row}.messages")}"
+    "{page.text_at("{row}.name")} {counts}"
+  })
+}
+
 pub fn Fan.post(self, text: Str) -> Reply { @app.post("/posts", phrase_json(text)) }
 
 pub fn Fan.reply(self, id: Str, text: Str) -> Reply {
