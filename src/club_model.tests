@@ -1,7 +1,7 @@
 // A plain model of a club of four children, written from NOTES.md. Each action is taken on both it
-// and the real server, and then each child reads all that they can.
+// and the real server, and then each child, the admin and a moderator read all that they can.
 import server/scenarios { TestClient, power_loss, start }
-import ./scenes { Fan, add_fan, hire, open_studio, retire }
+import ./scenes { Fan, add_fan, guardians, hire, log_in, open_studio, retire }
 
 table Who | own: Str | born: Int {
   ade     | "yo"     | 2015
@@ -26,6 +26,7 @@ pub type Action =
   | retire_or_restore(Animal)
   | withdraw_or_approve(Animal)
   | remove(Who)
+  | close_guardian(Who)
   | lose_power
 
 // `parent` and `post` are positions in `Club.sent`. A post is its own.
@@ -33,6 +34,7 @@ data Sent { id: Text, author: Who, animal: Animal, parent: Int, post: Int }
 
 pub type Club {
   fans: List<Fan>,
+  admin: TestClient,
   editor: TestClient,
   moderator: TestClient,
   approvals: Set<(Who, Who)> = Set(),
@@ -40,13 +42,14 @@ pub type Club {
   retired: Map<Animal, Text> = Map(),
   withdrawn: Set<Animal> = Set(),
   removed: Set<Who> = Set(),
+  closed: Set<Who> = Set(),
 }
 
 // It opens with a conversation, in which all are friends but Chi and Dayo.
 pub fn Club.open() -> Club {
   editor = open_studio()
   fans = Who.all.map(who => add_fan(who.name, who.own, who.born))
-  var club = Club { fans, editor, moderator: hire("mo", "moderator") }
+  var club = Club { fans, admin: log_in("admin"), editor, moderator: hire("mo", "moderator") }
   for (one, other) in [
     (Who.ade, Who.bisi),
     (:ade, :chi),
@@ -95,19 +98,29 @@ fn Club.part(edit self, one: Who, other: Who) {
   @approvals.retain(pair => pair != (one, other) and pair != (other, one))
 }
 
+fn Club.remove(edit self, who: Who) {
+  @removed.add(who)
+  for other in Who.all { @part(who, other) }
+}
+
+// The status of a guardian's request about their child.
+fn Club.guardians_status(self, who: Who, is_allowed: Bool) -> Int {
+  if @closed.has(who) { 401 } else if is_allowed and not @removed.has(who) { 204 } else { 404 }
+}
+
 pub fn Club.act(edit self, action: Action) {
   match action {
     :approve(who, friend) => {
       is_allowed = who != friend and not @removed.has(who) and not @removed.has(friend)
       status =
         @fan(who).guardian.put("/children/{@fan(who).id}/friends/{@fan(friend).id}", "").status()
-      expect status == if is_allowed { 204 } else { 404 }
+      expect status == @guardians_status(who, is_allowed)
       if is_allowed { @approvals.add((who, friend)) }
     }
     :withdraw(who, friend) => {
       status =
         @fan(who).guardian.delete("/children/{@fan(who).id}/friends/{@fan(friend).id}").status()
-      expect status == if @removed.has(who) { 404 } else { 204 }
+      expect status == @guardians_status(who, true)
       @part(who, friend)
     }
     :unfriend(who, friend) => {
@@ -130,9 +143,14 @@ pub fn Club.act(edit self, action: Action) {
     }
     :remove(who) => {
       status = @fan(who).guardian.delete("/children/{@fan(who).id}").status()
-      expect status == if @removed.has(who) { 404 } else { 204 }
-      @removed.add(who)
-      for other in Who.all { @part(who, other) }
+      expect status == @guardians_status(who, true)
+      @remove(who)
+    }
+    :close_guardian(who) => {
+      status = @admin.delete("/guardians/{who}-guardian").status()
+      expect status == if @closed.has(who) { 404 } else { 204 }
+      @closed.add(who)
+      @remove(who)
     }
     :lose_power => {
       power_loss()
@@ -167,6 +185,7 @@ fn Club.send(edit self, author: Who, animal: Animal, parent: Int?) {
 
 // Each child's feed and conversations have just what they should, in order.
 pub fn Club.check(self) {
+  @check_staff()
   all = List.filled_by(@sent.size, at => at)
   posts = all.filter(at => @sent[at].post == at)
   for who in Who.all.filter(it => not @removed.has(it)) {
@@ -182,6 +201,24 @@ pub fn Club.check(self) {
       }
     }
   }
+}
+
+// The staff see what's hidden too, but nothing of a child who has been removed.
+fn Club.check_staff(self) {
+  kept = @sent.filter(sent => not @removed.has(sent.author))
+  counts = Who.all
+    .filter(who => not @removed.has(who))
+    .map(who => (who, kept.count(sent => sent.author == who)))
+    .sorted_by(((who, count)) => (-count, who.name))
+  expect guardians(@admin) == counts.map(((who, count)) => "{who}-guardian 1 {count}")
+
+  page = @moderator.get("/moderation/messages/en")
+  animals = List.filled_by(
+    page.int_at("messages.size"),
+    at => page.text_at("messages.{at}.phrase.parts.0.entry"),
+  )
+
+  expect animals == kept.reversed().map(sent => "{sent.animal}")
 }
 
 fn Club.lines_for(self, reader: Who, positions: [Int]) -> List<Text> {
