@@ -13,6 +13,8 @@ None.
 7. A message or a decision that the service has confirmed isn't lost.
 8. Nothing that my child or I get back depends on what a stranger has sent, or on who a child is
    whose guardian hasn't approved mine.
+9. Only the admin can close another family's accounts, and the rest keep their messages and their
+   friendships with each other. The admin has no other power over a family.
 
 ## Other rules that a user would notice
 - Anyone may sign up as a guardian, under any free name.
@@ -53,5 +55,9 @@ None.
 - A language can't stop being a fallback while a child has it as theirs.
 - A profile is saved whole, so a hidden nickname has to be replaced before anything else can change.
 - The admin can close their own account. A restart with a new `ADMIN_NAME` adds another.
+- The admin's list leaves out guardians who have no child, and counts hidden messages too. Ties go by
+  name, in the order of Unicode's code points, so capitals come first.
+- Closing an account is as if its owner had removed each child and left, and works on a full server.
+  An editor's or a moderator's can be closed too, which ends their duties. A child's login gets 404.
 - Removing a child deletes what they sent. Others' replies to them are kept, but no child sees those.
 - A draft can reach a slot that has no choices, as when it's too long, and the child has to go back.

@@ -19,6 +19,11 @@ It listens on `HOST` and `PORT` (127.0.0.1:8080). Its data is held in memory and
 Anyone may sign up as a guardian, under any free name. **A name proves nothing,** and can be made to
 look just like another. Approve only an id that the other family gave you.
 
+Strangers can also fill the server's memory, and then posts get 507. The admin can still list the
+guardians by their number of messages, and close their accounts, which gives the room back with no
+restart. **A stranger can sign up again,** even under the same name. If the server is so full that
+it refuses logins too, the admin needs a token from before, or a restart with more `STET_MEMORY`.
+
 ## The API
 
 Bodies are JSON. `POST /join` and `POST /login` take `name` and `password`, and return a `token` to
@@ -29,6 +34,8 @@ page can be short or even empty. A refusal is `{"error": CODE, "message": …}`.
 | Who | Route | What it does |
 |-|-|-|
 | Admin | `PUT`, `DELETE /staff/:name/:duty` | Appoints or dismisses an `editor` or a `moderator` |
+| | `GET /guardians` | Lists the `name`, `children` and stored `messages` of the 100 guardians whose children have the most messages, in one page |
+| | `DELETE /guardians/:name` | Closes a guardian's account and their children's, unless it's an admin's |
 | Editor | `PUT /languages/:id` | Saves a language |
 | | `PUT /entries/:id` | Saves a word or a pattern |
 | | `PUT /entries/:id/wordings/:language` | Saves its `{"forms": […]}` in one language |
@@ -107,9 +114,10 @@ The limits are 100 languages, 10,000 entries, 5,000 retired combinations, 30 chi
 - No child is left with a fallback that can't say an approved entry.
 - Only the admin appoints staff, only an editor changes the phrasebook, and only a moderator changes
   what's retired. An entry is never deleted, and keeps its kind, slots and count.
-- Only a child's guardian edits their profile or approves a friend. Only the two children and their
-  guardians end a friendship, and then both approvals go, so one family can't bring it back.
-- Nobody sends a message as another child, or edits one.
+- Only a child's guardian edits their profile or approves a friend, and only they or an admin remove
+  the child. Short of that, only the two children and their guardians end a friendship, and then
+  both approvals go, so one family can't bring it back.
+- Nobody sends a message as another child, or edits one. It's deleted only in its author's name.
 
 The last three are also checked on every change.
 
@@ -121,6 +129,8 @@ into JSON.
 
 - That a wording places each of its entry's slots once is checked as it's saved. The proofs about
   words rely on that.
+- That an admin removes a child only along with their guardian's account and all their siblings is
+  checked on every change.
 
 ## What's only tested
 
@@ -135,6 +145,9 @@ into JSON.
 - That a new combination is refused if one of its parts can't be within its slot.
 - That a confirmed post survives crashes and disk faults, that the other changes in the club's model
   survive a power loss, and that one family can't reach another's data.
+- The admin's list, that only an admin closes another guardian's account, that a closed family is
+  signed out and left out of the moderator's list, and that a full server gets its room back
+  (test/flood.py).
 - The limits, other than a phrase's. With all of them reached but the daily one, a page of 100 of
   the largest messages takes about a second (test/largest.py).
 

@@ -1,8 +1,9 @@
 // Who may do what. Handlers don't test the caller themselves.
 import error
+import server/members { Members }
 import ./families { Child, Profile }
 import ./messages { Message }
-import ./state { Duty, State }
+import ./state { admin_role, Duty, State }
 
 pub fn require_duty(state: State, member_id: Str, duty: Duty) {
   if not state.has_duty(member_id, duty) {
@@ -28,6 +29,17 @@ pub fn ward(state: State, guardian: Str, child_id: Str) -> Child {
   child = error.found(state.children.get(child_id))
   if child.guardian != guardian { fail error.not_found() }
   child
+}
+
+// Returns the id of the guardian with that name, whose account an admin may close.
+pub fn closable_guardian(state: State, accounts: Members, name: Str) -> Text {
+  member = error.found(accounts.by_name(name))
+  if state.children.has(member.id) { fail error.not_found() }
+  if member.role >= admin_role {
+    fail error.forbidden("only its owner can close an admin's account", code: "not_allowed")
+  }
+
+  member.id
 }
 
 // The child for whom something is read or written.

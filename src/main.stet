@@ -16,6 +16,7 @@ import server/http
 import server/members
 import server/saved_state
 import ./accounts
+import ./admin_routes
 import ./chat_routes
 import ./choice_routes
 import ./editor_routes
@@ -29,6 +30,7 @@ import ./state { admin_role, database }
 fn add_routes(edit router: http.Router<Text>) {
   accounts.add_routes(edit router)
   staff_routes.add_routes(edit router)
+  admin_routes.add_routes(edit router)
   editor_routes.add_routes(edit router)
   guardian_routes.add_routes(edit router)
   friend_routes.add_routes(edit router)

@@ -3,7 +3,10 @@ import json
 import tasks
 import server/access_test { Customer }
 import server/request_search
-import server/scenarios { Reply, TestClient, anonymous, becomes_true, power_loss, start, wait }
+import server/scenarios {
+  Reply, TestClient, anonymous, as_user, becomes_true, power_loss, set_disk_fault, start,
+  stored_rows, wait,
+}
 import server/two_worlds
 import ./club_model { Action, Club }
 import ./grammar { Language, NumberRule }
@@ -506,6 +509,99 @@ test "the admin lists the guardians and closes one, and nobody else can" with sc
   })
 }
 
+test "the admin's list has the 100 with the most messages, and ties go by name" with scenarios {
+  with_server(() => {
+    _ = open_small_studio()
+    for number in reverse 100..203 {
+      fan = add_fan("{number}")
+      if number == 201 { expect fan.post("you-are(lion)").status() == 201 }
+    }
+
+    expect guardians(log_in("admin"))
+      == ["201-guardian 1 1"] + List.filled_by(99, at => "{100 + at}-guardian 1 0")
+  })
+}
+
+test "no name keeps a guardian from being closed" with scenarios {
+  with_server(() => {
+    _ = open_small_studio()
+    admin = log_in("admin")
+    for name in [
+      "a b",
+      "%41",
+      "%2F",
+      "%2e%2e",
+      "...",
+      "a?b#c;d",
+      `a\b`,
+      "h\u{430}l",
+      "Hal",
+      "0123456789",
+    ] {
+      login = json.object().put("name", name).put("password", "a long password").finish()
+      guardian = as_user("stranger").with_login(anonymous().post("/join", login))
+      _ = add_child(guardian, "child")
+      expect guardians(admin) == ["{name} 1 0"]
+      expect admin.delete("/guardians/{name.percent_encode()}").status() == 204
+      expect guardian.get("/children").status() == 401
+    }
+  })
+}
+
+test "closing a member of staff ends their duty, though their name is taken again" with scenarios {
+  with_server(() => {
+    mo = hire("mo", "moderator")
+    expect log_in("admin").delete("/guardians/mo").status() == 204
+    expect mo.get("/retired").status() == 401 and sign_up("mo").get("/retired").status() == 403
+  })
+}
+
+test "a closed family is shown to nobody, even before its rows are deleted" with scenarios {
+  with_server(() => {
+    Cast { a, b, m, n, .. } = three_families()
+    (admin, mo) = (log_in("admin"), hire("mo", "moderator"))
+    n.approve(a)
+    post = b.post("how-are-you").text_at("id")
+    for fan in [m, n] { _ = fan.post("you-are(pig)") }
+
+    set_disk_fault(:slow(1s))
+    expect admin.delete("/guardians/mallory").status() == 204
+    expect texts_in(mo.get("/moderation/messages/en")) == ["how are you?"]
+    for path in ["/children/{a.id}/friends", "/children/{a.id}/requests"] {
+      page = a.guardian.get(path)
+      expect not page.contains(m.id) and not page.contains(n.id)
+    }
+
+    expect a.feed() == ["how are you?"] and a.friends() == [copy b.id]
+    expect stored_rows("messages").size > 1
+
+    // A crash doesn't leave the rest behind.
+    power_loss()
+    set_disk_fault(:ok)
+    start([])
+    expect becomes_true(
+      1m,
+      () => stored_rows("messages").size == 1 and stored_rows("approvals").size == 2,
+    )
+    expect a.app.get("/feed").text_at("messages.0.id") == post
+  })
+}
+
+test "a family that races its closing leaves nothing behind" with scenarios {
+  with_server(() => {
+    _ = open_small_studio()
+    (admin, ade) = (log_in("admin"), add_fan("ade"))
+    _ = simulate(only: [], () => tasks.map_index(3, who => match who {
+      0 => ade.guardian.post("/children", new_child(profile("en", 2020)))
+      1 => ade.post("you-are(pig)")
+      else => admin.delete("/guardians/ade-guardian")
+    }))
+
+    expect guardians(admin) == [] and stored_rows("children") == []
+    expect becomes_true(1m, () => stored_rows("messages") == [])
+  })
+}
+
 type Actions = List<Action> where it.size <= 20
 
 test "whatever the club does, each child reads just what a plain model says" (actions: Actions)
@@ -613,10 +709,14 @@ fn set_up_family(name: Str) -> Customer {
   _ = retire(moderator, "you-are(pig)")
   leaver = sign_up("{name}-leaver")
   _ = leaver.call("DELETE", "/me", json.object().put("password", "{name}-leaver password").finish())
+  _ = add_fan("{name}-closed")
+  _ = log_in("admin").delete("/guardians/{name}-closed-guardian")
   Customer {
     people: [first.guardian, first.app, second.app],
     staff: [log_in("admin"), editor, moderator],
-    staff_only: ["/staff/*", "/entries/*", "/retired/*", "/moderation/*", "PUT /languages/:id"],
+    staff_only: [
+      "/staff/*", "/guardians/*", "/entries/*", "/retired/*", "/moderation/*", "PUT /languages/:id",
+    ],
   }
 }
 

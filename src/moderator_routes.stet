@@ -36,6 +36,8 @@ fn list_messages(
     access.require_duty(state, caller.id, :moderator)
     languages = render.with_a_fallback(state.book, language)
     page = state.messages.all().reversed().page(paging.from, paging.limit, (_, message) => {
+      // A removed child's messages can take a while to delete.
+      if not state.children.has(message.author) { return none }
       rendered = render.render(state.book, message.phrase, languages, 0)
       Reviewed {
         phrase: message.phrase,

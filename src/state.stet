@@ -32,6 +32,10 @@ pub fn State.has_duty(self, member_id: Str, duty: Duty) -> Bool {
   @duties.has((member_id, duty.name))
 }
 
+pub fn State.children_of(self, guardian: Str) -> List<Text> {
+  @children.all_with_key(it => it.guardian, guardian).keys()
+}
+
 pub fn State.are_friends(self, one: Str, other: Str) -> Bool {
   @children.has(one)
     and @children.has(other)
@@ -114,11 +118,26 @@ pub State is saved_state.Stored {
     proved require kept_by_moderator
 
     by_guardian = children.all_changes(before.children, (_, was, now) => {
-      (was is none or was?.guardian == tx.user_id) and (now is none or now?.guardian == tx.user_id)
+      now is none or (now?.guardian == tx.user_id and (was is none or was?.guardian == tx.user_id))
     })
 
     kept_by_guardian = tx.keeps_rule("only a child's guardian changes their profile", by_guardian)
     proved require kept_by_guardian
+
+    may_remove = children.all_changes(before.children, (_, was, now) => {
+      now is not none or was?.guardian == tx.user_id or tx.role >= admin_role
+    })
+
+    kept_may_remove = tx.keeps_rule("only their guardian or an admin removes a child", may_remove)
+    proved require kept_may_remove
+
+    closes_whole = children.all_old_rows(before.children, child => {
+      child.guardian == tx.user_id
+        or (tx.members.get(child.guardian) is none
+          and children.count_by(it => it.guardian, child.guardian) == 0)
+    })
+
+    tx.guard_rule("an admin closes a whole family's accounts, or none", closes_whole)
 
     own_approval = approvals.all_changes(before.approvals, ((child_id, _), _, now) => {
       now is none or children.get(child_id)?.guardian == tx.user_id

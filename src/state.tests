@@ -1,5 +1,6 @@
 // These tests break each rule in `State.rules` on purpose. The routes never do, so nothing else
 // would notice if a rule were weakened or removed.
+import server/members
 import ./families { Child, Profile }
 import ./grammar { Language }
 import ./messages { Message }
@@ -63,6 +64,37 @@ test "only a child's guardian changes their profile" {
   expect not is_allowed("ben", state => state.children.put("ade", child_of("ben")))
   expect not is_allowed("ben", state => state.children.put("dan", child_of("ann")))
   expect not is_allowed("ade", state => state.children.remove("ade"))
+}
+
+test "only their guardian or an admin removes a child" {
+  expect is_allowed("ann", state => state.children.remove("ade"))
+  expect is_allowed("admin", state => state.children.remove("ade"), role: 1)
+  expect not is_allowed(each("ben", "eve", "mo", ""), state => state.children.remove("ade"))
+}
+
+test "an admin closes a whole family's accounts, or none" {
+  (has_sibling, has_account) = (each(true, false), each(true, false))
+  var before = sample_state(), tx = saved_state.fake_tx("admin", Moment.epoch(), 1)
+  tx.skip_proof()
+  guardian = if has_account {
+    members.add_account(edit tx, "dara", members.no_password(), database).id
+  } else {
+    "dara"
+  }
+
+  before.children.put("dan", child_of(guardian))
+  if has_sibling { before.children.put("dee", child_of(guardian)) }
+  var after = copy before
+  after.children.remove("dan")
+  saved_state.run_rules(before, after, edit tx)
+  expect (tx.broken_rule is none) == (not has_sibling and not has_account)
+}
+
+test "an admin has no other power over a family" {
+  expect not is_allowed("admin", state => state.children.put("ade", child_of("admin")), role: 1)
+  expect not is_allowed("admin", state => state.children.put("dan", child_of("ann")), role: 1)
+  expect not is_allowed("admin", state => state.end_friendship("bo", "chi"), role: 1)
+  expect not is_allowed("admin", state => state.messages.remove("1"), role: 1)
 }
 
 test "only a child's guardian approves their friends" {
