@@ -174,6 +174,17 @@ test "a guardian or a child ends a friendship, and one family can't bring it bac
   })
 }
 
+test "a guardian who ends a friendship by the wrong id is told so" with scenarios {
+  with_server(() => {
+    Cast { a, b, c, .. } = three_families()
+    (mistyped, stranger) = (a.withdraw(b.id[..b.id.size - 1]), a.withdraw(c.id))
+    expect mistyped.status() == 404 and stranger.status() == 404 and mistyped.body == stranger.body
+    expect a.friends().has(b.id)
+    expect a.withdraw(b.id).status() == 204 and not a.friends().has(b.id)
+    expect a.withdraw(b.id).status() == 404
+  })
+}
+
 test "each friend reads a post in their own language, and a stranger doesn't" with scenarios {
   with_server(() => {
     _ = open_studio()

@@ -85,6 +85,10 @@ pub fn Fan.approve(self, friend: Fan) {
   expect @guardian.put("/children/{@id}/friends/{friend.id}", "").status() == 204
 }
 
+pub fn Fan.withdraw(self, friend_id: Str) -> Reply {
+  @guardian.delete("/children/{@id}/friends/{friend_id}")
+}
+
 pub fn befriend(one: Fan, other: Fan) {
   one.approve(other)
   other.approve(one)
