@@ -118,9 +118,8 @@ pub fn Club.act(edit self, action: Action) {
       if is_allowed { @approvals.add((who, friend)) }
     }
     :withdraw(who, friend) => {
-      status =
-        @fan(who).guardian.delete("/children/{@fan(who).id}/friends/{@fan(friend).id}").status()
-      expect status == @guardians_status(who, true)
+      has_approval = @approvals.has((who, friend)) or @approvals.has((friend, who))
+      expect @fan(who).withdraw(@fan(friend).id).status() == @guardians_status(who, has_approval)
       @part(who, friend)
     }
     :unfriend(who, friend) => {
