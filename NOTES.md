@@ -15,6 +15,7 @@ None.
    whose guardian hasn't approved mine.
 9. Only the admin can close another family's accounts, and the rest keep their messages and their
    friendships with each other. The admin has no other power over a family.
+10. When I'm told that a friendship has ended, there was one, or an approval, and it's gone.
 
 ## Other rules that a user would notice
 - Anyone may sign up as a guardian, under any free name.
@@ -45,7 +46,8 @@ None.
 - A child sees a reply only if its author, the child it answers and the post's author are each their
   friend or themselves.
 - An approval that's still waiting for the other guardian counts toward a child's 200 friends.
-- A guardian's request to end a friendship succeeds even if there's none with that id.
+- A guardian's request to end a friendship gets 404 when neither family has approved the other's
+  child, the same whether or not there's such a child.
 - Guardians swap their children's ids outside the service. One learns the other child's nickname and
   guardian's name only after that guardian has approved.
 - A moderator's list has each message alone, in its familiar form, with no nicknames and not the

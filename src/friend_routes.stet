@@ -37,7 +37,7 @@ fn approve(caller: SignedIn<Text>, request: Request, id: Str, friend: Str) -> Re
 fn withdraw(caller: SignedIn<Text>, request: Request, id: Str, friend: Str) -> Response {
   database.write(request, caller, (state, tx) => {
     _ = access.ward(state, tx.user_id, id)
-    state.end_friendship(id, friend)
+    part_from(edit state, id, friend)
     tx.allow_when_full()
     http.empty(204)
   })
@@ -47,10 +47,29 @@ fn unfriend(caller: SignedIn<Text>, request: Request, friend: Str) -> Response {
   database.write(request, caller, (state, tx) => {
     child = access.reader(state, tx.user_id)
     if not state.are_friends(child.id, friend) { fail error.not_found() }
-    state.end_friendship(child.id, friend)
+    part_from(edit state, child.id, friend)
     tx.allow_when_full()
     http.empty(204)
   })
+}
+
+// The child's family ends a friendship, declines a request or takes back its own approval.
+fn part_from(edit state: State, id: Str, other: Str) {
+  claim succeeds
+    == old (state.children.row(other) is not none
+      and (state.approvals.row((id, other)) is not none
+        or state.approvals.row((other, id)) is not none))
+  claim if succeeds {
+    state.approvals.row((id, other)) is none and state.approvals.row((other, id)) is none
+  }
+
+  // A removed child's approvals can take a while to delete.
+  if not state.children.has(other)
+      or not (state.approvals.has((id, other)) or state.approvals.has((other, id))) {
+    fail error.not_found()
+  }
+
+  state.end_friendship(id, other)
 }
 
 // A guardian learns who another child is only once that child's guardian has approved.

@@ -585,6 +585,7 @@ test "a closed family is shown to nobody, even before its rows are deleted" with
 
     expect a.feed() == ["how are you?"] and a.friends() == [copy b.id]
     expect stored_rows("messages").size > 1
+    expect a.withdraw(n.id).status() == 404
 
     // A crash doesn't leave the rest behind.
     power_loss()
