@@ -185,6 +185,42 @@ test "a guardian who ends a friendship by the wrong id is told so" with scenario
   })
 }
 
+test "a family that was declined can't ask again, until it's approved" with scenarios {
+  with_server(() => {
+    Cast { a, c, .. } = three_families()
+    c.approve(a)
+    expect a.withdraw(c.id).status() == 204
+    c.approve(a)
+    expect c.guardian.get("/children/{c.id}/friends").json_at("children")
+      == "[\{\"id\":\"{a.id}\",\"is_friend\":false}]"
+    expect a.requests() == []
+
+    expect c.withdraw(a.id).status() == 204
+    c.approve(a)
+    start([])
+    expect a.requests() == []
+    a.approve(c)
+    expect c.friends() == [copy a.id]
+  })
+}
+
+test "ending a friendship says no to that child, and taking back an approval doesn't"
+    with scenarios {
+  with_server(() => {
+    Cast { a, c, m, n, .. } = three_families()
+    expect a.app.delete("/friends/{m.id}").status() == 204
+    m.approve(a)
+    expect a.requests() == []
+    n.approve(a)
+    expect a.requests() == [copy n.id]
+
+    a.approve(c)
+    expect a.withdraw(c.id).status() == 204
+    c.approve(a)
+    expect a.requests().sorted() == [copy n.id, copy c.id].sorted()
+  })
+}
+
 test "each friend reads a post in their own language, and a stranger doesn't" with scenarios {
   with_server(() => {
     _ = open_studio()

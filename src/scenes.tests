@@ -112,6 +112,10 @@ fn ids_in(page: Reply, list: Str) -> List<Text> {
 
 pub fn Fan.friends(self) -> List<Text> { ids_in(@app.get("/friends"), "friends") }
 
+pub fn Fan.requests(self) -> List<Text> {
+  ids_in(@guardian.get("/children/{@id}/requests"), "children")
+}
+
 // The admin's list, with each guardian as "name children messages".
 pub fn guardians(admin: TestClient) -> List<Text> {
   page = admin.get("/guardians")
