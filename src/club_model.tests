@@ -1,13 +1,13 @@
 // A plain model of a club of four children, written from NOTES.md. Each action is taken on both it
-// and the real server, and then each child, the admin and a moderator read all that they can.
+// and the real server, and then everyone reads all that they can.
 import server/scenarios { TestClient, power_loss, start }
 import ./scenes { Fan, add_fan, guardians, hire, log_in, open_studio, retire }
 
-table Who | own: Str | born: Int {
-  ade     | "yo"     | 2015
-  bisi    | "en"     | 2019
-  chi     | "yo"     | 2018
-  dayo    | "yo"     | 2017
+pub table Who | own: Str | born: Int {
+  ade         | "yo"     | 2015
+  bisi        | "en"     | 2019
+  chi         | "yo"     | 2018
+  dayo        | "yo"     | 2017
 }
 
 // Every message is "you are a …". Yoruba has no word for a dragon.
@@ -38,6 +38,7 @@ pub type Club {
   editor: TestClient,
   moderator: TestClient,
   approvals: Set<(Who, Who)> = Set(),
+  said_no: Set<(Who, Who)> = Set(),
   sent: List<Sent> = [],
   retired: Map<Animal, Text> = Map(),
   withdrawn: Set<Animal> = Set(),
@@ -115,18 +116,25 @@ pub fn Club.act(edit self, action: Action) {
       status =
         @fan(who).guardian.put("/children/{@fan(who).id}/friends/{@fan(friend).id}", "").status()
       expect status == @guardians_status(who, is_allowed)
-      if is_allowed { @approvals.add((who, friend)) }
+      if is_allowed {
+        @approvals.add((who, friend))
+        @said_no.swap_remove((who, friend))
+      }
     }
     :withdraw(who, friend) => {
       has_approval = @approvals.has((who, friend)) or @approvals.has((friend, who))
       expect @fan(who).withdraw(@fan(friend).id).status() == @guardians_status(who, has_approval)
+      if @approvals.has((friend, who)) { @said_no.add((who, friend)) }
       @part(who, friend)
     }
     :unfriend(who, friend) => {
       are_friends = who != friend and @hears(who, friend)
       status = @fan(who).app.delete("/friends/{@fan(friend).id}").status()
       expect status == if @removed.has(who) { 401 } else if are_friends { 204 } else { 404 }
-      if are_friends { @part(who, friend) }
+      if are_friends {
+        @said_no.add((who, friend))
+        @part(who, friend)
+      }
     }
     :post(who, animal) => @send(who, animal, none)
     :reply(who, pick, animal) => @send(who, animal, pick % @sent.size)
@@ -185,6 +193,7 @@ fn Club.send(edit self, author: Who, animal: Animal, parent: Int?) {
 // Each child's feed and conversations have just what they should, in order.
 pub fn Club.check(self) {
   @check_staff()
+  @check_guardians()
   all = List.filled_by(@sent.size, at => at)
   posts = all.filter(at => @sent[at].post == at)
   for who in Who.all.filter(it => not @removed.has(it)) {
@@ -200,6 +209,36 @@ pub fn Club.check(self) {
       }
     }
   }
+}
+
+// Each guardian is shown just the requests and the approvals that they should be.
+pub fn Club.check_guardians(self) {
+  for who in Who.all.filter(it => not @removed.has(it)) {
+    approved = Who.all.filter(other => @approvals.has((who, other)))
+    asking = Who.all.filter(other => {
+      @approvals.has((other, who)) and not approved.has(other) and not @said_no.has((who, other))
+    })
+
+    @expect_listed(who, "friends", approved)
+    @expect_listed(who, "requests", asking)
+  }
+}
+
+// Each page has one child, and not even a `next` hints at one who is left out.
+fn Club.expect_listed(self, who: Who, list: Str, others: [Who]) {
+  path = "/children/{@fan(who).id}/{list}?limit=1"
+  var page = @fan(who).guardian.get(path)
+  for at, other in others.sorted_by(it => @fans[Int(it)].id[..]) {
+    if at > 0 {
+      page = @fan(who).guardian.get("{path}&from={page.text_at("next")}")
+    }
+
+    expect page.text_at("children.0.id") == @fan(other).id
+    expect page.json_at("children.0.is_friend") == "{@hears(who, other)}"
+    expect page.contains("{other}-guardian") == @approvals.has((other, who))
+  }
+
+  expect page.int_at("children.size") == min(others.size, 1) and not page.contains(`"next"`)
 }
 
 // The staff see what's hidden too, but nothing of a child who has been removed.

@@ -1,5 +1,6 @@
 // These tests run the real server on a simulated network, disk and clock.
 import json
+import random
 import tasks
 import server/access_test { Customer }
 import server/request_search
@@ -8,7 +9,7 @@ import server/scenarios {
   stored_rows, wait,
 }
 import server/two_worlds
-import ./club_model { Action, Club }
+import ./club_model { Action, Club, Who }
 import ./grammar { Language, NumberRule }
 import ./scenes {
   Cast, Fan, add_child, add_fan, admin_settings, befriend, draft_json, guardians, hire, log_in,
@@ -661,6 +662,29 @@ test "whatever the club does, each child reads just what a plain model says" (ac
     for action in actions {
       club.act(action)
       club.check()
+    }
+  })
+}
+
+// Random actions seldom come back to the same two children, so this long walk keeps to them.
+test "whatever two families do, each gets just the requests that a plain model says" (seed: u64)
+    with scenarios {
+  set_time_limit(5m)
+  var moves: List<Action> = [:lose_power], rng = random.new(seed)
+  for (who, other) in [(Who.ade, Who.chi), (:chi, :ade)] {
+    moves += [
+      :approve(who, other),
+      :approve(who, other),
+      :withdraw(who, other),
+      :unfriend(who, other),
+    ]
+  }
+
+  with_server(() => {
+    var club = Club.open()
+    for _ in 0..100 {
+      club.act(moves[rng.below(moves.size)])
+      club.check_guardians()
     }
   })
 }
