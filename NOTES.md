@@ -1,7 +1,9 @@
 # Notes
 
 ## Open questions about the spec
-None.
+- **Does a no cover a child's siblings?** It's taken to be between two children, since it goes when
+  either is removed. So a child who was turned down can still ask for a brother or sister of the
+  child who said no, and the guardian has to decline that too.
 
 ## Rules that must always hold
 1. Every word that my child sees comes from the editors' approved tables.
@@ -16,6 +18,8 @@ None.
 9. Only the admin can close another family's accounts, and the rest keep their messages and their
    friendships with each other. The admin has no other power over a family.
 10. When I'm told that a friendship has ended, there was one, or an approval, and it's gone.
+11. Once my family has said no to a child, I get no request from that child until I approve them
+    myself.
 
 ## Other rules that a user would notice
 - Anyone may sign up as a guardian, under any free name.
@@ -48,6 +52,12 @@ None.
 - An approval that's still waiting for the other guardian counts toward a child's 200 friends.
 - A guardian's request to end a friendship gets 404 when neither family has approved the other's
   child, the same whether or not there's such a child.
+- A family says no to a child when it declines their request, or when its guardian or child ends
+  their friendship. Taking back its own unanswered approval isn't saying no.
+- After a no, the other guardian can still approve, and sees that waiting like any other approval,
+  but it isn't among the requests of the child whose family said no. Only an approval by that
+  family's own guardian lifts the no, and it makes them friends if the other approval is waiting.
+- A no can be said on a full server, and goes when either child is removed.
 - Guardians swap their children's ids outside the service. One learns the other child's nickname and
   guardian's name only after that guardian has approved.
 - A moderator's list has each message alone, in its familiar form, with no nicknames and not the

@@ -46,7 +46,7 @@ page can be short or even empty. A refusal is `{"error": CODE, "message": …}`.
 | Guardian | `POST /children` | Takes `{"password", "profile"}`, and returns the child's `id` and `login` name |
 | | `GET /children`, `DELETE /children/:id` | Lists their children, or removes one |
 | | `PUT /children/:id/profile`, `…/password` | Takes a profile, or `{"password"}` |
-| | `PUT`, `DELETE /children/:id/friends/:friend` | Approves another child by id, or declines or ends the friendship |
+| | `PUT`, `DELETE /children/:id/friends/:friend` | Approves another child by id, or declines or ends the friendship, which keeps that child out of their requests |
 | | `GET /children/:id/friends`, `…/requests` | Lists those whom they've approved, or who are waiting for them to |
 | | `DELETE /me` | Takes `{"password"}`, and closes the account once it has no children |
 | Child | `POST /choices`, `POST /messages/:id/choices` | Says what may come next in a post, or in a reply |
@@ -101,6 +101,9 @@ The limits are 100 languages, 10,000 entries, 5,000 retired combinations, 30 chi
 - What's shown of one message, and the refusal to open or answer it, don't depend on whether a
   stranger has sent a message or on a stranger's profile. For whole pages, that's only tested.
 - In a guardian's lists, a child whose own guardian hasn't approved has only an id.
+- A child's requests never include a child to whom their family has a no.
+- Ending a friendship, or declining one, succeeds just when the other child exists and one family
+  has approved. Then neither approval is left. Passing the right two children is only tested.
 
 **What may be said**
 - The check on a phrase or a draft accepts it just when it's within the limits, is well built, fits
@@ -117,9 +120,11 @@ The limits are 100 languages, 10,000 entries, 5,000 retired combinations, 30 chi
 - Only a child's guardian edits their profile or approves a friend, and only they or an admin remove
   the child. Short of that, only the two children and their guardians end a friendship, and then
   both approvals go, so one family can't bring it back.
+- When a family removes the other family's approval, a no is saved, and nobody else can save one for
+  them. It lasts until its own guardian approves, or either child is removed.
 - Nobody sends a message as another child, or edits one. It's deleted only in its author's name.
 
-The last three are also checked on every change.
+The last four are also checked on every change.
 
 The proofs trust the library's store and sign-in, and say nothing of a request that panics. Those
 about reading stop at the handlers, which pick the reader and their languages, and turn the answer
@@ -141,6 +146,8 @@ into JSON.
   played with the secret and without. Nothing checks how long a reply takes.
 - The lists of friends, requests and children, the choices that are offered, and who is addressed in
   a draft.
+- That an approval lifts a no, that taking one back doesn't make one, that a no doesn't show in the
+  other family's list, and that it can be said on a full server.
 - That every route which shows words uses a fallback language, for moderators and guardians too.
 - That a new combination is refused if one of its parts can't be within its slot.
 - That a confirmed post survives crashes and disk faults, that the other changes in the club's model

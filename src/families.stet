@@ -32,3 +32,7 @@ pub ApprovalIndexes is store.Indexes<(Text, Text), Moment> {
 // The row at (child, friend) says when the child's guardian approved that friend. A friendship
 // takes a row from each side.
 pub type Approvals = store.Table<(Text, Text), Moment, store.InMemory, ApprovalIndexes>
+
+// The row at (child, other) says when the child's family said no to that other child. It's
+// indexed as an approval is.
+pub type Refusals = store.Table<(Text, Text), Moment, store.InMemory, ApprovalIndexes>

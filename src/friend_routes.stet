@@ -25,6 +25,7 @@ fn approve(caller: SignedIn<Text>, request: Request, id: Str, friend: Str) -> Re
     _ = access.ward(state, tx.user_id, id)
     if friend == id or not state.children.has(friend) { fail error.not_found() }
     state.approvals.put((id, friend), tx.now)
+    state.refusals.remove((id, friend))
     if state.approvals.count_under(id) > max_friends {
       fail error.conflict("a child can have at most {max_friends} friends", code: "too_many")
     }
@@ -37,7 +38,7 @@ fn approve(caller: SignedIn<Text>, request: Request, id: Str, friend: Str) -> Re
 fn withdraw(caller: SignedIn<Text>, request: Request, id: Str, friend: Str) -> Response {
   database.write(request, caller, (state, tx) => {
     _ = access.ward(state, tx.user_id, id)
-    part_from(edit state, id, friend)
+    part_from(edit state, id, friend, tx.now)
     tx.allow_when_full()
     http.empty(204)
   })
@@ -47,14 +48,14 @@ fn unfriend(caller: SignedIn<Text>, request: Request, friend: Str) -> Response {
   database.write(request, caller, (state, tx) => {
     child = access.reader(state, tx.user_id)
     if not state.are_friends(child.id, friend) { fail error.not_found() }
-    part_from(edit state, child.id, friend)
+    part_from(edit state, child.id, friend, tx.now)
     tx.allow_when_full()
     http.empty(204)
   })
 }
 
 // The child's family ends a friendship, declines a request or takes back its own approval.
-fn part_from(edit state: State, id: Str, other: Str) {
+fn part_from(edit state: State, id: Str, other: Str, now: Moment) {
   claim succeeds
     == old (state.children.row(other) is not none
       and (state.approvals.row((id, other)) is not none
@@ -69,6 +70,7 @@ fn part_from(edit state: State, id: Str, other: Str) {
     fail error.not_found()
   }
 
+  if state.approvals.has((other, id)) { state.refusals.put((id, other), now) }
   state.end_friendship(id, other)
 }
 
@@ -91,14 +93,20 @@ fn list_approved(caller: SignedIn<Text>, request: Request, id: Str, paging: Pagi
 fn list_requests(caller: SignedIn<Text>, request: Request, id: Str, paging: Paging) -> Families {
   accounts = database.members()
   database.read(request, state => {
-    ward = access.reader_for_ward(state, caller.id, id)
-    rows = state.approvals.all_with_key(it => it.friend, id)
-    page = rows.page(paging.from, paging.limit, ((other, _), _) => {
-      if state.approvals.has((id, other)) { none } else { family(state, accounts, ward, other) }
-    })
-
-    Families { children: page.items, next: page.next }
+    requests(state, accounts, access.reader_for_ward(state, caller.id, id), paging)
   })
+}
+
+fn requests(state: State, accounts: Members, ward: Reader, paging: Paging) -> Families {
+  claim every asker in result.children { state.refusals.row((ward.id, asker.id)) is none }
+
+  rows = state.approvals.all_with_key(it => it.friend, ward.id)
+  page = rows.page(paging.from, paging.limit, ((other, _), _) => {
+    is_answered = state.approvals.has((ward.id, other)) or state.refusals.has((ward.id, other))
+    if is_answered { none } else { family(state, accounts, ward, other) }
+  })
+
+  Families { children: page.items, next: page.next }
 }
 
 fn family(state: State, accounts: Members, ward: Reader, id: Str) -> Family? {

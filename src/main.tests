@@ -222,6 +222,32 @@ test "ending a friendship says no to that child, and taking back an approval doe
   })
 }
 
+test "a no goes when either child is removed" with scenarios {
+  with_server(() => {
+    _ = open_small_studio()
+    (ade, bo) = (add_fan("ade"), add_fan("bo"))
+    bo.approve(ade)
+    expect ade.withdraw(bo.id).status() == 204 and stored_rows("refusals").size == 1
+    leaver = each(ade, bo)
+    expect leaver.guardian.delete("/children/{leaver.id}").status() == 204
+    expect becomes_true(1m, () => stored_rows("refusals") == [])
+  })
+}
+
+test "an approval that fails doesn't lift a no" with scenarios {
+  with_server(() => {
+    _ = open_small_studio()
+    (ade, bo) = (add_fan("ade"), add_fan("bo"))
+    bo.approve(ade)
+    expect ade.withdraw(bo.id).status() == 204
+    bo.approve(ade)
+    set_disk_fault(:full)
+    expect ade.guardian.put("/children/{ade.id}/friends/{bo.id}", "").status() == 507
+    set_disk_fault(:ok)
+    expect ade.requests() == []
+  })
+}
+
 test "each friend reads a post in their own language, and a stranger doesn't" with scenarios {
   with_server(() => {
     _ = open_studio()
@@ -748,6 +774,20 @@ test "an approval that races the other guardian's withdrawal makes no friendship
     }))
 
     expect bo.app.get("/friends").int_at("friends.size") == 0
+  })
+}
+
+test "a request that races a no is never listed" with scenarios {
+  with_server(() => {
+    _ = open_small_studio()
+    (ade, bo) = (add_fan("ade"), add_fan("bo"))
+    bo.approve(ade)
+    _ = simulate(only: [], () => tasks.map_index(2, who => {
+      if who == 0 { return bo.approve(ade) }
+      expect ade.withdraw(bo.id).status() == 204
+    }))
+
+    expect ade.requests() == []
   })
 }
 

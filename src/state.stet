@@ -2,7 +2,7 @@
 import json { Json }
 import server/saved_state { Tx }
 import server/store
-import ./families { Approvals, Children }
+import ./families { Approvals, Children, Refusals }
 import ./messages { Messages }
 import ./phrasebook { Phrasebook }
 import ./reading
@@ -20,6 +20,7 @@ pub type State {
   pub book: Phrasebook = Phrasebook(),
   pub children: Children = store.Table(),
   pub approvals: Approvals = store.Table(),
+  pub refusals: Refusals = store.Table(),
   pub messages: Messages = store.Table(),
   pub retired: Retired = store.Table(),
 }
@@ -73,14 +74,26 @@ pub proof fn new_state_can_fall_back() { claim State {}.can_always_fall_back() }
 // calls it as that member.
 pub fn State.remove_rows(edit self, edit tx: Tx, _member_id: Str) -> Bool {
   // A new table won't compile until it's listed here. A child's own row goes with their account.
-  State { duties: _, book: _, children: _, approvals: _, messages: _, retired: _ } = self
+  State { duties: _, book: _, children: _, approvals: _, refusals: _, messages: _, retired: _ } =
+    self
+  if @children.has(tx.user_id) { panic("a removed member isn't a child") }
   _ = @duties.remove_range(:under(tx.user_id))
   approvals = @approvals.keys_in(:under(tx.user_id))
     + @approvals.all_with_key(it => it.friend, tx.user_id).limit(1000).keys()
-  for (one, other) in approvals { @end_friendship(one, other) }
+  for (one, other) in approvals {
+    invariant every key: (Text, Text) {
+      key.0 == tx.user_id or key.1 == tx.user_id or @approvals.row(key) == (old @approvals).row(key)
+    }
+
+    @end_friendship(one, other)
+  }
+
+  refusals = @refusals.all().under(tx.user_id).limit(1000).keys()
+    + @refusals.all_with_key(it => it.friend, tx.user_id).limit(1000).keys()
+  for key in refusals { @refusals.remove(key) }
   sent = @messages.all_by(it => it.sent).under(tx.user_id).limit(1000).keys()
   for id in sent { @messages.remove(id) }
-  not approvals.is_empty() or not sent.is_empty()
+  not approvals.is_empty() or not refusals.is_empty() or not sent.is_empty()
 }
 
 pub State is saved_state.Stored {
@@ -88,7 +101,7 @@ pub State is saved_state.Stored {
 
   fn rules(before: State, after: State, edit tx: Tx) {
     // A new table won't compile until it's listed here.
-    State { duties, book, children, approvals, messages, retired: combinations } = after
+    State { duties, book, children, approvals, refusals, messages, retired: combinations } = after
 
     by_admin = duties.all_changes(before.duties, ((member_id, _), _, appointed) => {
       tx.role >= admin_role or (appointed is none and member_id == tx.user_id)
@@ -163,6 +176,34 @@ pub State is saved_state.Stored {
 
     kept_by_family = tx.keeps_rule("only its two families end a friendship", by_family)
     proved require kept_by_family
+
+    // Unless the asking family takes it back, or one of the children has been removed.
+    is_remembered = approvals.all_changes(before.approvals, ((asker, asked), _, now) => {
+      now is not none
+        or refusals.has((asked, asker))
+        or before.speaks_for(tx.user_id, asker)
+        or not (children.has(asker) and children.has(asked))
+    })
+
+    kept_is_remembered = tx.keeps_rule("turning a child down is saved as a no", is_remembered)
+    proved require kept_is_remembered
+
+    own_no = refusals.all_changes(before.refusals, ((child_id, other), _, now) => {
+      now is none
+        or (before.speaks_for(tx.user_id, child_id) and before.approvals.has((other, child_id)))
+    })
+
+    kept_own_no = tx.keeps_rule("only a child's family says no, to a child who asked", own_no)
+    proved require kept_own_no
+
+    no_lasts = refusals.all_changes(before.refusals, ((child_id, other), _, now) => {
+      now is not none
+        or (children.get(child_id)?.guardian == tx.user_id and approvals.has((child_id, other)))
+        or not (children.has(child_id) and children.has(other))
+    })
+
+    kept_no_lasts = tx.keeps_rule("only its own guardian's approval lifts a no", no_lasts)
+    proved require kept_no_lasts
 
     by_author = messages.all_changes(before.messages, (_, was, now) => {
       (was is none or now is none) and (was else now)?.author == tx.user_id

@@ -10,12 +10,16 @@ import ./sample { combination }
 
 // Returns whether the rules let `user_id` make this edit to `sample_state()`.
 fn is_allowed(user_id: Str, make_edit: fn(edit State), role: Int = 0) -> Bool {
+  broken_rule(user_id, make_edit, role) is none
+}
+
+fn broken_rule(user_id: Str, make_edit: fn(edit State), role: Int = 0) -> Text? {
   before = sample_state()
   var after = copy before, tx = saved_state.fake_tx(user_id, Moment.epoch(), role)
   make_edit(edit after)
   tx.skip_proof()
   saved_state.run_rules(before, after, edit tx)
-  tx.broken_rule is none
+  tx.broken_rule.map(rule => "{rule.text()}")
 }
 
 fn sample_state() -> State {
@@ -26,6 +30,7 @@ fn sample_state() -> State {
   state.children.put("bo", child_of("ben"))
   state.children.put("chi", child_of("cleo"))
   for key in [("bo", "chi"), ("chi", "bo")] { state.approvals.put(key, Moment.epoch()) }
+  state.refusals.put(("chi", "ade"), Moment.epoch())
   state.messages.put("1", message_by("ade", "lion"))
   state.retired.put("1", combination(["you-are(pig)"]))
   state
@@ -105,14 +110,52 @@ test "only a child's guardian approves their friends" {
   )
 }
 
+// Bo's family ends his friendship with Chi, or hers does.
+fn part(edit state: State, by_bo: Bool) {
+  state.end_friendship("bo", "chi")
+  state.refusals.put(if by_bo { ("bo", "chi") } else { ("chi", "bo") }, Moment.epoch())
+}
+
 test "an approval takes the other family's with it" {
-  expect is_allowed("ben", state => state.end_friendship("bo", "chi"))
-  expect not is_allowed("ben", state => state.approvals.remove(each(("bo", "chi"), ("chi", "bo"))))
+  expect is_allowed("ben", state => part(edit state, by_bo: true))
+  expect not is_allowed("ben", state => {
+    part(edit state, by_bo: true)
+    state.approvals.put(each(("bo", "chi"), ("chi", "bo")), Moment.epoch())
+  })
 }
 
 test "only its two families end a friendship" {
-  expect is_allowed(each("bo", "ben", "chi", "cleo"), state => state.end_friendship("bo", "chi"))
-  expect not is_allowed(each("ade", "ann", "mo", ""), state => state.end_friendship("bo", "chi"))
+  expect is_allowed(each("bo", "ben"), state => part(edit state, by_bo: true))
+  expect is_allowed(each("chi", "cleo"), state => part(edit state, by_bo: false))
+  expect broken_rule(each("ade", "ann", "mo", ""), state => state.end_friendship("bo", "chi"))
+    == "only its two families end a friendship"
+}
+
+test "turning a child down is saved as a no" {
+  expect not is_allowed(each("bo", "ben"), state => state.end_friendship("bo", "chi"))
+}
+
+test "only a child's family says no, to a child who asked" {
+  expect is_allowed("ben", state => state.refusals.put(("bo", "chi"), Moment.epoch()))
+  expect not is_allowed("ben", state => state.refusals.put(("bo", "ade"), Moment.epoch()))
+  expect not is_allowed(
+    each("cleo", "ann"),
+    state => state.refusals.put(("bo", "chi"), Moment.epoch()),
+  )
+}
+
+test "only its own guardian's approval lifts a no" {
+  expect is_allowed("cleo", state => {
+    state.approvals.put(("chi", "ade"), Moment.epoch())
+    state.refusals.remove(("chi", "ade"))
+  })
+
+  expect not is_allowed("ann", state => {
+    state.approvals.put(("ade", "chi"), Moment.epoch())
+    state.refusals.remove(("chi", "ade"))
+  })
+
+  expect not is_allowed(each("cleo", "chi", "ade"), state => state.refusals.remove(("chi", "ade")))
 }
 
 test "only its author sends or removes a message, and nobody edits one" {
@@ -132,10 +175,18 @@ test "only a moderator retires a combination or brings one back" {
 test "all of a removed child's rows are deleted within the rules, and nobody else's are" {
   var state = sample_state(), tx = saved_state.fake_tx("ade", Moment.epoch())
   tx.skip_proof()
+  state.children.remove("ade")
 
   // Their friend comes after more requests than one batch removes.
   for number in 0..1500 { state.approvals.put(("{number}", "ade"), Moment.epoch()) }
   for key in [("ade", "bo"), ("bo", "ade")] { state.approvals.put(key, Moment.epoch()) }
+  for number in 0..4500 {
+    for key in [("{number}", "ade"), ("ade", "{number}")] {
+      state.refusals.put(key, Moment.epoch())
+    }
+  }
+
+  state.refusals.put(("bo", "adele"), Moment.epoch())
   for number in 2..2500 { state.messages.put("{number}", message_by("ade", "cat")) }
   state.messages.put("kept", message_by("adele", "cat"))
   loop {
@@ -147,6 +198,7 @@ test "all of a removed child's rows are deleted within the rules, and nobody els
   }
 
   expect state.approvals.all().keys() == [("bo", "chi"), ("chi", "bo")]
+  expect state.refusals.all().keys() == [("bo", "adele")]
   expect state.messages.all().keys() == ["kept"]
 }
 

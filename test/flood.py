@@ -92,6 +92,10 @@ def check():
     with ThreadPoolExecutor(2) as pool:
         children = list(pool.map(add_child, strangers * CHILDREN_EACH))
 
+    asker, befriended = children[-2:]
+    for one, other in [(asker, a), (befriended, a), (a, befriended)]:
+        approve(one, other)
+
     # A refused post can leave a little room, so they go on until A's is refused too.
     sent = 0
     while post(a) == 201:
@@ -100,6 +104,8 @@ def check():
         with ThreadPoolExecutor(16) as pool:
             sent += sum(pool.map(flood, wave))
 
+    call(a["guardian"], "DELETE", f"/children/{a['id']}/friends/{asker['id']}")
+    call(a["token"], "DELETE", f"/friends/{befriended['id']}")
     admin = enter("/login", "admin")
     listed = call(admin, "GET", "/guardians")["guardians"]
     assert sorted(row["name"] for row in listed[:STRANGERS]) == names, listed
