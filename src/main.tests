@@ -5,8 +5,8 @@ import tasks
 import server/access_test { Customer }
 import server/request_search
 import server/scenarios {
-  Reply, TestClient, anonymous, as_user, becomes_true, power_loss, set_disk_fault, start,
-  stored_rows, wait,
+  Reply, TestClient, anonymous, as_user, becomes_true, move_clock, power_loss, set_disk_fault,
+  start, stored_rows, wait,
 }
 import server/two_worlds
 import ./club_model { Action, Club, Who }
@@ -102,6 +102,26 @@ test "a guardian keeps a child's profile, and nobody else can" with scenarios {
     expect ade.guardian.put(path, profile("en", 2017, "pig")).text_at("error") == "does_not_fit"
     expect ade.guardian.put(path, profile("en", 2017, fallback: "yo")).text_at("error")
       == "not_a_fallback"
+  })
+}
+
+test "a child can't be born in 1950 or next year, but may grow up" with scenarios {
+  with_server(() => {
+    _ = open_studio()
+    ade = add_fan("ade")
+    for born in [1950, 2008, 2028] {
+      added = ade.guardian.post("/children", new_child(profile("en", born)))
+      changed = ade.guardian.put("/children/{ade.id}/profile", profile("en", born))
+      for reply in [added, changed] {
+        expect reply.status() == 422 and reply.text_at("error") == "bad_year"
+      }
+    }
+
+    expect ade.guardian.post("/children", new_child(profile("en", 2027))).status() == 201
+    oldest = add_child(ade.guardian, "oldest", "en", 2009)
+    move_clock(366 * 24h)
+    expect log_in("ade-guardian").put("/children/{oldest.id}/profile", profile("fr", 2009)).status()
+      == 204
   })
 }
 
