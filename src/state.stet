@@ -1,5 +1,6 @@
 // The stored data, and the rules that every change to it has to pass.
 import json { Json }
+import time
 import server/saved_state { Tx }
 import server/store
 import ./families { Approvals, Children, Refusals }
@@ -136,6 +137,15 @@ pub State is saved_state.Stored {
 
     kept_by_guardian = tx.keeps_rule("only a child's guardian changes their profile", by_guardian)
     proved require kept_by_guardian
+
+    is_young = children.all_changes(before.children, (_, was, now) => {
+      now is not some(child)
+        or was?.profile.born == child.profile.born
+        or 0 <= time.date(tx.now).year - child.profile.born <= 18
+    })
+
+    kept_is_young = tx.keeps_rule("a new year of birth makes a child 0 to 18", is_young)
+    proved require kept_is_young
 
     may_remove = children.all_changes(before.children, (_, was, now) => {
       now is not none or was?.guardian == tx.user_id or tx.role >= admin_role

@@ -8,6 +8,8 @@ import ./phrases { Phrase }
 import ./render { Languages }
 import ./sample { combination }
 
+const today = time.Date { year: 2027, month: 3, day: 1 }.start_of_day()
+
 // Returns whether the rules let `user_id` make this edit to `sample_state()`.
 fn is_allowed(user_id: Str, make_edit: fn(edit State), role: Int = 0) -> Bool {
   broken_rule(user_id, make_edit, role) is none
@@ -15,7 +17,7 @@ fn is_allowed(user_id: Str, make_edit: fn(edit State), role: Int = 0) -> Bool {
 
 fn broken_rule(user_id: Str, make_edit: fn(edit State), role: Int = 0) -> Text? {
   before = sample_state()
-  var after = copy before, tx = saved_state.fake_tx(user_id, Moment.epoch(), role)
+  var after = copy before, tx = saved_state.fake_tx(user_id, today, role)
   make_edit(edit after)
   tx.skip_proof()
   saved_state.run_rules(before, after, edit tx)
@@ -69,6 +71,14 @@ test "only a child's guardian changes their profile" {
   expect not is_allowed("ben", state => state.children.put("ade", child_of("ben")))
   expect not is_allowed("ben", state => state.children.put("dan", child_of("ann")))
   expect not is_allowed("ade", state => state.children.remove("ade"))
+}
+
+test "a new year of birth makes a child 0 to 18" {
+  born = each(1950, 2008, 2009, 2027, 2028)
+  var child = child_of("ann")
+  child.profile.born = born
+  expect is_allowed("ann", state => state.children.put(each("ade", "dan"), child))
+    == (born is 2009 | 2027)
 }
 
 test "only their guardian or an admin removes a child" {
