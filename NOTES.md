@@ -35,6 +35,8 @@
   needs neutral wordings.
 - In a post, "you" is whoever reads it. In a reply, it's the child who is answered, unless that's the
   reply's own author. Ages are compared by year of birth.
+- A new or changed year of birth is from 18 years before the current year (UTC) to the current year.
+  Others get 422 `bad_year`, or 400 outside 1900 to 2200. A saved year can be saved again unchanged.
 - An entry's kind, slots and count never change, and it's never deleted. Make another instead.
 - Messages are rendered as they're read, so a changed wording changes old messages too.
 - A hidden message is left out with no placeholder, even for its author, and can't be answered. A

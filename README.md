@@ -69,6 +69,7 @@ page can be short or even empty. A refusal is `{"error": CODE, "message": …}`.
   It may be just for one `number`, or one `address` (`familiar` or `respectful`).
 - **A phrase** is `{"entry": "you-are", "parts": [{"entry": "lion"}]}`, with a part for each slot.
 - **A profile** is `{"nickname": PHRASE, "born": 2018, "languages": {"own": "yo", "fallback": "en"}}`.
+  A new `born` has to be this year or one of the 18 before it.
 - **To assemble a phrase,** ask for choices with `{}`, and then with `{"draft": PHRASE}` as far as
   it has been filled from left to right. Each choice has an `entry` and a `label` to show. A
   finished draft gets its `text` instead.
@@ -120,11 +121,12 @@ The limits are 100 languages, 10,000 entries, 5,000 retired combinations, 30 chi
 - Only a child's guardian edits their profile or approves a friend, and only they or an admin remove
   the child. Short of that, only the two children and their guardians end a friendship, and then
   both approvals go, so one family can't bring it back.
+- A new or changed year of birth is the current year (UTC), or one of the 18 before it.
 - When a family removes the other family's approval, a no is saved, and nobody else can save one for
   them. It lasts until its own guardian approves, or either child is removed.
 - Nobody sends a message as another child, or edits one. It's deleted only in its author's name.
 
-The last four are also checked on every change.
+The last five are also checked on every change.
 
 The proofs trust the library's store and sign-in, and say nothing of a request that panics. Those
 about reading stop at the handlers, which pick the reader and their languages, and turn the answer

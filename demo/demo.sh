@@ -25,18 +25,18 @@ jq -r '
       "\($path)/approval")
 ' "$book" | while read -r path body; do call "$admin" PUT "$path" "$body"; done
 
-# add_child GUARDIAN ANIMAL BORN LANGUAGE prints the child's id and token.
+# add_child GUARDIAN ANIMAL AGE LANGUAGE prints the child's id and token.
 add_child() {
   added=$(call "$1" POST /children '{"password": "mango and pepper", "profile": {
     "nickname": {"entry": "brave", "parts": [{"entry": "'"$2"'"}]},
-    "born": '"$3"', "languages": {"own": "'"$4"'", "fallback": "en"}}}')
+    "born": '"$(($(date -u +%Y) - $3))"', "languages": {"own": "'"$4"'", "fallback": "en"}}}')
   echo "$(jq -r .id <<< "$added") $(enter /login "$(jq -r .login <<< "$added")" "mango and pepper")"
 }
 
 funke=$(enter /join funke "a long password")
 claire=$(enter /join claire "a long password")
-read -r ade_id ade <<< "$(add_child "$funke" lion 2016 yo)"
-read -r leo_id leo <<< "$(add_child "$claire" cat 2019 fr)"
+read -r ade_id ade <<< "$(add_child "$funke" lion 11 yo)"
+read -r leo_id leo <<< "$(add_child "$claire" cat 8 fr)"
 call "$funke" PUT "/children/$ade_id/friends/$leo_id"
 call "$claire" PUT "/children/$leo_id/friends/$ade_id"
 

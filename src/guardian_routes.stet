@@ -1,6 +1,7 @@
 // Guardians keep their children's accounts.
 import error
 import json { Json }
+import time
 import server/http { Created, Reply, Request, Response, SignedIn }
 import server/members
 import server/saved_state { Tx }
@@ -12,6 +13,7 @@ import ./render { Languages }
 import ./state { database, State }
 
 const max_children = 30
+const max_age = 18
 
 pub fn add_routes(edit router: http.Router<Text>) {
   router.read("GET /children", list_children)
@@ -40,6 +42,7 @@ fn add_child(caller: SignedIn<Text>, request: Request, new: NewChild) -> Respons
     }
 
     check_profile(state, new.profile)
+    check_year(new.profile.born, tx.now)
     member = members.add_account(edit tx, unused_login(tx), hash, database)
     state.children.insert(member.id, Child {
       guardian: tx.user_id,
@@ -71,10 +74,20 @@ fn check_profile(state: State, profile: Profile) {
   reading.check_usable(state, profile.nickname, :nickname)
 }
 
+fn check_year(born: Year, now: Moment) {
+  claim succeeds == (0 <= time.date(now).year - born <= 18)
+
+  year = time.date(now).year
+  if not (year - max_age <= born <= year) {
+    fail error.new(422, "a child is born from {year - max_age} to {year}", code: "bad_year")
+  }
+}
+
 fn put_profile(caller: SignedIn<Text>, request: Request, id: Str, profile: Profile) -> Response {
   database.write(request, caller, (state, tx) => {
     child = access.ward(state, tx.user_id, id)
     check_profile(state, profile)
+    if profile.born != child.profile.born { check_year(profile.born, tx.now) }
     state.children.put(id, Child { ..child, profile })
     http.empty(204)
   })

@@ -125,6 +125,25 @@ test "a child can't be born in 1950 or next year, but may grow up" with scenario
   })
 }
 
+test "the years that are allowed move at midnight in UTC" with scenarios {
+  with_server(() => {
+    _ = open_small_studio()
+    _ = sign_up("ann")
+
+    // A scene starts just after 09:00 on 1 March 2027, which is 306 days before 2028.
+    move_clock(306 * 24h - 9h - 5m)
+    expect statuses_for_years(log_in("ann")) == [400, 201, 201, 422, 422, 400]
+    move_clock(5m)
+    expect statuses_for_years(log_in("ann")) == [400, 422, 201, 201, 422, 400]
+  })
+}
+
+fn statuses_for_years(guardian: TestClient) -> List<Int> {
+  [1899, 2009, 2010, 2028, 2200, 2201].map(
+    born => guardian.post("/children", new_child(profile("en", born))).status()
+  )
+}
+
 test "a new password from the guardian ends the child's session" with scenarios {
   with_server(() => {
     _ = open_studio()

@@ -82,7 +82,8 @@ def fill_phrasebook(admin):
 
 def make_friends():
     """Returns the token of a child who has all the friends allowed, and a friend's token."""
-    profile = {"nickname": phrase("nick"), "born": 2018, "languages": {"own": "l1", "fallback": "l0"}}
+    born = time.gmtime().tm_year - 9
+    profile = {"nickname": phrase("nick"), "born": born, "languages": {"own": "l1", "fallback": "l0"}}
     guardians = [enter("/join", f"guardian{at}") for at in range(FRIENDS // CHILDREN_EACH + 1)]
 
     def add(number):
