@@ -12,9 +12,9 @@ import server/two_worlds
 import ./club_model { Action, Club, Who }
 import ./grammar { Language, NumberRule }
 import ./scenes {
-  Cast, Fan, add_child, add_fan, admin_settings, befriend, draft_json, guardians, hire, log_in,
-  new_child, open_small_studio, open_studio, phrase_json, profile, retire, sign_up, texts_in,
-  three_families,
+  Cast, Fan, add_admin, leave, add_child, add_fan, admin_settings, befriend, draft_json, guardians,
+  hire, log_in, new_child, open_small_studio, open_studio, phrase_json, profile, retire, sign_up,
+  texts_in, three_families,
 }
 import ./wording { Draft }
 
@@ -42,6 +42,20 @@ test "leaving takes the password, and leaves no child without a guardian" with s
     expect ade.app.call("DELETE", "/me", `{"password":"ade password"}`).status() == 403
     expect ade.guardian.call("DELETE", "/me", `{"password":"ade-guardian password"}`).status()
       == 409
+  })
+}
+
+test "the only admin can't leave" with scenarios {
+  with_server(() => {
+    (admin, _) = (log_in("admin"), sign_up("eve"))
+    refused = leave("admin", admin)
+    expect refused.status() == 409 and refused.text_at("error") == "only_admin"
+    expect admin.put("/staff/eve/editor", "").status() == 204
+
+    _ = add_admin("second")
+    (first, last) = each(("admin", "second"), ("second", "admin"))
+    expect leave(first, log_in(first)).status() == 204
+    expect leave(last, log_in(last)).text_at("error") == "only_admin"
   })
 }
 

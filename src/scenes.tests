@@ -1,6 +1,6 @@
 // Steps that the scenes share.
 import json
-import server/scenarios { Reply, TestClient, anonymous, as_user }
+import server/scenarios { Reply, TestClient, anonymous, as_user, start }
 import ./sample { Sample, combination, phrase, read_sample }
 
 pub const admin_settings: List<Text> = ["ADMIN_NAME=admin", "ADMIN_PASSWORD=admin password"]
@@ -12,6 +12,16 @@ pub fn sign_up(name: Str) -> TestClient {
 pub fn log_in(name: Str) -> TestClient {
   as_user(name)
     .with_login(anonymous().post("/login", "name={name}&password={name}+password", :form))
+}
+
+pub fn leave(name: Str, client: TestClient) -> Reply {
+  client.call("DELETE", "/me", json.object().put("password", "{name} password").finish())
+}
+
+// Restarts the server with a new ADMIN_NAME, and logs that admin in.
+pub fn add_admin(name: Str) -> TestClient {
+  start(["ADMIN_NAME={name}", "ADMIN_PASSWORD={name} password"])
+  log_in(name)
 }
 
 // Signs someone up, and has the admin give them a duty.
