@@ -59,6 +59,29 @@ test "the only admin can't leave" with scenarios {
   })
 }
 
+type Departure = leave | close_first | close_last
+
+// A new way to remove an account belongs in `Departure`.
+test "whatever the admins try at once, one is left, and the others may go" with scenarios {
+  (count, others_way) = (each(1, 2, 3), each(Departure.all))
+  with_server(() => {
+    _ = hire("eve", "editor")
+    names = List.filled_by(count, at => if at == 0 { "admin" } else { "admin{at}" })
+    for name in names[1..] { _ = add_admin(name) }
+    admins = names.map(name => log_in(name))
+    _ = simulate(only: [], () => tasks.map_index(2 * count, at => {
+      (name, admin) = (names[at % count], admins[at % count])
+      match if at < count { Departure.leave } else { others_way } {
+        :leave => leave(name, admin)
+        :close_first => admin.delete("/guardians/admin")
+        :close_last => admin.delete("/guardians/{names[count - 1]}")
+      }
+    }))
+
+    expect admins.count(admin => admin.put("/staff/eve/moderator", "").status() == 204) == 1
+  })
+}
+
 test "a language is saved by an editor, until they're dismissed" with scenarios {
   with_server(() => {
     (eve, mo) = (hire("eve", "editor"), hire("mo", "moderator"))
