@@ -68,7 +68,8 @@
   first fallback language by id. A moderator gets no text for a message with a withdrawn entry.
 - A language can't stop being a fallback while a child has it as theirs.
 - A profile is saved whole, so a hidden nickname has to be replaced before anything else can change.
-- The admin can close their own account. A restart with a new `ADMIN_NAME` adds another.
+- The only admin can't close their own account, and gets 409 `only_admin` even if they also have
+  children. A restart with a new `ADMIN_NAME` adds another. No admin can close another's.
 - The admin's list leaves out guardians who have no child, and counts hidden messages too. Ties go by
   name, in the order of Unicode's code points, so capitals come first.
 - Closing an account is as if its owner had removed each child and left, and works on a full server.

@@ -48,7 +48,7 @@ page can be short or even empty. A refusal is `{"error": CODE, "message": …}`.
 | | `PUT /children/:id/profile`, `…/password` | Takes a profile, or `{"password"}` |
 | | `PUT`, `DELETE /children/:id/friends/:friend` | Approves another child by id, or declines or ends the friendship, which keeps that child out of their requests |
 | | `GET /children/:id/friends`, `…/requests` | Lists those whom they've approved, or who are waiting for them to |
-| | `DELETE /me` | Takes `{"password"}`, and closes the account once it has no children |
+| | `DELETE /me` | Takes `{"password"}`, and closes the account once it has no children, unless it's the only admin's |
 | Child | `POST /choices`, `POST /messages/:id/choices` | Says what may come next in a post, or in a reply |
 | | `POST /posts`, `POST /messages/:id/replies` | Sends a phrase |
 | | `GET /feed`, `GET /posts/:id/replies` | Lists posts, newest first, or a conversation, oldest first |
@@ -157,6 +157,7 @@ into JSON.
 - The admin's list, that only an admin closes another guardian's account, that a closed family is
   signed out and left out of the moderator's list, and that a full server gets its room back
   (test/flood.py).
+- That the only admin can't leave, even if several try at once.
 - The limits, other than a phrase's. With all of them reached but the daily one, a page of 100 of
   the largest messages takes about a second (test/largest.py).
 

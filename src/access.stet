@@ -42,6 +42,18 @@ pub fn closable_guardian(state: State, accounts: Members, name: Str) -> Text {
   member.id
 }
 
+pub fn require_not_only_admin(accounts: Members, member_id: Str) {
+  if error.found(accounts.get(member_id)).role < admin_role { return }
+
+  // A page at a time, since a full server has little memory for a request.
+  var from = ""
+  loop {
+    page = accounts.list(from, 1000)
+    if page.items.any(other => other.role >= admin_role and other.id != member_id) { return }
+    from = page.next else fail error.conflict("the only admin can't leave", code: "only_admin")
+  }
+}
+
 // The child for whom something is read or written.
 pub check Reader { pub readonly id: Text, pub readonly profile: Profile }
 

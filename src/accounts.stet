@@ -40,11 +40,12 @@ fn log_out(caller: SignedIn<Text>, request: Request) -> Response {
 
 data Leaving is Json { password: account.Password }
 
-// A child can't leave by themselves, and a guardian can't leave a child behind.
+// A child can't leave by themselves, a guardian can't leave a child behind, and one admin stays.
 fn leave(caller: SignedIn<Text>, request: Request, leaving: Leaving) -> Response {
   members.confirm_password(request, caller, leaving.password, database)
   database.write(request, caller, (state, tx) => {
     access.require_adult(state, tx.user_id)
+    access.require_not_only_admin(tx.members, tx.user_id)
     if state.children.count_by(it => it.guardian, tx.user_id) > 0 {
       fail error.conflict("remove your children's accounts first", code: "has_children")
     }

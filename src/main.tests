@@ -59,6 +59,28 @@ test "the only admin can't leave" with scenarios {
   })
 }
 
+test "an admin may leave once there's another, however many joined in between" with scenarios {
+  set_time_limit(2m)
+  with_server(() => {
+    _ = open_small_studio()
+    for number in 0..35 {
+      guardian = sign_up("guardian{number}")
+      for _ in 0..30 {
+        expect guardian.post("/children", new_child(profile("en", 2020))).status() == 201
+      }
+    }
+
+    // They're told before they remove a child of their own for nothing.
+    admin = log_in("admin")
+    child = add_child(admin, "ade")
+    expect leave("admin", admin).text_at("error") == "only_admin"
+    _ = add_admin("second")
+    expect leave("admin", admin).text_at("error") == "has_children"
+    expect admin.delete("/children/{child.id}").status() == 204
+    expect leave("admin", admin).status() == 204
+  })
+}
+
 type Departure = leave | close_first | close_last
 
 // A new way to remove an account belongs in `Departure`.
