@@ -4,6 +4,9 @@
 - **Does a no cover a child's siblings?** It's taken to be between two children, since it goes when
   either is removed. So a child who was turned down can still ask for a brother or sister of the
   child who said no, and the guardian has to decline that too.
+- **What if strangers fill the server with something other than messages?** Accounts, approvals and
+  noes take room too, though far more slowly. The admin's list goes by messages, so such guardians
+  come last or not at all, though they can be closed by name.
 
 ## Rules that must always hold
 1. Every word that my child sees comes from the editors' approved tables.
@@ -69,9 +72,9 @@
 - A language can't stop being a fallback while a child has it as theirs.
 - A profile is saved whole, so a hidden nickname has to be replaced before anything else can change.
 - The only admin can't close their own account, and gets 409 `only_admin` even if they also have
-  children. A restart with a new `ADMIN_NAME` adds another. No admin can close another's.
-- The admin's list leaves out guardians who have no child, and counts hidden messages too. Ties go by
-  name, in the order of Unicode's code points, so capitals come first.
+  children. A restart with a new `ADMIN_NAME` adds another. Closing an admin by name gets 403.
+- The admin's list leaves out guardians who have no child, and counts hidden messages too. Ties go
+  by name, in the order of Unicode's code points, so capitals come first.
 - Closing an account is as if its owner had removed each child and left, and works on a full server.
   An editor's or a moderator's can be closed too, which ends their duties. A child's login gets 404.
 - Removing a child deletes what they sent. Others' replies to them are kept, but no child sees those.

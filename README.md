@@ -22,7 +22,7 @@ look just like another. Approve only an id that the other family gave you.
 Strangers can also fill the server's memory, and then posts get 507. The admin can still list the
 guardians by their number of messages, and close their accounts, which gives the room back with no
 restart. **A stranger can sign up again,** even under the same name. If the server is so full that
-it refuses logins too, the admin needs a token from before, or a restart with more `STET_MEMORY`.
+it refuses the admin too, as after a restart with less memory, restart it with more `STET_MEMORY`.
 
 ## The API
 
@@ -102,7 +102,7 @@ The limits are 100 languages, 10,000 entries, 5,000 retired combinations, 30 chi
 - What's shown of one message, and the refusal to open or answer it, don't depend on whether a
   stranger has sent a message or on a stranger's profile. For whole pages, that's only tested.
 - In a guardian's lists, a child whose own guardian hasn't approved has only an id.
-- A child's requests never include a child to whom their family has a no.
+- While a no stands, the child who was turned down is never among the other child's requests.
 - Ending a friendship, or declining one, succeeds just when the other child exists and one family
   has approved. Then neither approval is left. Passing the right two children is only tested.
 
@@ -122,9 +122,9 @@ The limits are 100 languages, 10,000 entries, 5,000 retired combinations, 30 chi
   the child. Short of that, only the two children and their guardians end a friendship, and then
   both approvals go, so one family can't bring it back.
 - A new or changed year of birth is the current year (UTC), or one of the 18 before it.
-- When a family removes the other family's approval, a no is saved, and nobody else can save one for
-  them. It lasts until its own guardian approves, or either child is removed.
-- Nobody sends a message as another child, or edits one. It's deleted only in its author's name.
+- When a family declines another family's child or ends their friendship, its no is saved. Nobody
+  else can say no for it, and a no stands until its own guardian approves or either child is removed.
+- Nobody sends a message as another child, or edits one.
 
 The last five are also checked on every change.
 

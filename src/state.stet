@@ -187,7 +187,7 @@ pub State is saved_state.Stored {
     kept_by_family = tx.keeps_rule("only its two families end a friendship", by_family)
     proved require kept_by_family
 
-    // Unless the asking family takes it back, or one of the children has been removed.
+    // An approval that goes leaves a no, unless its own family took it back or a child was removed.
     is_remembered = approvals.all_changes(before.approvals, ((asker, asked), _, now) => {
       now is not none
         or refusals.has((asked, asker))
