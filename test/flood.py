@@ -96,13 +96,16 @@ def check():
     for one, other in [(asker, a), (befriended, a), (a, befriended)]:
         approve(one, other)
 
-    # A refused post can leave a little room, so they go on until A's is refused too.
-    sent = 0
+    # Requests take memory too, so once a crowd is refused, they fill the rest one at a time.
+    sent, at_once = 0, 16
     while post(a) == 201:
-        wave, children = children[:16], children[16:]
+        wave, children = children[:at_once], children[at_once:]
         assert wave, "the server never filled up"
-        with ThreadPoolExecutor(16) as pool:
-            sent += sum(pool.map(flood, wave))
+        with ThreadPoolExecutor(at_once) as pool:
+            counts = list(pool.map(flood, wave))
+        sent += sum(counts)
+        if min(counts) < DAILY:
+            at_once = 1
 
     call(a["guardian"], "DELETE", f"/children/{a['id']}/friends/{asker['id']}")
     call(a["token"], "DELETE", f"/friends/{befriended['id']}")
