@@ -1,18 +1,19 @@
 # Notes
 
 ## Open questions about the spec
-- **Does a no cover a child's siblings?** It's taken to be between two children, since it goes when
-  either is removed. So a child who was turned down can still ask for a brother or sister of the
-  child who said no, and the guardian has to decline that too.
-- **What if strangers fill the server with something other than messages?** Accounts, approvals and
-  noes take room too, though far more slowly. The admin's list goes by messages, so such guardians
-  come last or not at all, though they can be closed by name.
+- **Does a reported reply leave the queue when only its post is retired?** It's taken to stay, since
+  no combination matches the reply itself, though no child sees it while the post is hidden.
+- **Does a report that was dropped still count toward a child's 20?** It's taken not to, so a child
+  whose 20 were all about one child can report again as soon as that child is removed.
+- **May a moderator also be a guardian?** Nothing forbids it. The queue names nobody, but such a
+  moderator can find a queued message's id in their own child's feed, which says who sent it.
 
 ## Rules that must always hold
 1. Every word that my child sees comes from the editors' approved tables.
 2. I read a message whole and in one language: mine if it can say all of it, or else my fallback.
 3. Once a combination is retired, no child sees it or sends it, even inside a longer message.
 4. My child hears only from, and is heard only by, children whom I and their guardian both approved.
+   Their guardians can read what they can.
 5. A message is accepted only if it's well built and fits the conversation.
 6. Only editors change the tables, and only moderators retire a combination or bring it back.
 7. A message or a decision that the service has confirmed isn't lost.
@@ -23,6 +24,12 @@
 10. When I'm told that a friendship has ended, there was one, or an approval, and it's gone.
 11. Once my family has said no to a child, I get no request from that child until I approve them
     myself.
+12. Once my child or I have reported a message, my child is never shown it again, whatever a
+    moderator decides.
+13. Only my family and the moderators can tell that we reported something, and the queue never says
+    who reported or sent it.
+14. Once an exchange is retired, no child sees or sends that answer to that message, even when either
+    is inside a longer one.
 
 ## Other rules that a user would notice
 - Anyone may sign up as a guardian, under any free name.
@@ -46,7 +53,10 @@
   hidden post takes its conversation with it, but the answers to a hidden reply stay. A hidden
   nickname is left out, and the child's messages still show.
 - A retired combination covers padding: retiring "you are a pig" also hides "you are a big pig". It
-  reaches over one message, and not across a question and its answer.
+  reaches over one message, unless it has `answering`.
+- A combination with `answering` hides only a direct answer, even to a message that's hidden or is by
+  the same child. The answered message stays, and so do the same words anywhere else. An `answering`
+  of `null` is the same as none.
 - Retiring a single word is allowed, and hides it everywhere.
 - A combination's parts are checked against all entries, approved or not, so it can be retired ahead
   of time. Nothing checks that its shapes can be in one message together, or fit the limits there.
@@ -63,10 +73,19 @@
   but it isn't among the requests of the child whose family said no. Only an approval by that
   family's own guardian lifts the no, and it makes them friends if the other approval is waiting.
 - A no can be said on a full server, and goes when either child is removed.
+- A no is between two children. A child who was turned down can still ask for a brother or sister.
 - Guardians swap their children's ids outside the service. One learns the other child's nickname and
   guardian's name only after that guardian has approved.
-- A moderator's list has each message alone, in its familiar form, with no nicknames and not the
-  message that it answers.
+- A guardian's report is their child's. It hides the message from that child alone, and so from the
+  guardian as they read along, and can't be taken back.
+- A report gets 404 unless the child is shown the message and its post, then 422 `own_message` for
+  their own, and then 429 `too_many` if it's their 21st in 24 hours. Dismissed reports count.
+- A moderator's list of all messages has each alone, in its familiar form, with no nicknames. Only
+  the queue also has the message that a reply answers, even if that's hidden.
+- The queue leaves out a message while a combination hides it, which leaves its page short. Its
+  reports stay open, and can be dismissed. A message with a withdrawn entry stays in the queue.
+- After a dismissal, another child's report puts the message in the queue again. Ending a friendship
+  closes no report. A full server may refuse a report, but not a dismissal.
 - A moderator, or a guardian who is choosing a nickname, names one language. Their fallback is the
   first fallback language by id. A moderator gets no text for a message with a withdrawn entry.
 - A language can't stop being a fallback while a child has it as theirs.
@@ -75,7 +94,11 @@
   children. A restart with a new `ADMIN_NAME` adds another. Closing an admin by name gets 403.
 - The admin's list leaves out guardians who have no child, and counts hidden messages too. Ties go
   by name, in the order of Unicode's code points, so capitals come first.
+- The admin's list goes by messages. A guardian who fills the server with accounts, approvals, noes
+  or reports comes last or not at all, and can still be closed by name.
 - Closing an account is as if its owner had removed each child and left, and works on a full server.
   An editor's or a moderator's can be closed too, which ends their duties. A child's login gets 404.
-- Removing a child deletes what they sent. Others' replies to them are kept, but no child sees those.
+- Removing a child deletes what they sent. Others' replies to them are kept, but no child sees those,
+  and they have no `answers` in the queue and match no `answering`. The child's reports, and the
+  reports of their messages, are dropped at once.
 - A draft can reach a slot that has no choices, as when it's too long, and the child has to go back.
