@@ -17,7 +17,8 @@ It listens on `HOST` and `PORT` (127.0.0.1:8080). Its data is held in memory and
 ## Strangers
 
 Anyone may sign up as a guardian, under any free name. **A name proves nothing,** and can be made to
-look just like another. Approve only an id that the other family gave you.
+look just like another. Approve only an id that the other family gave you. **A friend's guardian can
+read what your child sends,** just as that friend can.
 
 Strangers can also fill the server's memory, and then posts get 507. The admin can still list the
 guardians by their number of messages, and close their accounts, which gives the room back with no
@@ -48,6 +49,7 @@ page can be short or even empty. A refusal is `{"error": CODE, "message": …}`.
 | | `PUT /children/:id/profile`, `…/password` | Takes a profile, or `{"password"}` |
 | | `PUT`, `DELETE /children/:id/friends/:friend` | Approves another child by id, or declines or ends the friendship, which keeps that child out of their requests |
 | | `GET /children/:id/friends`, `…/requests` | Lists those whom they've approved, or who are waiting for them to |
+| | `GET /children/:id/feed`, `…/posts/:post/replies` | Reads just what that child would |
 | | `DELETE /me` | Takes `{"password"}`, and closes the account once it has no children, unless it's the only admin's |
 | Child | `POST /choices`, `POST /messages/:id/choices` | Says what may come next in a post, or in a reply |
 | | `POST /posts`, `POST /messages/:id/replies` | Sends a phrase |

@@ -70,8 +70,11 @@ pub fn reader(state: State, member_id: Str) -> Reader {
   Reader { id: member_id, profile: child.profile }
 }
 
-// A guardian reads nicknames as their child would.
+// A guardian reads as their child would.
 pub fn reader_for_ward(state: State, guardian: Str, child_id: Str) -> Reader {
+  claim succeeds == (state.children.row(child_id)?.guardian == guardian)
+  claim if succeeds { result.id == child_id and is_current(state, result) }
+
   Reader { id: child_id, profile: ward(state, guardian, child_id).profile }
 }
 

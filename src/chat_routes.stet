@@ -1,4 +1,4 @@
-// Children send and read messages.
+// Children send and read messages, and their guardians read along.
 import error
 import json { Json }
 import server/http { Created, Reply, Request, Response, SignedIn }
@@ -22,6 +22,8 @@ pub fn add_routes(edit router: http.Router<Text>) {
   router.write("POST /messages/:id/replies", reply)
   router.read("GET /feed", feed)
   router.read("GET /posts/:id/replies", list_replies)
+  router.read("GET /children/:id/feed", wards_feed)
+  router.read("GET /children/:id/posts/:post/replies", list_wards_replies)
 }
 
 // This has no text, since it's kept for a repeat of the request, and the text may be hidden by
@@ -67,4 +69,22 @@ fn list_replies(caller: SignedIn<Text>, request: Request, id: Str, paging: Pagin
     request,
     state => timeline.replies(state, access.reader(state, caller.id), id, paging),
   )
+}
+
+fn wards_feed(caller: SignedIn<Text>, request: Request, id: Str, paging: Paging) -> MessagePage {
+  database.read(request, state => {
+    timeline.feed(state, access.reader_for_ward(state, caller.id, id), paging)
+  })
+}
+
+fn list_wards_replies(
+  caller: SignedIn<Text>,
+  request: Request,
+  id: Str,
+  post: Str,
+  paging: Paging,
+) -> MessagePage {
+  database.read(request, state => {
+    timeline.replies(state, access.reader_for_ward(state, caller.id, id), post, paging)
+  })
 }

@@ -190,22 +190,22 @@ fn Club.send(edit self, author: Who, animal: Animal, parent: Int?) {
   @sent.push(Sent { id: reply.text_at("id"), author, animal, parent: parent else post, post })
 }
 
-// Each child's feed and conversations have just what they should, in order.
+// Each child's feed and conversations have just what they should, in order, for their guardian too.
 pub fn Club.check(self) {
   @check_staff()
   @check_guardians()
   all = List.filled_by(@sent.size, at => at)
   posts = all.filter(at => @sent[at].post == at)
   for who in Who.all.filter(it => not @removed.has(it)) {
-    app = @fan(who).app
-    expect read_all(app, "/feed") == @lines_for(who, posts.reversed())
+    fan = @fan(who)
+    expect read_all(fan, "/feed") == @lines_for(who, posts.reversed())
     for post in posts {
       path = "/posts/{@sent[post].id}/replies"
       if @sees(who, post) {
-        expect read_all(app, path)
+        expect read_all(fan, path)
           == @lines_for(who, all.filter(at => at != post and @sent[at].post == post))
       } else {
-        expect app.get(path).status() == 404
+        expect fan.page(path).status() == 404
       }
     }
   }
@@ -264,10 +264,10 @@ fn Club.lines_for(self, reader: Who, positions: [Int]) -> List<Text> {
 }
 
 // The pages are small, so that hidden messages often fall at their ends.
-fn read_all(app: TestClient, path: Str) -> List<Text> {
+fn read_all(fan: Fan, path: Str) -> List<Text> {
   var lines = List<Text>(), from = ""
   loop {
-    page = app.get("{path}?limit=2&from={from}")
+    page = fan.page("{path}?limit=2&from={from}")
     for at in 0..page.int_at("messages.size") {
       [id, language, text] = ["id", "language", "text"].map(
         field => page.text_at("messages.{at}.{field}")

@@ -12,9 +12,9 @@ import server/two_worlds
 import ./club_model { Action, Club, Who }
 import ./grammar { Language, NumberRule }
 import ./scenes {
-  Cast, Fan, add_admin, leave, add_child, add_fan, admin_settings, befriend, draft_json, guardians,
-  hire, log_in, new_child, open_small_studio, open_studio, phrase_json, profile, retire, sign_up,
-  texts_in, three_families,
+  Cast, Fan, Talk, lost_cat, add_admin, leave, add_child, add_fan, admin_settings, befriend,
+  draft_json, guardians, hire, log_in, new_child, open_small_studio, open_studio, phrase_json,
+  profile, retire, sign_up, texts_in, three_families,
 }
 import ./wording { Draft }
 
@@ -650,6 +650,19 @@ test "a child who's removed is gone at once, and their messages are deleted" wit
     expect becomes_true(5m, () => texts_in(mo.get("/moderation/messages/en")) == ["how are you?"])
     leaving = `{"password":"ade-guardian password"}`
     expect ade.guardian.call("DELETE", "/me", leaving).status() == 204
+  })
+}
+
+test "a guardian reads just what their child does, and nobody else can" with scenarios {
+  with_server(() => {
+    Talk { a, b, mo, p1, .. } = lost_cat()
+    (feed, replies) = ("/children/{a.id}/feed", "/children/{a.id}/posts/{p1}/replies")
+    expect texts_in(a.guardian.get(feed)) == ["mo rí kìnnìún méjì", "I lost my cat"]
+    expect a.guardian.get(feed).body == a.app.get("/feed").body
+    expect texts_in(a.guardian.get(replies)) == ["ó dára gan-an!"]
+    for other in [b.guardian, log_in("admin"), mo, a.app] {
+      for path in [feed, replies] { expect other.get(path).status() == 404 }
+    }
   })
 }
 

@@ -116,6 +116,40 @@ pub fn three_families() -> Cast {
   Cast { a, b, c, m, n }
 }
 
+pub data Talk {
+  a: Fan,
+  b: Fan,
+  c: Fan,
+  m: Fan,
+  mo: TestClient,
+  p1: Text,
+  p2: Text,
+  r1: Text,
+  r2: Text,
+}
+
+// Funke's A, Claire's B and Dayo's C are friends, and Mallory's M has none. Mo is a moderator. A
+// has posted "I lost my cat" and "I saw two lions", and B has answered each with "that's great!".
+pub fn lost_cat() -> Talk {
+  editor = open_studio()
+  i_lost = `{"kind":"news","opens":true,"slots":[{"name":"animal","kinds":["animal"]}]}`
+  for (path, body) in [
+    ("", i_lost),
+    ("/wordings/en", `{"forms":[{"text":"I lost my {animal}"}]}`),
+    ("/wordings/fr", `{"forms":[{"text":"j'ai perdu mon {animal}"}]}`),
+    ("/approval", ""),
+  ] {
+    expect editor.put("/entries/i-lost{path}", body).status() == 204
+  }
+
+  (a, b) = (add_child(sign_up("funke"), "a", "yo"), add_child(sign_up("claire"), "b", "fr"))
+  (c, m) = (add_child(sign_up("dayo"), "c"), add_child(sign_up("mallory"), "m"))
+  for (one, other) in [(a, b), (a, c), (b, c)] { befriend(one, other) }
+  (p1, p2) = (a.post("i-lost(cat)").text_at("id"), a.post("i-saw(some(two lion))").text_at("id"))
+  (r1, r2) = (b.reply(p1, "wow").text_at("id"), b.reply(p2, "wow").text_at("id"))
+  Talk { a, b, c, m, mo: hire("mo", "moderator"), p1, p2, r1, r2 }
+}
+
 fn ids_in(page: Reply, list: Str) -> List<Text> {
   List.filled_by(page.int_at("{list}.size"), at => page.text_at("{list}.{at}.id"))
 }
@@ -146,9 +180,16 @@ pub fn texts_in(page: Reply) -> List<Text> {
   List.filled_by(page.int_at("messages.size"), at => page.text_at("messages.{at}.text"))
 }
 
-pub fn Fan.feed(self) -> List<Text> { texts_in(@app.get("/feed")) }
+// Reads a page as the child, and checks that their guardian gets just the same.
+pub fn Fan.page(self, path: Str) -> Reply {
+  (own, along) = (@app.get(path), @guardian.get("/children/{@id}{path}"))
+  expect along.status() == own.status() and along.body == own.body
+  own
+}
 
-pub fn Fan.replies(self, id: Str) -> List<Text> { texts_in(@app.get("/posts/{id}/replies")) }
+pub fn Fan.feed(self) -> List<Text> { texts_in(@page("/feed")) }
+
+pub fn Fan.replies(self, id: Str) -> List<Text> { texts_in(@page("/posts/{id}/replies")) }
 
 pub fn retire(moderator: TestClient, text: Str) -> Reply {
   moderator.post("/retired", json.encode_deep(combination([text])) catch _ { panic("too deep") })
