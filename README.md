@@ -50,10 +50,12 @@ page can be short or even empty. A refusal is `{"error": CODE, "message": …}`.
 | | `PUT`, `DELETE /children/:id/friends/:friend` | Approves another child by id, or declines or ends the friendship, which keeps that child out of their requests |
 | | `GET /children/:id/friends`, `…/requests` | Lists those whom they've approved, or who are waiting for them to |
 | | `GET /children/:id/feed`, `…/posts/:post/replies` | Reads just what that child would |
+| | `POST /children/:id/messages/:message/reports` | Reports a message for that child |
 | | `DELETE /me` | Takes `{"password"}`, and closes the account once it has no children, unless it's the only admin's |
 | Child | `POST /choices`, `POST /messages/:id/choices` | Says what may come next in a post, or in a reply |
 | | `POST /posts`, `POST /messages/:id/replies` | Sends a phrase |
 | | `GET /feed`, `GET /posts/:id/replies` | Lists posts, newest first, or a conversation, oldest first |
+| | `POST /messages/:id/reports` | Reports another child's message, and is never shown it again |
 | | `GET /friends`, `DELETE /friends/:friend` | Lists friends, or ends a friendship |
 | Anyone signed in | `GET /languages`, `POST /nickname-choices/:language`, `POST /logout` | Lists languages, says what may come next in a nickname, or logs out |
 
@@ -80,7 +82,8 @@ page can be short or even empty. A refusal is `{"error": CODE, "message": …}`.
   The parts go in the order of the entry's slots, and one that can't be within its slot is refused.
 
 The limits are 100 languages, 10,000 entries, 5,000 retired combinations, 30 children for a guardian,
-200 friends and 500 messages a day for a child, and 40 entries in a phrase, at most 8 deep.
+200 friends for a child, who may send 500 messages and 20 reports in 24 hours, and 40 entries in a
+phrase, at most 8 deep.
 
 ## What's proved
 

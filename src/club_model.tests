@@ -23,6 +23,7 @@ pub type Action =
   | unfriend(Who, Who)
   | post(Who, Animal)
   | reply(Who, u8, Animal)
+  | report(Who, u8, by_guardian: Bool)
   | retire_or_restore(Animal)
   | withdraw_or_approve(Animal)
   | remove(Who)
@@ -40,6 +41,7 @@ pub type Club {
   approvals: Set<(Who, Who)> = Set(),
   said_no: Set<(Who, Who)> = Set(),
   sent: List<Sent> = [],
+  reported: Set<(Who, Int)> = Set(),
   retired: Map<Animal, Text> = Map(),
   withdrawn: Set<Animal> = Set(),
   removed: Set<Who> = Set(),
@@ -81,7 +83,7 @@ fn Club.is_hidden(self, animal: Animal) -> Bool { @retired.has(animal) or @withd
 fn Club.sees(self, reader: Who, at: Int) -> Bool {
   Sent { parent, post, .. } = @sent[at]
   [at, parent, post].all(i => @hears(reader, @sent[i].author))
-    and [at, post].all(i => not @is_hidden(@sent[i].animal))
+    and [at, post].all(i => not @is_hidden(@sent[i].animal) and not @reported.has((reader, i)))
 }
 
 // As "language: text".
@@ -138,6 +140,7 @@ pub fn Club.act(edit self, action: Action) {
     }
     :post(who, animal) => @send(who, animal, none)
     :reply(who, pick, animal) => @send(who, animal, pick % @sent.size)
+    :report(who, pick, by_guardian) => @report(who, pick % @sent.size, by_guardian)
     :retire_or_restore(animal) => if @retired.swap_remove(animal) is some(id) {
       expect @moderator.delete("/retired/{id}").status() == 204
     } else {
@@ -188,6 +191,22 @@ fn Club.send(edit self, author: Who, animal: Animal, parent: Int?) {
   if expected != 201 { return }
   post = if parent is some(at) { @sent[at].post } else { @sent.size }
   @sent.push(Sent { id: reply.text_at("id"), author, animal, parent: parent else post, post })
+}
+
+// No run is long enough to reach the daily limit.
+fn Club.report(edit self, who: Who, at: Int, by_guardian: Bool) {
+  expected = if @closed.has(who) or (@removed.has(who) and not by_guardian) {
+    401
+  } else if @removed.has(who) or not @sees(who, at) {
+    404
+  } else if @sent[at].author == who {
+    422
+  } else {
+    204
+  }
+
+  expect @fan(who).report(@sent[at].id, by_guardian).status() == expected
+  if expected == 204 { @reported.add((who, at)) }
 }
 
 // Each child's feed and conversations have just what they should, in order, for their guardian too.

@@ -24,6 +24,7 @@ import ./friend_routes
 import ./guardian_routes
 import ./moderator_routes
 import ./privacy
+import ./report_routes
 import ./staff_routes
 import ./state { admin_role, database }
 
@@ -35,6 +36,7 @@ fn add_routes(edit router: http.Router<Text>) {
   guardian_routes.add_routes(edit router)
   friend_routes.add_routes(edit router)
   chat_routes.add_routes(edit router)
+  report_routes.add_routes(edit router)
   moderator_routes.add_routes(edit router)
   choice_routes.add_routes(edit router)
   router.health("/healthz", () => true)

@@ -666,6 +666,86 @@ test "a guardian reads just what their child does, and nobody else can" with sce
   })
 }
 
+test "a reported message is hidden from that child, and from nobody else" with scenarios {
+  with_server(() => {
+    Talk { a, b, c, p1, r1, .. } = lost_cat()
+    for other in [b.guardian, log_in("admin"), a.app] {
+      expect other.post("/children/{a.id}/messages/{r1}/reports", "").status() == 404
+    }
+
+    expect a.guardian.post("/messages/{r1}/reports", "").status() == 403
+    path = "/posts/{p1}/replies"
+    before = [b, c].map(fan => fan.page(path).body)
+    expect a.report(r1, by_guardian: each(false, true)).status() == 204
+    expect a.replies(p1) == [] and a.app.post("/messages/{r1}/choices", `{}`).status() == 404
+    expect a.reply(r1, "wow").status() == 404
+    for by_guardian in [false, true] { expect a.report(r1, by_guardian).status() == 404 }
+    expect [b, c].map(fan => fan.page(path).body) == before
+
+    expect c.report(r1, by_guardian: true).status() == 204
+    power_loss()
+    start([])
+    expect a.replies(p1) == [] and c.replies(p1) == [] and b.replies(p1) == ["c'est super !"]
+  })
+}
+
+test "a child can only report another's message that they're shown, under a post that they're shown"
+    with scenarios {
+  with_server(() => {
+    Talk { a, c, m, p1, p2, r1, .. } = lost_cat()
+    by_guardian = each(false, true)
+    (strangers, unknown) = (m.report(p1, by_guardian), m.report("0".repeat(32), by_guardian))
+    expect strangers.status() == 404 and strangers.body == unknown.body
+    own = a.report(p1, by_guardian)
+    expect own.status() == 422 and own.text_at("error") == "own_message"
+
+    for id in [p2, p1] { expect c.report(id, by_guardian).status() == 204 }
+    expect c.feed() == [] and c.page("/posts/{p1}/replies").status() == 404
+    expect c.report(r1, by_guardian).status() == 404
+  })
+}
+
+test "a child and their guardian can make 20 reports in a day between them" with scenarios {
+  with_server(() => {
+    Talk { a, b, c, p1, .. } = lost_cat()
+    posts = List.filled_by(21, _ => b.post("how-are-you").text_at("id"))
+    for at in 0..20 {
+      expect a.report(posts[at], by_guardian: at >= 10).status() == 204
+    }
+
+    for by_guardian in [false, true] {
+      refused = a.report(posts[20], by_guardian)
+      expect refused.status() == 429 and refused.text_at("error") == "too_many"
+    }
+
+    expect a.report(posts[0]).status() == 404 and a.report(p1).status() == 422
+    expect a.page("/feed").text_at("messages.0.id") == posts[20]
+    expect c.report(posts[20]).status() == 204
+    wait(23h)
+    expect a.report(posts[20]).status() == 429
+    wait(2h)
+    expect a.report(posts[20]).status() == 204
+  })
+}
+
+test "a removed child's reports go, and those of their messages stop counting at once"
+    with scenarios {
+  with_server(() => {
+    Talk { a, b, c, p1, .. } = lost_cat()
+    for _ in 0..20 {
+      expect a.report(b.post("how-are-you").text_at("id")).status() == 204
+    }
+
+    post = c.post("how-are-you").text_at("id")
+    expect b.report(p1).status() == 204 and a.report(post).status() == 429
+
+    set_disk_fault(:slow(1s))
+    expect b.guardian.delete("/children/{b.id}").status() == 204
+    expect a.report(post).status() == 204
+    expect becomes_true(1m, () => stored_rows("reports").size == 1)
+  })
+}
+
 test "the admin lists the guardians and closes one, and nobody else can" with scenarios {
   with_server(() => {
     Cast { a, b, m, n, .. } = three_families()
@@ -916,6 +996,10 @@ fn set_up_family(name: Str) -> Customer {
   second = add_child(first.guardian, "{name}-2")
   befriend(first, second)
   post = first.post("you-are(lion)").text_at("id")
+  for by_guardian in [false, true] {
+    _ = first.report(second.reply(post, "you-are(lion)").text_at("id"), by_guardian)
+  }
+
   _ = second.reply(post, "you-are(lion)")
   draft = `{"draft":{"entry":"you-are","parts":[{"entry":"lion"}]}}`
   for path in ["/choices", "/messages/{post}/choices"] { _ = second.app.post(path, draft) }

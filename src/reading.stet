@@ -33,6 +33,7 @@ pub fn message(state: State, reader: Reader, id: Str) -> MessageView? {
       and access.is_current(state, reader)
       and state.messages.row(id) is some(sent)
       and access.may_hear(state, reader.id, sent)
+      and state.reports.row((reader.id, id)) is none
       and phrases.is_well_built(state.book, sent.phrase)
       and not retired.is_retired(state.retired, sent.phrase) {
     result is not none
@@ -50,7 +51,11 @@ pub fn message(state: State, reader: Reader, id: Str) -> MessageView? {
       }
   }
 
+  // Nor is a message that the reader has reported, whatever has become of the report.
+  claim if state.reports.row((reader.id, id)) is not none { result is none }
+
   found = try access.message(state, reader, id)
+  if state.reports.has((reader.id, id)) { return none }
   author = try state.children.get(found.author)
   addressee = try state.children.get(messages.addressee(found.author, found.thread, reader.id))
   years_older = author.profile.born - addressee.profile.born

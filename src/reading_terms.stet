@@ -18,10 +18,20 @@ pub spec fn may_send(state: State, sent: Message) -> Bool {
     and thread.post == if parent.thread is some(above) { above.post } else { thread.parent }
 }
 
-// The message is from the child's circle, isn't retired, and one of their languages can say it.
+// The child may open the message, and it's by that author, who is another child.
+pub spec fn may_report(state: State, child_id: Text, id: Text, author: Text) -> Bool {
+  state.children.row(child_id) is some(child)
+    and may_open(state, child_id, child.profile.languages, id)
+    and state.messages.row(id)?.author == author
+    and author != child_id
+}
+
+// The message is from the child's circle, they haven't reported it, it isn't retired, and one of
+// their languages can say it.
 pub spec fn is_shown(state: State, child_id: Text, languages: Languages, id: Text) -> Bool {
   state.messages.row(id) is some(sent)
     and access.may_hear(state, child_id, sent)
+    and state.reports.row((child_id, id)) is none
     and years_older_in(state, sent, child_id) is some(years_older)
     and is_readable(state, sent.phrase, languages, years_older)
 }

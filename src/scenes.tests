@@ -176,6 +176,14 @@ pub fn Fan.reply(self, id: Str, text: Str) -> Reply {
   @app.post("/messages/{id}/replies", phrase_json(text))
 }
 
+pub fn Fan.report(self, id: Str, by_guardian: Bool = false) -> Reply {
+  if by_guardian {
+    return @guardian.post("/children/{@id}/messages/{id}/reports", "")
+  }
+
+  @app.post("/messages/{id}/reports", "")
+}
+
 pub fn texts_in(page: Reply) -> List<Text> {
   List.filled_by(page.int_at("messages.size"), at => page.text_at("messages.{at}.text"))
 }

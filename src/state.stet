@@ -7,6 +7,7 @@ import ./families { Approvals, Children, Refusals }
 import ./messages { Messages }
 import ./phrasebook { Phrasebook }
 import ./reading
+import ./reports { Report, Reports }
 import ./retired { Retired }
 
 // The studio's jobs. Neither includes the other, so they aren't roles of server/members.
@@ -24,6 +25,7 @@ pub type State {
   pub refusals: Refusals = store.Table(),
   pub messages: Messages = store.Table(),
   pub retired: Retired = store.Table(),
+  pub reports: Reports = store.Table(),
 }
 
 pub State is store.Tables
@@ -56,6 +58,11 @@ pub fn State.end_friendship(edit self, one: Str, other: Str) {
   @approvals.remove((other, one))
 }
 
+// A report goes with either child, though its row can take a while to delete.
+pub fn State.is_dropped(self, child_id: Str, report: Report) -> Bool {
+  not (@children.has(child_id) and @children.has(report.author))
+}
+
 fn State.speaks_for(self, member_id: Str, child_id: Str) -> Bool {
   member_id == child_id or @children.get(child_id)?.guardian == member_id
 }
@@ -75,8 +82,17 @@ pub proof fn new_state_can_fall_back() { claim State {}.can_always_fall_back() }
 // calls it as that member.
 pub fn State.remove_rows(edit self, edit tx: Tx, _member_id: Str) -> Bool {
   // A new table won't compile until it's listed here. A child's own row goes with their account.
-  State { duties: _, book: _, children: _, approvals: _, refusals: _, messages: _, retired: _ } =
-    self
+  State {
+    duties: _,
+    book: _,
+    children: _,
+    approvals: _,
+    refusals: _,
+    messages: _,
+    retired: _,
+    reports: _,
+  } = self
+
   if @children.has(tx.user_id) { panic("a removed member isn't a child") }
   _ = @duties.remove_range(:under(tx.user_id))
   approvals = @approvals.keys_in(:under(tx.user_id))
@@ -94,7 +110,10 @@ pub fn State.remove_rows(edit self, edit tx: Tx, _member_id: Str) -> Bool {
   for key in refusals { @refusals.remove(key) }
   sent = @messages.all_by(it => it.sent).under(tx.user_id).limit(1000).keys()
   for id in sent { @messages.remove(id) }
-  not approvals.is_empty() or not refusals.is_empty() or not sent.is_empty()
+  reports = @reports.all().under(tx.user_id).limit(1000).keys()
+    + @reports.all_with_key(it => it.author, tx.user_id).limit(1000).keys()
+  for key in reports { @reports.remove(key) }
+  not (approvals.is_empty() and refusals.is_empty() and sent.is_empty() and reports.is_empty())
 }
 
 pub State is saved_state.Stored {
@@ -102,7 +121,16 @@ pub State is saved_state.Stored {
 
   fn rules(before: State, after: State, edit tx: Tx) {
     // A new table won't compile until it's listed here.
-    State { duties, book, children, approvals, refusals, messages, retired: combinations } = after
+    State {
+      duties,
+      book,
+      children,
+      approvals,
+      refusals,
+      messages,
+      retired: combinations,
+      reports,
+    } = after
 
     by_admin = duties.all_changes(before.duties, ((member_id, _), _, appointed) => {
       tx.role >= admin_role or (appointed is none and member_id == tx.user_id)
@@ -223,6 +251,21 @@ pub State is saved_state.Stored {
       tx.keeps_rule("only its author sends or removes a message, and nobody edits one", by_author)
     proved require kept_by_author
 
+    own_report = reports.all_changes(before.reports, ((child_id, _), was, now) => {
+      was is not none or (before.speaks_for(tx.user_id, child_id) and now?.is_open == true)
+    })
+
+    kept_own_report = tx.keeps_rule("only a child's family reports a message for them", own_report)
+    proved require kept_own_report
+
+    report_lasts = reports.all_changes(before.reports, ((child_id, _), was, now) => {
+      was is not some(report)
+        or (now is none and not (children.has(child_id) and children.has(report.author)))
+    })
+
+    kept_report_lasts = tx.keeps_rule("a report stays until either child is removed", report_lasts)
+    proved require kept_report_lasts
+
     keeps_fallbacks = book.languages.all_changes(before.book.languages, (id, _, language) => {
       language?.is_fallback == true or children.count_by(it => it.fallback, id) == 0
     })
@@ -241,6 +284,12 @@ pub State is saved_state.Stored {
         if children.row(id) is some(child)
             and before.children.row(id)?.profile.nickname != child.profile.nickname {
           reading.is_usable(before, child.profile.nickname, :nickname, false)
+        }
+      }
+
+      proved require every key: (Text, Text) {
+        if reports.row(key) is some(report) and before.reports.row(key) is none {
+          reading.may_report(before, key.0, key.1, report.author)
         }
       }
 

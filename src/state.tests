@@ -35,7 +35,12 @@ fn sample_state() -> State {
   state.refusals.put(("chi", "ade"), Moment.epoch())
   state.messages.put("1", message_by("ade", "lion"))
   state.retired.put("1", combination(["you-are(pig)"]))
+  state.reports.put(("bo", "1"), report_of("ade"))
   state
+}
+
+fn report_of(author: Str, is_open: Bool = true) -> Report {
+  Report { author, made_at: Moment.epoch(), is_open }
 }
 
 fn message_by(author: Str, entry: Str) -> Message {
@@ -182,6 +187,29 @@ test "only a moderator retires a combination or brings one back" {
   expect not is_allowed("eve", state => state.retired.put("2", combination(["lion"])))
 }
 
+test "only a child's family reports a message for them" {
+  expect is_allowed(each("chi", "cleo"), state => state.reports.put(("chi", "1"), report_of("ade")))
+  expect not is_allowed("chi", state => state.reports.put(("chi", "1"), report_of("ade", false)))
+  expect not is_allowed(
+    each("bo", "ben", "mo", ""),
+    state => state.reports.put(("chi", "1"), report_of("ade")),
+  )
+}
+
+test "a report stays until either child is removed" {
+  anyone = each("ade", "ann", "bo", "ben", "mo", "")
+  expect not is_allowed(anyone, state => state.reports.remove(("bo", "1")), role: each(0, 1))
+  expect not is_allowed(anyone, state => state.reports.put(("bo", "1"), report_of("chi")))
+  for (guardian, child) in [("ann", "ade"), ("ben", "bo"), ("cleo", "chi")] {
+    allowed = is_allowed(guardian, state => {
+      state.children.remove(child)
+      state.reports.remove(("bo", "1"))
+    })
+
+    expect allowed == (child != "chi")
+  }
+}
+
 test "all of a removed child's rows are deleted within the rules, and nobody else's are" {
   var state = sample_state(), tx = saved_state.fake_tx("ade", Moment.epoch())
   tx.skip_proof()
@@ -199,6 +227,12 @@ test "all of a removed child's rows are deleted within the rules, and nobody els
   state.refusals.put(("bo", "adele"), Moment.epoch())
   for number in 2..2500 { state.messages.put("{number}", message_by("ade", "cat")) }
   state.messages.put("kept", message_by("adele", "cat"))
+  for number in 0..6500 {
+    state.reports.put(("ade", "{number}"), report_of("bo"))
+    state.reports.put(("{number}", "1"), report_of("ade"))
+  }
+
+  state.reports.put(("adele", "kept"), report_of("adele"))
   loop {
     before = copy state
     has_more = state.remove_rows(edit tx, "ade")
@@ -210,6 +244,7 @@ test "all of a removed child's rows are deleted within the rules, and nobody els
   expect state.approvals.all().keys() == [("bo", "chi"), ("chi", "bo")]
   expect state.refusals.all().keys() == [("bo", "adele")]
   expect state.messages.all().keys() == ["kept"]
+  expect state.reports.all().keys() == [("adele", "kept")]
 }
 
 test "a child's fallback stays one" {

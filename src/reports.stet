@@ -1,0 +1,17 @@
+// The messages that families have reported.
+import server/store
+
+// `author` sent the message. A report hides it from the child for good, even once it's dismissed.
+pub data Report { author: Text, made_at: Moment, is_open: Bool }
+
+pub data ReportIndexes { made: store.Index<(Text, Moment)>, author: store.Index<Text> }
+
+pub ReportIndexes is store.Indexes<(Text, Text), Report> {
+  fn add_keys(edit self, key: (Text, Text), report: Report) {
+    @made.add((key.0, report.made_at))
+    @author.add(report.author)
+  }
+}
+
+// By the child whose report it is, and the message's id.
+pub type Reports = store.Table<(Text, Text), Report, store.InMemory, ReportIndexes>
