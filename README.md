@@ -42,6 +42,8 @@ page can be short or even empty. A refusal is `{"error": CODE, "message": …}`.
 | | `PUT /entries/:id/wordings/:language` | Saves its `{"forms": […]}` in one language |
 | | `PUT`, `DELETE /entries/:id/approval` | Approves it, or withdraws it and hides its messages |
 | Moderator | `GET /moderation/messages/:language` | Lists all messages, without their authors |
+| | `GET /moderation/reports/:language` | Lists the messages that have open reports and aren't retired, oldest first. Each has its `id`, its number of `reports`, and what it `answers`, but not who sent or reported it |
+| | `DELETE /messages/:id/reports` | Dismisses a message's open reports. It stays hidden from the children who made them |
 | | `POST /retired`, `DELETE /retired/:id` | Retires a combination, or brings it back |
 | Either | `GET /entries`, `GET /retired` | Lists those |
 | Guardian | `POST /children` | Takes `{"password", "profile"}`, and returns the child's `id` and `login` name |

@@ -1,7 +1,7 @@
 // A plain model of a club of four children, written from NOTES.md. Each action is taken on both it
 // and the real server, and then everyone reads all that they can.
 import server/scenarios { TestClient, power_loss, start }
-import ./scenes { Fan, add_fan, guardians, hire, log_in, open_studio, retire }
+import ./scenes { Fan, add_fan, dismiss, guardians, hire, log_in, open_studio, queue, retire }
 
 pub table Who | own: Str | born: Int {
   ade         | "yo"     | 2015
@@ -24,6 +24,7 @@ pub type Action =
   | post(Who, Animal)
   | reply(Who, u8, Animal)
   | report(Who, u8, by_guardian: Bool)
+  | dismiss(u8)
   | retire_or_restore(Animal)
   | withdraw_or_approve(Animal)
   | remove(Who)
@@ -42,13 +43,14 @@ pub type Club {
   said_no: Set<(Who, Who)> = Set(),
   sent: List<Sent> = [],
   reported: Set<(Who, Int)> = Set(),
+  dismissed: Set<(Who, Int)> = Set(),
   retired: Map<Animal, Text> = Map(),
   withdrawn: Set<Animal> = Set(),
   removed: Set<Who> = Set(),
   closed: Set<Who> = Set(),
 }
 
-// It opens with a conversation, in which all are friends but Chi and Dayo.
+// It opens with a conversation, in which all are friends but Chi and Dayo, and with one report.
 pub fn Club.open() -> Club {
   editor = open_studio()
   fans = Who.all.map(who => add_fan(who.name, who.own, who.born))
@@ -69,6 +71,7 @@ pub fn Club.open() -> Club {
   club.act(:reply(:bisi, 1, :cat))
   club.act(:reply(:bisi, 2, :cat))
   club.act(:reply(:dayo, 0, :dragon))
+  club.act(:report(:chi, 3, by_guardian: false))
   club
 }
 
@@ -84,6 +87,19 @@ fn Club.sees(self, reader: Who, at: Int) -> Bool {
   Sent { parent, post, .. } = @sent[at]
   [at, parent, post].all(i => @hears(reader, @sent[i].author))
     and [at, post].all(i => not @is_hidden(@sent[i].animal) and not @reported.has((reader, i)))
+}
+
+fn Club.open_reporters(self, at: Int) -> List<Who> {
+  if @removed.has(@sent[at].author) { return [] }
+  Who.all.filter(who => {
+    @reported.has((who, at)) and not @dismissed.has((who, at)) and not @removed.has(who)
+  })
+}
+
+// The position of the message that this one answers, unless its author has been removed.
+fn Club.answered(self, at: Int) -> Int? {
+  parent = @sent[at].parent
+  if parent == at or @removed.has(@sent[parent].author) { none } else { parent }
 }
 
 // As "language: text".
@@ -141,6 +157,13 @@ pub fn Club.act(edit self, action: Action) {
     :post(who, animal) => @send(who, animal, none)
     :reply(who, pick, animal) => @send(who, animal, pick % @sent.size)
     :report(who, pick, by_guardian) => @report(who, pick % @sent.size, by_guardian)
+    :dismiss(pick) => {
+      at = pick % @sent.size
+      reporters = @open_reporters(at)
+      status = dismiss(@moderator, @sent[at].id).status()
+      expect status == if reporters.is_empty() { 404 } else { 204 }
+      for who in reporters { @dismissed.add((who, at)) }
+    }
     :retire_or_restore(animal) => if @retired.swap_remove(animal) is some(id) {
       expect @moderator.delete("/retired/{id}").status() == 204
     } else {
@@ -212,6 +235,7 @@ fn Club.report(edit self, who: Who, at: Int, by_guardian: Bool) {
 // Each child's feed and conversations have just what they should, in order, for their guardian too.
 pub fn Club.check(self) {
   @check_staff()
+  @check_queue()
   @check_guardians()
   all = List.filled_by(@sent.size, at => at)
   posts = all.filter(at => @sent[at].post == at)
@@ -276,6 +300,23 @@ fn Club.check_staff(self) {
   )
 
   expect animals == kept.reversed().map(sent => "{sent.animal}")
+}
+
+fn Club.check_queue(self) {
+  var lines = List<Text>()
+  for at, sent in @sent {
+    reports = @open_reporters(at).size
+    if reports == 0 or @retired.has(sent.animal) { continue }
+    answers = if @answered(at) is some(parent) { " < {@staff_text(parent)}" } else { "" }
+    lines.push("{sent.id} {reports} {@staff_text(at)}{answers}")
+  }
+
+  expect queue(@moderator, @fans) == lines
+}
+
+fn Club.staff_text(self, at: Int) -> Text {
+  animal = @sent[at].animal
+  if @withdrawn.has(animal) { "?" } else { "you are a {animal}" }
 }
 
 fn Club.lines_for(self, reader: Who, positions: [Int]) -> List<Text> {

@@ -12,9 +12,9 @@ import server/two_worlds
 import ./club_model { Action, Club, Who }
 import ./grammar { Language, NumberRule }
 import ./scenes {
-  Cast, Fan, Talk, lost_cat, add_admin, leave, add_child, add_fan, admin_settings, befriend,
-  draft_json, guardians, hire, log_in, new_child, open_small_studio, open_studio, phrase_json,
-  profile, retire, sign_up, texts_in, three_families,
+  Cast, Fan, Talk, lost_cat, dismiss, add_admin, leave, add_child, add_fan, admin_settings,
+  befriend, draft_json, guardians, hire, log_in, new_child, open_small_studio, open_studio,
+  phrase_json, profile, retire, sign_up, texts_in, three_families,
 }
 import ./wording { Draft }
 
@@ -707,12 +707,13 @@ test "a child can only report another's message that they're shown, under a post
 
 test "a child and their guardian can make 20 reports in a day between them" with scenarios {
   with_server(() => {
-    Talk { a, b, c, p1, .. } = lost_cat()
+    Talk { a, b, c, mo, p1, .. } = lost_cat()
     posts = List.filled_by(21, _ => b.post("how-are-you").text_at("id"))
     for at in 0..20 {
       expect a.report(posts[at], by_guardian: at >= 10).status() == 204
     }
 
+    expect dismiss(mo, posts[0]).status() == 204
     for by_guardian in [false, true] {
       refused = a.report(posts[20], by_guardian)
       expect refused.status() == 429 and refused.text_at("error") == "too_many"
@@ -743,6 +744,95 @@ test "a removed child's reports go, and those of their messages stop counting at
     expect b.guardian.delete("/children/{b.id}").status() == 204
     expect a.report(post).status() == 204
     expect becomes_true(1m, () => stored_rows("reports").size == 1)
+  })
+}
+
+test "the queue has a reported reply once, with what it answers and nothing else" with scenarios {
+  with_server(() => {
+    talk = lost_cat()
+    Talk { a, c, mo, r1, .. } = talk
+    expect a.report(r1).status() == 204
+    expect mo.get("/moderation/reports/fr").body.replace(r1, "R1")
+      == `{"messages":[{"id":"R1","reports":1,"phrase":{"entry":"wow","parts":[]},`
+        + `"language":"fr","text":"c'est super !","answers":{`
+        + `"phrase":{"entry":"i-lost","parts":[{"entry":"cat","parts":[]}]},`
+        + `"language":"fr","text":"j'ai perdu mon chat"}}]}`
+
+    yoruba = mo.get("/moderation/reports/yo")
+    fields = ["text", "language", "answers.text", "answers.language"]
+    expect fields.map(field => yoruba.text_at("messages.0.{field}"))
+      == ["ó dára gan-an!", "yo", "I lost my cat", "en"]
+    expect mo.get("/moderation/reports/xx").status() == 404
+
+    expect c.report(r1, by_guardian: true).status() == 204
+    for _ in 0..2 {
+      expect talk.queue() == ["{r1} 2 that's great! < I lost my cat"]
+      start([])
+    }
+  })
+}
+
+test "the queue has the oldest message first, and is only for moderators" with scenarios {
+  with_server(() => {
+    talk = lost_cat()
+    Talk { a, c, mo, p1, p2, .. } = talk
+    for id in [p2, p1] { expect c.report(id).status() == 204 }
+    for other in [a.guardian, a.app, log_in("eve"), log_in("admin")] {
+      for language in ["en", "xx"] {
+        expect other.get("/moderation/reports/{language}").status() == 403
+      }
+
+      for id in [p1, "unknown"] { expect dismiss(other, id).status() == 403 }
+    }
+
+    expect talk.queue() == ["{p1} 1 I lost my cat", "{p2} 1 I saw two lions"]
+    whole = mo.get("/moderation/reports/en?limit=2")
+    expect texts_in(whole).size == 2 and not whole.contains(`"next"`)
+    expect mo.get("/moderation/reports/en?limit=1").text_at("next") == p1
+    expect texts_in(mo.get("/moderation/reports/en?from={"z".repeat(10_000)}")) == []
+  })
+}
+
+test "a dismissal empties the queue until the next report, and shows the child nothing"
+    with scenarios {
+  with_server(() => {
+    talk = lost_cat()
+    Talk { a, c, mo, p1, r1, .. } = talk
+    expect a.report(r1).status() == 204
+    expect dismiss(mo, r1).status() == 204 and dismiss(mo, r1).status() == 404
+    for _ in 0..2 {
+      expect talk.queue() == [] and a.replies(p1) == [] and a.report(r1).status() == 404
+      power_loss()
+      start([])
+    }
+
+    expect c.report(r1).status() == 204
+    expect talk.queue() == ["{r1} 1 that's great! < I lost my cat"]
+  })
+}
+
+test "a reply stays in the queue when only its post is retired" with scenarios {
+  with_server(() => {
+    talk = lost_cat()
+    Talk { a, c, mo, p1, r1, .. } = talk
+    expect a.report(r1).status() == 204 and c.report(p1).status() == 204
+    expect retire(mo, "i-lost").status() == 201
+    expect talk.queue() == ["{r1} 1 that's great! < I lost my cat"]
+    expect dismiss(mo, p1).status() == 204
+  })
+}
+
+test "a removed child's reports and words leave the queue at once" with scenarios {
+  with_server(() => {
+    talk = lost_cat()
+    Talk { a, c, mo, r1, .. } = talk
+    admin = log_in("admin")
+    for fan in [a, c] { expect fan.report(r1).status() == 204 }
+    expect a.guardian.delete("/children/{a.id}").status() == 204
+    expect talk.queue() == ["{r1} 1 that's great!"]
+    expect admin.delete("/guardians/claire").status() == 204
+    expect talk.queue() == [] and dismiss(mo, r1).status() == 404
+    expect becomes_true(1m, () => stored_rows("reports") == [])
   })
 }
 
@@ -1022,7 +1112,13 @@ fn set_up_family(name: Str) -> Customer {
     people: [first.guardian, first.app, second.app],
     staff: [log_in("admin"), editor, moderator],
     staff_only: [
-      "/staff/*", "/guardians/*", "/entries/*", "/retired/*", "/moderation/*", "PUT /languages/:id",
+      "/staff/*",
+      "/guardians/*",
+      "/entries/*",
+      "/retired/*",
+      "/moderation/*",
+      "PUT /languages/:id",
+      "DELETE /messages/:id/reports",
     ],
   }
 }

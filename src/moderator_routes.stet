@@ -1,5 +1,6 @@
-// Moderators read what children send, and retire unkind combinations.
+// Moderators read what children send and report, and retire unkind combinations.
 import error
+import format
 import json { Json }
 import server/http { Created, Reply, Request, Response, SignedIn }
 import server/verbs { Verbs }
@@ -7,14 +8,16 @@ import ./access
 import ./grammar { Key }
 import ./paging { Paging }
 import ./phrases { Phrase }
-import ./render
+import ./render { Languages }
 import ./retired { Combination, Shapes }
-import ./state { database }
+import ./state { database, State }
 
 const max_retired = 5_000
 
 pub fn add_routes(edit router: http.Router<Text>) {
   router.read("GET /moderation/messages/:language", list_messages)
+  router.read("GET /moderation/reports/:language", list_reported)
+  router.write("DELETE /messages/:id/reports", dismiss)
   router.read("GET /retired", list_retired)
 
   // allow(mass-assignment): a moderator sets all of a combination.
@@ -23,7 +26,8 @@ pub fn add_routes(edit router: http.Router<Text>) {
 }
 
 // A moderator judges the words, and isn't told which child sent them.
-data Reviewed { phrase: Phrase, language: Text?, text: Text?, is_retired: Bool, sent_at: Moment }
+data Words { phrase: Phrase, language: Text?, text: Text? }
+data Reviewed { words: format.Flat<Words>, is_retired: Bool, sent_at: Moment }
 data ReviewPage is Json { messages: List<Reviewed>, next: Text? }
 
 fn list_messages(
@@ -38,11 +42,8 @@ fn list_messages(
     page = state.messages.all().reversed().page(paging.from, paging.limit, (_, message) => {
       // A removed child's messages can take a while to delete.
       if not state.children.has(message.author) { return none }
-      rendered = render.render(state.book, message.phrase, languages, 0)
       Reviewed {
-        phrase: message.phrase,
-        language: rendered?.language,
-        text: rendered?.text(),
+        words: format.Flat(words_of(state, message.phrase, languages)),
         is_retired: retired.hides(state.retired, message.phrase),
         sent_at: message.sent_at,
       }
@@ -52,6 +53,75 @@ fn list_messages(
   })
 
   nested_json(found)
+}
+
+// Nor are they told who reported a message, so the queue's `next` is a message's id, and not the
+// key of a report.
+data Reported { id: Text, reports: Int, words: format.Flat<Words>, answers: Words? }
+data Queue is Json { messages: List<Reported>, next: Text? }
+
+fn list_reported(
+  caller: SignedIn<Text>,
+  request: Request,
+  language: Key,
+  paging: Paging,
+) -> Response {
+  found = database.read(request, state => {
+    access.require_duty(state, caller.id, :moderator)
+    languages = render.with_a_fallback(state.book, language)
+    var ids = List<Text>()
+    while ids.size <= paging.limit
+        and next_reported(state, ids.last() else paging.from) is some(id) {
+      ids.push(id)
+    }
+
+    // Those that are left out leave the page short, so that a page's work is limited.
+    page = ids.first_items(paging.limit)
+    Queue {
+      messages: page.filter_map(id => reported(state, id, languages)),
+      next: if ids.size > page.size { page.last() } else { none },
+    }
+  })
+
+  nested_json(found)
+}
+
+// The first message after that id that has a report which hasn't been dismissed.
+fn next_reported(state: State, id: Str) -> Text? {
+  state.reports.all_by(it => it.open_for).after(id).limit(1).keys().first()?.1
+}
+
+// Returns none if the message doesn't belong in the queue.
+fn reported(state: State, id: Str, languages: Languages) -> Reported? {
+  reports = state.open_reports(id).size
+  if reports == 0 { return none }
+  message = state.messages.get(id) else panic("a message stays until its author is removed")
+  if retired.hides(state.retired, message.phrase) { return none }
+  Reported {
+    id,
+    reports,
+    words: format.Flat(words_of(state, message.phrase, languages)),
+    answers: state.answered_by(message).map(phrase => words_of(state, phrase, languages)),
+  }
+}
+
+fn words_of(state: State, phrase: Phrase, languages: Languages) -> Words {
+  rendered = render.render(state.book, phrase, languages, 0)
+  Words { phrase, language: rendered?.language, text: rendered?.text() }
+}
+
+fn dismiss(caller: SignedIn<Text>, request: Request, id: Str) -> Response {
+  database.write(request, caller, (state, tx) => {
+    access.require_duty(state, tx.user_id, :moderator)
+    keys = state.open_reports(id)
+    if keys.is_empty() { fail error.not_found() }
+    for key in keys {
+      _ = state.reports.update(key, report => { report.is_open = false })
+    }
+
+    tx.allow_when_full()
+    http.empty(204)
+  })
 }
 
 data Retirement { id: Text, all_of: Shapes }

@@ -4,12 +4,17 @@ import server/store
 // `author` sent the message. A report hides it from the child for good, even once it's dismissed.
 pub data Report { author: Text, made_at: Moment, is_open: Bool }
 
-pub data ReportIndexes { made: store.Index<(Text, Moment)>, author: store.Index<Text> }
+pub data ReportIndexes {
+  made: store.Index<(Text, Moment)>,
+  author: store.Index<Text>,
+  open_for: store.Index<Text>,
+}
 
 pub ReportIndexes is store.Indexes<(Text, Text), Report> {
   fn add_keys(edit self, key: (Text, Text), report: Report) {
     @made.add((key.0, report.made_at))
     @author.add(report.author)
+    if report.is_open { @open_for.add(key.1) }
   }
 }
 

@@ -1,10 +1,15 @@
 // The demo's phrasebook, and a short way to write phrases.
 import json { Json }
 import scan
+import ./families { Child, Profile }
 import ./grammar { Key, Language }
+import ./messages { Message }
 import ./phrasebook { Entry, Phrasebook }
 import ./phrases { Phrase }
+import ./render { Languages }
+import ./reports { Report }
 import ./retired { Combination, Shape }
+import ./state { State }
 import ./wording { Draft }
 
 pub data SampleEntry { id: Key, entry: Entry, wordings: Map<Text, List<Draft>> }
@@ -25,6 +30,29 @@ pub fn sample_book() -> Phrasebook {
   }
 
   book
+}
+
+// The friends "a", "b" and "c". The "reply" is B's answer to A's "post", and A and C have reported
+// it.
+pub fn sample_talk() -> State {
+  var state = State { book: sample_book() }
+  (ids, now) = (["a", "b", "c"], Moment.epoch())
+  languages = Languages { own: "en", fallback: "en" }
+  profile = Profile { nickname: phrase("brave(lion)"), born: 2018, languages }
+  for id in ids {
+    state.children.put(id, Child { guardian: "guardian", login: id, profile })
+    for other in ids.filter(it => it != id) { state.approvals.put((id, other), now) }
+  }
+
+  post = Message { author: "a", sent_at: now, phrase: phrase("how-are-you") }
+  thread = post.thread_of_reply("post")
+  state.messages.put("post", post)
+  state.messages.put("reply", Message { author: "b", sent_at: now, phrase: phrase("fine"), thread })
+  for id in ["a", "c"] {
+    state.reports.put((id, "reply"), Report { author: "b", made_at: now, is_open: true })
+  }
+
+  state
 }
 
 // Reads a phrase such as "i-saw(some(two lion))".

@@ -199,6 +199,34 @@ pub fn Fan.feed(self) -> List<Text> { texts_in(@page("/feed")) }
 
 pub fn Fan.replies(self, id: Str) -> List<Text> { texts_in(@page("/posts/{id}/replies")) }
 
+// The whole queue, with each message as "id reports text", and then " < text" if it has `answers`.
+// Its pages have one message, and mustn't give away any of these children.
+pub fn queue(moderator: TestClient, fans: [Fan]) -> List<Text> {
+  var lines = List<Text>(), from = ""
+  loop {
+    page = moderator.get("/moderation/reports/en?limit=1&from={from}")
+    expect not fans.any(fan => page.contains(fan.id) or page.contains(fan.login))
+    for item in json.parse(page.body).at("messages").items() {
+      var line =
+        "{item.at("id").text()} {item.at("reports").int()} {item.at("text").opt_text() else "?"}"
+      if page.contains(`"answers"`) {
+        line += " < {item.at("answers").at("text").opt_text() else "?"}"
+      }
+
+      lines.push(line)
+    }
+
+    if not page.contains(`"next"`) { return lines }
+    from = page.text_at("next")
+  }
+}
+
+pub fn Talk.queue(self) -> List<Text> { queue(@mo, [@a, @b, @c]) }
+
+pub fn dismiss(moderator: TestClient, id: Str) -> Reply {
+  moderator.delete("/messages/{id}/reports")
+}
+
 pub fn retire(moderator: TestClient, text: Str) -> Reply {
   moderator.post("/retired", json.encode_deep(combination([text])) catch _ { panic("too deep") })
 }

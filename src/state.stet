@@ -4,8 +4,9 @@ import time
 import server/saved_state { Tx }
 import server/store
 import ./families { Approvals, Children, Refusals }
-import ./messages { Messages }
+import ./messages { Message, Messages }
 import ./phrasebook { Phrasebook }
+import ./phrases { Phrase }
 import ./reading
 import ./reports { Report, Reports }
 import ./retired { Retired }
@@ -58,9 +59,22 @@ pub fn State.end_friendship(edit self, one: Str, other: Str) {
   @approvals.remove((other, one))
 }
 
+// The phrase that a reply directly answers, even if it's hidden. A removed child's is gone at once.
+pub fn State.answered_by(self, message: Message) -> Phrase? {
+  parent = try message.thread?.parent
+  if not @children.has(parent.author) { return none }
+  (@messages.get(parent.id) else panic("a message stays until its author is removed")).phrase
+}
+
 // A report goes with either child, though its row can take a while to delete.
 pub fn State.is_dropped(self, child_id: Str, report: Report) -> Bool {
   not (@children.has(child_id) and @children.has(report.author))
+}
+
+// The keys of a message's open reports.
+pub fn State.open_reports(self, message_id: Str) -> List<(Text, Text)> {
+  rows = @reports.all_with_key(it => it.open_for, message_id).to_list()
+  rows.filter(((key, report)) => not @is_dropped(key.0, report)).map(((key, _)) => key)
 }
 
 fn State.speaks_for(self, member_id: Str, child_id: Str) -> Bool {
@@ -260,11 +274,22 @@ pub State is saved_state.Stored {
 
     report_lasts = reports.all_changes(before.reports, ((child_id, _), was, now) => {
       was is not some(report)
-        or (now is none and not (children.has(child_id) and children.has(report.author)))
+        or now is not none
+        or not (children.has(child_id) and children.has(report.author))
     })
 
     kept_report_lasts = tx.keeps_rule("a report stays until either child is removed", report_lasts)
     proved require kept_report_lasts
+
+    only_dismissed = reports.all_changes(before.reports, (_, was, now) => {
+      was is not some(report)
+        or now is none
+        or (before.has_duty(tx.user_id, :moderator) and now == Report { ..report, is_open: false })
+    })
+
+    kept_only_dismissed =
+      tx.keeps_rule("a report only changes when a moderator dismisses it", only_dismissed)
+    proved require kept_only_dismissed
 
     keeps_fallbacks = book.languages.all_changes(before.book.languages, (id, _, language) => {
       language?.is_fallback == true or children.count_by(it => it.fallback, id) == 0

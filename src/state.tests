@@ -199,7 +199,6 @@ test "only a child's family reports a message for them" {
 test "a report stays until either child is removed" {
   anyone = each("ade", "ann", "bo", "ben", "mo", "")
   expect not is_allowed(anyone, state => state.reports.remove(("bo", "1")), role: each(0, 1))
-  expect not is_allowed(anyone, state => state.reports.put(("bo", "1"), report_of("chi")))
   for (guardian, child) in [("ann", "ade"), ("ben", "bo"), ("cleo", "chi")] {
     allowed = is_allowed(guardian, state => {
       state.children.remove(child)
@@ -207,6 +206,18 @@ test "a report stays until either child is removed" {
     })
 
     expect allowed == (child != "chi")
+  }
+}
+
+test "a report only changes when a moderator dismisses it" {
+  expect is_allowed("mo", state => state.reports.put(("bo", "1"), report_of("ade", false)))
+  other = each("ade", "ann", "bo", "ben", "eve", "")
+  expect not is_allowed(other, state => state.reports.put(("bo", "1"), report_of("ade", false)))
+  for anyone in [other, "mo"] {
+    expect not is_allowed(
+      anyone,
+      state => state.reports.put(("bo", "1"), report_of("chi", each(true, false))),
+    )
   }
 }
 
