@@ -82,6 +82,8 @@ page can be short or even empty. A refusal is `{"error": CODE, "message": …}`.
 - **A combination** is `{"all_of": [SHAPE, …]}`, and hides any message that has all of those shapes.
   A shape is written like a phrase, but a part that's `null` or left off stands for anything.
   The parts go in the order of the entry's slots, and one that can't be within its slot is refused.
+  With `"answering": [SHAPE, …]` too, it's an exchange, and hides only a reply that directly answers
+  a message which has all of those.
 
 The limits are 100 languages, 10,000 entries, 5,000 retired combinations, 30 children for a guardian,
 200 friends for a child, who may send 500 messages and 20 reports in 24 hours, and 40 entries in a

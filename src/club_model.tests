@@ -1,7 +1,9 @@
 // A plain model of a club of four children, written from NOTES.md. Each action is taken on both it
 // and the real server, and then everyone reads all that they can.
 import server/scenarios { TestClient, power_loss, start }
-import ./scenes { Fan, add_fan, dismiss, guardians, hire, log_in, open_studio, queue, retire }
+import ./scenes {
+  Fan, add_fan, dismiss, guardians, hire, log_in, open_studio, queue, retire, retire_exchange,
+}
 
 pub table Who | own: Str | born: Int {
   ade         | "yo"     | 2015
@@ -26,6 +28,7 @@ pub type Action =
   | report(Who, u8, by_guardian: Bool)
   | dismiss(u8)
   | retire_or_restore(Animal)
+  | retire_or_restore_exchange(Animal, answering: Animal)
   | withdraw_or_approve(Animal)
   | remove(Who)
   | close_guardian(Who)
@@ -45,6 +48,7 @@ pub type Club {
   reported: Set<(Who, Int)> = Set(),
   dismissed: Set<(Who, Int)> = Set(),
   retired: Map<Animal, Text> = Map(),
+  exchanges: Map<(Animal, Animal), Text> = Map(),
   withdrawn: Set<Animal> = Set(),
   removed: Set<Who> = Set(),
   closed: Set<Who> = Set(),
@@ -81,12 +85,21 @@ fn Club.hears(self, reader: Who, other: Who) -> Bool {
   reader == other or (@approvals.has((reader, other)) and @approvals.has((other, reader)))
 }
 
-fn Club.is_hidden(self, animal: Animal) -> Bool { @retired.has(animal) or @withdrawn.has(animal) }
+// `answered` is the position of the message that it answers.
+fn Club.is_retired(self, animal: Animal, answered: Int?) -> Bool {
+  @retired.has(animal) or (answered is some(at) and @exchanges.has((animal, @sent[at].animal)))
+}
+
+fn Club.is_hidden(self, animal: Animal, answered: Int?) -> Bool {
+  @is_retired(animal, answered) or @withdrawn.has(animal)
+}
 
 fn Club.sees(self, reader: Who, at: Int) -> Bool {
   Sent { parent, post, .. } = @sent[at]
   [at, parent, post].all(i => @hears(reader, @sent[i].author))
-    and [at, post].all(i => not @is_hidden(@sent[i].animal) and not @reported.has((reader, i)))
+    and [at, post].all(
+      i => not @is_hidden(@sent[i].animal, @answered(i)) and not @reported.has((reader, i))
+    )
 }
 
 fn Club.open_reporters(self, at: Int) -> List<Who> {
@@ -169,6 +182,14 @@ pub fn Club.act(edit self, action: Action) {
     } else {
       @retired[animal] = retire(@moderator, "you-are({animal})").text_at("id")
     }
+    :retire_or_restore_exchange(animal, answering) => {
+      if @exchanges.swap_remove((animal, answering)) is some(id) {
+        expect @moderator.delete("/retired/{id}").status() == 204
+      } else {
+        @exchanges[(animal, answering)] =
+          retire_exchange(@moderator, "{animal}", "{answering}").text_at("id")
+      }
+    }
     :withdraw_or_approve(animal) => {
       method = if @withdrawn.has(animal) { "PUT" } else { "DELETE" }
       expect @editor.call(method, "/entries/{animal}/approval", "").status() == 204
@@ -204,7 +225,7 @@ fn Club.send(edit self, author: Who, animal: Animal, parent: Int?) {
     401
   } else if parent is some(at) and not @sees(author, at) {
     404
-  } else if @is_hidden(animal) {
+  } else if @is_hidden(animal, parent) {
     422
   } else {
     201
@@ -294,19 +315,25 @@ fn Club.check_staff(self) {
   expect guardians(@admin) == counts.map(((who, count)) => "{who}-guardian 1 {count}")
 
   page = @moderator.get("/moderation/messages/en")
-  animals = List.filled_by(
-    page.int_at("messages.size"),
-    at => page.text_at("messages.{at}.phrase.parts.0.entry"),
-  )
+  listed = List.filled_by(page.int_at("messages.size"), at => {
+    row = "messages.{at}"
+    "{page.text_at("{row}.phrase.parts.0.entry")} {page.json_at("{row}.is_retired")}"
+  })
 
-  expect animals == kept.reversed().map(sent => "{sent.animal}")
+  var expected = List<Text>()
+  for at, sent in reverse @sent {
+    if @removed.has(sent.author) { continue }
+    expected.push("{sent.animal} {@is_retired(sent.animal, @answered(at))}")
+  }
+
+  expect listed == expected
 }
 
 fn Club.check_queue(self) {
   var lines = List<Text>()
   for at, sent in @sent {
     reports = @open_reporters(at).size
-    if reports == 0 or @retired.has(sent.animal) { continue }
+    if reports == 0 or @is_retired(sent.animal, @answered(at)) { continue }
     answers = if @answered(at) is some(parent) { " < {@staff_text(parent)}" } else { "" }
     lines.push("{sent.id} {reports} {@staff_text(at)}{answers}")
   }

@@ -12,9 +12,9 @@ import server/two_worlds
 import ./club_model { Action, Club, Who }
 import ./grammar { Language, NumberRule }
 import ./scenes {
-  Cast, Fan, Talk, lost_cat, dismiss, add_admin, leave, add_child, add_fan, admin_settings,
-  befriend, draft_json, guardians, hire, log_in, new_child, open_small_studio, open_studio,
-  phrase_json, profile, retire, sign_up, texts_in, three_families,
+  Cast, Fan, Talk, lost_cat, ids_in, retire_exchange, dismiss, add_admin, leave, add_child, add_fan,
+  admin_settings, befriend, draft_json, guardians, hire, log_in, new_child, open_small_studio,
+  open_studio, phrase_json, profile, retire, sign_up, texts_in, three_families,
 }
 import ./wording { Draft }
 
@@ -836,6 +836,96 @@ test "a removed child's reports and words leave the queue at once" with scenario
   })
 }
 
+fn choices_for(fan: Fan, id: Str, body: Str = `{}`) -> List<Text> {
+  offer = fan.app.post("/messages/{id}/choices", body)
+  List.filled_by(offer.int_at("choices.size"), at => offer.text_at("choices.{at}.entry"))
+}
+
+test "a retired exchange hides that answer to that message, until it's brought back"
+    with scenarios {
+  with_server(() => {
+    talk = lost_cat()
+    Talk { a, b, c, mo, p1, p2, r1, .. } = talk
+    expect a.report(r1).status() == 204
+    body = `{"all_of":[{"entry":"wow"}],"answering":[{"entry":"i-lost"}]}`
+    id = mo.post("/retired", body).text_at("id")
+    start([])
+    for fan in [a, b, c] {
+      expect fan.replies(p1) == [] and fan.feed().size == 2 and fan.replies(p2).size == 1
+    }
+
+    expect talk.queue() == []
+    listed = mo.get("/moderation/messages/en")
+    expect List.filled_by(4, at => listed.json_at("messages.{at}.is_retired"))
+      == ["false", "true", "false", "false"]
+    expect mo.get("/retired").text_at("retired.0.answering.0.entry") == "i-lost"
+    expect choices_for(c, p1) == [] and choices_for(c, p2) == ["wow"]
+
+    longer = a.post("and(you-are(lion) i-think(i-lost(big(cat))))").text_at("id")
+    expect choices_for(c, longer) == ["you-are"]
+    for refused in [
+      c.reply(longer, "wow"),
+      c.app.post("/messages/{longer}/choices", draft_json("wow")),
+    ] {
+      expect refused.status() == 422 and refused.text_at("error") == "retired"
+    }
+
+    expect mo.delete("/retired/{id}").status() == 204
+    expect b.replies(p1) == ["c'est super !"] and c.replies(p1) == ["that's great!"]
+    expect a.replies(p1) == [] and talk.queue() == ["{r1} 1 that's great! < I lost my cat"]
+  })
+}
+
+fn conversation(fan: Fan, post: Str) -> List<Text> {
+  ids_in(fan.page("/posts/{post}/replies"), "messages")
+}
+
+test "an exchange covers a direct answer, even to a hidden message or the child's own"
+    with scenarios {
+  with_server(() => {
+    Talk { a, b, c, mo, .. } = lost_cat()
+    q = a.post("you-are(lion)").text_at("id")
+    s = b.reply(q, "you-are(cat)").text_at("id")
+    t = a.reply(s, "you-are(pig)").text_at("id")
+    (u, v) = (c.reply(q, "you-are(pig)").text_at("id"), b.reply(t, "you-are(pig)").text_at("id"))
+    expect b.reply(s, "you-are(pig)").status() == 201
+    expect retire_exchange(mo, "pig", "cat").status() == 201
+    expect conversation(c, q) == [copy s, copy u, copy v]
+    expect choices_for(b, s, draft_json("you-are")) == ["big", "cat", "dragon", "lion"]
+
+    // The same words are still allowed anywhere else.
+    expect a.post("and(you-are(cat) you-are(pig))").status() == 201
+    expect a.guardian.put("/children/{a.id}/profile", profile("yo", 2018, "brave(pig)")).status()
+      == 204
+
+    expect retire(mo, "you-are(cat)").status() == 201
+    expect conversation(c, q) == [copy u, copy v]
+    listed = mo.get("/retired")
+    expect listed.body.count("answering") == 1 and listed.int_at("retired.size") == 2
+  })
+}
+
+test "an exchange's `answering` has the checks and limits of `all_of`" with scenarios {
+  with_server(() => {
+    (_, mo) = (open_studio(), hire("mo", "moderator"))
+    for (count, status) in [(0, 400), (8, 201), (9, 400)] {
+      shapes = List.filled(count, `{"entry":"cat"}`).join(",")
+      body = `{"all_of":[{"entry":"pig"}],"answering":[SHAPES]}`.replace("SHAPES", shapes)
+      expect mo.post("/retired", body).status() == status
+    }
+
+    for (answering, code) in [
+      ("some(pig two)", "wrong_kind"),
+      ("pgi", "unknown_entry"),
+      ("big(cat cat)", "wrong_parts"),
+      ("big(big(big(big(big(big(big(big(cat))))))))", "too_long"),
+    ] {
+      refused = retire_exchange(mo, "pig", answering)
+      expect refused.status() == 422 and refused.text_at("error") == code
+    }
+  })
+}
+
 test "the admin lists the guardians and closes one, and nobody else can" with scenarios {
   with_server(() => {
     Cast { a, b, m, n, .. } = three_families()
@@ -1104,6 +1194,7 @@ fn set_up_family(name: Str) -> Customer {
   forms = `{"forms":[{"text":"zaki","number":"one"},{"text":"zakoki","number":"other"}]}`
   _ = editor.put("/entries/lion/wordings/ha", forms)
   _ = retire(moderator, "you-are(pig)")
+  _ = retire_exchange(moderator, "pig", "you-are(lion)")
   leaver = sign_up("{name}-leaver")
   _ = leaver.call("DELETE", "/me", json.object().put("password", "{name}-leaver password").finish())
   _ = add_fan("{name}-closed")

@@ -44,7 +44,7 @@ fn list_messages(
       if not state.children.has(message.author) { return none }
       Reviewed {
         words: format.Flat(words_of(state, message.phrase, languages)),
-        is_retired: retired.hides(state.retired, message.phrase),
+        is_retired: retired.hides(state.retired, message.phrase, state.answered_by(message)),
         sent_at: message.sent_at,
       }
     })
@@ -96,12 +96,13 @@ fn reported(state: State, id: Str, languages: Languages) -> Reported? {
   reports = state.open_reports(id).size
   if reports == 0 { return none }
   message = state.messages.get(id) else panic("a message stays until its author is removed")
-  if retired.hides(state.retired, message.phrase) { return none }
+  answered = state.answered_by(message)
+  if retired.hides(state.retired, message.phrase, answered) { return none }
   Reported {
     id,
     reports,
     words: format.Flat(words_of(state, message.phrase, languages)),
-    answers: state.answered_by(message).map(phrase => words_of(state, phrase, languages)),
+    answers: answered.map(phrase => words_of(state, phrase, languages)),
   }
 }
 
@@ -124,14 +125,14 @@ fn dismiss(caller: SignedIn<Text>, request: Request, id: Str) -> Response {
   })
 }
 
-data Retirement { id: Text, all_of: Shapes }
+data Retirement { id: Text, all_of: Shapes, answering: Shapes? }
 data RetiredPage is Json { retired: List<Retirement>, next: Text? }
 
 fn list_retired(caller: SignedIn<Text>, request: Request, paging: Paging) -> Response {
   found = database.read(request, state => {
     access.require_any_duty(state, caller.id)
     page = state.retired.all().page(paging.from, paging.limit, (id, combination) => {
-      Retirement { id, all_of: combination.all_of }
+      Retirement { id, all_of: combination.all_of, answering: combination.answering }
     })
 
     RetiredPage { retired: page.items, next: page.next }

@@ -35,7 +35,7 @@ pub fn message(state: State, reader: Reader, id: Str) -> MessageView? {
       and access.may_hear(state, reader.id, sent)
       and state.reports.row((reader.id, id)) is none
       and phrases.is_well_built(state.book, sent.phrase)
-      and not retired.is_retired(state.retired, sent.phrase) {
+      and not retired.is_retired(state.retired, sent.phrase, answered_in(state, sent)) {
     result is not none
   }
 
@@ -43,7 +43,7 @@ pub fn message(state: State, reader: Reader, id: Str) -> MessageView? {
   claim if result is some(view) {
     state.messages.row(id) is some(sent)
       and access.may_hear(state, reader.id, sent)
-      and not retired.is_retired(state.retired, sent.phrase)
+      and not retired.is_retired(state.retired, sent.phrase, answered_in(state, sent))
       and any rendered: Rendered {
         render.is_faithful(state.book, sent.phrase, rendered)
           and view.text == rendered.text()
@@ -59,7 +59,8 @@ pub fn message(state: State, reader: Reader, id: Str) -> MessageView? {
   author = try state.children.get(found.author)
   addressee = try state.children.get(messages.addressee(found.author, found.thread, reader.id))
   years_older = author.profile.born - addressee.profile.born
-  rendered = try show(state, found.phrase, reader.profile.languages, years_older)
+  answered = state.answered_by(found)
+  rendered = try show(state, found.phrase, reader.profile.languages, years_older, answered)
   MessageView {
     id,
     author: found.author,
@@ -86,7 +87,7 @@ pub fn open_message(state: State, reader: Reader, id: Str) -> Message {
 pub fn nickname(state: State, reader: Reader, child: Child) -> Text? {
   claim is_shown_as(state, child.profile.nickname, reader.profile.languages, 0, result)
   claim if result is some(text) {
-    not retired.is_retired(state.retired, child.profile.nickname) and any rendered: Rendered {
+    not retired.is_retired(state.retired, child.profile.nickname, none) and any rendered: Rendered {
       render.is_faithful(state.book, child.profile.nickname, rendered) and text == rendered.text()
     }
   }
@@ -95,15 +96,21 @@ pub fn nickname(state: State, reader: Reader, child: Child) -> Text? {
 }
 
 // Returns none if the phrase has a retired combination or a withdrawn entry.
-pub fn show(state: State, phrase: Phrase, languages: Languages, years_older: Int) -> Rendered? {
+pub fn show(
+  state: State,
+  phrase: Phrase,
+  languages: Languages,
+  years_older: Int,
+  answered: Phrase? = none,
+) -> Rendered? {
   claim result
-    == if retired.is_retired(state.retired, phrase) {
+    == if retired.is_retired(state.retired, phrase, answered) {
       none
     } else {
       render.render(state.book, phrase, languages, years_older)
     }
 
-  if retired.hides(state.retired, phrase) { return none }
+  if retired.hides(state.retired, phrase, answered) { return none }
   render.render(state.book, phrase, languages, years_older)
 }
 
@@ -112,7 +119,8 @@ pub fn fault_in(state: State, phrase: Phrase, place: Place, is_draft: Bool) -> F
   claim (result is none) == is_usable(state, phrase, place, is_draft)
 
   if phrases.fault_in(state.book, phrase, place, is_draft) is some(fault) { return fault }
-  if retired.hides(state.retired, phrase) { :retired } else { none }
+  answered = if place is :reply_to(earlier) { some(earlier) } else { none }
+  if retired.hides(state.retired, phrase, answered) { :retired } else { none }
 }
 
 pub fn check_usable(state: State, phrase: Phrase, place: Place, is_draft: Bool = false) {

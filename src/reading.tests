@@ -125,6 +125,27 @@ test "several combinations of several shapes hide just what the model says" (
   expect (show(state, story, Languages { own: "yo", fallback: "en" }, 0) is none) == is_hidden
 }
 
+test "an exchange hides just what the model says" (
+  picks: (List<u8>, List<u8>),
+  opens: List<Bool>,
+  chosen: (Few, Few),
+) {
+  sample = read_sample()
+  (reply, answered) = (grow_story(sample, picks.0), grow_story(sample, picks.1))
+  var left = copy opens, shapes = List<Shape>()
+  for source in subphrases(reply) + subphrases(answered) { shapes.push(blur(source, edit left)) }
+
+  all_of = chosen.0.map(pick => shapes[pick % shapes.size])
+  answering: retired.Shapes = chosen.1.map(pick => shapes[pick % shapes.size])
+  var state = State { book: sample_book() }
+  state.retired.put("1", Combination { all_of, answering })
+  is_hidden = all_of.all(shape => model_has(reply, shape))
+    and answering.all(shape => model_has(answered, shape))
+  languages = Languages { own: "yo", fallback: "en" }
+  expect (show(state, reply, languages, 0, answered) is none) == is_hidden
+  expect show(state, reply, languages, 0) is not none
+}
+
 // Each amount's number in the two generated languages.
 table Amount | count: Count | in_own: NumberForm | in_fallback: NumberForm {
   zero       | 0            | :other             | :one

@@ -11,8 +11,9 @@ pub data Shape { entry: Key, parts: List<Shape?> = [] }
 
 pub type Shapes = List<Shape> where 1 <= it.size <= 8
 
-// A message is hidden if all of these appear in it.
-pub data Combination is Json { all_of: Shapes }
+// A message is hidden if all of `all_of` appear in it. With `answering`, it's only hidden if it
+// directly answers a message in which all of those appear.
+pub data Combination is Json { all_of: Shapes, answering: Shapes? = none }
 
 pub data RetiredIndexes { first_entry: store.Index<Text> }
 
@@ -34,13 +35,21 @@ pub spec fn has_shape(phrase: Phrase, shape: Shape) -> Bool {
   }) or any inner in phrase.parts { has_shape(inner, shape) }
 }
 
-pub spec fn has_all(phrase: Phrase, combination: Combination) -> Bool {
-  every shape in combination.all_of { has_shape(phrase, shape) }
+spec fn has_all(phrase: Phrase, shapes: [Shape]) -> Bool {
+  every shape in shapes { has_shape(phrase, shape) }
 }
 
-pub spec fn is_retired(retired: Retired, phrase: Phrase) -> Bool {
+// Here and below, `answered` is the phrase that this one directly answers, if it's a reply.
+spec fn is_covered(phrase: Phrase, answered: Phrase?, combination: Combination) -> Bool {
+  has_all(phrase, combination.all_of)
+    and if combination.answering is some(shapes) {
+      answered is some(earlier) and has_all(earlier, shapes)
+    }
+}
+
+pub spec fn is_retired(retired: Retired, phrase: Phrase, answered: Phrase?) -> Bool {
   any id: Text {
-    retired.row(id) is some(combination) and has_all(phrase, combination)
+    retired.row(id) is some(combination) and is_covered(phrase, answered, combination)
   }
 }
 
@@ -49,13 +58,29 @@ spec fn is_within(inner: Phrase, outer: Phrase) -> Bool {
 }
 
 // No message can be built around a retired one without being retired too.
-pub proof fn wrapping_stays_retired(retired: Retired, unkind: Phrase, message: Phrase) {
-  require is_retired(retired, unkind), is_within(unkind, message)
-  claim is_retired(retired, message)
+pub proof fn wrapping_stays_retired(
+  retired: Retired,
+  unkind: Phrase,
+  message: Phrase,
+  answered: Phrase?,
+) {
+  require is_retired(retired, unkind, answered), is_within(unkind, message)
+  claim is_retired(retired, message, answered)
 }
 
-pub fn hides(retired: Retired, phrase: Phrase) -> Bool {
-  claim result == is_retired(retired, phrase)
+// Nor does it help to answer a longer message, which has the one that mustn't be answered so.
+pub proof fn answering_more_stays_retired(
+  retired: Retired,
+  reply: Phrase,
+  sad: Phrase,
+  message: Phrase,
+) {
+  require is_retired(retired, reply, sad), is_within(sad, message)
+  claim is_retired(retired, reply, message)
+}
+
+pub fn hides(retired: Retired, phrase: Phrase, answered: Phrase?) -> Bool {
+  claim result == is_retired(retired, phrase, answered)
 
   // Only a combination whose first entry is in the phrase can be in it.
   entries = entries_in(phrase)
@@ -65,21 +90,29 @@ pub fn hides(retired: Retired, phrase: Phrase) -> Bool {
     }
   }
 
-  Set.of(entries).any(entry => hides_from(retired, entry, phrase))
+  Set.of(entries).any(entry => hides_from(retired, entry, phrase, answered))
 }
 
-fn hides_from(retired: Retired, first_entry: Text, phrase: Phrase) -> Bool {
-  claim if result { is_retired(retired, phrase) }
+fn hides_from(retired: Retired, first_entry: Text, phrase: Phrase, answered: Phrase?) -> Bool {
+  claim if result { is_retired(retired, phrase, answered) }
   claim every id: Text {
     if retired.row(id) is some(combination)
         and combination.all_of[0].entry == first_entry
-        and has_all(phrase, combination) {
+        and is_covered(phrase, answered, combination) {
       result
     }
   }
 
   candidates = retired.all_with_key(it => it.first_entry, first_entry).values()
-  candidates.any(combination => combination.all_of.all(shape => appears(shape, phrase)))
+  candidates.any(combination => combination.covers(phrase, answered))
+}
+
+fn Combination.covers(self, phrase: Phrase, answered: Phrase?) -> Bool {
+  claim result == is_covered(phrase, answered, self)
+
+  if not @all_of.all(shape => appears(shape, phrase)) { return false }
+  shapes = @answering else return true
+  answered is some(earlier) and shapes.all(shape => appears(shape, earlier))
 }
 
 fn entries_in(phrase: Phrase) -> List<Text> {
@@ -118,7 +151,12 @@ fn begins(shape: Shape, phrase: Phrase) -> Bool {
 
 // A misspelled or misordered combination would hide nothing, and its moderator wouldn't know.
 pub fn Combination.check_against(self, book: Phrasebook) {
-  for shape in @all_of {
+  check_shapes(@all_of, book)
+  if @answering is some(shapes) { check_shapes(shapes, book) }
+}
+
+fn check_shapes(shapes: [Shape], book: Phrasebook) {
+  for shape in shapes {
     if shape.depth() > phrases.deepest or shape.entry_count() > phrases.max_entries {
       fail phrases.Fault.too_long.error()
     }

@@ -1,11 +1,11 @@
 import ./phrasebook { Entry }
-import ./sample { combination, phrase, sample_book }
+import ./sample { combination, exchange, phrase, sample_book }
 
 fn is_hidden(retiring: [Str], message: Str) -> Bool {
   var retired: Retired = store.Table()
   retired.put("1", combination(["how-are-you", "wow"]))
   retired.put("2", combination(retiring))
-  hides(retired, phrase(message))
+  hides(retired, phrase(message), none)
 }
 
 test "a combination is hidden alone, nested and padded" {
@@ -33,6 +33,21 @@ test "several shapes hide a message that has them all, in any order" {
   shapes = each(["you-are", "pig"], ["pig", "you-are"])
   expect is_hidden(shapes, "and(you-are(cat) i-saw(some(one pig)))")
   expect not is_hidden(shapes, each("you-are(cat)", "i-saw(some(one pig))"))
+}
+
+test "an exchange needs all of its shapes, each in its own message" {
+  var retired: Retired = store.Table()
+  retired.put("1", exchange(["you-are", "pig"], ["i-saw", "cat"]))
+  (unkind, news) = (phrase("i-think(you-are(big(pig)))"), phrase("i-think(i-saw(some(one cat)))"))
+  expect hides(retired, unkind, news)
+  expect not hides(retired, news, unkind) and not hides(retired, unkind, none)
+  expect not hides(retired, phrase("you-are(cat)"), news)
+  expect not hides(retired, unkind, phrase("i-saw(some(one pig))"))
+  expect not hides(
+    retired,
+    phrase("and(you-are(pig) i-saw(some(one cat)))"),
+    each(none, some(unkind)),
+  )
 }
 
 test "a combination that could never match a real entry is refused" {
@@ -80,8 +95,8 @@ fn around(outer: Int, slot_at: Int, take inner: Shape) -> Shape {
   Shape { entry: "e{outer}", parts }
 }
 
-fn is_accepted(book: Phrasebook, take all_of: Shapes) -> Bool {
-  Combination { all_of }.check_against(book) catch _ { return false }
+fn is_accepted(book: Phrasebook, take all_of: Shapes, take answering: Shapes? = none) -> Bool {
+  Combination { all_of, answering }.check_against(book) catch _ { return false }
   true
 }
 
@@ -101,6 +116,7 @@ test "a combination is accepted just when a message can have each of its shapes"
       pair = around(middle, middle_slot, Shape { entry: "e{inner}" })
       can_be = model_can_have(entries, entries[middle].slots[middle_slot], inner, 3)
       expect is_accepted(book, [pair]) == can_be
+      expect is_accepted(book, [Shape { entry: "e0" }], [Shape { entry: "e0" }, pair]) == can_be
       expect is_accepted(book, [Shape { entry: "e0" }, pair]) == can_be
       for (outer, outer_slot) in slots {
         expect is_accepted(book, [around(outer, outer_slot, pair)])

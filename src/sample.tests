@@ -77,6 +77,10 @@ pub fn combination(texts: [Str]) -> Combination {
   Combination { all_of: texts.map(text => shape_of(phrase(text))) }
 }
 
+pub fn exchange(texts: [Str], answering: [Str]) -> Combination {
+  Combination { ..combination(texts), answering: combination(answering).all_of }
+}
+
 fn shape_of(source: Phrase) -> Shape {
   parts = source.parts.map(inner => if inner.entry == "any" { none } else { some(shape_of(inner)) })
   Shape { entry: source.entry, parts }

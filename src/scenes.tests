@@ -1,7 +1,7 @@
 // Steps that the scenes share.
 import json
 import server/scenarios { Reply, TestClient, anonymous, as_user, start }
-import ./sample { Sample, combination, phrase, read_sample }
+import ./sample { Sample, combination, exchange, phrase, read_sample }
 
 pub const admin_settings: List<Text> = ["ADMIN_NAME=admin", "ADMIN_PASSWORD=admin password"]
 
@@ -150,7 +150,7 @@ pub fn lost_cat() -> Talk {
   Talk { a, b, c, m, mo: hire("mo", "moderator"), p1, p2, r1, r2 }
 }
 
-fn ids_in(page: Reply, list: Str) -> List<Text> {
+pub fn ids_in(page: Reply, list: Str) -> List<Text> {
   List.filled_by(page.int_at("{list}.size"), at => page.text_at("{list}.{at}.id"))
 }
 
@@ -229,4 +229,9 @@ pub fn dismiss(moderator: TestClient, id: Str) -> Reply {
 
 pub fn retire(moderator: TestClient, text: Str) -> Reply {
   moderator.post("/retired", json.encode_deep(combination([text])) catch _ { panic("too deep") })
+}
+
+pub fn retire_exchange(moderator: TestClient, text: Str, answering: Str) -> Reply {
+  body = json.encode_deep(exchange([text], [answering])) catch _ { panic("too deep") }
+  moderator.post("/retired", body)
 }
