@@ -44,7 +44,8 @@ LARGEST = phrase("eight", *[phrase("eight", *[WORD] * 8)] * 3, *[WORD] * 5)
 
 
 def fill_phrasebook(admin):
-    call(admin, "PUT", "/staff/admin/editor")
+    for duty in ["editor", "moderator"]:
+        call(admin, "PUT", f"/staff/admin/{duty}")
     english = {"name": "English", "numbers": [], "respect": "nobody", "is_fallback": True}
     call(admin, "PUT", "/languages/en", english)
     slots = [{"name": f"s{at}", "kinds": ["word"]} for at in range(8)]
@@ -87,6 +88,8 @@ def check():
     approve(a, b)
     approve(b, a)
     assert post(b) == 201
+    reported = call(b["token"], "POST", "/posts", LARGEST)["id"]
+    call(a["token"], "POST", f"/messages/{reported}/reports")
     names = [f"stranger{number}" for number in range(STRANGERS)]
     strangers = [enter("/join", name) for name in names]
     with ThreadPoolExecutor(2) as pool:
@@ -110,6 +113,8 @@ def check():
     call(a["guardian"], "DELETE", f"/children/{a['id']}/friends/{asker['id']}")
     call(a["token"], "DELETE", f"/friends/{befriended['id']}")
     admin = enter("/login", "admin")
+    assert [row["id"] for row in call(admin, "GET", "/moderation/reports/en")["messages"]] == [reported]
+    call(admin, "DELETE", f"/messages/{reported}/reports")
     listed = call(admin, "GET", "/guardians")["guardians"]
     assert sorted(row["name"] for row in listed[:STRANGERS]) == names, listed
     assert sum(row["messages"] for row in listed[:STRANGERS]) == sent, listed

@@ -9,6 +9,7 @@ import time
 from concurrent.futures import ThreadPoolExecutor
 
 ENTRIES, LANGUAGES, RETIRED, FRIENDS, CHILDREN_EACH, PAGE = 10_000, 100, 5_000, 200, 30, 100
+DAILY_REPORTS = 20
 PASSWORD = "a long password"
 local = threading.local()
 
@@ -81,7 +82,7 @@ def fill_phrasebook(admin):
 
 
 def make_friends():
-    """Returns the token of a child who has all the friends allowed, and a friend's token."""
+    """Returns a child who has all the friends allowed, their token, and their friends' tokens."""
     born = time.gmtime().tm_year - 9
     profile = {"nickname": phrase("nick"), "born": born, "languages": {"own": "l1", "fallback": "l0"}}
     guardians = [enter("/join", f"guardian{at}") for at in range(FRIENDS // CHILDREN_EACH + 1)]
@@ -99,7 +100,8 @@ def make_friends():
     call(guardians[0], "POST", "/children", {"password": PASSWORD, "profile": profile}, status=[409])
     timed(guardians[0], "GET", "/children")
     timed(guardians[0], "GET", f"/children/{reader['id']}/friends?limit={PAGE}")
-    return enter("/login", reader["login"]), enter("/login", friends[0]["login"])
+    token, *tokens = each(lambda child: enter("/login", child["login"]), [reader, *friends], workers=2)
+    return reader, token, tokens
 
 
 def largest_message():
@@ -112,20 +114,64 @@ def largest_message():
     return phrase("two", phrase("one", message), phrase("one", words[29]))
 
 
+def fill_queue(reader, friends, message):
+    """Returns a page of replies. Each friend reports the first, and as many others as they may."""
+    post = call(reader, "POST", "/posts", message)["id"]
+    path = f"/messages/{post}/replies"
+    first, *rest = [call(reader, "POST", path, message)["id"] for _ in range(PAGE)]
+
+    def report(at):
+        for reply in [first] + (rest * 2)[at % len(rest) :][: DAILY_REPORTS - 1]:
+            call(friends[at], "POST", f"/messages/{reply}/reports")
+        call(friends[at], "POST", f"/messages/{post}/reports", status=[429])
+
+    each(report, range(FRIENDS))
+    return [first, *rest]
+
+
+def check_exchanges(admin, reader, post, message):
+    """Replaces what's retired with exchanges, which match but for the end of their `answering`."""
+    while page := call(admin, "GET", f"/retired?limit={PAGE}")["retired"]:
+        each(lambda row: call(admin, "DELETE", f"/retired/{row['id']}"), page)
+
+    def exchange(number):
+        return {"all_of": [near_match(0)], "answering": [near_match(100 + number)]}
+
+    each(lambda number: call(admin, "POST", "/retired", exchange(number)), range(RETIRED))
+    call(admin, "POST", "/retired", exchange(RETIRED), status=[409])
+    print("With exchanges:")
+    timed(reader, "GET", f"/feed?limit={PAGE}")
+    for token, path in [(reader, f"/posts/{post}/replies"), (admin, "/moderation/reports/l0")]:
+        assert len(timed(token, "GET", f"{path}?limit={PAGE}")["messages"]) == PAGE
+
+    # The store ends this page early, for its size.
+    listed = timed(admin, "GET", f"/moderation/messages/l0?limit={PAGE}")
+    assert listed["next"] and {row["is_retired"] for row in listed["messages"]} == {False}
+    timed(reader, "POST", f"/messages/{post}/replies", message)
+    draft = {**message, "parts": [message["parts"][0], phrase("one")]}
+    offer = timed(reader, "POST", f"/messages/{post}/choices?limit={PAGE}", {"draft": draft})
+    assert len(offer["choices"]) == PAGE
+
+
+def near_match(word):
+    """The largest message has this shape, if it has that word."""
+    return phrase("two", phrase("one", phrase("eight", phrase(f"w{word}"))))
+
+
 def check(servers):
     admin = enter("/login", "admin")
     for duty in ["editor", "moderator"]:
         call(admin, "PUT", f"/staff/admin/{duty}")
     fill_phrasebook(admin)
-    reader, friend = make_friends()
-    message = largest_message()
+    ward, reader, friends = make_friends()
+    friend, message = friends[0], largest_message()
+    reported = fill_queue(reader, friends, message)
     posts = each(lambda _: call(friend, "POST", "/posts", message)["id"], range(PAGE))
     each(lambda _: call(friend, "POST", f"/messages/{posts[0]}/replies", message), range(PAGE))
 
     # Each of these nearly matches the message, which is the most work to rule out.
     def retire(number, **options):
-        shape = phrase("two", phrase("one", phrase("eight", phrase(f"w{100 + number}"))))
-        call(admin, "POST", "/retired", {"all_of": [shape]}, **options)
+        call(admin, "POST", "/retired", {"all_of": [near_match(100 + number)]}, **options)
 
     each(retire, range(RETIRED - 1))
 
@@ -153,9 +199,22 @@ def check(servers):
     for path in ["/entries", "/retired", "/moderation/messages/l0"]:
         timed(admin, "GET", f"{path}?limit={PAGE}")
 
+    as_ward = f"/children/{ward['id']}"
+    assert timed(ward["guardian"], "GET", f"{as_ward}/feed?limit={PAGE}")["messages"] == feed
+    timed(ward["guardian"], "GET", f"{as_ward}/posts/{posts[0]}/replies?limit={PAGE}")
+    queue = timed(admin, "GET", f"/moderation/reports/l0?limit={PAGE}")["messages"]
+    assert [row["id"] for row in queue] == reported and queue[0]["reports"] == FRIENDS
+    assert sum(row["reports"] for row in queue) == FRIENDS * DAILY_REPORTS
+    assert all(row["answers"]["phrase"] == message for row in queue)
+    timed(admin, "DELETE", f"/messages/{reported[0]}/reports")
+    timed(reader, "POST", f"/messages/{posts[1]}/reports")
+    timed(ward["guardian"], "POST", f"{as_ward}/messages/{posts[2]}/reports")
+
     call(admin, "POST", "/retired", {"all_of": [phrase("one", phrase("w28"))]})
     retire(RETIRED, status=[409])
     assert timed(reader, "GET", f"/feed?limit={PAGE}")["messages"] == []
+    assert timed(admin, "GET", f"/moderation/reports/l0?limit={PAGE}")["messages"] == []
+    check_exchanges(admin, reader, posts[0], message)
     servers[1].terminate()
     assert servers[1].wait(30) == 0, "the server didn't stop cleanly"
 
