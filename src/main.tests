@@ -12,9 +12,9 @@ import server/two_worlds
 import ./club_model { Action, Club, Who }
 import ./grammar { Language, NumberRule }
 import ./scenes {
-  Cast, Fan, Talk, lost_cat, ids_in, retire_exchange, dismiss, add_admin, leave, add_child, add_fan,
-  admin_settings, befriend, draft_json, guardians, hire, log_in, new_child, open_small_studio,
-  open_studio, phrase_json, profile, retire, sign_up, texts_in, three_families,
+  Cast, Fan, Talk, lost_cat, queue, ids_in, retire_exchange, dismiss, add_admin, leave, add_child,
+  add_fan, admin_settings, befriend, draft_json, guardians, hire, log_in, new_child,
+  open_small_studio, open_studio, phrase_json, profile, retire, sign_up, texts_in, three_families,
 }
 import ./wording { Draft }
 
@@ -1162,6 +1162,64 @@ test "a request that races a no is never listed" with scenarios {
   })
 }
 
+test "a child and their guardian who race for the day's last report get one between them"
+    with scenarios {
+  with_studio(() => {
+    (ade, bo) = (add_fan("ade"), add_fan("bo"))
+    befriend(ade, bo)
+    posts = List.filled_by(21, _ => bo.post("you-are(pig)").text_at("id"))
+    for id in posts[2..] { expect ade.report(id).status() == 204 }
+    statuses = simulate(only: [], () => tasks.map_index(2, who => {
+      ade.report(posts[who], by_guardian: who == 1).status()
+    }))
+
+    expect statuses.sorted() == [204, 429] and ade.feed().size == 1
+  })
+}
+
+test "reports that race a dismissal and a removal hide the message, and leave nothing behind"
+    with scenarios {
+  with_studio(() => {
+    (mo, ade, bo, chi) = (log_in("mo"), add_fan("ade"), add_fan("bo"), add_fan("chi"))
+    for friend in [bo, chi] { befriend(ade, friend) }
+    post = ade.post("you-are(pig)").text_at("id")
+    statuses = simulate(
+      only: [],
+      () => tasks.map_index(
+        5,
+        who => (match who {
+          0 | 1 => bo.report(post, by_guardian: who == 1)
+          2 => dismiss(mo, post)
+          3 => chi.report(post)
+          else => chi.guardian.delete("/children/{chi.id}")
+        }).status(),
+      ),
+    )
+
+    expect statuses[..2].sorted() == [204, 404] and bo.feed() == []
+    listed = queue(mo, [ade, bo, chi])
+    expect listed == ["{post} 1 you are a pig"] or (listed == [] and statuses[2] == 204)
+    expect becomes_true(1m, () => stored_rows("reports").size == 1)
+  })
+}
+
+test "whatever fails, a confirmed report and a confirmed dismissal are kept" with scenarios {
+  with_studio(() => {
+    (mo, ade, bo) = (log_in("mo"), add_fan("ade"), add_fan("bo"))
+    befriend(ade, bo)
+    (first, second) =
+      (bo.post("you-are(pig)").text_at("id"), bo.post("you-are(lion)").text_at("id"))
+    expect ade.report(first).status() == 204
+    (dismissed, reported) = simulate(() => (dismiss(mo, first), ade.report(second)))
+    listed = queue(mo, [ade, bo])
+    expect not ade.feed().has("you are a pig")
+    if dismissed.end is :status(204) { expect not listed.has("{first} 1 you are a pig") }
+    if reported.end is :status(204) {
+      expect listed.has("{second} 1 you are a lion") and ade.feed() == []
+    }
+  })
+}
+
 fn with_studio(scene: fn()) {
   with_server(() => {
     _ = open_small_studio()
@@ -1292,5 +1350,29 @@ test "a family can't tell who a child is unless that child's guardian approves" 
 
     worlds.also_get(["friends", "requests"].map(list => "/children/{ade.id}/{list}?limit=1"))
     try_other_writes(ade)
+  })
+}
+
+// Ade's family reports Bo's reply, and Chi is a friend of both.
+test "nobody but the moderators can tell that a family has reported a message" with scenarios {
+  set_time_limit(5m)
+  two_worlds.run(with_studio, worlds => {
+    (ade, bo, chi) = (add_fan("ade"), add_fan("bo"), add_fan("chi"))
+    for (one, other) in [(ade, bo), (ade, chi), (bo, chi)] { befriend(one, other) }
+    post = ade.post("you-are(lion)").text_at("id")
+    reply = bo.reply(post, "you-are(pig)").text_at("id")
+    _ = worlds.secretly(
+      owner: ade.guardian,
+      outsiders: [bo.app, bo.guardian, chi.app, chi.guardian],
+      () => ade.report(reply, by_guardian: true),
+    )
+
+    expect chi.reply(reply, "you-are(lion)").status() == 201
+    expect bo.report(reply).status() == 422 and chi.report(reply).status() == 204
+    worlds.also_get([
+      "/posts/{post}/replies?limit=1",
+      "/children/{bo.id}/posts/{post}/replies?limit=1",
+    ])
+    for fan in [bo, chi] { try_other_writes(fan) }
   })
 }
