@@ -3,8 +3,8 @@
 // - render.stet builds text only from approved wordings, whole and in one language.
 // - reading.stet is the way to a child's screen. It asks retired.stet what's hidden, access.stet
 //   who may hear whom, and phrases.stet what may be said.
-// - timeline.stet makes pages of those messages, and privacy.stet proves that a stranger makes no
-//   difference to one of them.
+// - timeline.stet makes pages of those messages, and privacy.stet proves that neither a stranger
+//   nor another child's report makes a difference to one of them.
 // - `State.rules` in state.stet says who may change each table, and what a new message has to be.
 
 import cores

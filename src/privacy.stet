@@ -1,10 +1,12 @@
-// Proves that what a child gets for one message doesn't depend on a stranger. Nothing calls this.
+// Proves that what a child gets for one message doesn't depend on a stranger, or on another child's
+// report. Nothing calls this.
 // A proof can't compare two walks of a table, so main.tests does that for the lists.
 import error
 import ./access { Reader }
 import ./families { Child }
 import ./messages { Message }
 import ./reading { MessageView }
+import ./reports { Report }
 import ./state { State }
 
 type Opened = opened(Message) | refused(error.Error)
@@ -62,6 +64,23 @@ pub fn strangers_profile_changes_nothing(
   if not is_stranger(state, reader, id) { return proof_only(true) }
   before = outcome_of(state, reader, asked)
   state.children.put(id, child)
+  after = outcome_of(state, reader, asked)
+  proof_only(identical(before, after))
+}
+
+// Nor does any other child's report, or its dismissal, even if they're a friend or a sibling.
+pub fn others_report_changes_nothing(
+  edit state: State,
+  reader: Reader,
+  asked: Str,
+  key: (Text, Text),
+  report: Report,
+) -> ProofOnly<Bool> fails nothing {
+  claim result
+
+  if key.0 == reader.id { return proof_only(true) }
+  before = outcome_of(state, reader, asked)
+  state.reports.put(key, report)
   after = outcome_of(state, reader, asked)
   proof_only(identical(before, after))
 }

@@ -126,7 +126,16 @@ pub fn State.remove_rows(edit self, edit tx: Tx, _member_id: Str) -> Bool {
   for id in sent { @messages.remove(id) }
   reports = @reports.all().under(tx.user_id).limit(1000).keys()
     + @reports.all_with_key(it => it.author, tx.user_id).limit(1000).keys()
-  for key in reports { @reports.remove(key) }
+  for key in reports {
+    invariant every other: (Text, Text) {
+      @reports.row(other) == (old @reports).row(other)
+        or (@reports.row(other) is none
+          and (other.0 == tx.user_id or (old @reports).row(other)?.author == tx.user_id))
+    }
+
+    @reports.remove(key)
+  }
+
   not (approvals.is_empty() and refusals.is_empty() and sent.is_empty() and reports.is_empty())
 }
 
