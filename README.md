@@ -2,7 +2,8 @@
 
 An HTTP chat service where children build messages from approved phrases, and each friend reads
 them in their own language, with word order, number and respectful address adjusted. Editors keep
-the phrasebook, guardians approve friendships, and moderators retire unkind combinations.
+the phrasebook, guardians approve friendships and read along, families report messages, and
+moderators retire unkind combinations.
 
 ## Running it
 
@@ -101,15 +102,18 @@ phrase, at most 8 deep.
   address.
 
 **Who sees what**
-- A child is shown a message just when it's their own or a friend's, has no retired combination at
-  any depth, and can be said in one of their languages. For a reply, the authors of the post and of
-  the answered message have to be their friends or themselves too. Its author, nickname, time and
-  `reply_to` are the right ones, and a retired nickname is left out.
+- A child is shown a message just when it's their own or a friend's, they have no report of it, it
+  has no retired combination at any depth, and it can be said in one of their languages. For a reply,
+  the authors of the post and of the answered message have to be their friends or themselves too, and
+  it mustn't make a retired exchange with that message, at any depth in either. Its author, nickname,
+  time and `reply_to` are the right ones, and a retired nickname is left out.
+- The check for reading along passes just the child's own guardian, and gives that child as the reader.
 - A well-built message of approved entries is never hidden for want of a translation.
 - A feed has only such posts, and a conversation only such replies to its post. A conversation is
   refused just when its post isn't shown. That a page misses nothing is only tested.
 - What's shown of one message, and the refusal to open or answer it, don't depend on whether a
-  stranger has sent a message or on a stranger's profile. For whole pages, that's only tested.
+  stranger has sent a message or on a stranger's profile. Nor do they depend on another child's
+  report, or its dismissal. For whole pages, that's only tested.
 - In a guardian's lists, a child whose own guardian hasn't approved has only an id.
 - While a no stands, the child who was turned down is never among the other child's requests.
 - Ending a friendship, or declining one, succeeds just when the other child exists and one family
@@ -117,13 +121,14 @@ phrase, at most 8 deep.
 
 **What may be said**
 - The check on a phrase or a draft accepts it just when it's within the limits, is well built, fits
-  its place and isn't retired.
+  its place and isn't retired, alone or as an answer to that message.
 - Each choice that's offered makes a draft that passes that check, and a draft gets its text just when
   it's finished. That every such choice is offered is only tested.
 
 **Whatever the route**
 - A new message is a child's, and passes that check. A reply answers a message that its author is
   shown, under a post that they're shown. A new nickname passes the check too.
+- A new report is of another child's message that the child is shown, under a post that they're shown.
 - No child is left with a fallback that can't say an approved entry.
 - Only the admin appoints staff, only an editor changes the phrasebook, and only a moderator changes
   what's retired. An entry is never deleted, and keeps its kind, slots and count.
@@ -134,8 +139,10 @@ phrase, at most 8 deep.
 - When a family declines another family's child or ends their friendship, its no is saved. Nobody
   else can say no for it, and a no stands until its own guardian approves or either child is removed.
 - Nobody sends a message as another child, or edits one.
+- Only a child or their guardian makes that child's report. It stays until they or the message's
+  author is removed, and the only change to it is a moderator's dismissal.
 
-The last five are also checked on every change.
+The last six are also checked on every change.
 
 The proofs trust the library's store and sign-in, and say nothing of a request that panics. Those
 about reading stop at the handlers, which pick the reader and their languages, and turn the answer
@@ -161,14 +168,21 @@ into JSON.
   other family's list, and that it can be said on a full server.
 - That every route which shows words uses a fallback language, for moderators and guardians too.
 - That a new combination is refused if one of its parts can't be within its slot.
-- That a confirmed post survives crashes and disk faults, that the other changes in the club's model
-  survive a power loss, and that one family can't reach another's data.
+- That a report is saved for the message that was named, and a dismissal closes all of its open ones.
+  The queue, that it names no child, and `is_retired` in the moderator's list.
+- That no other family can tell of a report from any reply, in one scene played with it and without.
+- That removing a child at once drops their reports and those of their messages, and that a dismissal
+  works on a full server (test/flood.py).
+- That a confirmed post, report or dismissal survives crashes and disk faults, that the other changes
+  in the club's model survive a power loss, and that one family can't reach another's data.
 - The admin's list, that only an admin closes another guardian's account, that a closed family is
   signed out and left out of the moderator's list, and that a full server gets its room back
   (test/flood.py).
 - That the only admin can't leave, even if several try at once.
-- The limits, other than a phrase's. With all of them reached but the daily one, a page of 100 of
-  the largest messages takes about a second (test/largest.py).
+- The limits, other than a phrase's. With all of them reached but the daily messages, and with
+  combinations of one or two small shapes, a page of 100 of the largest messages takes about a second
+  (test/largest.py). By hand, it took 25 s when all 5,000 were the largest exchanges, and each nearly
+  matched.
 
 A claim could misstate a rule, so rendering and hiding are also compared with plain models, on the
 demo's phrasebook and on generated ones (src/reading.tests).
