@@ -80,6 +80,7 @@
   guardian as they read along, and can't be taken back.
 - A report gets 404 unless the child is shown the message and its post, then 422 `own_message` for
   their own, and then 429 `too_many` if it's their 21st in 24 hours. Dismissed reports count.
+- Whoever runs the server can tell who reported what, from its log or its data. No route tells them.
 - A moderator's list of all messages has each alone, in its familiar form, with no nicknames. Only
   the queue also has the message that a reply answers, even if that's hidden.
 - The queue leaves out a message while a combination hides it, which leaves its page short. Its

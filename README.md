@@ -75,8 +75,8 @@ page can be short or even empty. A refusal is `{"error": CODE, "message": …}`.
 - **A form** is `{"text": "{animal} {count}"}`, which puts each slot once in the language's order.
   It may be just for one `number`, or one `address` (`familiar` or `respectful`).
 - **A phrase** is `{"entry": "you-are", "parts": [{"entry": "lion"}]}`, with a part for each slot.
-- **A profile** is `{"nickname": PHRASE, "born": 2018, "languages": {"own": "yo", "fallback": "en"}}`.
-  A new `born` has to be this year or one of the 18 before it.
+- **A profile** is `{"nickname": PHRASE, "born": 2018, "languages": {"own": "yo", "fallback":
+  "en"}}`. A new `born` has to be this year or one of the 18 before it.
 - **To assemble a phrase,** ask for choices with `{}`, and then with `{"draft": PHRASE}` as far as
   it has been filled from left to right. Each choice has an `entry` and a `label` to show. A
   finished draft gets its `text` instead.
@@ -107,7 +107,8 @@ phrase, at most 8 deep.
   the authors of the post and of the answered message have to be their friends or themselves too, and
   it mustn't make a retired exchange with that message, at any depth in either. Its author, nickname,
   time and `reply_to` are the right ones, and a retired nickname is left out.
-- The check for reading along passes just the child's own guardian, and gives that child as the reader.
+- The check for reading along passes just the child's own guardian, and gives that child as the
+  reader.
 - A well-built message of approved entries is never hidden for want of a translation.
 - A feed has only such posts, and a conversation only such replies to its post. A conversation is
   refused just when its post isn't shown. That a page misses nothing is only tested.
@@ -122,13 +123,14 @@ phrase, at most 8 deep.
 **What may be said**
 - The check on a phrase or a draft accepts it just when it's within the limits, is well built, fits
   its place and isn't retired, alone or as an answer to that message.
-- Each choice that's offered makes a draft that passes that check, and a draft gets its text just when
-  it's finished. That every such choice is offered is only tested.
+- Each choice that's offered makes a draft that passes that check, and a draft gets its text just
+  when it's finished. That every such choice is offered is only tested.
 
 **Whatever the route**
 - A new message is a child's, and passes that check. A reply answers a message that its author is
   shown, under a post that they're shown. A new nickname passes the check too.
-- A new report is of another child's message that the child is shown, under a post that they're shown.
+- A new report is of another child's message that the child is shown, under a post that they're
+  shown.
 - No child is left with a fallback that can't say an approved entry.
 - Only the admin appoints staff, only an editor changes the phrasebook, and only a moderator changes
   what's retired. An entry is never deleted, and keeps its kind, slots and count.
