@@ -1,12 +1,9 @@
 # Notes
 
 ## Open questions about the spec
-- **Does a reported reply leave the queue when only its post is retired?** It's taken to stay, since
-  no combination matches the reply itself, though no child sees it while the post is hidden.
-- **Does a report that was dropped still count toward a child's 20?** It's taken not to, so a child
-  whose 20 were all about one child can report again as soon as that child is removed.
-- **May a moderator also be a guardian?** Nothing forbids it. The queue names nobody, but such a
-  moderator can find a queued message's id in their own child's feed, which says who sent it.
+- **What should a reply quote when the child isn't shown the message that it answers?** It's taken to
+  be nothing: the reply stays, with no `answers`. The ticket gives every reply a quote, but here one
+  would break rule 1, 3, 8, 12 or 14. So the app has to expect a `reply_to` without `answers`.
 
 ## Rules that must always hold
 1. Every word that my child sees comes from the editors' approved tables.
@@ -30,6 +27,8 @@
     who reported or sent it.
 14. Once an exchange is retired, no child sees or sends that answer to that message, even when either
     is inside a longer one.
+15. A quote is of the message that the reply directly answers, whole and in one language.
+16. Quotes make no difference to which replies my child gets, or to their order.
 
 ## Other rules that a user would notice
 - Anyone may sign up as a guardian, under any free name.
@@ -52,6 +51,9 @@
 - A hidden message is left out with no placeholder, even for its author, and can't be answered. A
   hidden post takes its conversation with it, but the answers to a hidden reply stay. A hidden
   nickname is left out, and the child's messages still show.
+- A quote is just what the child would read of that message itself. There's none if they've reported
+  it, if it's retired or has a withdrawn entry, or if it answers a child who isn't their friend. A
+  hidden nickname is left out of a quote too.
 - A retired combination covers padding: retiring "you are a pig" also hides "you are a big pig". It
   reaches over one message, unless it has `answering`.
 - A combination with `answering` hides only a direct answer, even to a message that's hidden or is by
@@ -79,12 +81,15 @@
 - A guardian's report is their child's. It hides the message from that child alone, and so from the
   guardian as they read along, and can't be taken back.
 - A report gets 404 unless the child is shown the message and its post, then 422 `own_message` for
-  their own, and then 429 `too_many` if it's their 21st in 24 hours. Dismissed reports count.
+  their own, and then 429 `too_many` if it's their 21st in 24 hours. Dismissed reports count, but
+  those that a removal has dropped don't.
 - Whoever runs the server can tell who reported what, from its log or its data. No route tells them.
+- A moderator may also be a guardian.
 - A moderator's list of all messages has each alone, in its familiar form, with no nicknames. Only
   the queue also has the message that a reply answers, even if that's hidden.
 - The queue leaves out a message while a combination hides it, which leaves its page short. Its
-  reports stay open, and can be dismissed. A message with a withdrawn entry stays in the queue.
+  reports stay open, and can be dismissed. A message with a withdrawn entry stays in the queue, and
+  so does a reply when only its post is retired.
 - After a dismissal, another child's report puts the message in the queue again. Ending a friendship
   closes no report. A full server may refuse a report, but not a dismissal.
 - A moderator, or a guardian who is choosing a nickname, names one language. Their fallback is the

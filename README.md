@@ -26,6 +26,11 @@ guardians by their number of messages, and close their accounts, which gives the
 restart. **A stranger can sign up again,** even under the same name. If the server is so full that
 it refuses the admin too, as after a restart with less memory, restart it with more `STET_MEMORY`.
 
+## Moderators who are guardians
+
+A moderator may also be a guardian. The queue names nobody, but **such a moderator can learn who sent
+a queued message that their own child is shown,** by finding its id as they read along.
+
 ## The API
 
 Bodies are JSON. `POST /join` and `POST /login` take `name` and `password`, and return a `token` to
