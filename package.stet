@@ -10,4 +10,4 @@ limits src/main.stet
   // Rendering doesn't look at what's retired, so a child's text has to come through src/reading.
   only src/reading, src/moderator_routes may use src/render.render
   // src/timeline hides the replies under a hidden post. src/privacy is only a proof.
-  only src/timeline, src/privacy may use src/reading.message
+  only src/timeline, src/privacy may use src/reading.message, src/reading.quote

@@ -10,7 +10,7 @@ import ./paging { Paging }
 import ./phrases { Phrase }
 import ./reading
 import ./state { database, State }
-import ./timeline { MessagePage }
+import ./timeline { MessagePage, ReplyPage }
 
 const max_daily_messages = 500
 
@@ -64,7 +64,7 @@ fn feed(caller: SignedIn<Text>, request: Request, paging: Paging) -> MessagePage
   database.read(request, state => timeline.feed(state, access.reader(state, caller.id), paging))
 }
 
-fn list_replies(caller: SignedIn<Text>, request: Request, id: Str, paging: Paging) -> MessagePage {
+fn list_replies(caller: SignedIn<Text>, request: Request, id: Str, paging: Paging) -> ReplyPage {
   database.read(
     request,
     state => timeline.replies(state, access.reader(state, caller.id), id, paging),
@@ -83,7 +83,7 @@ fn list_wards_replies(
   id: Str,
   post: Str,
   paging: Paging,
-) -> MessagePage {
+) -> ReplyPage {
   database.read(request, state => {
     timeline.replies(state, access.reader_for_ward(state, caller.id, id), post, paging)
   })

@@ -21,6 +21,8 @@ pub data MessageView is Json {
   text: Text,
 }
 
+pub data Quote is Json { author: Text, nickname: Text?, language: Text, text: Text }
+
 // Returns none unless there's such a message, and the reader may see it.
 pub fn message(state: State, reader: Reader, id: Str) -> MessageView? {
   claim (result is not none) == is_shown(state, reader.id, reader.profile.languages, id)
@@ -70,6 +72,12 @@ pub fn message(state: State, reader: Reader, id: Str) -> MessageView? {
     language: rendered.language,
     text: rendered.text(),
   }
+}
+
+// The message as it's quoted above an answer to it. Whatever hides the message hides its quote.
+pub fn quote(state: State, reader: Reader, id: Str) -> Quote? {
+  MessageView { author, nickname, language, text, .. } = try message(state, reader, id)
+  Quote { author, nickname, language, text }
 }
 
 // Fails with 404 unless the reader is shown both the message and the post that it's under.

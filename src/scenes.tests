@@ -84,8 +84,14 @@ pub fn add_fan(name: Str, own: Str = "en", born: Int = 2018) -> Fan {
   add_child(sign_up("{name}-guardian"), name, own, born)
 }
 
-pub fn add_child(guardian: TestClient, name: Str, own: Str = "en", born: Int = 2018) -> Fan {
-  added = guardian.post("/children", new_child(profile(own, born), name))
+pub fn add_child(
+  guardian: TestClient,
+  name: Str,
+  own: Str = "en",
+  born: Int = 2018,
+  nickname: Str = "brave(lion)",
+) -> Fan {
+  added = guardian.post("/children", new_child(profile(own, born, nickname), name))
   login = added.text_at("login")
   session = anonymous().post("/login", "name={login}&password={name}+password", :form)
   Fan { id: added.text_at("id"), login, app: as_user(name).with_login(session), guardian }
@@ -150,6 +156,19 @@ pub fn lost_cat() -> Talk {
   Talk { a, b, c, m, mo: hire("mo", "moderator"), p1, p2, r1, r2 }
 }
 
+pub data Trio { a: Fan, b: Fan, c: Fan, editor: TestClient }
+
+// Funke's A, Claire's B and Dayo's C are friends, and each has their own language and nickname. A
+// is seven years older than the others.
+pub fn three_friends() -> Trio {
+  editor = open_studio()
+  a = add_child(sign_up("funke"), "a", "yo", 2012)
+  b = add_child(sign_up("claire"), "b", "fr", 2019, "brave(cat)")
+  c = add_child(sign_up("dayo"), "c", "en", 2019, "brave(dragon)")
+  for (one, other) in [(a, b), (a, c), (b, c)] { befriend(one, other) }
+  Trio { a, b, c, editor }
+}
+
 pub fn ids_in(page: Reply, list: Str) -> List<Text> {
   List.filled_by(page.int_at("{list}.size"), at => page.text_at("{list}.{at}.id"))
 }
@@ -198,6 +217,15 @@ pub fn Fan.page(self, path: Str) -> Reply {
 pub fn Fan.feed(self) -> List<Text> { texts_in(@page("/feed")) }
 
 pub fn Fan.replies(self, id: Str) -> List<Text> { texts_in(@page("/posts/{id}/replies")) }
+
+// Each reply's text, and then " < text" if it has a quote.
+pub fn Fan.quoted_replies(self, id: Str) -> List<Text> {
+  page = json.parse(@page("/posts/{id}/replies").body)
+  page.at("messages").items().map(item => {
+    text = item.at("text").text()
+    if item.at("answers").at("text").opt_text() is some(quote) { "{text} < {quote}" } else { text }
+  })
+}
 
 // The whole queue, with each message as "id reports text", and then " < text" if it has `answers`.
 // Its pages have one message, and mustn't give away any of these children.

@@ -1,12 +1,16 @@
 // The pages of messages that a child reads.
 import error
+import format
 import json { Json }
 import ./access { Reader }
 import ./paging { Paging }
-import ./reading { MessageView }
+import ./reading { MessageView, Quote }
 import ./state { State }
 
 pub data MessagePage is Json { messages: List<MessageView>, next: Text? }
+
+pub data ReplyView { message: format.Flat<MessageView>, answers: Quote? }
+pub data ReplyPage is Json { messages: List<ReplyView>, next: Text? }
 
 // The posts of the reader and their friends, newest first. Hidden posts leave a page short.
 pub fn feed(state: State, reader: Reader, paging: Paging) -> MessagePage {
@@ -41,14 +45,14 @@ fn newest_posts(state: State, authors: [Text], paging: Paging) -> List<Text> {
 }
 
 // The whole conversation under a post, oldest first.
-pub fn replies(state: State, reader: Reader, id: Str, paging: Paging) -> MessagePage {
+pub fn replies(state: State, reader: Reader, id: Str, paging: Paging) -> ReplyPage {
   // A hidden post takes its conversation with it.
   claim succeeds
     == (is_post(state, id) and reading.is_shown(state, reader.id, reader.profile.languages, id))
   claim if succeeds {
-    every view in result.messages {
-      reading.is_view_for(state, reader.id, reader.profile.languages, view)
-        and state.messages.row(view.id)?.thread?.post.id == id
+    every reply in result.messages {
+      reading.is_view_for(state, reader.id, reader.profile.languages, reply.message.value)
+        and state.messages.row(reply.message.value.id)?.thread?.post.id == id
     }
   }
 
@@ -60,7 +64,12 @@ pub fn replies(state: State, reader: Reader, id: Str, paging: Paging) -> Message
 
   // Hidden replies leave the page short, since looking past them all could take any time.
   shown = page.items.filter_map(reply_id => reading.message(state, reader, reply_id))
-  MessagePage { messages: shown, next: page.next }
+  ReplyPage { messages: shown.map(view => with_quote(state, reader, view)), next: page.next }
+}
+
+fn with_quote(state: State, reader: Reader, view: MessageView) -> ReplyView {
+  answered = view.reply_to else panic("only replies are under a post")
+  ReplyView { message: format.Flat(view), answers: reading.quote(state, reader, answered) }
 }
 
 spec fn is_post(state: State, id: Text) -> Bool {
