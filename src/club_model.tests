@@ -1,6 +1,6 @@
 // A plain model of a club of four children, written from NOTES.md. Each action is taken on both it
 // and the real server, and then everyone reads all that they can.
-import server/scenarios { TestClient, power_loss, start }
+import server/scenarios { Reply, TestClient, power_loss, start }
 import ./scenes {
   Fan, add_fan, dismiss, guardians, hire, log_in, open_studio, queue, retire, retire_exchange,
 }
@@ -54,7 +54,8 @@ pub type Club {
   closed: Set<Who> = Set(),
 }
 
-// It opens with a conversation, in which all are friends but Chi and Dayo, and with one report.
+// It opens with a conversation, in which all are friends but Chi and Dayo, and with one report. Chi
+// and Dayo are each shown a reply to a message that's hidden from them.
 pub fn Club.open() -> Club {
   editor = open_studio()
   fans = Who.all.map(who => add_fan(who.name, who.own, who.born))
@@ -75,6 +76,7 @@ pub fn Club.open() -> Club {
   club.act(:reply(:bisi, 1, :cat))
   club.act(:reply(:bisi, 2, :cat))
   club.act(:reply(:dayo, 0, :dragon))
+  club.act(:reply(:ade, 3, :pig))
   club.act(:report(:chi, 3, by_guardian: false))
   club
 }
@@ -347,7 +349,16 @@ fn Club.staff_text(self, at: Int) -> Text {
 }
 
 fn Club.lines_for(self, reader: Who, positions: [Int]) -> List<Text> {
-  positions.filter(at => @sees(reader, at)).map(at => "{@sent[at].id} {@text_for(reader, at)}")
+  positions.filter(at => @sees(reader, at)).map(at => {
+    "{@sent[at].id} {@text_for(reader, at)}{@quote_for(reader, at)}"
+  })
+}
+
+// As " < author language: text". A post has none, and nor does an answer to a hidden message.
+fn Club.quote_for(self, reader: Who, at: Int) -> Text {
+  parent = @sent[at].parent
+  if parent == at or not @sees(reader, parent) { return "" }
+  " < {@fan(@sent[parent].author).id} {@text_for(reader, parent)}"
 }
 
 // The pages are small, so that hidden messages often fall at their ends.
@@ -356,13 +367,20 @@ fn read_all(fan: Fan, path: Str) -> List<Text> {
   loop {
     page = fan.page("{path}?limit=2&from={from}")
     for at in 0..page.int_at("messages.size") {
-      [id, language, text] = ["id", "language", "text"].map(
-        field => page.text_at("messages.{at}.{field}")
-      ) else panic("there are three")
-      lines.push("{id} {language}: {text}")
+      row = "messages.{at}"
+      var line = "{page.text_at("{row}.id")} {words_at(page, row)}"
+      if page.json_at(row).contains(`"answers"`) {
+        line += " < {page.text_at("{row}.answers.author")} {words_at(page, "{row}.answers")}"
+      }
+
+      lines.push(line)
     }
 
     if not page.contains(`"next"`) { return lines }
     from = page.text_at("next")
   }
+}
+
+fn words_at(page: Reply, path: Str) -> Text {
+  "{page.text_at("{path}.language")}: {page.text_at("{path}.text")}"
 }

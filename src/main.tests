@@ -1482,6 +1482,30 @@ test "a family can't tell who a child is unless that child's guardian approves" 
   })
 }
 
+// Chi's answer to Bo says "you" by Bo's age, and Ade is shown an answer to that answer.
+test "a quote doesn't give away a stranger's age" with scenarios {
+  set_time_limit(5m)
+  two_worlds.run(with_server, worlds => {
+    _ = open_studio()
+    (ade, bo, chi) = (add_fan("ade", "yo"), add_fan("bo"), add_fan("chi"))
+    for friend in [ade, bo] { befriend(chi, friend) }
+    post = chi.post("you-are(lion)").text_at("id")
+    to_bo = chi.reply(bo.reply(post, "you-are(lion)").text_at("id"), "you-are(cat)").text_at("id")
+    _ = chi.reply(to_bo, "you-are(pig)")
+
+    path = "/children/{bo.id}/profile"
+    _ = worlds.secretly_either(
+      owner: bo.guardian,
+      outsiders: [ade.app, ade.guardian],
+      () => bo.guardian.put(path, profile("en", 2012)),
+      () => bo.guardian.put(path, profile("en", 2020)),
+    )
+
+    expect ade.quoted_replies(post) == ["ẹlẹ́dẹ̀ ni ọ́"]
+    try_other_writes(ade)
+  })
+}
+
 // Ade's family reports Bo's reply, and Chi is a friend of both.
 test "nobody but the moderators can tell that a family has reported a message" with scenarios {
   set_time_limit(5m)
