@@ -103,8 +103,9 @@ fn hides_from(retired: Retired, first_entry: Text, phrase: Phrase, answered: Phr
     }
   }
 
-  candidates = retired.all_with_key(it => it.first_entry, first_entry).values()
-  candidates.any(combination => combination.covers(phrase, answered))
+  // They're read in place, since copying a combination takes longer than testing it.
+  candidates = retired.all_with_key(it => it.first_entry, first_entry).keys()
+  candidates.any(id => retired.read(id, found => found.covers(phrase, answered)) == true)
 }
 
 fn Combination.covers(self, phrase: Phrase, answered: Phrase?) -> Bool {
