@@ -129,6 +129,17 @@ def fill_queue(reader, friends, message):
     return [first, *rest]
 
 
+def check_quotes(reader, path):
+    """Reads a page in which each reply quotes a different message, from the page before."""
+    first = call(reader, "GET", f"{path}?limit={PAGE}")
+    second = timed(reader, "GET", f"{path}?limit={PAGE}&from={first['next']}")["messages"]
+    quoted = {
+        shown["id"]: {field: shown[field] for field in ["author", "nickname", "language", "text"]}
+        for shown in first["messages"]
+    }
+    assert len(quoted) == PAGE and {shown["reply_to"]: shown["answers"] for shown in second} == quoted
+
+
 def check_exchanges(admin, reader, post, message):
     """Replaces what's retired with exchanges, which match but for the end of their `answering`."""
     while page := call(admin, "GET", f"/retired?limit={PAGE}")["retired"]:
@@ -143,6 +154,8 @@ def check_exchanges(admin, reader, post, message):
     timed(reader, "GET", f"/feed?limit={PAGE}")
     for token, path in [(reader, f"/posts/{post}/replies"), (admin, "/moderation/reports/l0")]:
         assert len(timed(token, "GET", f"{path}?limit={PAGE}")["messages"]) == PAGE
+
+    check_quotes(reader, f"/posts/{post}/replies")
 
     # The store ends this page early, for its size.
     listed = timed(admin, "GET", f"/moderation/messages/l0?limit={PAGE}")
@@ -167,7 +180,8 @@ def check(servers):
     friend, message = friends[0], largest_message()
     reported = fill_queue(reader, friends, message)
     posts = each(lambda _: call(friend, "POST", "/posts", message)["id"], range(PAGE))
-    each(lambda _: call(friend, "POST", f"/messages/{posts[0]}/replies", message), range(PAGE))
+    replies = each(lambda _: call(friend, "POST", f"/messages/{posts[0]}/replies", message), range(PAGE))
+    each(lambda reply: call(friend, "POST", f"/messages/{reply['id']}/replies", message), replies)
 
     # Each of these nearly matches the message, which is the most work to rule out.
     def retire(number, **options):
@@ -202,6 +216,8 @@ def check(servers):
     as_ward = f"/children/{ward['id']}"
     assert timed(ward["guardian"], "GET", f"{as_ward}/feed?limit={PAGE}")["messages"] == feed
     timed(ward["guardian"], "GET", f"{as_ward}/posts/{posts[0]}/replies?limit={PAGE}")
+    check_quotes(reader, f"/posts/{posts[0]}/replies")
+    check_quotes(ward["guardian"], f"{as_ward}/posts/{posts[0]}/replies")
     queue = timed(admin, "GET", f"/moderation/reports/l0?limit={PAGE}")["messages"]
     assert [row["id"] for row in queue] == reported and queue[0]["reports"] == FRIENDS
     assert sum(row["reports"] for row in queue) == FRIENDS * DAILY_REPORTS
