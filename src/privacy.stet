@@ -5,23 +5,24 @@ import error
 import ./access { Reader }
 import ./families { Child }
 import ./messages { Message }
-import ./reading { MessageView }
+import ./reading { MessageView, Quote }
 import ./reports { Report }
 import ./state { State }
 
 type Opened = opened(Message) | refused(error.Error)
 
-// A page is made of what's `shown`. Reading a conversation, replying and asking for a reply's
-// choices each begin with what's `opened`.
-data Outcome { shown: MessageView?, opened: Opened }
+// A page is made of what's `shown` and `quoted`. Reading a conversation, replying and asking for a
+// reply's choices each begin with what's `opened`.
+data Outcome { shown: MessageView?, quoted: Quote?, opened: Opened }
 
 fn outcome_of(state: State, reader: Reader, id: Str) -> Outcome {
   shown = reading.message(state, reader, id)
+  quoted = reading.quote(state, reader, id)
   found = reading.open_message(state, reader, id) catch refusal {
-    return Outcome { shown, opened: :refused(refusal) }
+    return Outcome { shown, quoted, opened: :refused(refusal) }
   }
 
-  Outcome { shown, opened: :opened(found) }
+  Outcome { shown, quoted, opened: :opened(found) }
 }
 
 // This doesn't call `are_friends`, or a mistake there would change the rule along with the code.

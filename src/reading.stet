@@ -76,6 +76,21 @@ pub fn message(state: State, reader: Reader, id: Str) -> MessageView? {
 
 // The message as it's quoted above an answer to it. Whatever hides the message hides its quote.
 pub fn quote(state: State, reader: Reader, id: Str) -> Quote? {
+  claim is_quote_for(state, reader.id, reader.profile.languages, id, result)
+
+  // Nothing is quoted that's a stranger's, reported, retired or made up.
+  claim if result is some(quoted) {
+    state.messages.row(id) is some(sent)
+      and access.may_hear(state, reader.id, sent)
+      and state.reports.row((reader.id, id)) is none
+      and not retired.is_retired(state.retired, sent.phrase, answered_in(state, sent))
+      and any rendered: Rendered {
+        render.is_faithful(state.book, sent.phrase, rendered)
+          and quoted.text == rendered.text()
+          and quoted.language == rendered.language
+      }
+  }
+
   MessageView { author, nickname, language, text, .. } = try message(state, reader, id)
   Quote { author, nickname, language, text }
 }

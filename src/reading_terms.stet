@@ -65,6 +65,27 @@ pub spec fn is_view_for(
     and view.language == render.language_for(state.book, sent.phrase, languages, years_older)
 }
 
+// There's a quote just if the child is shown that message, and each of its fields is right for
+// them.
+pub spec fn is_quote_for(
+  state: State,
+  child_id: Text,
+  languages: Languages,
+  id: Text,
+  shown: Quote?,
+) -> Bool {
+  (shown is not none) == is_shown(state, child_id, languages, id)
+    and if shown is some(quoted) {
+      state.messages.row(id) is some(sent)
+        and quoted.author == sent.author
+        and state.children.row(sent.author) is some(author)
+        and is_shown_as(state, author.profile.nickname, languages, 0, quoted.nickname)
+        and years_older_in(state, sent, child_id) is some(years_older)
+        and render.is_text_of(state.book, sent.phrase, languages, years_older, quoted.text)
+        and quoted.language == render.language_for(state.book, sent.phrase, languages, years_older)
+    }
+}
+
 // The phrase's text, or none if it's hidden.
 pub spec fn is_shown_as(
   state: State,

@@ -56,6 +56,16 @@ pub fn replies(state: State, reader: Reader, id: Str, paging: Paging) -> ReplyPa
     }
   }
 
+  // Each reply quotes the message that it directly answers.
+  claim if succeeds {
+    every reply in result.messages {
+      state.messages.row(reply.message.value.id)?.thread is some(thread)
+        and reading.is_quote_for(
+          state, reader.id, reader.profile.languages, thread.parent.id, reply.answers,
+        )
+    }
+  }
+
   if reading.open_message(state, reader, id).thread is not none { fail error.not_found() }
   rows = state.messages.all_with_key(it => it.under_post, id)
   page = rows.page(paging.from, paging.limit, (reply_id, _) => {
