@@ -62,7 +62,7 @@ page can be short or even empty. A refusal is `{"error": CODE, "message": …}`.
 | | `DELETE /me` | Takes `{"password"}`, and closes the account once it has no children, unless it's the only admin's |
 | Child | `POST /choices`, `POST /messages/:id/choices` | Says what may come next in a post, or in a reply |
 | | `POST /posts`, `POST /messages/:id/replies` | Sends a phrase |
-| | `GET /feed`, `GET /posts/:id/replies` | Lists posts, newest first, or a conversation, oldest first |
+| | `GET /feed`, `GET /posts/:id/replies` | Lists posts, newest first, or a conversation, oldest first, in which a reply quotes what it `answers` |
 | | `POST /messages/:id/reports` | Reports another child's message, and is never shown it again |
 | | `GET /friends`, `DELETE /friends/:friend` | Lists friends, or ends a friendship |
 | Anyone signed in | `GET /languages`, `POST /nickname-choices/:language`, `POST /logout` | Lists languages, says what may come next in a nickname, or logs out |
@@ -90,6 +90,10 @@ page can be short or even empty. A refusal is `{"error": CODE, "message": …}`.
   The parts go in the order of the entry's slots, and one that can't be within its slot is refused.
   With `"answering": [SHAPE, …]` too, it's an exchange, and hides only a reply that directly answers
   a message which has all of those.
+- **A reply's `answers`** quotes the message that it directly answers, with that message's `author`,
+  `nickname`, `language` and `text`, as this child would read it. Its language may differ from the
+  reply's. **It's left out if the child isn't shown that message,** as when they've reported it or
+  it's retired, and the reply keeps its `reply_to`.
 
 The limits are 100 languages, 10,000 entries, 5,000 retired combinations, 30 children for a guardian,
 200 friends for a child, who may send 500 messages and 20 reports in 24 hours, and 40 entries in a
@@ -117,9 +121,12 @@ phrase, at most 8 deep.
 - A well-built message of approved entries is never hidden for want of a translation.
 - A feed has only such posts, and a conversation only such replies to its post. A conversation is
   refused just when its post isn't shown. That a page misses nothing is only tested.
-- What's shown of one message, and the refusal to open or answer it, don't depend on whether a
-  stranger has sent a message or on a stranger's profile. Nor do they depend on another child's
-  report, or its dismissal. For whole pages, that's only tested.
+- A reply in a conversation has a quote just when the child is shown the message that it directly
+  answers. The quote has that message's author and nickname, and the very language and text that the
+  child would read it in. That quotes change neither a page's replies nor their order is only tested.
+- What's shown or quoted of one message, and the refusal to open or answer it, don't depend on
+  whether a stranger has sent a message or on a stranger's profile. Nor do they depend on another
+  child's report, or its dismissal. For whole pages, that's only tested.
 - In a guardian's lists, a child whose own guardian hasn't approved has only an id.
 - While a no stands, the child who was turned down is never among the other child's requests.
 - Ending a friendship, or declining one, succeeds just when the other child exists and one family
@@ -169,6 +176,7 @@ into JSON.
 - That no reply to a child or their guardian, with its `next` and its refusals, depends on what a
   stranger has sent or on the profile of a child whose guardian hasn't approved. Each is one scene,
   played with the secret and without. Nothing checks how long a reply takes.
+- That a quote's JSON has nothing but its four fields, and that the feed has no quotes.
 - The lists of friends, requests and children, the choices that are offered, and who is addressed in
   a draft.
 - That an approval lifts a no, that taking one back doesn't make one, that a no doesn't show in the
@@ -188,8 +196,8 @@ into JSON.
 - That the only admin can't leave, even if several try at once.
 - The limits, other than a phrase's. With all of them reached but the daily messages, and with
   combinations of one or two small shapes, a page of 100 of the largest messages takes about a second
-  (test/largest.py). By hand, it took 25 s when all 5,000 were the largest exchanges, and each nearly
-  matched.
+  with its quotes (test/largest.py). By hand, it took 7 s when all 5,000 were the largest exchanges,
+  and each nearly matched.
 
 A claim could misstate a rule, so rendering and hiding are also compared with plain models, on the
 demo's phrasebook and on generated ones (src/reading.tests).
