@@ -105,22 +105,25 @@ phrase, at most 8 deep.
 - A message or a nickname is in the reader's own language if that has the form that each of its
   entries needs, and is otherwise whole in their fallback. So is a choice's label.
 - Its text is exactly those forms' text, in their order, with each part in its slot. Each form is an
-  approved entry's, for the right count and address. A message's "you" is the child whom it answers,
-  or else the reader.
+  approved entry's, for the right count and address. In a reply to another child, "you" is that
+  child, and otherwise it's the reader.
 - A saved wording is the text that the editor sent, and has at most one form for each number and
   address.
 
 **Who sees what**
-- A child is shown a message just when it's their own or a friend's, they have no report of it, it
-  has no retired combination at any depth, and it can be said in one of their languages. For a reply,
-  the authors of the post and of the answered message have to be their friends or themselves too, and
-  it mustn't make a retired exchange with that message, at any depth in either. Its author, nickname,
-  time and `reply_to` are the right ones, and a retired nickname is left out.
-- The check for reading along passes just the child's own guardian, and gives that child as the
-  reader.
+- A child is shown a post just when it's their own or a friend's, they haven't reported it, it has
+  no retired combination at any depth, and it can be said in one of their languages. Two children
+  are friends when both guardians have approved.
+- A reply has to pass the same test, and three more. The child is shown its post. The message that
+  it answers is their own or a friend's. And the two don't make a retired exchange, at any depth in
+  either.
+- A message is shown with the right author, nickname, time and `reply_to`. A retired nickname is
+  left out.
+- Only a child's own guardian passes the check for reading along, and they read as that child.
 - A well-built message of approved entries is never hidden for want of a translation.
-- A feed has only such posts, and a conversation only such replies to its post. A conversation is
-  refused just when its post isn't shown. That a page misses nothing is only tested.
+- A feed has only posts that the child is shown, and a conversation only the replies that they're
+  shown under its post. A conversation is refused just when its post isn't shown. That a page misses
+  nothing is only tested.
 - A reply in a conversation has a quote just when the child is shown the message that it directly
   answers. The quote has that message's author and nickname, and the very language and text that the
   child would read it in. That quotes change neither a page's replies nor their order is only tested.
@@ -128,13 +131,15 @@ phrase, at most 8 deep.
   whether a stranger has sent a message or on a stranger's profile. Nor do they depend on another
   child's report, or its dismissal. For whole pages, that's only tested.
 - In a guardian's lists, a child whose own guardian hasn't approved has only an id.
-- While a no stands, the child who was turned down is never among the other child's requests.
-- Ending a friendship, or declining one, succeeds just when the other child exists and one family
-  has approved. Then neither approval is left. Passing the right two children is only tested.
+- A family says no to a child by declining their request or ending their friendship. While that no
+  stands, the child who was turned down is never among the other child's requests.
+- A guardian can end a friendship, or decline one, just when the other child exists and one family
+  has approved. Then neither approval is left. That the route acts on the two children who were
+  named is only tested.
 
 **What may be said**
 - The check on a phrase or a draft accepts it just when it's within the limits, is well built, fits
-  its place and isn't retired, alone or as an answer to that message.
+  as that post, reply or nickname, and isn't retired. A reply mustn't make a retired exchange either.
 - Each choice that's offered makes a draft that passes that check, and a draft gets its text just
   when it's finished. That every such choice is offered is only tested.
 
@@ -152,15 +157,22 @@ phrase, at most 8 deep.
 - A new or changed year of birth is the current year (UTC), or one of the 18 before it.
 - When a family declines another family's child or ends their friendship, its no is saved. Nobody
   else can say no for it, and a no stands until its own guardian approves or either child is removed.
-- Nobody sends a message as another child, or edits one.
+- A message is sent only from its author's own account, and nobody edits one. A guardian sets their
+  child's password, so they can sign in as that child.
 - Only a child or their guardian makes that child's report. It stays until they or the message's
   author is removed, and the only change to it is a moderator's dismissal.
 
 The last six are also checked on every change.
 
-The proofs trust the library's store and sign-in, and say nothing of a request that panics. Those
-about reading stop at the handlers, which pick the reader and their languages, and turn the answer
-into JSON.
+**Where the proofs stop.** They trust the library's store and sign-in, and say nothing of a request
+that panics. These are only tested:
+- That only their own guardian can change a child's password. Every rule about what a child reads or
+  sends relies on that.
+- That only moderators can read the queue and the list of all messages. "Who sees what" is about
+  what children and guardians get from their own routes.
+- That a route accepts a valid request, and saves just what it asked for. So it's proved that a saved
+  combination hides its messages, but not that it's saved as the moderator sent it.
+- That a route which reads picks the right reader and languages, and turns the answer into JSON.
 
 ## What's only checked at run time
 
@@ -171,8 +183,8 @@ into JSON.
 
 ## What's only tested
 
-- That the handlers pass the right reader, and accept a valid request, and that pages are complete
-  and in order. The whole server is compared with a plain model of a club (src/club_model.tests).
+- That pages are complete and in order. The whole server is compared with a plain model of a club
+  (src/club_model.tests).
 - That no reply to a child or their guardian, with its `next` and its refusals, depends on what a
   stranger has sent or on the profile of a child whose guardian hasn't approved. Each is one scene,
   played with the secret and without. Nothing checks how long a reply takes.
@@ -197,7 +209,7 @@ into JSON.
 - The limits, other than a phrase's. With all of them reached but the daily messages, and with
   combinations of one or two small shapes, a page of 100 of the largest messages takes about a second
   with its quotes (test/largest.py). By hand, it took 7 s when all 5,000 were the largest exchanges,
-  and each nearly matched.
+  and each nearly matched. With exchanges that were built to be slow, it got 504 after 30 s.
 
 A claim could misstate a rule, so rendering and hiding are also compared with plain models, on the
 demo's phrasebook and on generated ones (src/reading.tests).
