@@ -63,3 +63,60 @@ README.md or NOTES.md allows each of these, but each could hurt a child. I saw t
 - **Speed:** with 4,900 combinations that all nearly match, 100 long replies with quotes took 0.8 s.
   With 5,000 of the largest exchanges, built to be slow from one word nested six deep, a feed took
   11 s and 100 replies got 504 at 30 s. No real moderator would make those, so I don't call it a bug.
+
+## 2027-01-09, second review, at c48b10e
+
+I ran the built server over HTTP, looked where the review above didn't, and found no new bug. The
+code hasn't changed, so that review's bug is still open.
+
+README.md has one harmless slip. It says that a list takes `?limit=`, but `GET /friends?limit=1` and
+`GET /languages?limit=1` return the whole list.
+
+### For the owner to decide
+
+The documents allow each of these, but each could hurt a user. I saw them all, and the numbers go on
+from the list above.
+
+9. **One friend can pass for another.** A child knows a sender only by nickname. When B's guardian
+   gave B the nickname of A, C's two friends were both "brave lion", and B's earlier "you are a pig"
+   looked just like a post of A's.
+10. **A guardian can't read what upset their child.** Once the child reports a post or ends the
+    friendship, it's gone for the guardian too, and no route says that there was a report.
+11. **An adult can't change their password.** There's no route for it, and logging out ends just one
+    session, so a thief keeps the family until its children are removed. A new `ADMIN_PASSWORD` is
+    ignored, and a second admin gets 403 for closing the first, so a stolen admin's account stays.
+12. **A retired exchange can be sent in two steps.** With `you-are(pig)` retired as an answer to
+    `you-are(cat)`, B's direct answer got 422. B answered `you-are(lion)`, and then answered that with
+    `you-are(pig)`, which got 201. The post's author read it in their own conversation.
+13. **Strangers can fill the server and be in no list.** With `STET_MEMORY=200M`, 30 of them saved a
+    profile 528,000 times with new idempotency keys, in under three minutes, and removed their
+    children. Signing up, adding a child and changing a child's password then got 503, though posts
+    worked. NOTES.md says that they can be closed by name, but neither `GET /guardians` nor the log
+    has their names. A restart cleared it in that run.
+14. **Strangers can keep families from signing in.** After they had filled that server with posts,
+    about 21,000 logins of their 2,100 children made a guardian's and a child's login get 507.
+    README.md warns only of posts. The admin could sign in, and closing the strangers cured it.
+15. **Reports that were dealt with clog the queue.** After one retirement hid 60 reported posts, the
+    first page was empty, and a new report was on the second. NOTES.md says that those reports can be
+    dismissed, but that takes their messages' ids, which the queue no longer lists.
+16. **A friend's guardian can work out a child's year of birth,** by changing their own child's year
+    until the friend's "you" turns respectful. A few tries found 2012.
+
+### What else I tried, and found right
+
+- **Upgrades:** data and sessions from the builds at cbbc7ac and aadca3a worked in this one, with
+  quotes on old replies and a saved birth year of 1950. The old builds then refused that data.
+- **The data folder:** a second server was refused, and a link to the folder worked. A log that was
+  changed, emptied or deleted stopped the start, as did one cut short after a clean stop. One cut
+  short after a kill started without the lost changes, and the server's log said that it was torn.
+- **Names:** of about 80 odd ones, with dots, slashes, percent signs, accents and look-alikes, each
+  was either refused or could be appointed and closed. An `ADMIN_NAME` that's an email address works.
+- **A full server, with idempotency keys:** retiring, withdrawing, dismissing, ending a friendship,
+  removing a child and closing a family all worked. So did a restart while full, and a kill just
+  after the closings.
+- **Passwords:** no login that raced a change of password kept its session. While a stranger kept 400
+  password changes going, others signed in within 0.1 s.
+- **Size:** with nearly 10,000 entries, making a language a fallback, retiring a padded combination
+  and paging through 2,002 choices each took under 0.1 s. A conversation of 99,501 replies by 200
+  children came whole and in order, and a child to whom 199 were strangers got their page in 0.1 s.
+- **The demo** runs, and prints the right text. Nothing panicked in any of these.
