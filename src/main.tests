@@ -1122,6 +1122,39 @@ test "no name keeps a guardian from being closed" with scenarios {
   })
 }
 
+test "the admin closes a guardian whose name is an email address" with scenarios {
+  with_server(() => {
+    _ = three_friends()
+    names = ["s0@example.com", "b@", "Mum@home"]
+    strangers = names.map(name => add_child(sign_up(name), "child"))
+    start([])
+    admin = log_in("admin")
+    for name in names {
+      expect admin.delete("/guardians/{name.percent_encode()}").status() == 204
+    }
+
+    for fan in strangers {
+      for gone in [fan.guardian, fan.app] { expect gone.get("/languages").status() == 401 }
+    }
+
+    expect guardians(admin) == ["claire 1 0", "dayo 1 0", "funke 1 0"]
+    expect admin.delete("/guardians/nobody%40example.com").status() == 404
+  })
+}
+
+test "the admin appoints and dismisses someone whose name is an email address" with scenarios {
+  with_server(() => {
+    _ = open_small_studio()
+    (admin, ngozi) = (log_in("admin"), sign_up("ngozi@studio.ng"))
+    path = "/staff/{each("ngozi@studio.ng", "Ngozi%40studio.ng")}/moderator"
+    expect ngozi.get("/moderation/reports/en").status() == 403
+    expect admin.put(path, "").status() == 204
+    expect ngozi.get("/moderation/reports/en").status() == 200
+    expect admin.delete(path).status() == 204
+    expect ngozi.get("/moderation/reports/en").status() == 403
+  })
+}
+
 test "closing a member of staff ends their duty, though their name is taken again" with scenarios {
   with_server(() => {
     mo = hire("mo", "moderator")

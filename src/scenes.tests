@@ -5,13 +5,17 @@ import ./sample { Sample, combination, exchange, phrase, read_sample }
 
 pub const admin_settings: List<Text> = ["ADMIN_NAME=admin", "ADMIN_PASSWORD=admin password"]
 
+// The path is "/join" or "/login".
+pub fn enter(path: Str, name: Str, password: Str) -> Reply {
+  anonymous().post(path, json.object().put("name", name).put("password", password).finish())
+}
+
 pub fn sign_up(name: Str) -> TestClient {
-  as_user(name).with_login(anonymous().post("/join", "name={name}&password={name}+password", :form))
+  as_user(name).with_login(enter("/join", name, "{name} password"))
 }
 
 pub fn log_in(name: Str) -> TestClient {
-  as_user(name)
-    .with_login(anonymous().post("/login", "name={name}&password={name}+password", :form))
+  as_user(name).with_login(enter("/login", name, "{name} password"))
 }
 
 pub fn leave(name: Str, client: TestClient) -> Reply {
