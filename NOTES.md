@@ -29,6 +29,7 @@
     is inside a longer one.
 15. A quote is of the message that the reply directly answers, whole and in one language.
 16. Quotes make no difference to which replies my child gets, or to their order.
+17. The admin can close any guardian who isn't an admin, whatever their name.
 
 ## Other rules that a user would notice
 - Anyone may sign up as a guardian, under any free name.

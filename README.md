@@ -21,6 +21,9 @@ Anyone may sign up as a guardian, under any free name. **A name proves nothing,*
 look just like another. Approve only an id that the other family gave you. **A friend's guardian can
 read what your child sends,** just as that friend can.
 
+A name may be an email address, but nobody checks that it's theirs. So **before you appoint someone,
+ask them which name they joined under.**
+
 Strangers can also fill the server's memory, and then posts get 507. The admin can still list the
 guardians by their number of messages, and close their accounts, which gives the room back with no
 restart. **A stranger can sign up again,** even under the same name. If the server is so full that
@@ -205,6 +208,7 @@ that panics. These are only tested:
 - The admin's list, that only an admin closes another guardian's account, that a closed family is
   signed out and left out of the moderator's list, and that a full server gets its room back
   (test/flood.py).
+- That any name which can join can be appointed, dismissed and closed.
 - That the only admin can't leave, even if several try at once.
 - The limits, other than a phrase's. With all of them reached but the daily messages, and with
   combinations of one or two small shapes, a page of 100 of the largest messages takes about a second

@@ -7,6 +7,8 @@ limits src/main.stet
   // `including` lets an operator link a subfolder to another disk, which they name in MORE_DATA.
   may edit ($DATA or data) including $MORE_DATA
   nobody may use saved_state.Tx.skip_proof
+  // `by_name` misses a name that's an email address. A child's login is only digits.
+  only src/guardian_routes may use members.Members.by_name
   // Rendering doesn't look at what's retired, so a child's text has to come through src/reading.
   only src/reading, src/moderator_routes may use src/render.render
   // src/timeline hides the replies under a hidden post. src/privacy is only a proof.

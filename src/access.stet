@@ -1,6 +1,6 @@
 // Who may do what. Handlers don't test the caller themselves.
 import error
-import server/members { Members }
+import server/members { Member, Members }
 import ./families { Child, Profile }
 import ./messages { Message }
 import ./state { admin_role, Duty, State }
@@ -31,9 +31,15 @@ pub fn ward(state: State, guardian: Str, child_id: Str) -> Child {
   child
 }
 
+// The member whom an admin names. Nobody checks an email address here, so it's a name like any
+// other, though `by_name` wouldn't find it.
+pub fn member_named(accounts: Members, name: Str) -> Member {
+  error.found(accounts.any_by_name(name))
+}
+
 // Returns the id of the guardian with that name, whose account an admin may close.
 pub fn closable_guardian(state: State, accounts: Members, name: Str) -> Text {
-  member = error.found(accounts.by_name(name))
+  member = member_named(accounts, name)
   if state.children.has(member.id) { fail error.not_found() }
   if member.role >= admin_role {
     fail error.forbidden("only its owner can close an admin's account", code: "not_allowed")

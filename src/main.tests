@@ -12,7 +12,7 @@ import server/two_worlds
 import ./club_model { Action, Club, Who }
 import ./grammar { Language, NumberRule }
 import ./scenes {
-  Cast, Fan, Talk, Trio, three_friends, lost_cat, queue, ids_in, retire_exchange, dismiss,
+  Cast, Fan, Talk, Trio, enter, three_friends, lost_cat, queue, ids_in, retire_exchange, dismiss,
   add_admin, leave, add_child, add_fan, admin_settings, befriend, draft_json, guardians, hire,
   log_in, new_child, open_small_studio, open_studio, phrase_json, profile, retire, sign_up,
   texts_in, three_families,
@@ -1118,6 +1118,49 @@ test "no name keeps a guardian from being closed" with scenarios {
       expect guardians(admin) == ["{name} 1 0"]
       expect admin.delete("/guardians/{name.percent_encode()}").status() == 204
       expect guardian.get("/children").status() == 401
+    }
+  })
+}
+
+const name_pieces: List<Text> = [
+  "a",
+  "Z",
+  "0",
+  "@",
+  "@b.ng",
+  ".",
+  "/",
+  "%",
+  "+",
+  " ",
+  "?",
+  "#",
+  `\`,
+  "İ",
+  "ß",
+  "e\u{301}",
+]
+
+type NamePicks = List<u8> where 1 <= it.size <= 6
+
+test "whatever name can join can be appointed, dismissed and closed" (picks: NamePicks)
+    with scenarios {
+  name = picks.map(pick => name_pieces[pick % name_pieces.size]).join("")
+  with_server(() => {
+    joined = enter("/join", name, "a long password")
+    if joined.status() != 200 {
+      expect joined.text_at("error") == "bad_name"
+      return
+    }
+
+    (admin, member) = (log_in("admin"), as_user("member").with_login(joined))
+    for (method, path, status) in [
+      ("PUT", "/staff/{name.percent_encode()}/editor", 200),
+      ("DELETE", "/staff/{name.percent_encode()}/editor", 403),
+      ("DELETE", "/guardians/{name.percent_encode()}", 401),
+    ] {
+      expect admin.call(method, path, "").status() == 204
+      expect member.get("/entries").status() == status
     }
   })
 }

@@ -1,5 +1,4 @@
 // The admin appoints and dismisses editors and moderators.
-import error
 import server/http { Request, Response, Staff }
 import server/verbs { Verbs }
 import ./access
@@ -12,7 +11,7 @@ pub fn add_routes(edit router: http.Router<Text>) {
 
 fn appoint(admin: Staff<Text>, request: Request, name: Str, duty: Duty) -> Response {
   database.write(request, admin, (state, tx) => {
-    member = error.found(tx.members.by_name(name))
+    member = access.member_named(tx.members, name)
     access.require_adult(state, member.id)
     state.duties.put((member.id, duty.name), tx.now)
     http.empty(204)
@@ -21,7 +20,7 @@ fn appoint(admin: Staff<Text>, request: Request, name: Str, duty: Duty) -> Respo
 
 fn dismiss(admin: Staff<Text>, request: Request, name: Str, duty: Duty) -> Response {
   database.write(request, admin, (state, tx) => {
-    member = error.found(tx.members.by_name(name))
+    member = access.member_named(tx.members, name)
     state.duties.remove((member.id, duty.name))
     tx.allow_when_full()
     http.empty(204)
