@@ -12,10 +12,10 @@ import server/two_worlds
 import ./club_model { Action, Club, Who }
 import ./grammar { Language, NumberRule }
 import ./scenes {
-  Cast, Fan, Talk, Trio, enter, three_friends, lost_cat, queue, ids_in, retire_exchange, dismiss,
-  add_admin, leave, add_child, add_fan, admin_settings, befriend, draft_json, guardians, hire,
-  log_in, new_child, open_small_studio, open_studio, phrase_json, profile, retire, sign_up,
-  texts_in, three_families,
+  Cast, Fan, Talk, Trio, change_password, enter, three_friends, lost_cat, queue, ids_in,
+  retire_exchange, dismiss, add_admin, leave, add_child, add_fan, admin_settings, befriend,
+  draft_json, guardians, hire, log_in, new_child, open_small_studio, open_studio, phrase_json,
+  profile, retire, sign_up, texts_in, three_families,
 }
 import ./wording { Draft }
 
@@ -43,6 +43,63 @@ test "leaving takes the password, and leaves no child without a guardian" with s
     expect ade.app.call("DELETE", "/me", `{"password":"ade password"}`).status() == 403
     expect ade.guardian.call("DELETE", "/me", `{"password":"ade-guardian password"}`).status()
       == 409
+  })
+}
+
+test "a new password ends the old one and all of that adult's sessions, but not their child's"
+    with scenarios {
+  with_server(() => {
+    Trio { a, .. } = three_friends()
+    sessions = [copy a.guardian, log_in("funke")]
+    wrong = change_password(sessions[0], "wrong password", "another secret")
+    expect wrong.status() == 403 and wrong.text_at("error") == "bad_password"
+    short = change_password(sessions[0], "funke password", "x")
+    expect short.status() == 400 and short.text_at("error") == "bad_password"
+    for session in sessions { expect session.get("/children").status() == 200 }
+
+    changed = change_password(sessions[0], "funke password", "another secret")
+    expect changed.status() == 200
+    for _ in 0..2 {
+      for session in sessions { expect session.get("/children").status() == 401 }
+      expect ids_in(as_user("funke").with_login(changed).get("/children"), "children")
+        == [copy a.id]
+      expect enter("/login", "funke", "funke password").status() == 401
+      expect enter("/login", "funke", "another secret").status() == 200
+      expect a.app.get("/feed").status() == 200
+      power_loss()
+      start([])
+    }
+
+    for password in ["a password", "wrong password"] {
+      refused = change_password(a.app, password, "another secret")
+      expect refused.status() == 403 and refused.text_at("error") == "not_allowed"
+    }
+
+    expect enter("/login", a.login, "a password").status() == 200
+  })
+}
+
+test "an admin's new password outlasts a restart with the old ADMIN_PASSWORD" with scenarios {
+  with_server(() => {
+    _ = sign_up("eve")
+    expect change_password(log_in("admin"), "admin password", "another secret").status() == 200
+    start(admin_settings)
+    expect enter("/login", "admin", "admin password").status() == 401
+    admin = as_user("admin").with_login(enter("/login", "admin", "another secret"))
+    expect admin.put("/staff/eve/editor", "").status() == 204
+  })
+}
+
+test "a new password is refused just as it would be on joining" with scenarios {
+  password = each(`"x"`, `""`, `"password"`, `"folasade"`, "\"{"xy".repeat(2049)}\"", "null", "5")
+  with_server(() => {
+    joined = anonymous().post("/join", "\{\"name\":\"folasade\",\"password\":{password}}")
+    member = sign_up("folasade")
+    body = "\{\"password\":\"folasade password\",\"new_password\":{password}}"
+    refused = member.put("/me/password", body)
+    expect refused.status() == 400 and refused.text_at("error") == joined.text_at("error")
+    expect member.get("/children").status() == 200
+    expect enter("/login", "folasade", "folasade password").status() == 200
   })
 }
 

@@ -18,6 +18,10 @@ pub fn log_in(name: Str) -> TestClient {
   as_user(name).with_login(enter("/login", name, "{name} password"))
 }
 
+pub fn change_password(client: TestClient, from: Str, to: Str) -> Reply {
+  client.put("/me/password", json.object().put("password", from).put("new_password", to).finish())
+}
+
 pub fn leave(name: Str, client: TestClient) -> Reply {
   client.call("DELETE", "/me", json.object().put("password", "{name} password").finish())
 }
