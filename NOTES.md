@@ -30,9 +30,13 @@
 15. A quote is of the message that the reply directly answers, whole and in one language.
 16. Quotes make no difference to which replies my child gets, or to their order.
 17. The admin can close any guardian who isn't an admin, whatever their name.
+18. Once I've changed my password, neither the old one nor any earlier session gets into my account.
 
 ## Other rules that a user would notice
 - Anyone may sign up as a guardian, under any free name.
+- A change of password gets 403 `not_allowed` for a child, 403 `bad_password` for a wrong old one, and
+  the 400 that joining would give for a bad new one. A refusal changes nothing, and a full server may
+  refuse it. `ADMIN_PASSWORD` is only used when that admin is first added.
 - Messages don't expire.
 - Editors mark the languages that may be a fallback, and an entry can't be approved until it's
   complete in all of those.

@@ -24,6 +24,9 @@ read what your child sends,** just as that friend can.
 A name may be an email address, but nobody checks that it's theirs. So **before you appoint someone,
 ask them which name they joined under.**
 
+If someone has learned your password, change it. **That doesn't undo what they did,** so check your
+children and their friends, and give each child a new password too.
+
 Strangers can also fill the server's memory, and then posts get 507. The admin can still list the
 guardians by their number of messages, and close their accounts, which gives the room back with no
 restart. **A stranger can sign up again,** even under the same name. If the server is so full that
@@ -68,6 +71,7 @@ page can be short or even empty. A refusal is `{"error": CODE, "message": …}`.
 | | `GET /feed`, `GET /posts/:id/replies` | Lists posts, newest first, or a conversation, oldest first, in which a reply quotes what it `answers` |
 | | `POST /messages/:id/reports` | Reports another child's message, and is never shown it again |
 | | `GET /friends`, `DELETE /friends/:friend` | Lists friends, or ends a friendship |
+| Any adult | `PUT /me/password` | Takes `{"password", "new_password"}`, ends all of their sessions, and returns a new `token`. Their children's passwords and sessions stay |
 | Anyone signed in | `GET /languages`, `POST /nickname-choices/:language`, `POST /logout` | Lists languages, says what may come next in a nickname, or logs out |
 
 [demo/phrasebook.json](demo/phrasebook.json) has examples of the first three of these:
@@ -208,6 +212,8 @@ that panics. These are only tested:
 - The admin's list, that only an admin closes another guardian's account, that a closed family is
   signed out and left out of the moderator's list, and that a full server gets its room back
   (test/flood.py).
+- That only an adult changes their own password, and that the old one and every earlier session then
+  stop working, despite races, repeated requests and crashes.
 - That any name which can join can be appointed, dismissed and closed.
 - That the only admin can't leave, even if several try at once.
 - The limits, other than a phrase's. With all of them reached but the daily messages, and with

@@ -1,6 +1,7 @@
-// Signing up, logging in and leaving.
+// Signing up, logging in, changing a password and leaving.
 import error
 import json { Json }
+import unicode
 import server/account
 import server/http { Anyone, NoLimit, Request, Response, SignedIn }
 import server/members
@@ -15,6 +16,7 @@ pub fn add_routes(edit router: http.Router<Text>) {
   router.with(members.slow, group => {
     group.write("POST /join", join)
     group.write("POST /login", log_in)
+    group.write("PUT /me/password", change_password)
     group.write("DELETE /me", leave)
   })
 
@@ -36,6 +38,25 @@ fn log_in(_: Anyone<NoLimit>, request: Request) -> Response {
 
 fn log_out(caller: SignedIn<Text>, request: Request) -> Response {
   members.log_out(request, caller, database)
+}
+
+// This ends all of the caller's sessions, and the library adds a new `token` to the reply. The
+// passwords are read as `join` reads one, so that a bad one gets the same refusal.
+fn change_password(caller: SignedIn<Text>, request: Request) -> Response {
+  access.require_adult(database.state(), caller.id)  // An adult's account never becomes a child's.
+  (current, new) = (account.password_in(request), account.password_in(request, "new_password"))
+  typed = account.text_if_sent(request, "new_password") catch _ { none }  // No name has a NUL.
+  members.new_password(request, caller, current, new, database, (_, member) => {
+    // The library only refuses this on joining.
+    if typed is some(text) and unicode.name_key(text) == unicode.name_key(member.name) {
+      fail error.bad_request(
+        "the password can't be the name that you sign in with",
+        code: "bad_password",
+      )
+    }
+
+    member.to_response()
+  })
 }
 
 data Leaving is Json { password: account.Password }

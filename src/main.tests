@@ -91,15 +91,80 @@ test "an admin's new password outlasts a restart with the old ADMIN_PASSWORD" wi
 }
 
 test "a new password is refused just as it would be on joining" with scenarios {
-  password = each(`"x"`, `""`, `"password"`, `"folasade"`, "\"{"xy".repeat(2049)}\"", "null", "5")
+  password = each(
+    `"x"`,
+    `""`,
+    `"password"`,
+    "\"{"xy".repeat(2049)}\"",
+    "null",
+    "5",
+    `"fọlasade"`,
+    `" FO\u0323LASADE "`,
+    `"fọlasade!"`,
+    `"fọlasade\u0000"`,
+  )
+
   with_server(() => {
-    joined = anonymous().post("/join", "\{\"name\":\"folasade\",\"password\":{password}}")
-    member = sign_up("folasade")
-    body = "\{\"password\":\"folasade password\",\"new_password\":{password}}"
-    refused = member.put("/me/password", body)
-    expect refused.status() == 400 and refused.text_at("error") == joined.text_at("error")
+    joined = anonymous().post("/join", "\{\"name\":\"fọlasade\",\"password\":{password}}")
+    if joined.status() == 200 {
+      expect log_in("admin").delete("/guardians/{"fọlasade".percent_encode()}").status() == 204
+    }
+
+    member = sign_up("fọlasade")
+    body = "\{\"password\":\"fọlasade password\",\"new_password\":{password}}"
+    changed = member.put("/me/password", body)
+    expect changed.status() == joined.status()
+    if changed.status() == 200 { return }
+    expect changed.status() == 400 and changed.body == joined.body
     expect member.get("/children").status() == 200
-    expect enter("/login", "folasade", "folasade password").status() == 200
+    expect enter("/login", "fọlasade", "fọlasade password").status() == 200
+  })
+}
+
+test "a thief who races a change of password is left outside, unless theirs came first"
+    with scenarios {
+  with_server(() => {
+    (owner, thief) = (sign_up("funke"), log_in("funke"))
+    replies = simulate(only: [], () => tasks.map_index(3, who => match who {
+      0 => change_password(owner, "funke password", "the owner's secret")
+      1 => change_password(thief, "funke password", "the thief's secret")
+      else => enter("/login", "funke", "funke password")
+    }))
+
+    expect replies[..2].count(reply => reply.status() == 200) == 1
+    for at, password in ["the owner's secret", "the thief's secret"] {
+      expect (enter("/login", "funke", password).status() == 200) == (replies[at].status() == 200)
+    }
+
+    var earlier: List<TestClient> = [owner, thief]
+    if replies[2].status() == 200 { earlier.push(as_user("late").with_login(replies[2])) }
+    for session in earlier { expect session.get("/children").status() == 401 }
+  })
+}
+
+test "repeating an earlier request doesn't get past a new password" with scenarios {
+  with_server(() => {
+    form = "name=funke&password=funke+password"
+    clients =
+      ["/join", "/login"].map(path => (path, anonymous().with_header("idempotency-key", path)))
+    for (path, client) in clients { expect client.post(path, form, :form).status() == 200 }
+    owner = log_in("funke").with_header("idempotency-key", "change")
+    expect change_password(owner, "funke password", "another secret").status() == 200
+
+    expect change_password(owner, "funke password", "another secret").status() == 401
+    expect clients.map(((path, client)) => client.post(path, form, :form).status()) == [409, 401]
+  })
+}
+
+test "whatever fails, a password and its sessions change together" with scenarios {
+  with_server(() => {
+    (owner, thief) = (sign_up("funke"), log_in("funke"))
+    reply = simulate(() => change_password(owner, "funke password", "another secret"))
+    has_changed = enter("/login", "funke", "another secret").status() == 200
+    if reply.end is :status(200) { expect has_changed }
+    expected = if has_changed { 401 } else { 200 }
+    expect thief.get("/children").status() == expected
+    expect enter("/login", "funke", "funke password").status() == expected
   })
 }
 
@@ -1517,6 +1582,7 @@ fn set_up_family(name: Str) -> Customer {
   _ = retire_exchange(moderator, "pig", "you-are(lion)")
   leaver = sign_up("{name}-leaver")
   _ = leaver.call("DELETE", "/me", json.object().put("password", "{name}-leaver password").finish())
+  _ = change_password(sign_up("{name}-robbed"), "{name}-robbed password", "another secret")
   _ = add_fan("{name}-closed")
   _ = log_in("admin").delete("/guardians/{name}-closed-guardian")
   Customer {
@@ -1554,6 +1620,7 @@ test "no sequence of requests breaks a rule" (seed: request_search.Seed) with sc
 fn try_other_writes(fan: Fan) {
   for client in [fan.app, fan.guardian] {
     _ = retire(client, "you-are(pig)")
+    _ = change_password(client, "wrong password", "another secret")
     _ = client.put("/children/{fan.id}/profile", profile("en", 2018))
   }
 }
