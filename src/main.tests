@@ -956,6 +956,81 @@ test "a child can only report another's message that they're shown, under a post
   })
 }
 
+data Trouble { trio: Trio, p: Text, q: Text, r: Text }
+
+// B has posted P, "you are a pig". A has posted Q, which C has answered with R. A has reported R,
+// and then Funke has reported P for A.
+fn reported_trouble() -> Trouble {
+  trio = three_friends()
+  Trio { a, b, c, .. } = trio
+  (p, q) = (b.post("you-are(pig)").text_at("id"), a.post("how-are-you").text_at("id"))
+  r = c.reply(q, "fine").text_at("id")
+  expect a.report(r).status() == 204 and a.report(p, by_guardian: true).status() == 204
+  Trouble { trio, p, q, r }
+}
+
+test "a guardian lists what their child has reported, and nobody else can" with scenarios {
+  with_server(() => {
+    Trouble { trio: Trio { a, b, c, .. }, p, q, r } = reported_trouble()
+    expect a.reports() == ["{b.id} {p} yo: ẹlẹ́dẹ̀ ni yín", "{c.id} {r} yo: mo wà dáadáa, ẹ ṣé"]
+    path = "/children/{a.id}/reports"
+    page = a.guardian.get(path)
+    expect page.int_at("reports.size") == 2 and not page.contains(`"next"`)
+    expect page.text_at("reports.0.message.nickname") == "ológbò onígboyà"
+    expect page.text_at("reports.1.message.nickname") == "brave dragon"
+    expect page.text_at("reports.1.message.reply_to") == q
+
+    expect ids_in(a.page("/feed"), "messages") == [copy q] and a.replies(q) == []
+    for other in [b.guardian, log_in("admin"), hire("mo", "moderator"), a.app] {
+      expect other.get(path).status() == 404
+    }
+
+    expect b.reports() == []
+  })
+}
+
+test "a listed report has its message only while nothing else hides it" with scenarios {
+  with_server(() => {
+    Trouble { trio: Trio { a, b, c, .. }, p, .. } = reported_trouble()
+    (mo, path) = (hire("mo", "moderator"), "/children/{a.id}/reports")
+    before = a.guardian.get(path)
+    bare = [b, c].map(fan => {
+      reported_at = before.text_at("reports.{if fan.id == b.id { 0 } else { 1 }}.reported_at")
+      json.object().put("author", fan.id).put("reported_at", reported_at).finish()
+    })
+
+    expect dismiss(mo, p).status() == 204 and a.guardian.get(path).body == before.body
+    id = retire(mo, "pig").text_at("id")
+    expect a.guardian.get(path).json_at("reports.0") == bare[0]
+    expect mo.delete("/retired/{id}").status() == 204 and a.guardian.get(path).body == before.body
+    expect a.withdraw(c.id).status() == 204 and a.guardian.get(path).json_at("reports.1") == bare[1]
+
+    set_disk_fault(:slow(1s))
+    expect b.guardian.delete("/children/{b.id}").status() == 204
+    expect a.guardian.get(path).body == "\{\"reports\":[{bare[1]}]}"
+    expect stored_rows("reports").size == 2
+  })
+}
+
+test "a reported reply is listed under a reported post, in the order of the reports"
+    with scenarios {
+  with_server(() => {
+    Trio { a, b, c, .. } = three_friends()
+    q = a.post("how-are-you").text_at("id")
+    r = b.reply(q, "fine").text_at("id")
+    expect c.report(r).status() == 204
+
+    // The second report is the newer, whatever the clock says.
+    move_clock(each(0s, -1s, -1h, 1h))
+    expect c.report(q).status() == 204
+    start([])
+    expect c.reports() == ["{a.id} {q} en: how are you?", "{b.id} {r} en: I'm fine, thank you"]
+    page = c.guardian.get("/children/{c.id}/reports")
+    expect [0, 1].map(at => page.text_at("reports.{at}.message.nickname"))
+      == ["brave lion", "brave cat"]
+  })
+}
+
 test "a child and their guardian can make 20 reports in a day between them" with scenarios {
   with_server(() => {
     Talk { a, b, c, mo, p1, .. } = lost_cat()

@@ -211,6 +211,29 @@ pub fn Fan.report(self, id: Str, by_guardian: Bool = false) -> Reply {
   @app.post("/messages/{id}/reports", "")
 }
 
+// The guardian's whole list of this child's reports, in pages of one. Each is "author", or else
+// "author id language: text".
+pub fn Fan.reports(self) -> List<Text> {
+  var lines = List<Text>(), from = ""
+  loop {
+    page = @guardian.get("/children/{@id}/reports?limit=1&from={from}")
+    expect page.status() == 200 and not page.contains(`"answers"`)
+    for item in json.parse(page.body).at("reports").items() {
+      (author, message) = (item.at("author").text(), item.at("message"))
+      lines.push(
+        if message.at("id").opt_text() is some(id) {
+          "{author} {id} {message.at("language").text()}: {message.at("text").text()}"
+        } else {
+          author
+        }
+      )
+    }
+
+    if not page.contains(`"next"`) { return lines }
+    from = page.text_at("next")
+  }
+}
+
 pub fn texts_in(page: Reply) -> List<Text> {
   List.filled_by(page.int_at("messages.size"), at => page.text_at("messages.{at}.text"))
 }
