@@ -96,12 +96,15 @@ fn Club.is_hidden(self, animal: Animal, answered: Int?) -> Bool {
   @is_retired(animal, answered) or @withdrawn.has(animal)
 }
 
-fn Club.sees(self, reader: Who, at: Int) -> Bool {
+// If they had reported nothing.
+fn Club.would_see(self, reader: Who, at: Int) -> Bool {
   Sent { parent, post, .. } = @sent[at]
   [at, parent, post].all(i => @hears(reader, @sent[i].author))
-    and [at, post].all(
-      i => not @is_hidden(@sent[i].animal, @answered(i)) and not @reported.has((reader, i))
-    )
+    and [at, post].all(i => not @is_hidden(@sent[i].animal, @answered(i)))
+}
+
+fn Club.sees(self, reader: Who, at: Int) -> Bool {
+  @would_see(reader, at) and not [at, @sent[at].post].any(i => @reported.has((reader, i)))
 }
 
 fn Club.open_reporters(self, at: Int) -> List<Who> {
@@ -255,7 +258,8 @@ fn Club.report(edit self, who: Who, at: Int, by_guardian: Bool) {
   if expected == 204 { @reported.add((who, at)) }
 }
 
-// Each child's feed and conversations have just what they should, in order, for their guardian too.
+// Each child's feed and conversations have just what they should, in order, for their guardian too,
+// who is also told of each report.
 pub fn Club.check(self) {
   @check_staff()
   @check_queue()
@@ -264,6 +268,7 @@ pub fn Club.check(self) {
   posts = all.filter(at => @sent[at].post == at)
   for who in Who.all.filter(it => not @removed.has(it)) {
     fan = @fan(who)
+    expect fan.reports() == @reports_of(who)
     expect read_all(fan, "/feed") == @lines_for(who, posts.reversed())
     for post in posts {
       path = "/posts/{@sent[post].id}/replies"
@@ -341,6 +346,16 @@ fn Club.check_queue(self) {
   }
 
   expect queue(@moderator, @fans) == lines
+}
+
+// Newest first, as `reported` keeps the order in which they were made.
+fn Club.reports_of(self, reader: Who) -> List<Text> {
+  @reported.keys().reversed().filter_map(((who, at)) => {
+    Sent { id, author, .. } = @sent[at]
+    if who != reader or @removed.has(author) { return none }
+    words = if @would_see(reader, at) { " {id} {@text_for(reader, at)}" } else { "" }
+    "{@fan(author).id}{words}"
+  })
 }
 
 fn Club.staff_text(self, at: Int) -> Text {
