@@ -31,6 +31,8 @@
 16. Quotes make no difference to which replies my child gets, or to their order.
 17. The admin can close any guardian who isn't an admin, whatever their name.
 18. Once I've changed my password, neither the old one nor any earlier session gets into my account.
+19. Only I can list my child's reports, and that list shows no words that are retired, or are from a
+    child who's no longer their friend.
 
 ## Other rules that a user would notice
 - Anyone may sign up as a guardian, under any free name.
@@ -85,6 +87,9 @@
   guardian's name only after that guardian has approved.
 - A guardian's report is their child's. It hides the message from that child alone, and so from the
   guardian as they read along, and can't be taken back.
+- A guardian's list of reports is in the order that they were made, whatever the clock said. Those
+  saved before there was such a list come last, by their times. A report stays in it after a
+  friendship ends, until either child is removed. The child gets 404 from it, like anyone else.
 - A report gets 404 unless the child is shown the message and its post, then 422 `own_message` for
   their own, and then 429 `too_many` if it's their 21st in 24 hours. Dismissed reports count, but
   those that a removal has dropped don't.

@@ -65,6 +65,7 @@ page can be short or even empty. A refusal is `{"error": CODE, "message": …}`.
 | | `GET /children/:id/friends`, `…/requests` | Lists those whom they've approved, or who are waiting for them to |
 | | `GET /children/:id/feed`, `…/posts/:post/replies` | Reads just what that child would |
 | | `POST /children/:id/messages/:message/reports` | Reports a message for that child |
+| | `GET /children/:id/reports` | Lists that child's `reports`, newest first, even once they're dismissed |
 | | `DELETE /me` | Takes `{"password"}`, and closes the account once it has no children, unless it's the only admin's |
 | Child | `POST /choices`, `POST /messages/:id/choices` | Says what may come next in a post, or in a reply |
 | | `POST /posts`, `POST /messages/:id/replies` | Sends a phrase |
@@ -101,6 +102,10 @@ page can be short or even empty. A refusal is `{"error": CODE, "message": …}`.
   `nickname`, `language` and `text`, as this child would read it. Its language may differ from the
   reply's. **It's left out if the child isn't shown that message,** as when they've reported it or
   it's retired, and the reply keeps its `reply_to`.
+- **A report,** in a guardian's list, has the sender's id as `author`, `reported_at` and `message`.
+  That's the post or reply as the child would be shown it now if they had reported nothing, with no
+  quote. **It's left out if they wouldn't be shown it even so,** as when it or its post is retired,
+  or the friendship has ended. So read it before you end one.
 
 The limits are 100 languages, 10,000 entries, 5,000 retired combinations, 30 children for a guardian,
 200 friends for a child, who may send 500 messages and 20 reports in 24 hours, and 40 entries in a

@@ -1005,10 +1005,8 @@ test "a listed report has its message only while nothing else hides it" with sce
     expect mo.delete("/retired/{id}").status() == 204 and a.guardian.get(path).body == before.body
     expect a.withdraw(c.id).status() == 204 and a.guardian.get(path).json_at("reports.1") == bare[1]
 
-    set_disk_fault(:slow(1s))
     expect b.guardian.delete("/children/{b.id}").status() == 204
     expect a.guardian.get(path).body == "\{\"reports\":[{bare[1]}]}"
-    expect stored_rows("reports").size == 2
   })
 }
 

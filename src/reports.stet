@@ -2,10 +2,18 @@
 import server/store
 
 // `author` sent the message. A report hides it from the child for good, even once it's dismissed.
-pub data Report { author: Text, made_at: Moment, is_open: Bool }
+pub data Report {
+  author: Text,
+  made_at: Moment,
+  is_open: Bool,
+  // This sorts in the order that reports were made, even within a millisecond or if the clock goes
+  // back. It's empty in those that an earlier release saved, which go by `made_at`.
+  serial: Text = "",
+}
 
 pub data ReportIndexes {
   made: store.Index<(Text, Moment)>,
+  in_order: store.Index<(Text, Text, Moment)>,
   author: store.Index<Text>,
   open_for: store.Index<Text>,
 }
@@ -13,6 +21,7 @@ pub data ReportIndexes {
 pub ReportIndexes is store.Indexes<(Text, Text), Report> {
   fn add_keys(edit self, key: (Text, Text), report: Report) {
     @made.add((key.0, report.made_at))
+    @in_order.add((key.0, report.serial, report.made_at))
     @author.add(report.author)
     if report.is_open { @open_for.add(key.1) }
   }

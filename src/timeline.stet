@@ -1,7 +1,8 @@
-// The pages of messages that a child reads.
+// The pages of messages that a child reads, and of those that they've reported, for their guardian.
 import error
 import format
 import json { Json }
+import server/store
 import ./access { Reader }
 import ./paging { Paging }
 import ./reading { MessageView, Quote }
@@ -11,6 +12,9 @@ pub data MessagePage is Json { messages: List<MessageView>, next: Text? }
 
 pub data ReplyView { message: format.Flat<MessageView>, answers: Quote? }
 pub data ReplyPage is Json { messages: List<ReplyView>, next: Text? }
+
+pub data ReportView { author: Text, reported_at: Moment, message: MessageView? }
+pub data ReportPage is Json { reports: List<ReportView>, next: Text? }
 
 // The posts of the reader and their friends, newest first. Hidden posts leave a page short.
 pub fn feed(state: State, reader: Reader, paging: Paging) -> MessagePage {
@@ -80,6 +84,41 @@ pub fn replies(state: State, reader: Reader, id: Str, paging: Paging) -> ReplyPa
 fn with_quote(state: State, reader: Reader, view: MessageView) -> ReplyView {
   answered = view.reply_to else panic("only replies are under a post")
   ReplyView { message: format.Flat(view), answers: reading.quote(state, reader, answered) }
+}
+
+// A child's reports, newest first. This takes no Reader, since the child mustn't see these again.
+pub fn reports(state: State, guardian: Str, child_id: Str, paging: Paging) -> ReportPage {
+  ward = access.reader_for_ward(state, guardian, child_id)
+  rows = state.reports.all_by(it => it.in_order).under(child_id).reversed()
+  page = rows.page(paging.from, paging.limit, ((_, id), report) => {
+    if state.is_dropped(child_id, report) { none } else { some((id, report)) }
+  })
+
+  unreported = without_reports(state)
+  views = page.items.map(((id, report)) => ReportView {
+    author: report.author,
+    reported_at: report.made_at,
+    message: under_shown_post(unreported, ward, id),
+  })
+
+  ReportPage { reports: views, next: page.next }
+}
+
+// This copies no rows, since the two states share their tables.
+fn without_reports(state: State) -> State {
+  var unreported = copy state
+  unreported.reports = store.Table()
+  unreported
+}
+
+// Returns none unless the reader is shown both the message and the post that it's under.
+fn under_shown_post(state: State, reader: Reader, id: Str) -> MessageView? {
+  view = try reading.message(state, reader, id)
+  if state.messages.get(id)?.thread is some(thread) {
+    _ = try reading.message(state, reader, thread.post.id)
+  }
+
+  view
 }
 
 spec fn is_post(state: State, id: Text) -> Bool {
