@@ -12,8 +12,8 @@ import server/two_worlds
 import ./club_model { Action, Club, Who }
 import ./grammar { Language, NumberRule }
 import ./scenes {
-  Cast, Fan, Talk, Trio, change_password, enter, three_friends, lost_cat, queue, ids_in,
-  retire_exchange, dismiss, add_admin, leave, add_child, add_fan, admin_settings, befriend,
+  Cast, Fan, Talk, Trio, change_password, enter, is_unqueued, three_friends, lost_cat, queue,
+  ids_in, retire_exchange, dismiss, add_admin, leave, add_child, add_fan, admin_settings, befriend,
   draft_json, guardians, hire, log_in, new_child, open_small_studio, open_studio, phrase_json,
   profile, retire, sign_up, texts_in, three_families,
 }
@@ -1029,27 +1029,58 @@ test "a reported reply is listed under a reported post, in the order of the repo
   })
 }
 
-test "a child and their guardian can make 20 reports in a day between them" with scenarios {
+test "a child and their guardian can queue 20 reports in a day between them" with scenarios {
   with_server(() => {
     Talk { a, b, c, mo, p1, .. } = lost_cat()
-    posts = List.filled_by(21, _ => b.post("how-are-you").text_at("id"))
+    posts = List.filled_by(24, _ => b.post("how-are-you").text_at("id"))
     for at in 0..20 {
       expect a.report(posts[at], by_guardian: at >= 10).status() == 204
     }
 
     expect dismiss(mo, posts[0]).status() == 204
-    for by_guardian in [false, true] {
-      refused = a.report(posts[20], by_guardian)
-      expect refused.status() == 429 and refused.text_at("error") == "too_many"
-    }
-
+    expect is_unqueued(a.report(posts[20])) and is_unqueued(a.report(posts[21], by_guardian: true))
     expect a.report(posts[0]).status() == 404 and a.report(p1).status() == 422
-    expect a.page("/feed").text_at("messages.0.id") == posts[20]
     expect c.report(posts[20]).status() == 204
     wait(23h)
-    expect a.report(posts[20]).status() == 429
+    expect is_unqueued(a.report(posts[22]))
     wait(2h)
-    expect a.report(posts[20]).status() == 204
+    expect a.report(posts[23]).status() == 204
+  })
+}
+
+test "a report over the limit hides its message for good, and is never in the queue"
+    with scenarios {
+  with_server(() => {
+    Trio { a, b, c, .. } = three_friends()
+    mo = hire("mo", "moderator")
+    posts = List.filled_by(23, _ => b.post("you-are(pig)").text_at("id"))
+    for id in posts[..20] { expect a.report(id).status() == 204 }
+    expect is_unqueued(a.report(posts[20])) and is_unqueued(a.report(posts[21], by_guardian: true))
+    queued = posts[..20].map(id => "{id} 1 you are a pig")
+    for _ in 0..2 {
+      expect ids_in(a.page("/feed"), "messages") == [copy posts[22]]
+      expect a.report(posts[20]).status() == 404 and dismiss(mo, posts[20]).status() == 404
+      expect a.reports() == posts[..22].reversed().map(id => "{b.id} {id} yo: ẹlẹ́dẹ̀ ni yín")
+      expect queue(mo, [a, b, c]) == queued
+      power_loss()
+      start([])
+    }
+
+    expect c.report(posts[20]).status() == 204
+    expect queue(mo, [a, b, c]) == queued + ["{posts[20]} 1 you are a pig"]
+  })
+}
+
+test "reports over the limit don't count toward it" with scenarios {
+  with_server(() => {
+    Trio { a, b, .. } = three_friends()
+    posts = List.filled_by(41, _ => b.post("you-are(pig)").text_at("id"))
+    for id in posts[..20] { expect a.report(id).status() == 204 }
+    wait(23h)
+    for id in posts[20..40] { expect is_unqueued(a.report(id)) }
+    wait(2h)
+    expect a.report(posts[40]).status() == 204
+    expect queue(hire("mo", "moderator"), [a, b]).size == 21
   })
 }
 
@@ -1061,8 +1092,8 @@ test "a removed child's reports go, and those of their messages stop counting at
       expect a.report(b.post("how-are-you").text_at("id")).status() == 204
     }
 
-    post = c.post("how-are-you").text_at("id")
-    expect b.report(p1).status() == 204 and a.report(post).status() == 429
+    (over, post) = (b.post("how-are-you").text_at("id"), c.post("how-are-you").text_at("id"))
+    expect b.report(p1).status() == 204 and is_unqueued(a.report(over))
 
     set_disk_fault(:slow(1s))
     expect b.guardian.delete("/children/{b.id}").status() == 204
@@ -1573,7 +1604,8 @@ test "a child and their guardian who race for the day's last report get one betw
       ade.report(posts[who], by_guardian: who == 1).status()
     }))
 
-    expect statuses.sorted() == [204, 429] and ade.feed().size == 1
+    expect statuses.sorted() == [200, 204] and ade.feed() == []
+    expect queue(log_in("mo"), [ade, bo]).size == 20
   })
 }
 

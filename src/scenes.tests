@@ -211,6 +211,10 @@ pub fn Fan.report(self, id: Str, by_guardian: Bool = false) -> Reply {
   @app.post("/messages/{id}/reports", "")
 }
 
+pub fn is_unqueued(reply: Reply) -> Bool {
+  reply.status() == 200 and reply.body == `{"queued":false}`
+}
+
 // The guardian's whole list of this child's reports, in pages of one. Each is "author", or else
 // "author id language: text".
 pub fn Fan.reports(self) -> List<Text> {
