@@ -33,6 +33,10 @@ fn report_for_ward(caller: SignedIn<Text>, request: Request, id: Str, message: S
 }
 
 fn add_report(edit state: State, edit tx: Tx, child: Reader, id: Str) {
+  // Nothing keeps another child's message in front of a child who reports it.
+  claim succeeds
+    == old (reading.may_open(state, child.id, child.profile.languages, id)
+      and state.messages.row(id)?.author != child.id)
   claim if succeeds {
     not reading.is_shown(state, child.id, child.profile.languages, id)
   }
