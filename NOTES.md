@@ -91,8 +91,10 @@
   saved before there was such a list come last, by their times. A report stays in it after a
   friendship ends, until either child is removed. The child gets 404 from it, like anyone else.
 - A report gets 404 unless the child is shown the message and its post, then 422 `own_message` for
-  their own, and then 429 `too_many` if it's their 21st in 24 hours. Dismissed reports count, but
-  those that a removal has dropped don't.
+  their own. If 20 of theirs were queued in the last 24 hours, it gets 200 `{"queued": false}`.
+  Dismissed reports count toward the 20, but those that a removal has dropped don't.
+- A report that isn't queued hides its message and is in the guardian's list like any other. It's
+  never open, even on a later day, and doesn't count toward the 20.
 - Whoever runs the server can tell who reported what, from its log or its data. No route tells them.
 - A moderator may also be a guardian.
 - A moderator's list of all messages has each alone, in its familiar form, with no nicknames. Only

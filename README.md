@@ -64,13 +64,13 @@ page can be short or even empty. A refusal is `{"error": CODE, "message": …}`.
 | | `PUT`, `DELETE /children/:id/friends/:friend` | Approves another child by id, or declines or ends the friendship, which keeps that child out of their requests |
 | | `GET /children/:id/friends`, `…/requests` | Lists those whom they've approved, or who are waiting for them to |
 | | `GET /children/:id/feed`, `…/posts/:post/replies` | Reads just what that child would |
-| | `POST /children/:id/messages/:message/reports` | Reports a message for that child |
+| | `POST /children/:id/messages/:message/reports` | Reports a message for that child, just as they would |
 | | `GET /children/:id/reports` | Lists that child's `reports`, newest first, even once they're dismissed |
 | | `DELETE /me` | Takes `{"password"}`, and closes the account once it has no children, unless it's the only admin's |
 | Child | `POST /choices`, `POST /messages/:id/choices` | Says what may come next in a post, or in a reply |
 | | `POST /posts`, `POST /messages/:id/replies` | Sends a phrase |
 | | `GET /feed`, `GET /posts/:id/replies` | Lists posts, newest first, or a conversation, oldest first, in which a reply quotes what it `answers` |
-| | `POST /messages/:id/reports` | Reports another child's message, and is never shown it again |
+| | `POST /messages/:id/reports` | Reports another child's message, and is never shown it again. After 20 in 24 hours it gets 200 `{"queued": false}` and not 204, and no moderator sees the report |
 | | `GET /friends`, `DELETE /friends/:friend` | Lists friends, or ends a friendship |
 | Any adult | `PUT /me/password` | Takes `{"password", "new_password"}`, ends all of their sessions, and returns a new `token`. Their children's passwords and sessions stay |
 | Anyone signed in | `GET /languages`, `POST /nickname-choices/:language`, `POST /logout` | Lists languages, says what may come next in a nickname, or logs out |
@@ -108,8 +108,8 @@ page can be short or even empty. A refusal is `{"error": CODE, "message": …}`.
   or the friendship has ended. So read it before you end one.
 
 The limits are 100 languages, 10,000 entries, 5,000 retired combinations, 30 children for a guardian,
-200 friends for a child, who may send 500 messages and 20 reports in 24 hours, and 40 entries in a
-phrase, at most 8 deep.
+200 friends for a child, who may send 500 messages and queue 20 reports in 24 hours, and 40 entries
+in a phrase, at most 8 deep.
 
 ## What's proved
 

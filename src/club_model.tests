@@ -242,7 +242,7 @@ fn Club.send(edit self, author: Who, animal: Animal, parent: Int?) {
   @sent.push(Sent { id: reply.text_at("id"), author, animal, parent: parent else post, post })
 }
 
-// No run is long enough to reach the daily limit.
+// No run is long enough to reach the daily limit, so report_routes.tests has a model of that.
 fn Club.report(edit self, who: Who, at: Int, by_guardian: Bool) {
   expected = if @closed.has(who) or (@removed.has(who) and not by_guardian) {
     401

@@ -20,19 +20,22 @@ pub fn add_routes(edit router: http.Router<Text>) {
 
 fn report_as_child(caller: SignedIn<Text>, request: Request, id: Str) -> Response {
   database.write(request, caller, (state, tx) => {
-    add_report(edit state, edit tx, access.reader(state, tx.user_id), id)
-    http.empty(204)
+    receipt(add_report(edit state, edit tx, access.reader(state, tx.user_id), id))
   })
 }
 
 fn report_for_ward(caller: SignedIn<Text>, request: Request, id: Str, message: Str) -> Response {
   database.write(request, caller, (state, tx) => {
-    add_report(edit state, edit tx, access.reader_for_ward(state, tx.user_id, id), message)
-    http.empty(204)
+    receipt(add_report(edit state, edit tx, access.reader_for_ward(state, tx.user_id, id), message))
   })
 }
 
-fn add_report(edit state: State, edit tx: Tx, child: Reader, id: Str) {
+fn receipt(is_queued: Bool) -> Response {
+  if is_queued { http.empty(204) } else { http.json(200, `{"queued":false}`) }
+}
+
+// Returns whether the moderators get the report, which they don't if it's over the daily limit.
+fn add_report(edit state: State, edit tx: Tx, child: Reader, id: Str) -> Bool {
   // Nothing keeps another child's message in front of a child who reports it.
   claim succeeds
     == old (reading.may_open(state, child.id, child.profile.languages, id)
@@ -41,23 +44,19 @@ fn add_report(edit state: State, edit tx: Tx, child: Reader, id: Str) {
     not reading.is_shown(state, child.id, child.profile.languages, id)
   }
 
+  claim if succeeds { state.reports.row((child.id, id))?.is_open == result }
+
   author = reading.open_message(state, child, id).author
   if author == child.id {
     fail error.new(422, "a child can't report their own message", code: "own_message")
   }
 
   recent =
-    state.reports.all_by(it => it.made).under(child.id).after((child.id, tx.now - 24h)).values()
-  if recent.count(report => not state.is_dropped(child.id, report)) >= max_daily_reports {
-    fail error.new(429, "a child can report {max_daily_reports} messages a day", code: "too_many")
-  }
-
-  state.reports.insert((child.id, id), Report {
-    author,
-    made_at: tx.now,
-    is_open: true,
-    serial: tx.new_id(),
-  })
+    state.reports.all_by(it => it.queued).under(child.id).after((child.id, tx.now - 24h)).values()
+  is_queued = recent.count(report => not state.is_dropped(child.id, report)) < max_daily_reports
+  report = Report { author, made_at: tx.now, is_open: is_queued, serial: tx.new_id(), is_queued }
+  state.reports.insert((child.id, id), report)
+  is_queued
 }
 
 fn list_wards_reports(

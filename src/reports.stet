@@ -9,10 +9,12 @@ pub data Report {
   // This sorts in the order that reports were made, even within a millisecond or if the clock goes
   // back. It's empty in those that an earlier release saved, which go by `made_at`.
   serial: Text = "",
+  // A report over the daily limit isn't queued, and is never open.
+  is_queued: Bool = true,
 }
 
 pub data ReportIndexes {
-  made: store.Index<(Text, Moment)>,
+  queued: store.Index<(Text, Moment)>,
   in_order: store.Index<(Text, Text, Moment)>,
   author: store.Index<Text>,
   open_for: store.Index<Text>,
@@ -20,7 +22,7 @@ pub data ReportIndexes {
 
 pub ReportIndexes is store.Indexes<(Text, Text), Report> {
   fn add_keys(edit self, key: (Text, Text), report: Report) {
-    @made.add((key.0, report.made_at))
+    if report.is_queued { @queued.add((key.0, report.made_at)) }
     @in_order.add((key.0, report.serial, report.made_at))
     @author.add(report.author)
     if report.is_open { @open_for.add(key.1) }

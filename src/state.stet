@@ -275,7 +275,8 @@ pub State is saved_state.Stored {
     proved require kept_by_author
 
     own_report = reports.all_changes(before.reports, ((child_id, _), was, now) => {
-      was is not none or (before.speaks_for(tx.user_id, child_id) and now?.is_open == true)
+      was is not none
+        or (before.speaks_for(tx.user_id, child_id) and now?.is_open == now?.is_queued)
     })
 
     kept_own_report = tx.keeps_rule("only a child's family reports a message for them", own_report)

@@ -196,6 +196,17 @@ test "only a child's family reports a message for them" {
   )
 }
 
+test "a report that isn't queued is never open" {
+  unqueued = Report { ..report_of("ade", false), is_queued: false }
+  expect is_allowed("chi", state => state.reports.put(("chi", "1"), unqueued))
+  expect not is_allowed("chi", state => state.reports.put(("chi", "1"), Report {
+    ..unqueued,
+    is_open: true,
+  }))
+
+  expect not is_allowed(each("bo", "mo"), state => state.reports.put(("bo", "1"), unqueued))
+}
+
 test "a report stays until either child is removed" {
   anyone = each("ade", "ann", "bo", "ben", "mo", "")
   expect not is_allowed(anyone, state => state.reports.remove(("bo", "1")), role: each(0, 1))

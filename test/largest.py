@@ -123,7 +123,7 @@ def fill_queue(reader, friends, message):
     def report(at):
         for reply in [first] + (rest * 2)[at % len(rest) :][: DAILY_REPORTS - 1]:
             call(friends[at], "POST", f"/messages/{reply}/reports")
-        call(friends[at], "POST", f"/messages/{post}/reports", status=[429])
+        assert call(friends[at], "POST", f"/messages/{post}/reports") == {"queued": False}
 
     each(report, range(FRIENDS))
     return [first, *rest]
