@@ -1166,6 +1166,32 @@ test "a dismissal empties the queue until the next report, and shows the child n
   })
 }
 
+test "reports that a retirement has dealt with don't clog the queue" with scenarios {
+  with_server(() => {
+    Trio { a, b, c, .. } = three_friends()
+    (mo, d, e) = (hire("mo", "moderator"), add_fan("d"), add_fan("e"))
+    for friend in [d, e] { befriend(b, friend) }
+    posts = List.filled_by(60, _ => b.post("you-are(pig)").text_at("id"))
+    for at, id in posts { expect [a, c, d][at / 20].report(id).status() == 204 }
+    (retirement, path) = (retire(mo, "you-are(pig)").text_at("id"), "/moderation/reports/en")
+    expect mo.get(path).body == `{"messages":[]}`
+
+    new = b.post("how-are-you").text_at("id")
+    expect e.report(new).status() == 204
+    for _ in 0..2 {
+      page = mo.get(path)
+      expect ids_in(page, "messages") == [copy new] and not page.contains(`"next"`)
+      start([])
+    }
+
+    expect mo.delete("/retired/{retirement}").status() == 204
+    first = mo.get(path)
+    second = mo.get("{path}?from={first.text_at("next")}")
+    expect ids_in(first, "messages") == posts[..50] and not second.contains(`"next"`)
+    expect ids_in(second, "messages") == posts[50..] + [copy new]
+  })
+}
+
 test "a reply stays in the queue when only its post is retired" with scenarios {
   with_server(() => {
     talk = lost_cat()
