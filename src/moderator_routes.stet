@@ -68,22 +68,27 @@ fn list_reported(
 ) -> Response {
   found = database.read(request, state => {
     access.require_duty(state, caller.id, :moderator)
-    languages = render.with_a_fallback(state.book, language)
-    var ids = List<Text>()
-    while ids.size <= paging.limit
-        and next_reported(state, ids.last() else paging.from) is some(id) {
-      ids.push(id)
-    }
-
-    // Those that are left out leave the page short, so that a page's work is limited.
-    page = ids.first_items(paging.limit)
-    Queue {
-      messages: page.filter_map(id => reported(state, id, languages)),
-      next: if ids.size > page.size { page.last() } else { none },
-    }
+    queue(state, render.with_a_fallback(state.book, language), paging)
   })
 
   nested_json(found)
+}
+
+fn queue(state: State, languages: Languages, paging: Paging) -> Queue {
+  // Only the last page may be short.
+  claim result.next is none or result.messages.size == paging.limit
+
+  var ids = List<Text>()
+  while ids.size <= paging.limit and next_reported(state, ids.last() else paging.from) is some(id) {
+    ids.push(id)
+  }
+
+  // Those that are left out leave the page short, so that a page's work is limited.
+  page = ids.first_items(paging.limit)
+  Queue {
+    messages: page.filter_map(id => reported(state, id, languages)),
+    next: if ids.size > page.size { page.last() } else { none },
+  }
 }
 
 // The first message after that id that has a report which hasn't been dismissed.

@@ -263,12 +263,14 @@ pub fn Fan.quoted_replies(self, id: Str) -> List<Text> {
 }
 
 // The whole queue, with each message as "id reports text", and then " < text" if it has `answers`.
-// Its pages have one message, and mustn't give away any of these children.
+// Each page has one message, unless the queue is empty, and mustn't give away any of these
+// children.
 pub fn queue(moderator: TestClient, fans: [Fan]) -> List<Text> {
   var lines = List<Text>(), from = ""
   loop {
     page = moderator.get("/moderation/reports/en?limit=1&from={from}")
     expect not fans.any(fan => page.contains(fan.id) or page.contains(fan.login))
+    expect page.int_at("messages.size") == 1 or (from == "" and not page.contains(`"next"`))
     for item in json.parse(page.body).at("messages").items() {
       var line =
         "{item.at("id").text()} {item.at("reports").int()} {item.at("text").opt_text() else "?"}"
