@@ -99,9 +99,10 @@
 - A moderator may also be a guardian.
 - A moderator's list of all messages has each alone, in its familiar form, with no nicknames. Only
   the queue also has the message that a reply answers, even if that's hidden.
-- The queue leaves out a message while a combination hides it, which leaves its page short. Its
-  reports stay open, and can be dismissed. A message with a withdrawn entry stays in the queue, and
-  so does a reply when only its post is retired.
+- The queue leaves out a message while a combination hides it. Its reports stay open, can be
+  dismissed, and return with it if the combination is brought back. A message with a withdrawn entry
+  stays in the queue, and so does a reply when only its post is retired.
+- Only the queue's last page may be short, and there's a `next` only if another message is waiting.
 - After a dismissal, another child's report puts the message in the queue again. Ending a friendship
   closes no report. A full server may refuse a report, but not a dismissal.
 - A moderator, or a guardian who is choosing a nickname, names one language. Their fallback is the

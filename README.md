@@ -42,7 +42,8 @@ a queued message that their own child is shown,** by finding its id as they read
 Bodies are JSON. `POST /join` and `POST /login` take `name` and `password`, and return a `token` to
 send as `Authorization: Bearer TOKEN`. A write may have an `Idempotency-Key`. A list takes `?limit=`
 (up to 100) and `?from=`, which is the last page's `next`. Read on until there's no `next`, since a
-page can be short or even empty. A refusal is `{"error": CODE, "message": …}`.
+page can be short or even empty, though in the moderators' queue only the last can. A refusal is
+`{"error": CODE, "message": …}`.
 
 | Who | Route | What it does |
 |-|-|-|
@@ -225,6 +226,8 @@ that panics. These are only tested:
   combinations of one or two small shapes, a page of 100 of the largest messages takes about a second
   with its quotes (test/largest.py). By hand, it took 7 s when all 5,000 were the largest exchanges,
   and each nearly matched. With exchanges that were built to be slow, it got 504 after 30 s.
+- The queue's speed. Behind 10,000 reported posts that 5,000 small combinations hide, its first page
+  takes about 50 ms, or 2 s if every combination nearly matches every post (test/clogged.py).
 
 A claim could misstate a rule, so rendering and hiding are also compared with plain models, on the
 demo's phrasebook and on generated ones (src/reading.tests).

@@ -9,10 +9,11 @@ import ./grammar { Key }
 import ./paging { Paging }
 import ./phrases { Phrase }
 import ./render { Languages }
-import ./retired { Combination, Shapes }
+import ./retired { Combination, Said, Shapes }
 import ./state { database, State }
 
 const max_retired = 5_000
+const max_batch_size = 1_000  // how many messages a page of the queue holds in memory at once
 
 pub fn add_routes(edit router: http.Router<Text>) {
   router.read("GET /moderation/messages/:language", list_messages)
@@ -78,36 +79,58 @@ fn queue(state: State, languages: Languages, paging: Paging) -> Queue {
   // Only the last page may be short.
   claim result.next is none or result.messages.size == paging.limit
 
-  var ids = List<Text>()
-  while ids.size <= paging.limit and next_reported(state, ids.last() else paging.from) is some(id) {
-    ids.push(id)
+  // One more than a page shows whether there's another. Any number may be left out before then, so
+  // each batch is larger than the last.
+  var waiting = List<Text>(), from: Text = paging.from, batch_size: Int = paging.limit + 1
+  while waiting.size <= paging.limit {
+    batch = reported_after(state, from, batch_size)
+    from = batch.last() else break
+    waiting.append(still_waiting(state, batch))
+    batch_size = min(2 * batch_size, max_batch_size)
   }
 
-  // Those that are left out leave the page short, so that a page's work is limited.
-  page = ids.first_items(paging.limit)
+  page = waiting.first_items(paging.limit)
   Queue {
-    messages: page.filter_map(id => reported(state, id, languages)),
-    next: if ids.size > page.size { page.last() } else { none },
+    messages: page.map(id => reported(state, id, languages)),
+    next: if waiting.size > page.size { page.last() } else { none },
   }
 }
 
-// The first message after that id that has a report which hasn't been dismissed.
-fn next_reported(state: State, id: Str) -> Text? {
-  state.reports.all_by(it => it.open_for).after(id).limit(1).keys().first()?.1
+// The first so many messages after that id that have a report which hasn't been dismissed.
+fn reported_after(state: State, from: Str, count: Int) -> List<Text> {
+  var ids = List<Text>()
+  while ids.size < count {
+    rows = state.reports.all_by(it => it.open_for).after(ids.last() else from)
+    ids.push(rows.limit(1).keys().first()?.1 else break)
+  }
+
+  ids
 }
 
-// Returns none if the message doesn't belong in the queue.
-fn reported(state: State, id: Str, languages: Languages) -> Reported? {
-  reports = state.open_reports(id).size
-  if reports == 0 { return none }
+// Leaves out the messages that are retired, or whose reports a removal has dropped.
+fn still_waiting(state: State, ids: [Text]) -> List<Text> {
+  open = ids.filter(id => not state.open_reports(id).is_empty())
+  hidden = retired.hides_each(state.retired, open.map(id => said_in(state, id)))
+  var waiting = List<Text>()
+  for at, id in open {
+    if not hidden[at] { waiting.push(id) }
+  }
+
+  waiting
+}
+
+fn said_in(state: State, id: Str) -> Said {
   message = state.messages.get(id) else panic("a message stays until its author is removed")
-  answered = state.answered_by(message)
-  if retired.hides(state.retired, message.phrase, answered) { return none }
+  Said { phrase: message.phrase, answered: state.answered_by(message) }
+}
+
+fn reported(state: State, id: Str, languages: Languages) -> Reported {
+  Said { phrase, answered } = said_in(state, id)
   Reported {
     id,
-    reports,
-    words: format.Flat(words_of(state, message.phrase, languages)),
-    answers: answered.map(phrase => words_of(state, phrase, languages)),
+    reports: state.open_reports(id).size,
+    words: format.Flat(words_of(state, phrase, languages)),
+    answers: answered.map(earlier => words_of(state, earlier, languages)),
   }
 }
 

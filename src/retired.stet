@@ -108,6 +108,55 @@ fn hides_from(retired: Retired, first_entry: Text, phrase: Phrase, answered: Phr
   candidates.any(id => retired.read(id, found => found.covers(phrase, answered)) == true)
 }
 
+pub data Said { phrase: Phrase, answered: Phrase? }
+
+// Like `hides`, for thousands of messages. Each combination is read once, and is only tried on the
+// messages that have its rarest entry.
+pub fn hides_each(retired: Retired, messages: [Said]) -> List<Bool> {
+  having = positions_by_entry(messages)
+  var hidden = List.filled(messages.size, false)
+  for id in retired.all().keys() {
+    _ = retired.read(id, combination => combination.mark_covered(messages, having, edit hidden))
+  }
+
+  hidden
+}
+
+// The messages that have each entry, or that answer one which has it.
+fn positions_by_entry(messages: [Said]) -> Map<Text, List<Int>> {
+  var having = Map<Text, List<Int>>()
+  for at, said in messages {
+    var entries = Set.of(entries_in(said.phrase))
+    if said.answered is some(earlier) { entries.extend(entries_in(earlier)) }
+    for entry in entries { having.get_or_insert(entry, []).push(at) }
+  }
+
+  having
+}
+
+fn Combination.mark_covered(
+  self,
+  messages: [Said],
+  having: Map<Text, List<Int>>,
+  edit hidden: List<Bool>,
+) {
+  var needed = @all_of.flat_map(shape => shape.entries())
+  if @answering is some(shapes) { needed += shapes.flat_map(shape => shape.entries()) }
+  rarest = needed.min_by(entry => having.get(entry)?.size else 0) else panic("it has a shape")
+  for at in having.get(rarest) else return {
+    if not hidden[at] and @covers(messages[at].phrase, messages[at].answered) { hidden[at] = true }
+  }
+}
+
+fn Shape.entries(self) -> List<Text> {
+  var entries: List<Text> = [@entry]
+  for wanted in @parts {
+    if wanted is some(inner) { entries.append(inner.entries()) }
+  }
+
+  entries
+}
+
 fn Combination.covers(self, phrase: Phrase, answered: Phrase?) -> Bool {
   claim result == is_covered(phrase, answered, self)
 
