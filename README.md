@@ -143,6 +143,11 @@ in a phrase, at most 8 deep.
 - What's shown or quoted of one message, and the refusal to open or answer it, don't depend on
   whether a stranger has sent a message or on a stranger's profile. Nor do they depend on another
   child's report, or its dismissal. For whole pages, that's only tested.
+- Only a child's own guardian can list their reports. Each has the right sender and time, and has
+  its message just when the child would be shown it and its post had they reported nothing, with the
+  words that they'd read. None of those is retired, or from a child who's no longer a friend. That
+  each is that child's report is checked on every call, and that the list is whole and in order is
+  only tested.
 - In a guardian's lists, a child whose own guardian hasn't approved has only an id.
 - A family says no to a child by declining their request or ending their friendship. While that no
   stands, the child who was turned down is never among the other child's requests.

@@ -112,7 +112,7 @@ spec fn is_readable(
 }
 
 // The phrase that a reply directly answers, whoever sent it and whether or not it's hidden.
-spec fn answered_in(state: State, sent: Message) -> Phrase? {
+pub spec fn answered_in(state: State, sent: Message) -> Phrase? {
   if sent.thread is some(thread) { state.messages.row(thread.parent.id)?.phrase } else { none }
 }
 

@@ -6,6 +6,8 @@ import server/store
 import ./access { Reader }
 import ./paging { Paging }
 import ./reading { MessageView, Quote }
+import ./render { Languages }
+import ./retired
 import ./state { State }
 
 pub data MessagePage is Json { messages: List<MessageView>, next: Text? }
@@ -88,24 +90,49 @@ fn with_quote(state: State, reader: Reader, view: MessageView) -> ReplyView {
 
 // A child's reports, newest first. This takes no Reader, since the child mustn't see these again.
 pub fn reports(state: State, guardian: Str, child_id: Str, paging: Paging) -> ReportPage {
+  claim succeeds == (state.children.row(child_id)?.guardian == guardian)
+  claim if succeeds and state.children.row(child_id) is some(child) {
+    every view in result.reports {
+      any id: Text {
+        is_report_of(state, child_id, child.profile.languages, id, view)
+      }
+    }
+  }
+
+  // It has no words that are retired, or are from a child who's no longer a friend.
+  claim if succeeds {
+    every view in result.reports {
+      if view.message is some(shown) {
+        state.messages.row(shown.id) is some(sent)
+          and access.may_hear(state, child_id, sent)
+          and not retired.is_retired(state.retired, sent.phrase, reading.answered_in(state, sent))
+      }
+    }
+  }
+
   ward = access.reader_for_ward(state, guardian, child_id)
   rows = state.reports.all_by(it => it.in_order).under(child_id).reversed()
   page = rows.page(paging.from, paging.limit, ((_, id), report) => {
-    if state.is_dropped(child_id, report) { none } else { some((id, report)) }
+    if state.is_dropped(child_id, report) { none } else { some(id) }
   })
 
-  unreported = without_reports(state)
-  views = page.items.map(((id, report)) => ReportView {
-    author: report.author,
-    reported_at: report.made_at,
-    message: under_shown_post(unreported, ward, id),
-  })
+  ReportPage { reports: page.items.map(id => report_view(state, ward, id)), next: page.next }
+}
 
-  ReportPage { reports: views, next: page.next }
+fn report_view(state: State, ward: Reader, id: Str) -> ReportView {
+  claim is_report_of(state, ward.id, ward.profile.languages, id, result)
+
+  report =
+    state.reports.get((ward.id, id)) else panic("only a child's own reports are under their id")
+  message = under_shown_post(without_reports(state), ward, id)
+  ReportView { author: report.author, reported_at: report.made_at, message }
 }
 
 // This copies no rows, since the two states share their tables.
 fn without_reports(state: State) -> State {
+  claim every key: (Text, Text) { result.reports.row(key) is none }
+  claim identical(State { ..result, reports: state.reports }, state)
+
   var unreported = copy state
   unreported.reports = store.Table()
   unreported
@@ -113,6 +140,11 @@ fn without_reports(state: State) -> State {
 
 // Returns none unless the reader is shown both the message and the post that it's under.
 fn under_shown_post(state: State, reader: Reader, id: Str) -> MessageView? {
+  claim (result is not none) == reading.may_open(state, reader.id, reader.profile.languages, id)
+  claim if result is some(view) {
+    view.id == id and reading.is_view_for(state, reader.id, reader.profile.languages, view)
+  }
+
   view = try reading.message(state, reader, id)
   if state.messages.get(id)?.thread is some(thread) {
     _ = try reading.message(state, reader, thread.post.id)
@@ -123,4 +155,22 @@ fn under_shown_post(state: State, reader: Reader, id: Str) -> MessageView? {
 
 spec fn is_post(state: State, id: Text) -> Bool {
   state.messages.row(id) is some(sent) and sent.thread is none
+}
+
+// The view is of the child's report of that message. It has the message just if they'd be shown it
+// and its post had they reported nothing, and then has it as they would be.
+spec fn is_report_of(
+  state: State,
+  child_id: Text,
+  languages: Languages,
+  id: Text,
+  view: ReportView,
+) -> Bool {
+  unreported = without_reports(state)
+  state.reports.row((child_id, id)) is some(report)
+    and (view.author, view.reported_at) == (report.author, report.made_at)
+    and (view.message is not none) == reading.may_open(unreported, child_id, languages, id)
+    and if view.message is some(shown) {
+      shown.id == id and reading.is_view_for(unreported, child_id, languages, shown)
+    }
 }
