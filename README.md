@@ -161,6 +161,12 @@ in a phrase, at most 8 deep.
 - Each choice that's offered makes a draft that passes that check, and a draft gets its text just
   when it's finished. That every such choice is offered is only tested.
 
+**Reporting**
+- A report is accepted just when the message is another child's, and the child is shown it and its
+  post. However many they've made, it's then hidden from them. A full server may still refuse it.
+- A page of the queue that has a `next` is full. The test by which the queue leaves out retired
+  messages finds just those that are retired. That its pages miss nothing is only tested.
+
 **Whatever the route**
 - A new message is a child's, and passes that check. A reply answers a message that its author is
   shown, under a post that they're shown. A new nickname passes the check too.
@@ -178,7 +184,8 @@ in a phrase, at most 8 deep.
 - A message is sent only from its author's own account, and nobody edits one. A guardian sets their
   child's password, so they can sign in as that child.
 - Only a child or their guardian makes that child's report. It stays until they or the message's
-  author is removed, and the only change to it is a moderator's dismissal.
+  author is removed, and the only change to it is a moderator's dismissal. So one that wasn't queued
+  is never open.
 
 The last six are also checked on every change.
 
@@ -215,6 +222,7 @@ that panics. These are only tested:
 - That a new combination is refused if one of its parts can't be within its slot.
 - That a report is saved for the message that was named, and a dismissal closes all of its open ones.
   The queue, that it names no child, and `is_retired` in the moderator's list.
+- Which reports are over the daily limit.
 - That no other family can tell of a report from any reply, in one scene played with it and without.
 - That removing a child at once drops their reports and those of their messages, and that a dismissal
   works on a full server (test/flood.py).

@@ -113,17 +113,55 @@ pub data Said { phrase: Phrase, answered: Phrase? }
 // Like `hides`, for thousands of messages. Each combination is read once, and is only tried on the
 // messages that have its rarest entry.
 pub fn hides_each(retired: Retired, messages: [Said]) -> List<Bool> {
+  claim result.size == messages.size
+  claim every at, said in messages {
+    result[at] == is_retired(retired, said.phrase, said.answered)
+  }
+
   having = positions_by_entry(messages)
   var hidden = List.filled(messages.size, false)
-  for id in retired.all().keys() {
+  ids = retired.all().keys()
+  for done, id in ids {
+    invariant hidden.size == messages.size
+    invariant every at, said in messages {
+      if hidden[at] { is_retired(retired, said.phrase, said.answered) }
+    }
+
+    invariant every at, said in messages {
+      every earlier in ids[..done] {
+        if retired.row(earlier) is some(combination)
+            and is_covered(said.phrase, said.answered, combination) {
+          hidden[at]
+        }
+      }
+    }
+
     _ = retired.read(id, combination => combination.mark_covered(messages, having, edit hidden))
   }
 
   hidden
 }
 
+spec fn has_entry(phrase: Phrase, entry: Text) -> Bool {
+  phrase.entry == entry or any inner in phrase.parts { has_entry(inner, entry) }
+}
+
+spec fn Said.involves(self, entry: Text) -> Bool {
+  has_entry(@phrase, entry) or (@answered is some(earlier) and has_entry(earlier, entry))
+}
+
+spec fn is_index_of(having: Map<Text, List<Int>>, messages: [Said]) -> Bool {
+  every at in 0..messages.size {
+    every entry: Text {
+      if messages[at].involves(entry) { having.get(entry) is some(positions) and positions.has(at) }
+    }
+  }
+}
+
 // The messages that have each entry, or that answer one which has it.
 fn positions_by_entry(messages: [Said]) -> Map<Text, List<Int>> {
+  claim is_index_of(result, messages)
+
   var having = Map<Text, List<Int>>()
   for at, said in messages {
     var entries = Set.of(entries_in(said.phrase))
@@ -140,15 +178,51 @@ fn Combination.mark_covered(
   having: Map<Text, List<Int>>,
   edit hidden: List<Bool>,
 ) {
+  proved require is_index_of(having, messages), hidden.size == messages.size
+  claim hidden.size == messages.size
+  claim every at, said in messages {
+    hidden[at] == ((old hidden)[at] or is_covered(said.phrase, said.answered, self))
+  }
+
   var needed = @all_of.flat_map(shape => shape.entries())
   if @answering is some(shapes) { needed += shapes.flat_map(shape => shape.entries()) }
   rarest = needed.min_by(entry => having.get(entry)?.size else 0) else panic("it has a shape")
-  for at in having.get(rarest) else return {
+  prove every said in messages {
+    if is_covered(said.phrase, said.answered, self) { said.involves(rarest) }
+  }
+
+  candidates = having.get(rarest) else return
+  for done, at in candidates {
+    invariant hidden.size == messages.size
+    invariant every other, said in messages {
+      hidden[other]
+        == ((old hidden)[other]
+          or (candidates[..done].has(other) and is_covered(said.phrase, said.answered, self)))
+    }
+
     if not hidden[at] and @covers(messages[at].phrase, messages[at].answered) { hidden[at] = true }
   }
 }
 
+spec fn has_its_parts(phrase: Phrase, shape: Shape) -> Bool {
+  if has_shape(phrase, shape) {
+    has_entry(phrase, shape.entry) and every wanted in shape.parts {
+      if wanted is some(inner) { has_shape(phrase, inner) }
+    }
+  }
+}
+
+proof fn shape_brings_parts(phrase: Phrase, shape: Shape) { claim has_its_parts(phrase, shape) }
+
 fn Shape.entries(self) -> List<Text> {
+  claim result.size > 0
+  claim every phrase: Phrase {
+    if has_shape(phrase, self) {
+      every entry in result { has_entry(phrase, entry) }
+    }
+  }
+
+  prove every phrase: Phrase { has_its_parts(phrase, self) } by { shape_brings_parts(phrase, self) }
   var entries: List<Text> = [@entry]
   for wanted in @parts {
     if wanted is some(inner) { entries.append(inner.entries()) }
@@ -168,6 +242,10 @@ fn Combination.covers(self, phrase: Phrase, answered: Phrase?) -> Bool {
 fn entries_in(phrase: Phrase) -> List<Text> {
   claim every shape: Shape {
     if has_shape(phrase, shape) { result.has(shape.entry) }
+  }
+
+  claim every entry: Text {
+    if has_entry(phrase, entry) { result.has(entry) }
   }
 
   var entries: List<Text> = [phrase.entry]
