@@ -122,7 +122,6 @@ pub fn hides_each(retired: Retired, messages: [Said]) -> List<Bool> {
   var hidden = List.filled(messages.size, false)
   ids = retired.all().keys()
   for done, id in ids {
-    invariant hidden.size == messages.size
     invariant every at, said in messages {
       if hidden[at] { is_retired(retired, said.phrase, said.answered) }
     }
@@ -193,7 +192,6 @@ fn Combination.mark_covered(
 
   candidates = having.get(rarest) else return
   for done, at in candidates {
-    invariant hidden.size == messages.size
     invariant every other, said in messages {
       hidden[other]
         == ((old hidden)[other]
