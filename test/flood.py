@@ -90,7 +90,7 @@ def check():
     assert post(b) == 201
     reported = call(b["token"], "POST", "/posts", LARGEST)["id"]
     call(a["token"], "POST", f"/messages/{reported}/reports")
-    names = [f"stranger{number}" for number in range(STRANGERS)]
+    names = [f"stranger{number}{'@example.com' * (number % 2)}" for number in range(STRANGERS)]
     strangers = [enter("/join", name) for name in names]
     with ThreadPoolExecutor(2) as pool:
         children = list(pool.map(add_child, strangers * CHILDREN_EACH))

@@ -166,6 +166,16 @@ def check_exchanges(admin, reader, post, message):
     assert len(offer["choices"]) == PAGE
 
 
+def check_reports(ward, reader, post):
+    """The child reports a page of replies, most of them over the limit, and the guardian reads it."""
+    replies = call(reader, "GET", f"/posts/{post}/replies?limit={PAGE}")["messages"]
+    for reply in replies:
+        call(reader, "POST", f"/messages/{reply['id']}/reports")
+        del reply["answers"]
+    listed = timed(ward["guardian"], "GET", f"/children/{ward['id']}/reports?limit={PAGE}")["reports"]
+    assert len(listed) == PAGE and [row["message"] for row in listed] == replies[::-1]
+
+
 def near_match(word):
     """The largest message has this shape, if it has that word."""
     return phrase("two", phrase("one", phrase("eight", phrase(f"w{word}"))))
@@ -231,6 +241,8 @@ def check(servers):
     assert timed(reader, "GET", f"/feed?limit={PAGE}")["messages"] == []
     assert timed(admin, "GET", f"/moderation/reports/l0?limit={PAGE}")["messages"] == []
     check_exchanges(admin, reader, posts[0], message)
+    check_reports(ward, reader, posts[0])
+    timed(admin, "PUT", "/me/password", {"password": PASSWORD, "new_password": "xy" * 2048})
     servers[1].terminate()
     assert servers[1].wait(30) == 0, "the server didn't stop cleanly"
 
