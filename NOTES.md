@@ -1,9 +1,7 @@
 # Notes
 
 ## Open questions about the spec
-- **What should a reply quote when the child isn't shown the message that it answers?** It's taken to
-  be nothing: the reply stays, with no `answers`. The ticket gives every reply a quote, but here one
-  would break rule 1, 3, 8, 12 or 14. So the app has to expect a `reply_to` without `answers`.
+None.
 
 ## Rules that must always hold
 1. Every word that my child sees comes from the editors' approved tables.
@@ -33,12 +31,14 @@
 18. Once I've changed my password, neither the old one nor any earlier session gets into my account.
 19. Only I can list my child's reports, and that list shows no words that are retired, or are from a
     child who's no longer their friend.
+20. A reply has no `answers` when the child isn't shown the message that it answers.
 
 ## Other rules that a user would notice
 - Anyone may sign up as a guardian, under any free name.
-- A change of password gets 403 `not_allowed` for a child, 403 `bad_password` for a wrong old one, and
-  the 400 that joining would give for a bad new one. A refusal changes nothing, and a full server may
-  refuse it. `ADMIN_PASSWORD` is only used when that admin is first added.
+- A change of password gets 403 `not_allowed` for a child, 403 `bad_password` for a wrong old one,
+  and the 400 that joining would give for a bad new one. A refusal changes nothing, and a full server
+  may refuse it. The new one may be the same as the old, which only ends the sessions.
+- `ADMIN_PASSWORD` is only used when that admin is first added.
 - Messages don't expire.
 - Editors mark the languages that may be a fallback, and an entry can't be approved until it's
   complete in all of those.

@@ -106,7 +106,7 @@ page can be short or even empty, though in the moderators' queue only the last c
 - **A report,** in a guardian's list, has the sender's id as `author`, `reported_at` and `message`.
   That's the post or reply as the child would be shown it now if they had reported nothing, with no
   quote. **It's left out if they wouldn't be shown it even so,** as when it or its post is retired,
-  or the friendship has ended. So read it before you end one.
+  or the friendship has ended. So a guardian should read it before they end one.
 
 The limits are 100 languages, 10,000 entries, 5,000 retired combinations, 30 children for a guardian,
 200 friends for a child, who may send 500 messages and queue 20 reports in 24 hours, and 40 entries
@@ -162,8 +162,9 @@ in a phrase, at most 8 deep.
   when it's finished. That every such choice is offered is only tested.
 
 **Reporting**
-- A report is accepted just when the message is another child's, and the child is shown it and its
-  post. However many they've made, it's then hidden from them. A full server may still refuse it.
+- The check on a report accepts it just when the message is another child's, and the child is shown
+  it and its post. However many they've made, it's then hidden from them. A full server may still
+  refuse to save it.
 - A page of the queue that has a `next` is full. The test by which the queue leaves out retired
   messages finds just those that are retired. That its pages miss nothing is only tested.
 
@@ -240,7 +241,8 @@ that panics. These are only tested:
   with its quotes (test/largest.py). By hand, it took 7 s when all 5,000 were the largest exchanges,
   and each nearly matched. With exchanges that were built to be slow, it got 504 after 30 s.
 - The queue's speed. Behind 10,000 reported posts that 5,000 small combinations hide, its first page
-  takes about 50 ms, or 2 s if every combination nearly matches every post (test/clogged.py).
+  takes about 50 ms, or 2 s if every combination nearly matches every post (test/clogged.py). By
+  hand, posts of 35 entries made that 6 s, and 22 s when the combinations were among the largest too.
 
 A claim could misstate a rule, so rendering and hiding are also compared with plain models, on the
 demo's phrasebook and on generated ones (src/reading.tests).
