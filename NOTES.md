@@ -5,33 +5,30 @@ None.
 
 ## Rules that must always hold
 1. Every word that my child sees comes from the editors' approved tables.
-2. I read a message whole and in one language: mine if it can say all of it, or else my fallback.
-3. Once a combination is retired, no child sees it or sends it, even inside a longer message.
+2. I read a message or a quote whole and in one language: mine if it can say all of it, or else my
+   fallback.
+3. Once a combination is retired, no child sees it or sends it, even inside a longer message. For an
+   exchange, that's the answer to that message, even when either is inside a longer one.
 4. My child hears only from, and is heard only by, children whom I and their guardian both approved.
-   Their guardians can read what they can.
+   Their guardians can read what they can. Nothing that my child or I get back depends on what a
+   stranger has sent, or on who a child is whose guardian hasn't approved mine.
 5. A message is accepted only if it's well built and fits the conversation.
 6. Only editors change the tables, and only moderators retire a combination or bring it back.
 7. A message or a decision that the service has confirmed isn't lost.
-8. Nothing that my child or I get back depends on what a stranger has sent, or on who a child is
-   whose guardian hasn't approved mine.
-9. Only the admin can close another family's accounts, and the rest keep their messages and their
-   friendships with each other. The admin has no other power over a family.
-10. When I'm told that a friendship has ended, there was one, or an approval, and it's gone.
-11. Once my family has said no to a child, I get no request from that child until I approve them
+8. The admin can close any guardian who isn't an admin, whatever their name, and nobody else can
+   close another family's accounts. The rest keep their messages and their friendships with each
+   other. The admin has no other power over a family.
+9. When I'm told that a friendship has ended, there was one, or an approval, and it's gone.
+10. Once my family has said no to a child, I get no request from that child until I approve them
     myself.
-12. Once my child or I have reported a message, my child is never shown it again, whatever a
+11. Once my child or I have reported a message, my child is never shown it again, whatever a
     moderator decides.
-13. Only my family and the moderators can tell that we reported something, and the queue never says
-    who reported or sent it.
-14. Once an exchange is retired, no child sees or sends that answer to that message, even when either
-    is inside a longer one.
-15. A quote is of the message that the reply directly answers, whole and in one language.
-16. Quotes make no difference to which replies my child gets, or to their order.
-17. The admin can close any guardian who isn't an admin, whatever their name.
-18. Once I've changed my password, neither the old one nor any earlier session gets into my account.
-19. Only I can list my child's reports, and that list shows no words that are retired, or are from a
-    child who's no longer their friend.
-20. A reply has no `answers` when the child isn't shown the message that it answers.
+12. Only my family and the moderators can tell that we reported something, and the queue never says
+    who reported or sent it. Only I can list my child's reports, and that list shows no words that
+    are retired, or are from a child who's no longer their friend.
+13. A reply's quote is of the message that it directly answers, and it has none when my child isn't
+    shown that message. Quotes make no difference to which replies my child gets, or to their order.
+14. Once I've changed my password, neither the old one nor any earlier session gets into my account.
 
 ## Other rules that a user would notice
 - Anyone may sign up as a guardian, under any free name.
