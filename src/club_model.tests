@@ -1,7 +1,7 @@
 // A plain model of a club of four children, written from NOTES.md. Each action is taken on both it
 // and the real server, and then everyone reads all that they can.
 import server/scenarios { Reply, TestClient, power_loss, start }
-import ./scenes {
+import ./steps {
   Fan, add_fan, dismiss, guardians, hire, log_in, open_studio, queue, retire, retire_exchange,
 }
 

@@ -1,229 +1,33 @@
-// These tests run the real server on a simulated network, disk and clock.
+// The scenes in src/scenes/ run the real server on a simulated network, disk and clock. They start
+// it from here, since no other file can name `main`.
 import json
 import random
 import tasks
 import server/access_test { Customer }
 import server/request_search
 import server/scenarios {
-  Reply, TestClient, anonymous, as_user, becomes_true, move_clock, power_loss, set_disk_fault,
-  start, stored_rows, wait,
+  Reply, TestClient, anonymous, becomes_true, move_clock, power_loss, set_disk_fault, start,
+  stored_rows, wait,
 }
 import server/two_worlds
 import ./club_model { Action, Club, Who }
 import ./grammar { Language, NumberRule }
-import ./scenes {
-  Cast, Fan, Talk, Trio, change_password, enter, is_unqueued, three_friends, lost_cat, queue,
-  ids_in, retire_exchange, dismiss, add_admin, leave, add_child, add_fan, admin_settings, befriend,
-  draft_json, guardians, hire, log_in, new_child, open_small_studio, open_studio, phrase_json,
-  profile, retire, sign_up, texts_in, three_families,
+import ./steps {
+  Cast, Fan, Talk, Trio, add_child, add_fan, admin_settings, befriend, change_password, dismiss,
+  draft_json, hire, ids_in, is_unqueued, log_in, lost_cat, new_child, open_small_studio,
+  open_studio, phrase_json, profile, queue, retire, retire_exchange, sign_up, texts_in,
+  three_families, three_friends,
 }
 import ./wording { Draft }
 
-fn with_server(scene: fn()) { scenarios.run(main, settings: admin_settings, scene) }
+pub fn with_server(scene: fn()) { scenarios.run(main, settings: admin_settings, scene) }
 
-test "only the admin appoints and dismisses staff" with scenarios {
-  with_server(() => {
-    (admin, eve) = (log_in("admin"), sign_up("eve"))
-    expect eve.put("/staff/eve/editor", "").status() == 403
-    expect admin.put("/staff/eve/editor", "").status() == 204
-    expect admin.put("/staff/eve/owner", "").status() == 404
-    expect admin.put("/staff/nobody/editor", "").status() == 404
-    expect eve.delete("/staff/eve/editor").status() == 403
-    expect admin.delete("/staff/eve/editor").status() == 204
-  })
-}
-
-test "leaving takes the password, and leaves no child without a guardian" with scenarios {
-  with_server(() => {
-    _ = open_studio()
-    (ann, ade) = (sign_up("ann"), add_fan("ade"))
-    expect ann.call("DELETE", "/me", `{"password":"wrong password"}`).status() == 403
-    expect ann.call("DELETE", "/me", `{"password":"ann password"}`).status() == 204
-    expect ann.get("/children").status() == 401
-    expect ade.app.call("DELETE", "/me", `{"password":"ade password"}`).status() == 403
-    expect ade.guardian.call("DELETE", "/me", `{"password":"ade-guardian password"}`).status()
-      == 409
-  })
-}
-
-test "a new password ends the old one and all of that adult's sessions, but not their child's"
-    with scenarios {
-  with_server(() => {
-    Trio { a, .. } = three_friends()
-    sessions = [copy a.guardian, log_in("funke")]
-    wrong = change_password(sessions[0], "wrong password", "another secret")
-    expect wrong.status() == 403 and wrong.text_at("error") == "bad_password"
-    short = change_password(sessions[0], "funke password", "x")
-    expect short.status() == 400 and short.text_at("error") == "bad_password"
-    for session in sessions { expect session.get("/children").status() == 200 }
-
-    changed = change_password(sessions[0], "funke password", "another secret")
-    expect changed.status() == 200
-    for _ in 0..2 {
-      for session in sessions { expect session.get("/children").status() == 401 }
-      expect ids_in(as_user("funke").with_login(changed).get("/children"), "children")
-        == [copy a.id]
-      expect enter("/login", "funke", "funke password").status() == 401
-      expect enter("/login", "funke", "another secret").status() == 200
-      expect a.app.get("/feed").status() == 200
-      power_loss()
-      start([])
-    }
-
-    for password in ["a password", "wrong password"] {
-      refused = change_password(a.app, password, "another secret")
-      expect refused.status() == 403 and refused.text_at("error") == "not_allowed"
-    }
-
-    expect enter("/login", a.login, "a password").status() == 200
-  })
-}
-
-test "an admin's new password outlasts a restart with the old ADMIN_PASSWORD" with scenarios {
-  with_server(() => {
-    _ = sign_up("eve")
-    expect change_password(log_in("admin"), "admin password", "another secret").status() == 200
-    start(admin_settings)
-    expect enter("/login", "admin", "admin password").status() == 401
-    admin = as_user("admin").with_login(enter("/login", "admin", "another secret"))
-    expect admin.put("/staff/eve/editor", "").status() == 204
-  })
-}
-
-test "a new password is refused just as it would be on joining" with scenarios {
-  password = each(
-    `"x"`,
-    `""`,
-    `"password"`,
-    "\"{"xy".repeat(2049)}\"",
-    "null",
-    "5",
-    `"fọlasade"`,
-    `" FO\u0323LASADE "`,
-    `"fọlasade!"`,
-    `"fọlasade\u0000"`,
-  )
-
-  with_server(() => {
-    joined = anonymous().post("/join", "\{\"name\":\"fọlasade\",\"password\":{password}}")
-    if joined.status() == 200 {
-      expect log_in("admin").delete("/guardians/{"fọlasade".percent_encode()}").status() == 204
-    }
-
-    member = sign_up("fọlasade")
-    body = "\{\"password\":\"fọlasade password\",\"new_password\":{password}}"
-    changed = member.put("/me/password", body)
-    expect changed.status() == joined.status()
-    if changed.status() == 200 { return }
-    expect changed.status() == 400 and changed.body == joined.body
-    expect member.get("/children").status() == 200
-    expect enter("/login", "fọlasade", "fọlasade password").status() == 200
-  })
-}
-
-test "a thief who races a change of password is left outside, unless theirs came first"
-    with scenarios {
-  with_server(() => {
-    (owner, thief) = (sign_up("funke"), log_in("funke"))
-    replies = simulate(only: [], () => tasks.map_index(3, who => match who {
-      0 => change_password(owner, "funke password", "the owner's secret")
-      1 => change_password(thief, "funke password", "the thief's secret")
-      else => enter("/login", "funke", "funke password")
-    }))
-
-    expect replies[..2].count(reply => reply.status() == 200) == 1
-    for at, password in ["the owner's secret", "the thief's secret"] {
-      expect (enter("/login", "funke", password).status() == 200) == (replies[at].status() == 200)
-    }
-
-    var earlier: List<TestClient> = [owner, thief]
-    if replies[2].status() == 200 { earlier.push(as_user("late").with_login(replies[2])) }
-    for session in earlier { expect session.get("/children").status() == 401 }
-  })
-}
-
-test "repeating an earlier request doesn't get past a new password" with scenarios {
-  with_server(() => {
-    form = "name=funke&password=funke+password"
-    clients =
-      ["/join", "/login"].map(path => (path, anonymous().with_header("idempotency-key", path)))
-    for (path, client) in clients { expect client.post(path, form, :form).status() == 200 }
-    owner = log_in("funke").with_header("idempotency-key", "change")
-    expect change_password(owner, "funke password", "another secret").status() == 200
-
-    expect change_password(owner, "funke password", "another secret").status() == 401
-    expect clients.map(((path, client)) => client.post(path, form, :form).status()) == [409, 401]
-  })
-}
-
-test "whatever fails, a password and its sessions change together" with scenarios {
-  with_server(() => {
-    (owner, thief) = (sign_up("funke"), log_in("funke"))
-    reply = simulate(() => change_password(owner, "funke password", "another secret"))
-    has_changed = enter("/login", "funke", "another secret").status() == 200
-    if reply.end is :status(200) { expect has_changed }
-    expected = if has_changed { 401 } else { 200 }
-    expect thief.get("/children").status() == expected
-    expect enter("/login", "funke", "funke password").status() == expected
-  })
-}
-
-test "the only admin can't leave" with scenarios {
-  with_server(() => {
-    (admin, _) = (log_in("admin"), sign_up("eve"))
-    refused = leave("admin", admin)
-    expect refused.status() == 409 and refused.text_at("error") == "only_admin"
-    expect admin.put("/staff/eve/editor", "").status() == 204
-
-    _ = add_admin("second")
-    (first, last) = each(("admin", "second"), ("second", "admin"))
-    expect leave(first, log_in(first)).status() == 204
-    expect leave(last, log_in(last)).text_at("error") == "only_admin"
-  })
-}
-
-test "an admin may leave once there's another, however many joined in between" with scenarios {
-  set_time_limit(2m)
+// The same with a small phrasebook, Eve as its editor and Mo as a moderator.
+pub fn with_studio(scene: fn()) {
   with_server(() => {
     _ = open_small_studio()
-    for number in 0..35 {
-      guardian = sign_up("guardian{number}")
-      for _ in 0..30 {
-        expect guardian.post("/children", new_child(profile("en", 2020))).status() == 201
-      }
-    }
-
-    // They're told before they remove a child of their own for nothing.
-    admin = log_in("admin")
-    child = add_child(admin, "ade")
-    expect leave("admin", admin).text_at("error") == "only_admin"
-    _ = add_admin("second")
-    expect leave("admin", admin).text_at("error") == "has_children"
-    expect admin.delete("/children/{child.id}").status() == 204
-    expect leave("admin", admin).status() == 204
-  })
-}
-
-type Departure = leave | close_first | close_last
-
-// A new way to remove an account belongs in `Departure`.
-test "whatever the admins try at once, one is left, and the others may go" with scenarios {
-  (count, others_way) = (each(1, 2, 3), each(Departure.all))
-  with_server(() => {
-    _ = hire("eve", "editor")
-    names = List.filled_by(count, at => if at == 0 { "admin" } else { "admin{at}" })
-    for name in names[1..] { _ = add_admin(name) }
-    admins = names.map(name => log_in(name))
-    _ = simulate(only: [], () => tasks.map_index(2 * count, at => {
-      (name, admin) = (names[at % count], admins[at % count])
-      match if at < count { Departure.leave } else { others_way } {
-        :leave => leave(name, admin)
-        :close_first => admin.delete("/guardians/admin")
-        :close_last => admin.delete("/guardians/{names[count - 1]}")
-      }
-    }))
-
-    expect admins.count(admin => admin.put("/staff/eve/moderator", "").status() == 204) == 1
+    _ = hire("mo", "moderator")
+    scene()
   })
 }
 
@@ -1307,204 +1111,6 @@ test "an exchange's `answering` has the checks and limits of `all_of`" with scen
   })
 }
 
-test "the admin lists the guardians and closes one, and nobody else can" with scenarios {
-  with_server(() => {
-    Cast { a, b, m, n, .. } = three_families()
-    (admin, mo) = (log_in("admin"), hire("mo", "moderator"))
-    posts = [m, m, a, b, b].map(fan => fan.post("how-are-you").text_at("id"))
-    expect a.reply(posts[0], "fine").status() == 201 and n.post("you-are(pig)").status() == 201
-    expect retire(mo, "pig").status() == 201
-    expect guardians(admin) == ["mallory 2 3", "claire 2 2", "funke 1 2"]
-    for other in [a.guardian, a.app, mo] {
-      expect other.get("/guardians").status() == 403
-      for name in ["mallory", "nobody"] { expect other.delete("/guardians/{name}").status() == 403 }
-    }
-
-    expect admin.delete("/guardians/mallory").status() == 204
-    for _ in 0..2 {
-      for gone in [m.guardian, m.app, n.app] { expect gone.get("/languages").status() == 401 }
-      feed = a.app.get("/feed")
-      expect feed.int_at("messages.size") == 3 and posts[2..].all(id => feed.contains(id))
-      expect a.friends() == [copy b.id]
-      expect guardians(admin) == ["claire 2 2", "funke 1 2"]
-      start([])
-    }
-
-    for name in ["mallory", a.login] { expect admin.delete("/guardians/{name}").status() == 404 }
-    expect admin.delete("/guardians/admin").status() == 403
-  })
-}
-
-test "the admin's list has the 100 with the most messages, and ties go by name" with scenarios {
-  with_server(() => {
-    _ = open_small_studio()
-    for number in reverse 100..203 {
-      fan = add_fan("{number}")
-      if number == 201 { expect fan.post("you-are(lion)").status() == 201 }
-    }
-
-    expect guardians(log_in("admin"))
-      == ["201-guardian 1 1"] + List.filled_by(99, at => "{100 + at}-guardian 1 0")
-  })
-}
-
-test "no name keeps a guardian from being closed" with scenarios {
-  with_server(() => {
-    _ = open_small_studio()
-    admin = log_in("admin")
-    for name in [
-      "a b",
-      "%41",
-      "%2F",
-      "%2e%2e",
-      "...",
-      "a?b#c;d",
-      `a\b`,
-      "h\u{430}l",
-      "Hal",
-      "0123456789",
-    ] {
-      login = json.object().put("name", name).put("password", "a long password").finish()
-      guardian = as_user("stranger").with_login(anonymous().post("/join", login))
-      _ = add_child(guardian, "child")
-      expect guardians(admin) == ["{name} 1 0"]
-      expect admin.delete("/guardians/{name.percent_encode()}").status() == 204
-      expect guardian.get("/children").status() == 401
-    }
-  })
-}
-
-const name_pieces: List<Text> = [
-  "a",
-  "Z",
-  "0",
-  "@",
-  "@b.ng",
-  ".",
-  "/",
-  "%",
-  "+",
-  " ",
-  "?",
-  "#",
-  `\`,
-  "İ",
-  "ß",
-  "e\u{301}",
-]
-
-type NamePicks = List<u8> where 1 <= it.size <= 6
-
-test "whatever name can join can be appointed, dismissed and closed" (picks: NamePicks)
-    with scenarios {
-  name = picks.map(pick => name_pieces[pick % name_pieces.size]).join("")
-  with_server(() => {
-    joined = enter("/join", name, "a long password")
-    if joined.status() != 200 {
-      expect joined.text_at("error") == "bad_name"
-      return
-    }
-
-    (admin, member) = (log_in("admin"), as_user("member").with_login(joined))
-    for (method, path, status) in [
-      ("PUT", "/staff/{name.percent_encode()}/editor", 200),
-      ("DELETE", "/staff/{name.percent_encode()}/editor", 403),
-      ("DELETE", "/guardians/{name.percent_encode()}", 401),
-    ] {
-      expect admin.call(method, path, "").status() == 204
-      expect member.get("/entries").status() == status
-    }
-  })
-}
-
-test "the admin closes a guardian whose name is an email address" with scenarios {
-  with_server(() => {
-    _ = three_friends()
-    names = ["s0@example.com", "b@", "Mum@home"]
-    strangers = names.map(name => add_child(sign_up(name), "child"))
-    start([])
-    admin = log_in("admin")
-    for name in names {
-      expect admin.delete("/guardians/{name.percent_encode()}").status() == 204
-    }
-
-    for fan in strangers {
-      for gone in [fan.guardian, fan.app] { expect gone.get("/languages").status() == 401 }
-    }
-
-    expect guardians(admin) == ["claire 1 0", "dayo 1 0", "funke 1 0"]
-    expect admin.delete("/guardians/nobody%40example.com").status() == 404
-  })
-}
-
-test "the admin appoints and dismisses someone whose name is an email address" with scenarios {
-  with_server(() => {
-    _ = open_small_studio()
-    (admin, ngozi) = (log_in("admin"), sign_up("ngozi@studio.ng"))
-    path = "/staff/{each("ngozi@studio.ng", "Ngozi%40studio.ng")}/moderator"
-    expect ngozi.get("/moderation/reports/en").status() == 403
-    expect admin.put(path, "").status() == 204
-    expect ngozi.get("/moderation/reports/en").status() == 200
-    expect admin.delete(path).status() == 204
-    expect ngozi.get("/moderation/reports/en").status() == 403
-  })
-}
-
-test "closing a member of staff ends their duty, though their name is taken again" with scenarios {
-  with_server(() => {
-    mo = hire("mo", "moderator")
-    expect log_in("admin").delete("/guardians/mo").status() == 204
-    expect mo.get("/retired").status() == 401 and sign_up("mo").get("/retired").status() == 403
-  })
-}
-
-test "a closed family is shown to nobody, even before its rows are deleted" with scenarios {
-  with_server(() => {
-    Cast { a, b, m, n, .. } = three_families()
-    (admin, mo) = (log_in("admin"), hire("mo", "moderator"))
-    n.approve(a)
-    post = b.post("how-are-you").text_at("id")
-    for fan in [m, n] { _ = fan.post("you-are(pig)") }
-
-    set_disk_fault(:slow(1s))
-    expect admin.delete("/guardians/mallory").status() == 204
-    expect texts_in(mo.get("/moderation/messages/en")) == ["how are you?"]
-    for path in ["/children/{a.id}/friends", "/children/{a.id}/requests"] {
-      page = a.guardian.get(path)
-      expect not page.contains(m.id) and not page.contains(n.id)
-    }
-
-    expect a.feed() == ["how are you?"] and a.friends() == [copy b.id]
-    expect stored_rows("messages").size > 1
-    expect a.withdraw(n.id).status() == 404
-
-    // A crash doesn't leave the rest behind.
-    power_loss()
-    set_disk_fault(:ok)
-    start([])
-    expect becomes_true(
-      1m,
-      () => stored_rows("messages").size == 1 and stored_rows("approvals").size == 2,
-    )
-    expect a.app.get("/feed").text_at("messages.0.id") == post
-  })
-}
-
-test "a family that races its closing leaves nothing behind" with scenarios {
-  with_server(() => {
-    _ = open_small_studio()
-    (admin, ade) = (log_in("admin"), add_fan("ade"))
-    _ = simulate(only: [], () => tasks.map_index(3, who => match who {
-      0 => ade.guardian.post("/children", new_child(profile("en", 2020)))
-      1 => ade.post("you-are(pig)")
-      else => admin.delete("/guardians/ade-guardian")
-    }))
-
-    expect guardians(admin) == [] and stored_rows("children") == []
-    expect becomes_true(1m, () => stored_rows("messages") == [])
-  })
-}
-
 type Actions = List<Action> where it.size <= 20
 
 test "whatever the club does, each child reads just what a plain model says" (actions: Actions)
@@ -1675,14 +1281,6 @@ test "whatever fails, a confirmed report and a confirmed dismissal are kept" wit
     if reported.end is :status(204) {
       expect listed.has("{second} 1 you are a lion") and ade.feed() == []
     }
-  })
-}
-
-fn with_studio(scene: fn()) {
-  with_server(() => {
-    _ = open_small_studio()
-    _ = hire("mo", "moderator")
-    scene()
   })
 }
 
