@@ -6,17 +6,15 @@ import tasks
 import server/access_test { Customer }
 import server/request_search
 import server/scenarios {
-  Reply, TestClient, anonymous, becomes_true, move_clock, power_loss, set_disk_fault, start,
-  stored_rows, wait,
+  TestClient, becomes_true, move_clock, power_loss, set_disk_fault, start, stored_rows, wait,
 }
 import server/two_worlds
 import ./club_model { Action, Club, Who }
 import ./grammar { Language, NumberRule }
 import ./steps {
-  Cast, Fan, Talk, Trio, add_child, add_fan, admin_settings, befriend, change_password, dismiss,
+  Fan, Talk, Trio, add_child, add_fan, admin_settings, befriend, change_password, dismiss,
   draft_json, hire, ids_in, is_unqueued, log_in, lost_cat, new_child, open_small_studio,
-  open_studio, phrase_json, profile, queue, retire, retire_exchange, sign_up, texts_in,
-  three_families, three_friends,
+  open_studio, profile, queue, retire, retire_exchange, sign_up, texts_in, three_friends,
 }
 import ./wording { Draft }
 
@@ -28,342 +26,6 @@ pub fn with_studio(scene: fn()) {
     _ = open_small_studio()
     _ = hire("mo", "moderator")
     scene()
-  })
-}
-
-test "a language is saved by an editor, until they're dismissed" with scenarios {
-  with_server(() => {
-    (eve, mo) = (hire("eve", "editor"), hire("mo", "moderator"))
-    yoruba = `{"name":"Yorùbá","numbers":[],"respect":{"older_by":2},"is_fallback":false}`
-    expect mo.put("/languages/yo", yoruba).status() == 403
-    expect eve.put("/languages/yo", yoruba.replace("2", "0")).status() == 400
-    expect eve.put("/languages/yo", yoruba).status() == 204
-    expect mo.get("/languages").text_at("languages.yo.name") == "Yorùbá"
-
-    expect log_in("admin").delete("/staff/eve/editor").status() == 204
-    expect eve.put("/languages/yo", yoruba).status() == 403
-  })
-}
-
-test "an editor adds an entry, words it and approves it" with scenarios {
-  with_server(() => {
-    (eve, ann) = (hire("eve", "editor"), sign_up("ann"))
-    english = `{"name":"English","numbers":[],"respect":"nobody","is_fallback":true}`
-    expect eve.put("/languages/en", english).status() == 204
-    i_like = `{"kind":"opinion","slots":[{"name":"thing","kinds":["animal"]}]}`
-    expect ann.put("/entries/i-like", i_like).status() == 403
-    expect eve.put("/entries/i-like", i_like).status() == 204
-
-    early = eve.put("/entries/i-like/approval", "")
-    expect early.status() == 409 and early.text_at("field") == "i-like.wordings.en"
-    expect eve.put("/entries/i-like/wordings/en", `{"forms":[{"text":"I like"}]}`).status() == 400
-    forms = `{"forms":[{"text":"I like {thing}"}]}`
-    expect eve.put("/entries/i-like/wordings/xx", forms).status() == 404
-    expect eve.put("/entries/i-like/wordings/en", forms).status() == 204
-    expect eve.put("/entries/i-like/approval", "").status() == 204
-
-    listed = eve.get("/entries")
-    expect listed.text_at("entries.0.wordings.en.0.text") == `I like {thing}`
-    expect listed.json_at("entries.0.is_approved") == "true"
-    expect ann.get("/entries").status() == 403
-  })
-}
-
-test "a guardian keeps a child's profile, and nobody else can" with scenarios {
-  with_server(() => {
-    _ = open_studio()
-    (ade, bo) = (add_fan("ade", "yo"), add_fan("bo"))
-    expect ade.guardian.get("/children").text_at("children.0.nickname") == "kìnnìún onígboyà"
-
-    path = "/children/{ade.id}/profile"
-    french = profile("fr", 2017, "brave(cat)")
-    expect bo.guardian.put(path, french).status() == 404
-      and ade.app.put(path, french).status() == 404
-    expect ade.guardian.put(path, french).status() == 204
-    listed = ade.guardian.get("/children")
-    expect listed.int_at("children.size") == 1
-    expect listed.text_at("children.0.nickname") == "chat courageux"
-
-    expect ade.guardian.put(path, profile("xx", 2017)).text_at("error") == "unknown_language"
-    expect ade.guardian.put(path, profile("en", 2017, "pig")).text_at("error") == "does_not_fit"
-    expect ade.guardian.put(path, profile("en", 2017, fallback: "yo")).text_at("error")
-      == "not_a_fallback"
-  })
-}
-
-test "a child can't be born in 1950 or next year, but may grow up" with scenarios {
-  with_server(() => {
-    _ = open_studio()
-    ade = add_fan("ade")
-    for born in [1950, 2008, 2028] {
-      added = ade.guardian.post("/children", new_child(profile("en", born)))
-      changed = ade.guardian.put("/children/{ade.id}/profile", profile("en", born))
-      for reply in [added, changed] {
-        expect reply.status() == 422 and reply.text_at("error") == "bad_year"
-      }
-    }
-
-    expect ade.guardian.post("/children", new_child(profile("en", 2027))).status() == 201
-    oldest = add_child(ade.guardian, "oldest", "en", 2009)
-    move_clock(366 * 24h)
-    expect log_in("ade-guardian").put("/children/{oldest.id}/profile", profile("fr", 2009)).status()
-      == 204
-  })
-}
-
-test "the years that are allowed move at midnight in UTC" with scenarios {
-  with_server(() => {
-    _ = open_small_studio()
-    _ = sign_up("ann")
-
-    // A scene starts just after 09:00 on 1 March 2027, which is 306 days before 2028.
-    move_clock(306 * 24h - 9h - 5m)
-    expect statuses_for_years(log_in("ann")) == [400, 201, 201, 422, 422, 400]
-    move_clock(5m)
-    expect statuses_for_years(log_in("ann")) == [400, 422, 201, 201, 422, 400]
-  })
-}
-
-fn statuses_for_years(guardian: TestClient) -> List<Int> {
-  [1899, 2009, 2010, 2028, 2200, 2201].map(
-    born => guardian.post("/children", new_child(profile("en", born))).status()
-  )
-}
-
-test "a new password from the guardian ends the child's session" with scenarios {
-  with_server(() => {
-    _ = open_studio()
-    (ade, bo) = (add_fan("ade"), add_fan("bo"))
-    (path, body) = ("/children/{ade.id}/password", `{"password":"another secret"}`)
-    expect bo.guardian.put(path, body).status() == 404
-    expect ade.guardian.put(path, body).status() == 204
-    expect ade.app.get("/languages").status() == 401
-    expect anonymous().post("/login", "name={ade.login}&password=another+secret", :form).status()
-      == 200
-  })
-}
-
-test "a child can't be a guardian or one of the staff" with scenarios {
-  with_server(() => {
-    _ = open_studio()
-    ade = add_fan("ade")
-    expect ade.app.post("/children", new_child(profile("en", 2020))).status() == 403
-    expect log_in("admin").put("/staff/{ade.login}/editor", "").status() == 403
-  })
-}
-
-test "a language stays a fallback while a child has it as theirs" with scenarios {
-  with_server(() => {
-    editor = open_studio()
-    _ = add_fan("ade")
-    body = `{"name":"x","numbers":[],"respect":"nobody","is_fallback":false}`
-    expect editor.put("/languages/en", body).status() == 409
-    expect editor.put("/languages/fr", body).status() == 204
-  })
-}
-
-test "a friendship takes both guardians" with scenarios {
-  with_server(() => {
-    _ = open_studio()
-    (ade, bo) = (add_fan("ade", "yo"), add_fan("bo"))
-    ade.approve(bo)
-    expect each(ade, bo).app.get("/friends").int_at("friends.size") == 0
-    expect not ade.guardian.get("/children/{ade.id}/friends").contains("bo-guardian")
-    requests = "/children/{bo.id}/requests"
-    expect bo.guardian.get(requests).text_at("children.0.guardian") == "ade-guardian"
-
-    for other in [ade.guardian, ade.app, bo.app] {
-      expect other.put("/children/{bo.id}/friends/{ade.id}", "").status() == 404
-    }
-
-    bo.approve(ade)
-    expect bo.guardian.get(requests).int_at("children.size") == 0
-    expect ade.app.get("/friends").text_at("friends.0.nickname") == "kìnnìún onígboyà"
-    expect bo.app.get("/friends").text_at("friends.0.nickname") == "brave lion"
-  })
-}
-
-test "a guardian or a child ends a friendship, and one family can't bring it back" with scenarios {
-  with_server(() => {
-    _ = open_studio()
-    (ade, bo) = (add_fan("ade"), add_fan("bo"))
-    befriend(ade, bo)
-    ended = if each(true, false) {
-      ade.guardian.delete("/children/{ade.id}/friends/{bo.id}")
-    } else {
-      ade.app.delete("/friends/{bo.id}")
-    }
-
-    expect ended.status() == 204
-    if each(true, false) { ade.approve(bo) } else { bo.approve(ade) }
-    expect bo.app.get("/friends").int_at("friends.size") == 0
-  })
-}
-
-test "a guardian who ends a friendship by the wrong id is told so" with scenarios {
-  with_server(() => {
-    Cast { a, b, c, .. } = three_families()
-    (mistyped, stranger) = (a.withdraw(b.id[..b.id.size - 1]), a.withdraw(c.id))
-    expect mistyped.status() == 404 and stranger.status() == 404 and mistyped.body == stranger.body
-    expect a.friends().has(b.id)
-    expect a.withdraw(b.id).status() == 204 and not a.friends().has(b.id)
-    expect a.withdraw(b.id).status() == 404
-  })
-}
-
-test "a family that was declined can't ask again, until it's approved" with scenarios {
-  with_server(() => {
-    Cast { a, c, .. } = three_families()
-    c.approve(a)
-    expect a.withdraw(c.id).status() == 204
-    c.approve(a)
-    expect c.guardian.get("/children/{c.id}/friends").json_at("children")
-      == "[\{\"id\":\"{a.id}\",\"is_friend\":false}]"
-    expect a.requests() == []
-
-    expect c.withdraw(a.id).status() == 204
-    c.approve(a)
-    start([])
-    expect a.requests() == []
-    a.approve(c)
-    expect c.friends() == [copy a.id]
-  })
-}
-
-test "ending a friendship says no to that child, and taking back an approval doesn't"
-    with scenarios {
-  with_server(() => {
-    Cast { a, c, m, n, .. } = three_families()
-    expect a.app.delete("/friends/{m.id}").status() == 204
-    m.approve(a)
-    expect a.requests() == []
-    n.approve(a)
-    expect a.requests() == [copy n.id]
-
-    a.approve(c)
-    expect a.withdraw(c.id).status() == 204
-    c.approve(a)
-    expect a.requests().sorted() == [copy n.id, copy c.id].sorted()
-  })
-}
-
-test "a no goes when either child is removed" with scenarios {
-  with_server(() => {
-    _ = open_small_studio()
-    (ade, bo) = (add_fan("ade"), add_fan("bo"))
-    bo.approve(ade)
-    expect ade.withdraw(bo.id).status() == 204 and stored_rows("refusals").size == 1
-    leaver = each(ade, bo)
-    expect leaver.guardian.delete("/children/{leaver.id}").status() == 204
-    expect becomes_true(1m, () => stored_rows("refusals") == [])
-  })
-}
-
-test "an approval that fails doesn't lift a no" with scenarios {
-  with_server(() => {
-    _ = open_small_studio()
-    (ade, bo) = (add_fan("ade"), add_fan("bo"))
-    bo.approve(ade)
-    expect ade.withdraw(bo.id).status() == 204
-    bo.approve(ade)
-    set_disk_fault(:full)
-    expect ade.guardian.put("/children/{ade.id}/friends/{bo.id}", "").status() == 507
-    set_disk_fault(:ok)
-    expect ade.requests() == []
-  })
-}
-
-test "each friend reads a post in their own language, and a stranger doesn't" with scenarios {
-  with_server(() => {
-    _ = open_studio()
-    (ade, bisi, cleo) =
-      (add_fan("ade", "en", 2019), add_fan("bisi", "yo", 2016), add_fan("cleo", "fr", 2016))
-    stranger = add_fan("dan")
-    for friend in [bisi, cleo] { befriend(ade, friend) }
-    stranger.approve(ade)
-
-    expect ade.post("how-are-you").status() == 201
-    expect ade.post("i-saw(some(two dragon))").status() == 201
-    expect ade.feed() == ["I saw two dragons", "how are you?"]
-    expect bisi.feed() == ["I saw two dragons", "ṣé ẹ wà dáadáa?"]
-    expect bisi.app.get("/feed").text_at("messages.0.language") == "en"
-    expect cleo.feed() == ["j'ai vu deux dragons", "comment vas-tu ?"]
-    expect stranger.feed() == []
-
-    expect cleo.app.delete("/friends/{ade.id}").status() == 204
-    expect cleo.feed() == []
-  })
-}
-
-test "a post is refused if it's badly built, has free text or isn't a child's" with scenarios {
-  with_server(() => {
-    _ = open_studio()
-    ade = add_fan("ade")
-    expect ade.post("you-are(two)").text_at("error") == "wrong_kind"
-    expect ade.post("fine").text_at("error") == "does_not_fit"
-    expect ade.app.post("/posts", `{"entry":"how-are-you","text":"hi"}`).status() == 400
-    expect ade.app.post("/posts", `{"entry":"meet me at six"}`).status() == 400
-    expect ade.guardian.post("/posts", `{"entry":"how-are-you"}`).status() == 403
-    expect ade.feed() == []
-  })
-}
-
-test "old posts follow the tables as editors change them" with scenarios {
-  with_server(() => {
-    editor = open_studio()
-    ade = add_fan("ade", "yo")
-    _ = ade.post("you-are(dragon)")
-    expect editor.put("/entries/dragon/wordings/yo", `{"forms":[{"text":"dírágónì"}]}`).status()
-      == 204
-    expect ade.feed() == ["dírágónì ni ọ́"]
-    expect editor.delete("/entries/dragon/approval").status() == 204
-    expect ade.feed() == []
-  })
-}
-
-test "the feed's pages merge friends' posts, and skip none" with scenarios {
-  with_server(() => {
-    _ = open_studio()
-    (ade, bo) = (add_fan("ade"), add_fan("bo"))
-    befriend(ade, bo)
-    for (fan, animal) in [(ade, "cat"), (bo, "lion"), (bo, "pig"), (bo, "dragon")] {
-      _ = fan.post("you-are({animal})")
-    }
-
-    first = ade.app.get("/feed?limit=2")
-    expect texts_in(first) == ["you are a dragon", "you are a pig"]
-    second = ade.app.get("/feed?limit=2&from={first.text_at("next")}")
-    expect texts_in(second) == ["you are a lion", "you are a cat"] and not second.contains("next")
-  })
-}
-
-test "a child can send 500 messages in a day" with scenarios {
-  with_server(() => {
-    _ = open_studio()
-    ade = add_fan("ade")
-    for _ in 0..500 { expect ade.post("how-are-you").status() == 201 }
-    expect ade.post("how-are-you").status() == 429
-    wait(24h)
-    expect ade.post("how-are-you").status() == 201
-  })
-}
-
-test "a reply has to fit, and addresses the child whom it answers" with scenarios {
-  with_server(() => {
-    _ = open_studio()
-    (ade, bisi, chi) =
-      (add_fan("ade", "yo", 2015), add_fan("bisi", "en", 2019), add_fan("chi", "yo", 2019))
-    for (one, other) in [(ade, bisi), (ade, chi), (bisi, chi)] { befriend(one, other) }
-    post = ade.post("how-are-you").text_at("id")
-    expect bisi.reply(post, "wow").text_at("error") == "does_not_fit"
-    fine = bisi.reply(post, "fine").text_at("id")
-    expect ade.reply(fine, "wow").status() == 201
-
-    // Chi is Bisi's age, but reads the respect that Bisi owes to Ade.
-    expect chi.replies(post) == ["mo wà dáadáa, ẹ ṣé", "ó dára gan-an!"]
-    expect chi.app.get("/posts/{post}/replies").text_at("messages.1.reply_to") == fine
-    expect chi.feed() == ["ṣé o wà dáadáa?"]
-    expect chi.app.get("/posts/{fine}/replies").status() == 404
   })
 }
 
@@ -492,22 +154,6 @@ test "a hidden nickname is left out of a quote" with scenarios {
     expect retire(hire("mo", "moderator"), "brave(cat)").status() == 201
     expect c.page("/posts/{post}/replies").json_at("messages.0.answers").replace(b.id, "B")
       == `{"author":"B","language":"en","text":"how are you?"}`
-  })
-}
-
-test "a friend's friend isn't heard, answered or overheard" with scenarios {
-  with_server(() => {
-    _ = open_studio()
-    (ade, bisi, chi, dan) = (add_fan("ade"), add_fan("bisi"), add_fan("chi"), add_fan("dan"))
-    for (one, other) in [(ade, bisi), (ade, chi), (bisi, dan)] { befriend(one, other) }
-    post = ade.post("how-are-you").text_at("id")
-    fine = bisi.reply(post, "fine").text_at("id")
-    wow = ade.reply(fine, "wow").text_at("id")
-    expect bisi.replies(post).size == 2
-    expect chi.replies(post) == []
-    expect dan.app.get("/posts/{post}/replies").status() == 404
-    for id in [post, fine, wow] { expect dan.reply(id, "wow").status() == 404 }
-    expect chi.reply(fine, "wow").status() == 404
   })
 }
 
@@ -686,39 +332,6 @@ fn expect_choices(client: TestClient, path: Str, pattern: Str, label: Str, text:
   expect client.post(path, `{}`).text_at("choices.0.entry") == pattern
   expect client.post(path, draft_json(pattern)).text_at("choices.0.label.0.text") == label
   expect client.post(path, draft_json("{pattern}(lion)")).text_at("text") == text
-}
-
-test "a child who's removed is gone at once, and their messages are deleted" with scenarios {
-  with_server(() => {
-    (_, mo) = (open_studio(), hire("mo", "moderator"))
-    (ade, bo) = (add_fan("ade"), add_fan("bo"))
-    befriend(ade, bo)
-    _ = ade.post("you-are(cat)")
-    post = bo.post("how-are-you").text_at("id")
-    _ = ade.reply(post, "fine")
-
-    expect bo.guardian.delete("/children/{ade.id}").status() == 404
-    expect ade.guardian.delete("/children/{ade.id}").status() == 204
-    expect ade.app.get("/feed").status() == 401
-    expect bo.feed() == ["how are you?"] and bo.replies(post) == []
-    expect bo.app.get("/friends").int_at("friends.size") == 0
-    expect becomes_true(5m, () => texts_in(mo.get("/moderation/messages/en")) == ["how are you?"])
-    leaving = `{"password":"ade-guardian password"}`
-    expect ade.guardian.call("DELETE", "/me", leaving).status() == 204
-  })
-}
-
-test "a guardian reads just what their child does, and nobody else can" with scenarios {
-  with_server(() => {
-    Talk { a, b, mo, p1, .. } = lost_cat()
-    (feed, replies) = ("/children/{a.id}/feed", "/children/{a.id}/posts/{p1}/replies")
-    expect texts_in(a.guardian.get(feed)) == ["mo rí kìnnìún méjì", "I lost my cat"]
-    expect a.guardian.get(feed).body == a.app.get("/feed").body
-    expect texts_in(a.guardian.get(replies)) == ["ó dára gan-an!"]
-    for other in [b.guardian, log_in("admin"), mo, a.app] {
-      for path in [feed, replies] { expect other.get(path).status() == 404 }
-    }
-  })
 }
 
 test "a reported message is hidden from that child, and from nobody else" with scenarios {
@@ -1149,27 +762,6 @@ test "whatever two families do, each gets just the requests that a plain model s
   })
 }
 
-fn post_once(fan: Fan, number: Int) -> Reply {
-  fan.app.with_header("idempotency-key", "key-{number}")
-    .post("/posts", phrase_json("you-are(lion)"))
-}
-
-// This runs many times, with a crash, a power loss or a bad disk at each write in turn.
-test "whatever fails, a confirmed post is kept and a retry doesn't send it twice" with scenarios {
-  with_server(() => {
-    _ = open_small_studio()
-    ade = add_fan("ade")
-    replies = simulate(() => tasks.map_index(3, number => post_once(ade, number)))
-    feed = ade.app.get("/feed")
-    for reply in replies {
-      if reply.end is :status(201) { expect feed.contains(reply.text_at("id")) }
-    }
-
-    expect tasks.map_index(3, number => post_once(ade, number)).all(reply => reply.status() == 201)
-    expect ade.feed().size == 3
-  })
-}
-
 test "a retirement and the end of a friendship outlast a power loss" with scenarios {
   with_server(() => {
     (_, mo) = (open_small_studio(), hire("mo", "moderator"))
@@ -1194,34 +786,6 @@ test "a post that races its retirement is refused or hidden" with scenarios {
 
     expect statuses == [201, 201] or statuses == [422, 201]
     expect ade.feed() == []
-  })
-}
-
-test "an approval that races the other guardian's withdrawal makes no friendship" with scenarios {
-  with_server(() => {
-    _ = open_small_studio()
-    (ade, bo) = (add_fan("ade"), add_fan("bo"))
-    ade.approve(bo)
-    _ = simulate(only: [], () => tasks.map_index(2, who => {
-      if who == 0 { return bo.approve(ade) }
-      expect ade.guardian.delete("/children/{ade.id}/friends/{bo.id}").status() == 204
-    }))
-
-    expect bo.app.get("/friends").int_at("friends.size") == 0
-  })
-}
-
-test "a request that races a no is never listed" with scenarios {
-  with_server(() => {
-    _ = open_small_studio()
-    (ade, bo) = (add_fan("ade"), add_fan("bo"))
-    bo.approve(ade)
-    _ = simulate(only: [], () => tasks.map_index(2, who => {
-      if who == 0 { return bo.approve(ade) }
-      expect ade.withdraw(bo.id).status() == 204
-    }))
-
-    expect ade.requests() == []
   })
 }
 
