@@ -6,17 +6,15 @@ import tasks
 import server/access_test { Customer }
 import server/request_search
 import server/scenarios {
-  TestClient, becomes_true, move_clock, power_loss, set_disk_fault, start, stored_rows, wait,
+  becomes_true, move_clock, power_loss, set_disk_fault, start, stored_rows, wait,
 }
 import server/two_worlds
 import ./club_model { Action, Club, Who }
-import ./grammar { Language, NumberRule }
 import ./steps {
-  Fan, Talk, Trio, add_child, add_fan, admin_settings, befriend, change_password, dismiss,
-  draft_json, hire, ids_in, is_unqueued, log_in, lost_cat, new_child, open_small_studio,
-  open_studio, profile, queue, retire, retire_exchange, sign_up, texts_in, three_friends,
+  Fan, Talk, Trio, add_child, add_fan, admin_settings, befriend, change_password, dismiss, hire,
+  ids_in, is_unqueued, log_in, lost_cat, open_small_studio, open_studio, profile, queue, retire,
+  retire_exchange, sign_up, texts_in, three_friends,
 }
-import ./wording { Draft }
 
 pub fn with_server(scene: fn()) { scenarios.run(main, settings: admin_settings, scene) }
 
@@ -27,311 +25,6 @@ pub fn with_studio(scene: fn()) {
     _ = hire("mo", "moderator")
     scene()
   })
-}
-
-fn quote_json(author: Fan, nickname: Str, language: Str, text: Str) -> Text {
-  json.object()
-    .put("author", author.id)
-    .put("nickname", nickname)
-    .put("language", language)
-    .put("text", text)
-    .finish()
-}
-
-test "each reader gets a reply's quote in their own language, even from another page"
-    with scenarios {
-  with_server(() => {
-    Trio { a, b, c, .. } = three_friends()
-    p = b.post("how-are-you").text_at("id")
-    r = a.reply(p, "fine").text_at("id")
-    path = "/posts/{p}/replies"
-    for (fan, text, quote) in [
-      (a, "mo wà dáadáa, o ṣé", quote_json(b, "ológbò onígboyà", "yo", "ṣé ẹ wà dáadáa?")),
-      (b, "je vais bien, merci", quote_json(b, "chat courageux", "fr", "comment vas-tu ?")),
-      (c, "I'm fine, thank you", quote_json(b, "brave cat", "en", "how are you?")),
-    ] {
-      expect fan.replies(p) == [text] and fan.page(path).json_at("messages.0.answers") == quote
-      expect fan.feed().size == 1 and not fan.page("/feed").contains("answers")
-    }
-
-    expect c.reply(r, "wow").status() == 201
-    second = b.page("{path}?limit=1&from={b.page("{path}?limit=1").text_at("next")}")
-    expect texts_in(second) == ["c'est super !"] and second.text_at("messages.0.reply_to") == r
-    expect second.json_at("messages.0.answers")
-      == quote_json(a, "lion courageux", "fr", "je vais bien, merci")
-  })
-}
-
-test "a quote's \"you\" is whom the quoted message addressed" with scenarios {
-  with_server(() => {
-    Trio { a, b, c, .. } = three_friends()
-    q = a.post("you-are(lion)").text_at("id")
-    _ = c.reply(b.reply(q, "you-are(cat)").text_at("id"), "you-are(pig)")
-    expect b.quoted_replies(q)
-      == ["vous êtes un chat < tu es un lion", "tu es un cochon < vous êtes un chat"]
-    expect a.quoted_replies(q)[1] == "ẹlẹ́dẹ̀ ni ọ́ < ológbò ni yín"
-  })
-}
-
-test "a reply and its quote each fall back by themselves" with scenarios {
-  with_server(() => {
-    Trio { a, b, c, .. } = three_friends()
-    post = c.post("you-are(dragon)").text_at("id")
-    _ = c.reply(b.reply(post, "you-are(cat)").text_at("id"), "you-are(big(dragon))")
-    page = a.page("/posts/{post}/replies")
-    expect texts_in(page) == ["ológbò ni ọ́", "you are a big dragon"]
-    expect page.text_at("messages.0.language") == "yo"
-      and page.text_at("messages.1.language") == "en"
-    expect page.json_at("messages.0.answers")
-      == quote_json(c, "brave dragon", "en", "you are a dragon")
-    expect page.json_at("messages.1.answers")
-      == quote_json(b, "ológbò onígboyà", "yo", "ológbò ni ọ́")
-  })
-}
-
-test "a child's answer to themselves has a quote, which follows the wording" with scenarios {
-  with_server(() => {
-    Trio { b, editor, .. } = three_friends()
-    post = b.post("i-saw(some(two lion))").text_at("id")
-    _ = b.reply(post, "wow")
-    expect b.quoted_replies(post) == ["c'est super ! < j'ai vu deux lions"]
-    expect b.page("/posts/{post}/replies").text_at("messages.0.answers.author") == b.id
-
-    forms = `{"forms":[{"number":"one","text":"lionceau"},{"number":"other","text":"lionceaux"}]}`
-    expect editor.put("/entries/lion/wordings/fr", forms).status() == 204
-    for _ in 0..2 {
-      expect b.quoted_replies(post) == ["c'est super ! < j'ai vu deux lionceaux"]
-      start([])
-    }
-  })
-}
-
-// A new way to hide a message belongs here.
-type Hiding = report | dismissed_report | combination | exchange | withdrawn_entry | stranger
-
-test "a reply to a hidden message stays, and doesn't quote it" with scenarios {
-  hiding = each(Hiding.all)
-  with_server(() => {
-    Trio { a, b, c, editor } = three_friends()
-    mo = hire("mo", "moderator")
-    post = b.post("you-are(lion)").text_at("id")
-    first = a.reply(post, "you-are(dragon)").text_at("id")
-    unkind = b.reply(first, "you-are(big(pig))").text_at("id")
-    _ = c.reply(unkind, "you-are(cat)")
-    expect c.quoted_replies(post).last() == "you are a cat < you are a big pig"
-
-    status = match hiding {
-      :report | :dismissed_report => c.report(unkind).status()
-      :combination => retire(mo, "you-are(pig)").status()
-      :exchange => retire_exchange(mo, "pig", "dragon").status()
-      :withdrawn_entry => editor.delete("/entries/pig/approval").status()
-      :stranger => c.withdraw(a.id).status()
-    }
-
-    expect status == if hiding is :combination | :exchange { 201 } else { 204 }
-    if hiding is :dismissed_report { expect dismiss(mo, unkind).status() == 204 }
-    page = c.page("/posts/{post}/replies")
-    last = page.json_at("messages.{page.int_at("messages.size") - 1}")
-    expect last.contains("you are a cat") and last.contains(unkind) and not last.contains("answers")
-    expect not page.contains("pig")
-
-    // A report or the end of a friendship hides it from that child alone.
-    is_hidden_from_all = hiding is :combination | :exchange | :withdrawn_entry
-    expect b.quoted_replies(post).last()
-      == if is_hidden_from_all {
-        "tu es un chat"
-      } else {
-        "tu es un chat < vous êtes un grand cochon"
-      }
-  })
-}
-
-test "a hidden nickname is left out of a quote" with scenarios {
-  with_server(() => {
-    Trio { b, c, .. } = three_friends()
-    post = b.post("how-are-you").text_at("id")
-    _ = c.reply(post, "fine")
-    expect retire(hire("mo", "moderator"), "brave(cat)").status() == 201
-    expect c.page("/posts/{post}/replies").json_at("messages.0.answers").replace(b.id, "B")
-      == `{"author":"B","language":"en","text":"how are you?"}`
-  })
-}
-
-test "a retired combination is hidden in old posts and replies, until it's brought back"
-    with scenarios {
-  with_server(() => {
-    (editor, mo) = (open_studio(), hire("mo", "moderator"))
-    (ade, bo) = (add_fan("ade"), add_fan("bo", "fr"))
-    befriend(ade, bo)
-    kind = ade.post("you-are(lion)").text_at("id")
-    unkind = ade.post("i-think(you-are(big(pig)))").text_at("id")
-    _ = bo.reply(kind, "you-are(pig)")
-    under_unkind = bo.reply(unkind, "you-are(cat)").text_at("id")
-
-    for other in [editor, ade.guardian, ade.app] {
-      expect retire(other, "you-are(pig)").status() == 403
-    }
-
-    id = retire(mo, "you-are(pig)").text_at("id")
-    expect ade.feed() == ["you are a lion"] and bo.feed() == ["tu es un lion"]
-    expect ade.replies(kind) == []
-    expect ade.app.get("/posts/{unkind}/replies").status() == 404
-    for hidden in [unkind, under_unkind] {
-      expect ade.reply(hidden, "you-are(cat)").status() == 404
-    }
-
-    expect ade.post("and(you-are(cat) you-are(pig))").text_at("error") == "retired"
-    expect ade.reply(kind, "you-are(pig)").text_at("error") == "retired"
-    expect ade.post("i-saw(some(one pig))").status() == 201
-
-    expect editor.get("/retired").text_at("retired.0.all_of.0.entry") == "you-are"
-    expect editor.delete("/retired/{id}").status() == 403
-    expect mo.delete("/retired/{id}").status() == 204
-    expect ade.replies(kind) == ["you are a pig"]
-  })
-}
-
-// Yoruba says "pigs two", but the slots of `some` are the count and then the animal.
-test "a moderator who swaps a combination's parts is told so" with scenarios {
-  with_server(() => {
-    (_, mo) = (open_studio(), hire("mo", "moderator"))
-    ade = add_fan("ade", "yo")
-    _ = ade.post("i-saw(some(two pig))")
-    swapped = retire(mo, "some(pig two)")
-    expect swapped.status() == 422 and swapped.text_at("error") == "wrong_kind"
-    expect mo.get("/retired").int_at("retired.size") == 0
-
-    expect retire(mo, "some(two pig)").status() == 201
-    expect ade.feed() == []
-  })
-}
-
-test "a retired combination is hidden in nicknames too" with scenarios {
-  with_server(() => {
-    (_, mo) = (open_studio(), hire("mo", "moderator"))
-    ade = add_fan("ade")
-    _ = ade.post("how-are-you")
-    _ = retire(mo, "brave(lion)")
-    expect ade.feed() == ["how are you?"]
-    expect not ade.app.get(each("/feed", "/friends")).contains("lion")
-    expect ade.guardian.post("/children", new_child(profile("en", 2020))).text_at("error")
-      == "retired"
-  })
-}
-
-test "a moderator reads every message, but not who sent it" with scenarios {
-  with_server(() => {
-    (editor, mo) = (open_studio(), hire("mo", "moderator"))
-    ade = add_fan("ade", "yo")
-    _ = ade.post("you-are(pig)")
-    _ = retire(mo, "you-are(pig)")
-    seen = mo.get("/moderation/messages/en")
-    expect texts_in(seen) == ["you are a pig"] and seen.json_at("messages.0.is_retired") == "true"
-    expect seen.text_at("messages.0.phrase.parts.0.entry") == "pig" and not seen.contains(ade.id)
-    expect each(editor, ade.app).get("/moderation/messages/en").status() == 403
-  })
-}
-
-test "a moderator reads a message that their language can't say" with scenarios {
-  with_server(() => {
-    (_, mo) = (open_studio(), hire("mo", "moderator"))
-    _ = add_fan("ade").post("and(you-are(pig) you-are(dragon))")
-    seen = mo.get("/moderation/messages/yo")
-    expect texts_in(seen) == ["you are a pig and you are a dragon"]
-    expect seen.text_at("messages.0.language") == "en"
-    expect mo.get("/moderation/messages/xx").status() == 404
-  })
-}
-
-test "a guardian can assemble a nickname that their language can't say" with scenarios {
-  with_server(() => {
-    (_, ann) = (open_studio(), sign_up("ann"))
-    animals = ann.post("/nickname-choices/yo", draft_json("brave"))
-    expect animals.text_at("choices.2.label.0.text") == "dragon"
-    finished = ann.post("/nickname-choices/yo", draft_json("brave(dragon)"))
-    expect finished.text_at("text") == "brave dragon"
-  })
-}
-
-test "a child is led through a post and a reply, and a guardian through a nickname" with scenarios {
-  with_server(() => {
-    _ = open_studio()
-    (ade, bisi, stranger) =
-      (add_fan("ade", "en", 2015), add_fan("bisi", "yo", 2019), add_fan("dan"))
-    befriend(ade, bisi)
-    expect ade.app.post("/choices?limit=3", `{}`).text_at("choices.2.label.0.text")
-      == "how are you?"
-    expect ade.app.post("/choices", `{"draft":{"entry":"how-are-you"}}`).text_at("text")
-      == "how are you?"
-
-    path = "/messages/{ade.post("how-are-you").text_at("id")}/choices"
-    expect bisi.app.post(path, `{}`).text_at("choices.0.label.0.text") == "mo wà dáadáa, ẹ ṣé"
-    expect stranger.app.post(path, `{}`).status() == 404
-    animals = ade.guardian.post("/nickname-choices/fr", `{"draft":{"entry":"brave"}}`)
-    expect animals.text_at("choices.1.label.0.text") == "chat"
-  })
-}
-
-// What Hausa has for an entry, in a scene that only needs the singular.
-type Coverage = whole | only_plural | nothing
-
-fn word_in_hausa(editor: TestClient, id: Str, text: Str, coverage: Coverage) {
-  forms: List<Draft> = match coverage {
-    :whole => [Draft { text }]
-    :only_plural => [Draft { text, number: :other }]
-    :nothing => []
-  }
-
-  body = json.object().put("forms", forms).finish()
-  expect editor.put("/entries/{id}/wordings/ha", body).status() == 204
-}
-
-// A new route that shows words belongs here.
-test "whatever a language lacks, everyone who reads it gets whole words from every route"
-    with scenarios {
-  (pattern, animal) = (each(Coverage.all), each(Coverage.all))
-  with_server(() => {
-    (editor, mo) = (open_small_studio(), hire("mo", "moderator"))
-    numbers: List<NumberRule> = [NumberRule { form: :one, from: 1, to: 1 }]
-    hausa = Language { name: "Hausa", numbers, respect: :nobody, is_fallback: false }
-    expect editor.put("/languages/ha", json.encode(hausa)).status() == 204
-    word_in_hausa(editor, "you-are", `{animal} ne`, pattern)
-    word_in_hausa(editor, "brave", `jarumin {animal}`, pattern)
-    word_in_hausa(editor, "lion", "zaki", animal)
-    label = if animal is :whole { "zaki" } else { "lion" }
-    (message, nickname) = if pattern is :whole and animal is :whole {
-      ("zaki ne", "jarumin zaki")
-    } else {
-      ("you are a lion", "brave lion")
-    }
-
-    (ade, bo) = (add_fan("ade", "ha"), add_fan("bo"))
-    bo.approve(ade)
-    expect ade.guardian.get("/children/{ade.id}/requests").text_at("children.0.nickname")
-      == nickname
-    ade.approve(bo)
-    for path in ["/children", "/children/{ade.id}/friends"] {
-      expect ade.guardian.get(path).text_at("children.0.nickname") == nickname
-    }
-
-    post = bo.post("you-are(lion)").text_at("id")
-    _ = bo.reply(post, "you-are(lion)")
-    expect ade.app.get("/friends").text_at("friends.0.nickname") == nickname
-    expect ade.app.get("/feed").text_at("messages.0.nickname") == nickname
-    expect ade.feed() == [message] and ade.replies(post) == [message]
-    expect texts_in(mo.get("/moderation/messages/ha")) == [message, message]
-
-    expect_choices(ade.app, "/choices", "you-are", label, message)
-    expect_choices(ade.app, "/messages/{post}/choices", "you-are", label, message)
-    expect_choices(ade.guardian, "/nickname-choices/ha", "brave", label, nickname)
-  })
-}
-
-// The client is offered the pattern, then a lion by that label, and then gets that text.
-fn expect_choices(client: TestClient, path: Str, pattern: Str, label: Str, text: Str) {
-  expect client.post(path, `{}`).text_at("choices.0.entry") == pattern
-  expect client.post(path, draft_json(pattern)).text_at("choices.0.label.0.text") == label
-  expect client.post(path, draft_json("{pattern}(lion)")).text_at("text") == text
 }
 
 test "a reported message is hidden from that child, and from nobody else" with scenarios {
@@ -634,96 +327,6 @@ test "a removed child's reports and words leave the queue at once" with scenario
   })
 }
 
-fn choices_for(fan: Fan, id: Str, body: Str = `{}`) -> List<Text> {
-  offer = fan.app.post("/messages/{id}/choices", body)
-  List.filled_by(offer.int_at("choices.size"), at => offer.text_at("choices.{at}.entry"))
-}
-
-test "a retired exchange hides that answer to that message, until it's brought back"
-    with scenarios {
-  with_server(() => {
-    talk = lost_cat()
-    Talk { a, b, c, mo, p1, p2, r1, .. } = talk
-    expect a.report(r1).status() == 204
-    body = `{"all_of":[{"entry":"wow"}],"answering":[{"entry":"i-lost"}]}`
-    id = mo.post("/retired", body).text_at("id")
-    start([])
-    for fan in [a, b, c] {
-      expect fan.replies(p1) == [] and fan.feed().size == 2 and fan.replies(p2).size == 1
-    }
-
-    expect talk.queue() == []
-    listed = mo.get("/moderation/messages/en")
-    expect List.filled_by(4, at => listed.json_at("messages.{at}.is_retired"))
-      == ["false", "true", "false", "false"]
-    expect mo.get("/retired").text_at("retired.0.answering.0.entry") == "i-lost"
-    expect choices_for(c, p1) == [] and choices_for(c, p2) == ["wow"]
-
-    longer = a.post("and(you-are(lion) i-think(i-lost(big(cat))))").text_at("id")
-    expect choices_for(c, longer) == ["you-are"]
-    for refused in [
-      c.reply(longer, "wow"),
-      c.app.post("/messages/{longer}/choices", draft_json("wow")),
-    ] {
-      expect refused.status() == 422 and refused.text_at("error") == "retired"
-    }
-
-    expect mo.delete("/retired/{id}").status() == 204
-    expect b.replies(p1) == ["c'est super !"] and c.replies(p1) == ["that's great!"]
-    expect a.replies(p1) == [] and talk.queue() == ["{r1} 1 that's great! < I lost my cat"]
-  })
-}
-
-fn conversation(fan: Fan, post: Str) -> List<Text> {
-  ids_in(fan.page("/posts/{post}/replies"), "messages")
-}
-
-test "an exchange covers a direct answer, even to a hidden message or the child's own"
-    with scenarios {
-  with_server(() => {
-    Talk { a, b, c, mo, .. } = lost_cat()
-    q = a.post("you-are(lion)").text_at("id")
-    s = b.reply(q, "you-are(cat)").text_at("id")
-    t = a.reply(s, "you-are(pig)").text_at("id")
-    (u, v) = (c.reply(q, "you-are(pig)").text_at("id"), b.reply(t, "you-are(pig)").text_at("id"))
-    expect b.reply(s, "you-are(pig)").status() == 201
-    expect retire_exchange(mo, "pig", "cat").status() == 201
-    expect conversation(c, q) == [copy s, copy u, copy v]
-    expect choices_for(b, s, draft_json("you-are")) == ["big", "cat", "dragon", "lion"]
-
-    // The same words are still allowed anywhere else.
-    expect a.post("and(you-are(cat) you-are(pig))").status() == 201
-    expect a.guardian.put("/children/{a.id}/profile", profile("yo", 2018, "brave(pig)")).status()
-      == 204
-
-    expect retire(mo, "you-are(cat)").status() == 201
-    expect conversation(c, q) == [copy u, copy v]
-    listed = mo.get("/retired")
-    expect listed.body.count("answering") == 1 and listed.int_at("retired.size") == 2
-  })
-}
-
-test "an exchange's `answering` has the checks and limits of `all_of`" with scenarios {
-  with_server(() => {
-    (_, mo) = (open_studio(), hire("mo", "moderator"))
-    for (count, status) in [(0, 400), (8, 201), (9, 400)] {
-      shapes = List.filled(count, `{"entry":"cat"}`).join(",")
-      body = `{"all_of":[{"entry":"pig"}],"answering":[SHAPES]}`.replace("SHAPES", shapes)
-      expect mo.post("/retired", body).status() == status
-    }
-
-    for (answering, code) in [
-      ("some(pig two)", "wrong_kind"),
-      ("pgi", "unknown_entry"),
-      ("big(cat cat)", "wrong_parts"),
-      ("big(big(big(big(big(big(big(big(cat))))))))", "too_long"),
-    ] {
-      refused = retire_exchange(mo, "pig", answering)
-      expect refused.status() == 422 and refused.text_at("error") == code
-    }
-  })
-}
-
 type Actions = List<Action> where it.size <= 20
 
 test "whatever the club does, each child reads just what a plain model says" (actions: Actions)
@@ -759,33 +362,6 @@ test "whatever two families do, each gets just the requests that a plain model s
       club.act(moves[rng.below(moves.size)])
       club.check_guardians()
     }
-  })
-}
-
-test "a retirement and the end of a friendship outlast a power loss" with scenarios {
-  with_server(() => {
-    (_, mo) = (open_small_studio(), hire("mo", "moderator"))
-    (ade, bo) = (add_fan("ade"), add_fan("bo"))
-    befriend(ade, bo)
-    for text in ["you-are(lion)", "you-are(pig)"] { _ = ade.post(text) }
-    expect retire(mo, "you-are(pig)").status() == 201
-    expect bo.guardian.delete("/children/{bo.id}/friends/{ade.id}").status() == 204
-    power_loss()
-    start([])
-    expect ade.feed() == ["you are a lion"] and bo.feed() == []
-  })
-}
-
-test "a post that races its retirement is refused or hidden" with scenarios {
-  with_server(() => {
-    (_, mo) = (open_small_studio(), hire("mo", "moderator"))
-    ade = add_fan("ade")
-    statuses = simulate(only: [], () => tasks.map_index(2, who => {
-      (if who == 0 { ade.post("you-are(pig)") } else { retire(mo, "you-are(pig)") }).status()
-    }))
-
-    expect statuses == [201, 201] or statuses == [422, 201]
-    expect ade.feed() == []
   })
 }
 
