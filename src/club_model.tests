@@ -2,7 +2,8 @@
 // and the real server, and then everyone reads all that they can.
 import server/scenarios { Reply, TestClient, power_loss, start }
 import ./steps {
-  Fan, add_fan, dismiss, guardians, hire, log_in, open_studio, queue, retire, retire_exchange,
+  Fan, add_fan, all_pages, dismiss, guardians, hire, log_in, open_studio, queue, retire,
+  retire_exchange,
 }
 
 pub table Who | own: Str | born: Int {
@@ -297,19 +298,16 @@ pub fn Club.check_guardians(self) {
 
 // Each page has one child, and not even a `next` hints at one who is left out.
 fn Club.expect_listed(self, who: Who, list: Str, others: [Who]) {
-  path = "/children/{@fan(who).id}/{list}?limit=1"
-  var page = @fan(who).guardian.get(path)
+  fan = @fan(who)
+  pages = all_pages("/children/{fan.id}/{list}?limit=1", path => fan.guardian.get(path))
+  expect pages.size == max(others.size, 1)
+  expect pages.all(page => page.int_at("children.size") == min(others.size, 1))
   for at, other in others.sorted_by(it => @fans[Int(it)].id[..]) {
-    if at > 0 {
-      page = @fan(who).guardian.get("{path}&from={page.text_at("next")}")
-    }
-
+    page = pages[at]
     expect page.text_at("children.0.id") == @fan(other).id
     expect page.json_at("children.0.is_friend") == "{@hears(who, other)}"
     expect page.contains("{other}-guardian") == @approvals.has((other, who))
   }
-
-  expect page.int_at("children.size") == min(others.size, 1) and not page.contains(`"next"`)
 }
 
 // The staff see what's hidden too, but nothing of a child who has been removed.
@@ -378,9 +376,8 @@ fn Club.quote_for(self, reader: Who, at: Int) -> Text {
 
 // The pages are small, so that hidden messages often fall at their ends.
 fn read_all(fan: Fan, path: Str) -> List<Text> {
-  var lines = List<Text>(), from = ""
-  loop {
-    page = fan.page("{path}?limit=2&from={from}")
+  var lines = List<Text>()
+  for page in all_pages("{path}?limit=2", next => fan.page(next)) {
     for at in 0..page.int_at("messages.size") {
       row = "messages.{at}"
       var line = "{page.text_at("{row}.id")} {words_at(page, row)}"
@@ -390,10 +387,9 @@ fn read_all(fan: Fan, path: Str) -> List<Text> {
 
       lines.push(line)
     }
-
-    if not page.contains(`"next"`) { return lines }
-    from = page.text_at("next")
   }
+
+  lines
 }
 
 fn words_at(page: Reply, path: Str) -> Text {

@@ -177,6 +177,18 @@ pub fn three_friends() -> Trio {
   Trio { a, b, c, editor }
 }
 
+// Every page of a list, read by following `next`. The path has to end in a query.
+pub fn all_pages(path: Str, get: fn(Str) -> Reply) -> List<Reply> {
+  var pages = List<Reply>(), from = ""
+  loop {
+    page = get("{path}&from={from}")
+    expect page.status() == 200
+    pages.push(page)
+    if not page.contains(`"next"`) { return pages }
+    from = page.text_at("next")
+  }
+}
+
 pub fn ids_in(page: Reply, list: Str) -> List<Text> {
   List.filled_by(page.int_at("{list}.size"), at => page.text_at("{list}.{at}.id"))
 }
@@ -218,10 +230,9 @@ pub fn is_unqueued(reply: Reply) -> Bool {
 // The guardian's whole list of this child's reports, in pages of one. Each is "author", or else
 // "author id language: text".
 pub fn Fan.reports(self) -> List<Text> {
-  var lines = List<Text>(), from = ""
-  loop {
-    page = @guardian.get("/children/{@id}/reports?limit=1&from={from}")
-    expect page.status() == 200 and not page.contains(`"answers"`)
+  var lines = List<Text>()
+  for page in all_pages("/children/{@id}/reports?limit=1", path => @guardian.get(path)) {
+    expect not page.contains(`"answers"`)
     for item in json.parse(page.body).at("reports").items() {
       (author, message) = (item.at("author").text(), item.at("message"))
       lines.push(
@@ -232,10 +243,9 @@ pub fn Fan.reports(self) -> List<Text> {
         }
       )
     }
-
-    if not page.contains(`"next"`) { return lines }
-    from = page.text_at("next")
   }
+
+  lines
 }
 
 pub fn texts_in(page: Reply) -> List<Text> {
@@ -266,11 +276,11 @@ pub fn Fan.quoted_replies(self, id: Str) -> List<Text> {
 // Each page has one message, unless the queue is empty, and mustn't give away any of these
 // children.
 pub fn queue(moderator: TestClient, fans: [Fan]) -> List<Text> {
-  var lines = List<Text>(), from = ""
-  loop {
-    page = moderator.get("/moderation/reports/en?limit=1&from={from}")
+  pages = all_pages("/moderation/reports/en?limit=1", path => moderator.get(path))
+  var lines = List<Text>()
+  for page in pages {
     expect not fans.any(fan => page.contains(fan.id) or page.contains(fan.login))
-    expect page.int_at("messages.size") == 1 or (from == "" and not page.contains(`"next"`))
+    expect page.int_at("messages.size") == 1 or pages.size == 1
     for item in json.parse(page.body).at("messages").items() {
       var line =
         "{item.at("id").text()} {item.at("reports").int()} {item.at("text").opt_text() else "?"}"
@@ -280,10 +290,9 @@ pub fn queue(moderator: TestClient, fans: [Fan]) -> List<Text> {
 
       lines.push(line)
     }
-
-    if not page.contains(`"next"`) { return lines }
-    from = page.text_at("next")
   }
+
+  lines
 }
 
 pub fn Talk.queue(self) -> List<Text> { queue(@mo, [@a, @b, @c]) }

@@ -1,11 +1,11 @@
 // Stet finds each route by itself, and tries it as every kind of caller.
-import json
 import server/access_test { Customer }
 import server/request_search
 import server/scenarios
 import ../main { with_studio }
 import ../steps {
-  add_child, add_fan, befriend, change_password, log_in, profile, retire, retire_exchange, sign_up,
+  add_child, add_fan, befriend, change_password, draft_json, leave, log_in, profile, retire,
+  retire_exchange, sign_up,
 }
 
 // A customer is a guardian with two children, who are friends and have talked.
@@ -19,7 +19,7 @@ fn set_up_family(name: Str) -> Customer {
   }
 
   _ = second.reply(post, "you-are(lion)")
-  draft = `{"draft":{"entry":"you-are","parts":[{"entry":"lion"}]}}`
+  draft = draft_json("you-are(lion)")
   for path in ["/choices", "/messages/{post}/choices"] { _ = second.app.post(path, draft) }
   _ = first.guardian.post("/nickname-choices/en", draft.replace("you-are", "brave"))
   add_child(first.guardian, "{name}-3").approve(first)
@@ -33,8 +33,7 @@ fn set_up_family(name: Str) -> Customer {
   _ = editor.put("/entries/lion/wordings/ha", forms)
   _ = retire(moderator, "you-are(pig)")
   _ = retire_exchange(moderator, "pig", "you-are(lion)")
-  leaver = sign_up("{name}-leaver")
-  _ = leaver.call("DELETE", "/me", json.object().put("password", "{name}-leaver password").finish())
+  _ = leave("{name}-leaver", sign_up("{name}-leaver"))
   _ = change_password(sign_up("{name}-robbed"), "{name}-robbed password", "another secret")
   _ = add_fan("{name}-closed")
   _ = log_in("admin").delete("/guardians/{name}-closed-guardian")

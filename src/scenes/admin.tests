@@ -1,9 +1,6 @@
 // The admin appoints staff, lists the guardians and closes their accounts.
-import json
 import tasks
-import server/scenarios {
-  anonymous, as_user, becomes_true, power_loss, set_disk_fault, start, stored_rows,
-}
+import server/scenarios { as_user, becomes_true, power_loss, set_disk_fault, start, stored_rows }
 import ../main { with_server }
 import ../steps {
   Cast, add_child, add_fan, enter, guardians, hire, log_in, new_child, open_small_studio, profile,
@@ -113,8 +110,7 @@ test "no name keeps a guardian from being closed" with scenarios {
       "Hal",
       "0123456789",
     ] {
-      login = json.object().put("name", name).put("password", "a long password").finish()
-      guardian = as_user("stranger").with_login(anonymous().post("/join", login))
+      guardian = as_user("stranger").with_login(enter("/join", name, "a long password"))
       _ = add_child(guardian, "child")
       expect guardians(admin) == ["{name} 1 0"]
       expect admin.delete("/guardians/{name.percent_encode()}").status() == 204

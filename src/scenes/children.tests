@@ -1,9 +1,9 @@
 // A guardian keeps their children's accounts.
-import server/scenarios { TestClient, anonymous, becomes_true, move_clock }
+import server/scenarios { TestClient, becomes_true, move_clock }
 import ../main { with_server }
 import ../steps {
-  add_child, add_fan, befriend, hire, log_in, new_child, open_small_studio, open_studio, profile,
-  sign_up, texts_in,
+  add_child, add_fan, befriend, enter, hire, leave, log_in, new_child, open_small_studio,
+  open_studio, profile, sign_up, texts_in,
 }
 
 fn statuses_for_years(guardian: TestClient) -> List<Int> {
@@ -75,8 +75,7 @@ test "a new password from the guardian ends the child's session" with scenarios 
     expect bo.guardian.put(path, body).status() == 404
     expect ade.guardian.put(path, body).status() == 204
     expect ade.app.get("/languages").status() == 401
-    expect anonymous().post("/login", "name={ade.login}&password=another+secret", :form).status()
-      == 200
+    expect enter("/login", ade.login, "another secret").status() == 200
   })
 }
 
@@ -102,9 +101,8 @@ test "a child who's removed is gone at once, and their messages are deleted" wit
     expect ade.guardian.delete("/children/{ade.id}").status() == 204
     expect ade.app.get("/feed").status() == 401
     expect bo.feed() == ["how are you?"] and bo.replies(post) == []
-    expect bo.app.get("/friends").int_at("friends.size") == 0
+    expect bo.friends() == []
     expect becomes_true(5m, () => texts_in(mo.get("/moderation/messages/en")) == ["how are you?"])
-    leaving = `{"password":"ade-guardian password"}`
-    expect ade.guardian.call("DELETE", "/me", leaving).status() == 204
+    expect leave("ade-guardian", ade.guardian).status() == 204
   })
 }

@@ -9,7 +9,7 @@ test "a friendship takes both guardians" with scenarios {
     _ = open_studio()
     (ade, bo) = (add_fan("ade", "yo"), add_fan("bo"))
     ade.approve(bo)
-    expect each(ade, bo).app.get("/friends").int_at("friends.size") == 0
+    expect each(ade, bo).friends() == []
     expect not ade.guardian.get("/children/{ade.id}/friends").contains("bo-guardian")
     requests = "/children/{bo.id}/requests"
     expect bo.guardian.get(requests).text_at("children.0.guardian") == "ade-guardian"
@@ -30,15 +30,10 @@ test "a guardian or a child ends a friendship, and one family can't bring it bac
     _ = open_studio()
     (ade, bo) = (add_fan("ade"), add_fan("bo"))
     befriend(ade, bo)
-    ended = if each(true, false) {
-      ade.guardian.delete("/children/{ade.id}/friends/{bo.id}")
-    } else {
-      ade.app.delete("/friends/{bo.id}")
-    }
-
+    ended = if each(true, false) { ade.withdraw(bo.id) } else { ade.app.delete("/friends/{bo.id}") }
     expect ended.status() == 204
     if each(true, false) { ade.approve(bo) } else { bo.approve(ade) }
-    expect bo.app.get("/friends").int_at("friends.size") == 0
+    expect bo.friends() == []
   })
 }
 
@@ -122,10 +117,10 @@ test "an approval that races the other guardian's withdrawal makes no friendship
     ade.approve(bo)
     _ = simulate(only: [], () => tasks.map_index(2, who => {
       if who == 0 { return bo.approve(ade) }
-      expect ade.guardian.delete("/children/{ade.id}/friends/{bo.id}").status() == 204
+      expect ade.withdraw(bo.id).status() == 204
     }))
 
-    expect bo.app.get("/friends").int_at("friends.size") == 0
+    expect bo.friends() == []
   })
 }
 

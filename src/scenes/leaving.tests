@@ -14,11 +14,10 @@ test "leaving takes the password, and leaves no child without a guardian" with s
     _ = open_studio()
     (ann, ade) = (sign_up("ann"), add_fan("ade"))
     expect ann.call("DELETE", "/me", `{"password":"wrong password"}`).status() == 403
-    expect ann.call("DELETE", "/me", `{"password":"ann password"}`).status() == 204
+    expect leave("ann", ann).status() == 204
     expect ann.get("/children").status() == 401
-    expect ade.app.call("DELETE", "/me", `{"password":"ade password"}`).status() == 403
-    expect ade.guardian.call("DELETE", "/me", `{"password":"ade-guardian password"}`).status()
-      == 409
+    expect leave("ade", ade.app).status() == 403
+    expect leave("ade-guardian", ade.guardian).status() == 409
   })
 }
 

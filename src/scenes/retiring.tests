@@ -179,7 +179,7 @@ test "a retirement and the end of a friendship outlast a power loss" with scenar
     befriend(ade, bo)
     for text in ["you-are(lion)", "you-are(pig)"] { _ = ade.post(text) }
     expect retire(mo, "you-are(pig)").status() == 201
-    expect bo.guardian.delete("/children/{bo.id}/friends/{ade.id}").status() == 204
+    expect bo.withdraw(ade.id).status() == 204
     power_loss()
     start([])
     expect ade.feed() == ["you are a lion"] and bo.feed() == []

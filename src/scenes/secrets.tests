@@ -54,7 +54,7 @@ test "a family can't tell who a child is unless that child's guardian approves" 
     (ade, bo, chi) = (add_fan("ade"), add_fan("bo"), add_fan("chi"))
     for (one, other) in [(ade, bo), (ade, chi), (bo, chi)] { befriend(one, other) }
     _ = bo.reply(chi.post("you-are(lion)").text_at("id"), "you-are(lion)")
-    expect bo.guardian.delete("/children/{bo.id}/friends/{ade.id}").status() == 204
+    expect bo.withdraw(ade.id).status() == 204
     ade.approve(bo)
 
     path = "/children/{bo.id}/profile"
