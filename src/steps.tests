@@ -118,65 +118,6 @@ pub fn befriend(one: Fan, other: Fan) {
   other.approve(one)
 }
 
-pub data Cast { a: Fan, b: Fan, c: Fan, m: Fan, n: Fan }
-
-// Funke's child is A, Claire's are B and C, and Mallory's are M and N. A's friends are B and M.
-pub fn three_families() -> Cast {
-  _ = open_studio()
-  (funke, claire, mallory) = (sign_up("funke"), sign_up("claire"), sign_up("mallory"))
-  (a, b, c) = (add_child(funke, "a"), add_child(claire, "b"), add_child(claire, "c"))
-  (m, n) = (add_child(mallory, "m"), add_child(mallory, "n"))
-  for friend in [b, m] { befriend(a, friend) }
-  Cast { a, b, c, m, n }
-}
-
-pub data Talk {
-  a: Fan,
-  b: Fan,
-  c: Fan,
-  m: Fan,
-  mo: TestClient,
-  p1: Text,
-  p2: Text,
-  r1: Text,
-  r2: Text,
-}
-
-// Funke's A, Claire's B and Dayo's C are friends, and Mallory's M has none. Mo is a moderator. A
-// has posted "I lost my cat" and "I saw two lions", and B has answered each with "that's great!".
-pub fn lost_cat() -> Talk {
-  editor = open_studio()
-  i_lost = `{"kind":"news","opens":true,"slots":[{"name":"animal","kinds":["animal"]}]}`
-  for (path, body) in [
-    ("", i_lost),
-    ("/wordings/en", `{"forms":[{"text":"I lost my {animal}"}]}`),
-    ("/wordings/fr", `{"forms":[{"text":"j'ai perdu mon {animal}"}]}`),
-    ("/approval", ""),
-  ] {
-    expect editor.put("/entries/i-lost{path}", body).status() == 204
-  }
-
-  (a, b) = (add_child(sign_up("funke"), "a", "yo"), add_child(sign_up("claire"), "b", "fr"))
-  (c, m) = (add_child(sign_up("dayo"), "c"), add_child(sign_up("mallory"), "m"))
-  for (one, other) in [(a, b), (a, c), (b, c)] { befriend(one, other) }
-  (p1, p2) = (a.post("i-lost(cat)").text_at("id"), a.post("i-saw(some(two lion))").text_at("id"))
-  (r1, r2) = (b.reply(p1, "wow").text_at("id"), b.reply(p2, "wow").text_at("id"))
-  Talk { a, b, c, m, mo: hire("mo", "moderator"), p1, p2, r1, r2 }
-}
-
-pub data Trio { a: Fan, b: Fan, c: Fan, editor: TestClient }
-
-// Funke's A, Claire's B and Dayo's C are friends, and each has their own language and nickname. A
-// is seven years older than the others.
-pub fn three_friends() -> Trio {
-  editor = open_studio()
-  a = add_child(sign_up("funke"), "a", "yo", 2012)
-  b = add_child(sign_up("claire"), "b", "fr", 2019, "brave(cat)")
-  c = add_child(sign_up("dayo"), "c", "en", 2019, "brave(dragon)")
-  for (one, other) in [(a, b), (a, c), (b, c)] { befriend(one, other) }
-  Trio { a, b, c, editor }
-}
-
 // Every page of a list, read by following `next`. The path has to end in a query.
 pub fn all_pages(path: Str, get: fn(Str) -> Reply) -> List<Reply> {
   var pages = List<Reply>(), from = ""
@@ -294,8 +235,6 @@ pub fn queue(moderator: TestClient, fans: [Fan]) -> List<Text> {
 
   lines
 }
-
-pub fn Talk.queue(self) -> List<Text> { queue(@mo, [@a, @b, @c]) }
 
 pub fn dismiss(moderator: TestClient, id: Str) -> Reply {
   moderator.delete("/messages/{id}/reports")

@@ -1,10 +1,11 @@
 // The admin appoints staff, lists the guardians and closes their accounts.
 import tasks
 import server/scenarios { as_user, becomes_true, power_loss, set_disk_fault, start, stored_rows }
+import ../cast { Cast, gather }
 import ../main { with_server }
 import ../steps {
-  Cast, add_child, add_fan, enter, guardians, hire, log_in, new_child, open_small_studio, profile,
-  retire, sign_up, texts_in, three_families, three_friends,
+  add_child, add_fan, befriend, enter, guardians, hire, log_in, new_child, open_small_studio,
+  profile, retire, sign_up, texts_in,
 }
 
 const name_pieces: List<Text> = [
@@ -55,12 +56,13 @@ test "the admin appoints and dismisses someone whose name is an email address" w
 
 test "the admin lists the guardians and closes one, and nobody else can" with scenarios {
   with_server(() => {
-    Cast { a, b, m, n, .. } = three_families()
-    (admin, mo) = (log_in("admin"), hire("mo", "moderator"))
+    Cast { a, b, c, m, n, mo, .. } = gather()
+    admin = log_in("admin")
+    befriend(a, m)
     posts = [m, m, a, b, b].map(fan => fan.post("how-are-you").text_at("id"))
     expect a.reply(posts[0], "fine").status() == 201 and n.post("you-are(pig)").status() == 201
     expect retire(mo, "pig").status() == 201
-    expect guardians(admin) == ["mallory 2 3", "claire 2 2", "funke 1 2"]
+    expect guardians(admin) == ["mallory 2 3", "claire 2 2", "funke 1 2", "dayo 1 0"]
     for other in [a.guardian, a.app, mo] {
       expect other.get("/guardians").status() == 403
       for name in ["mallory", "nobody"] { expect other.delete("/guardians/{name}").status() == 403 }
@@ -71,8 +73,8 @@ test "the admin lists the guardians and closes one, and nobody else can" with sc
       for gone in [m.guardian, m.app, n.app] { expect gone.get("/languages").status() == 401 }
       feed = a.app.get("/feed")
       expect feed.int_at("messages.size") == 3 and posts[2..].all(id => feed.contains(id))
-      expect a.friends() == [copy b.id]
-      expect guardians(admin) == ["claire 2 2", "funke 1 2"]
+      expect a.friends() == [copy b.id, copy c.id]
+      expect guardians(admin) == ["claire 2 2", "funke 1 2", "dayo 1 0"]
       start([])
     }
 
@@ -143,7 +145,7 @@ test "whatever name can join can be appointed, dismissed and closed" (picks: Nam
 
 test "the admin closes a guardian whose name is an email address" with scenarios {
   with_server(() => {
-    _ = three_friends()
+    _ = gather()
     names = ["s0@example.com", "b@", "Mum@home"]
     strangers = names.map(name => add_child(sign_up(name), "child"))
     start([])
@@ -156,7 +158,7 @@ test "the admin closes a guardian whose name is an email address" with scenarios
       for gone in [fan.guardian, fan.app] { expect gone.get("/languages").status() == 401 }
     }
 
-    expect guardians(admin) == ["claire 1 0", "dayo 1 0", "funke 1 0"]
+    expect guardians(admin) == ["claire 2 0", "dayo 1 0", "funke 1 0", "mallory 2 0"]
     expect admin.delete("/guardians/nobody%40example.com").status() == 404
   })
 }
@@ -171,8 +173,9 @@ test "closing a member of staff ends their duty, though their name is taken agai
 
 test "a closed family is shown to nobody, even before its rows are deleted" with scenarios {
   with_server(() => {
-    Cast { a, b, m, n, .. } = three_families()
-    (admin, mo) = (log_in("admin"), hire("mo", "moderator"))
+    Cast { a, b, c, m, n, mo, .. } = gather()
+    admin = log_in("admin")
+    befriend(a, m)
     n.approve(a)
     post = b.post("how-are-you").text_at("id")
     for fan in [m, n] { _ = fan.post("you-are(pig)") }
@@ -185,7 +188,7 @@ test "a closed family is shown to nobody, even before its rows are deleted" with
       expect not page.contains(m.id) and not page.contains(n.id)
     }
 
-    expect a.feed() == ["how are you?"] and a.friends() == [copy b.id]
+    expect a.feed() == ["ṣé ẹ wà dáadáa?"] and a.friends() == [copy b.id, copy c.id]
     expect stored_rows("messages").size > 1
     expect a.withdraw(n.id).status() == 404
 
@@ -195,7 +198,7 @@ test "a closed family is shown to nobody, even before its rows are deleted" with
     start([])
     expect becomes_true(
       1m,
-      () => stored_rows("messages").size == 1 and stored_rows("approvals").size == 2,
+      () => stored_rows("messages").size == 1 and stored_rows("approvals").size == 6,
     )
     expect a.app.get("/feed").text_at("messages.0.id") == post
   })

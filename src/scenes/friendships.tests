@@ -1,8 +1,9 @@
 // Guardians approve friendships, and families end them or say no.
 import tasks
 import server/scenarios { becomes_true, set_disk_fault, start, stored_rows }
+import ../cast { Cast, gather }
 import ../main { with_server }
-import ../steps { Cast, add_fan, befriend, open_small_studio, open_studio, three_families }
+import ../steps { add_fan, befriend, open_small_studio, open_studio }
 
 test "a friendship takes both guardians" with scenarios {
   with_server(() => {
@@ -39,8 +40,8 @@ test "a guardian or a child ends a friendship, and one family can't bring it bac
 
 test "a guardian who ends a friendship by the wrong id is told so" with scenarios {
   with_server(() => {
-    Cast { a, b, c, .. } = three_families()
-    (mistyped, stranger) = (a.withdraw(b.id[..b.id.size - 1]), a.withdraw(c.id))
+    Cast { a, b, d, .. } = gather()
+    (mistyped, stranger) = (a.withdraw(b.id[..b.id.size - 1]), a.withdraw(d.id))
     expect mistyped.status() == 404 and stranger.status() == 404 and mistyped.body == stranger.body
     expect a.friends().has(b.id)
     expect a.withdraw(b.id).status() == 204 and not a.friends().has(b.id)
@@ -50,37 +51,38 @@ test "a guardian who ends a friendship by the wrong id is told so" with scenario
 
 test "a family that was declined can't ask again, until it's approved" with scenarios {
   with_server(() => {
-    Cast { a, c, .. } = three_families()
-    c.approve(a)
-    expect a.withdraw(c.id).status() == 204
-    c.approve(a)
-    expect c.guardian.get("/children/{c.id}/friends").json_at("children")
+    Cast { a, d, .. } = gather()
+    d.approve(a)
+    expect a.withdraw(d.id).status() == 204
+    d.approve(a)
+    expect d.guardian.get("/children/{d.id}/friends").json_at("children")
       == "[\{\"id\":\"{a.id}\",\"is_friend\":false}]"
     expect a.requests() == []
 
-    expect c.withdraw(a.id).status() == 204
-    c.approve(a)
+    expect d.withdraw(a.id).status() == 204
+    d.approve(a)
     start([])
     expect a.requests() == []
-    a.approve(c)
-    expect c.friends() == [copy a.id]
+    a.approve(d)
+    expect d.friends() == [copy a.id]
   })
 }
 
 test "ending a friendship says no to that child, and taking back an approval doesn't"
     with scenarios {
   with_server(() => {
-    Cast { a, c, m, n, .. } = three_families()
+    Cast { a, d, m, n, .. } = gather()
+    befriend(a, m)
     expect a.app.delete("/friends/{m.id}").status() == 204
     m.approve(a)
     expect a.requests() == []
     n.approve(a)
     expect a.requests() == [copy n.id]
 
-    a.approve(c)
-    expect a.withdraw(c.id).status() == 204
-    c.approve(a)
-    expect a.requests().sorted() == [copy n.id, copy c.id].sorted()
+    a.approve(d)
+    expect a.withdraw(d.id).status() == 204
+    d.approve(a)
+    expect a.requests().sorted() == [copy n.id, copy d.id].sorted()
   })
 }
 

@@ -1,10 +1,10 @@
 // Children post, reply and read, and their guardians read along.
 import tasks
 import server/scenarios { Reply, wait }
+import ../cast { Cast, LostCat, lost_cat }
 import ../main { with_server }
 import ../steps {
-  Fan, Talk, add_fan, befriend, log_in, lost_cat, open_small_studio, open_studio, phrase_json,
-  texts_in,
+  Fan, add_fan, befriend, log_in, open_small_studio, open_studio, phrase_json, texts_in,
 }
 
 fn post_once(fan: Fan, number: Int) -> Reply {
@@ -111,8 +111,8 @@ test "a friend's friend isn't heard, answered or overheard" with scenarios {
 
 test "a guardian reads just what their child does, and nobody else can" with scenarios {
   with_server(() => {
-    Talk { a, b, mo, p1, .. } = lost_cat()
-    (feed, replies) = ("/children/{a.id}/feed", "/children/{a.id}/posts/{p1}/replies")
+    (Cast { a, b, mo, .. }, LostCat { sad, .. }) = lost_cat()
+    (feed, replies) = ("/children/{a.id}/feed", "/children/{a.id}/posts/{sad}/replies")
     expect texts_in(a.guardian.get(feed)) == ["mo rí kìnnìún méjì", "I lost my cat"]
     expect a.guardian.get(feed).body == a.app.get("/feed").body
     expect texts_in(a.guardian.get(replies)) == ["ó dára gan-an!"]

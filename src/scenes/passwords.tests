@@ -1,15 +1,14 @@
 // An adult changes their password.
 import tasks
 import server/scenarios { TestClient, anonymous, as_user, power_loss, start }
+import ../cast { Cast, gather }
 import ../main { with_server }
-import ../steps {
-  Trio, admin_settings, change_password, enter, ids_in, log_in, sign_up, three_friends,
-}
+import ../steps { admin_settings, change_password, enter, ids_in, log_in, sign_up }
 
 test "a new password ends the old one and all of that adult's sessions, but not their child's"
     with scenarios {
   with_server(() => {
-    Trio { a, .. } = three_friends()
+    Cast { a, .. } = gather()
     sessions = [copy a.guardian, log_in("funke")]
     wrong = change_password(sessions[0], "wrong password", "another secret")
     expect wrong.status() == 403 and wrong.text_at("error") == "bad_password"

@@ -1,8 +1,9 @@
 // A reply quotes the message that it answers.
 import json
 import server/scenarios { start }
+import ../cast { Cast, gather }
 import ../main { with_server }
-import ../steps { Fan, Trio, dismiss, hire, retire, retire_exchange, texts_in, three_friends }
+import ../steps { Fan, dismiss, retire, retire_exchange, texts_in }
 
 fn quote_json(author: Fan, nickname: Str, language: Str, text: Str) -> Text {
   json.object()
@@ -19,7 +20,7 @@ type Hiding = report | dismissed_report | combination | exchange | withdrawn_ent
 test "each reader gets a reply's quote in their own language, even from another page"
     with scenarios {
   with_server(() => {
-    Trio { a, b, c, .. } = three_friends()
+    Cast { a, b, c, .. } = gather()
     p = b.post("how-are-you").text_at("id")
     r = a.reply(p, "fine").text_at("id")
     path = "/posts/{p}/replies"
@@ -42,7 +43,7 @@ test "each reader gets a reply's quote in their own language, even from another 
 
 test "a quote's \"you\" is whom the quoted message addressed" with scenarios {
   with_server(() => {
-    Trio { a, b, c, .. } = three_friends()
+    Cast { a, b, c, .. } = gather()
     q = a.post("you-are(lion)").text_at("id")
     _ = c.reply(b.reply(q, "you-are(cat)").text_at("id"), "you-are(pig)")
     expect b.quoted_replies(q)
@@ -53,7 +54,7 @@ test "a quote's \"you\" is whom the quoted message addressed" with scenarios {
 
 test "a reply and its quote each fall back by themselves" with scenarios {
   with_server(() => {
-    Trio { a, b, c, .. } = three_friends()
+    Cast { a, b, c, .. } = gather()
     post = c.post("you-are(dragon)").text_at("id")
     _ = c.reply(b.reply(post, "you-are(cat)").text_at("id"), "you-are(big(dragon))")
     page = a.page("/posts/{post}/replies")
@@ -69,7 +70,7 @@ test "a reply and its quote each fall back by themselves" with scenarios {
 
 test "a child's answer to themselves has a quote, which follows the wording" with scenarios {
   with_server(() => {
-    Trio { b, editor, .. } = three_friends()
+    Cast { b, editor, .. } = gather()
     post = b.post("i-saw(some(two lion))").text_at("id")
     _ = b.reply(post, "wow")
     expect b.quoted_replies(post) == ["c'est super ! < j'ai vu deux lions"]
@@ -87,8 +88,7 @@ test "a child's answer to themselves has a quote, which follows the wording" wit
 test "a reply to a hidden message stays, and doesn't quote it" with scenarios {
   hiding = each(Hiding.all)
   with_server(() => {
-    Trio { a, b, c, editor } = three_friends()
-    mo = hire("mo", "moderator")
+    Cast { a, b, c, editor, mo, .. } = gather()
     post = b.post("you-are(lion)").text_at("id")
     first = a.reply(post, "you-are(dragon)").text_at("id")
     unkind = b.reply(first, "you-are(big(pig))").text_at("id")
@@ -123,10 +123,10 @@ test "a reply to a hidden message stays, and doesn't quote it" with scenarios {
 
 test "a hidden nickname is left out of a quote" with scenarios {
   with_server(() => {
-    Trio { b, c, .. } = three_friends()
+    Cast { b, c, mo, .. } = gather()
     post = b.post("how-are-you").text_at("id")
     _ = c.reply(post, "fine")
-    expect retire(hire("mo", "moderator"), "brave(cat)").status() == 201
+    expect retire(mo, "brave(cat)").status() == 201
     expect c.page("/posts/{post}/replies").json_at("messages.0.answers").replace(b.id, "B")
       == `{"author":"B","language":"en","text":"how are you?"}`
   })

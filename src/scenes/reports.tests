@@ -4,67 +4,65 @@ import tasks
 import server/scenarios {
   becomes_true, move_clock, power_loss, set_disk_fault, start, stored_rows, wait,
 }
+import ../cast { Cast, LostCat, gather, lost_cat }
 import ../main { with_server, with_studio }
-import ../steps {
-  Talk, Trio, add_fan, befriend, dismiss, hire, ids_in, is_unqueued, log_in, lost_cat, queue,
-  retire, three_friends,
-}
+import ../steps { add_fan, befriend, dismiss, ids_in, is_unqueued, log_in, queue, retire }
 
-data Trouble { trio: Trio, p: Text, q: Text, r: Text }
+data Trouble { p: Text, q: Text, r: Text }
 
 // B has posted P, "you are a pig". A has posted Q, which C has answered with R. A has reported R,
 // and then Funke has reported P for A.
-fn reported_trouble() -> Trouble {
-  trio = three_friends()
-  Trio { a, b, c, .. } = trio
+fn reported_trouble() -> (Cast, Trouble) {
+  cast = gather()
+  Cast { a, b, c, .. } = cast
   (p, q) = (b.post("you-are(pig)").text_at("id"), a.post("how-are-you").text_at("id"))
   r = c.reply(q, "fine").text_at("id")
   expect a.report(r).status() == 204 and a.report(p, by_guardian: true).status() == 204
-  Trouble { trio, p, q, r }
+  (cast, Trouble { p, q, r })
 }
 
 test "a reported message is hidden from that child, and from nobody else" with scenarios {
   with_server(() => {
-    Talk { a, b, c, p1, r1, .. } = lost_cat()
+    (Cast { a, b, c, .. }, LostCat { sad, cheer, .. }) = lost_cat()
     for other in [b.guardian, log_in("admin"), a.app] {
-      expect other.post("/children/{a.id}/messages/{r1}/reports", "").status() == 404
+      expect other.post("/children/{a.id}/messages/{cheer}/reports", "").status() == 404
     }
 
-    expect a.guardian.post("/messages/{r1}/reports", "").status() == 403
-    path = "/posts/{p1}/replies"
+    expect a.guardian.post("/messages/{cheer}/reports", "").status() == 403
+    path = "/posts/{sad}/replies"
     before = [b, c].map(fan => fan.page(path).body)
-    expect a.report(r1, by_guardian: each(false, true)).status() == 204
-    expect a.replies(p1) == [] and a.app.post("/messages/{r1}/choices", `{}`).status() == 404
-    expect a.reply(r1, "wow").status() == 404
-    for by_guardian in [false, true] { expect a.report(r1, by_guardian).status() == 404 }
+    expect a.report(cheer, by_guardian: each(false, true)).status() == 204
+    expect a.replies(sad) == [] and a.app.post("/messages/{cheer}/choices", `{}`).status() == 404
+    expect a.reply(cheer, "wow").status() == 404
+    for by_guardian in [false, true] { expect a.report(cheer, by_guardian).status() == 404 }
     expect [b, c].map(fan => fan.page(path).body) == before
 
-    expect c.report(r1, by_guardian: true).status() == 204
+    expect c.report(cheer, by_guardian: true).status() == 204
     power_loss()
     start([])
-    expect a.replies(p1) == [] and c.replies(p1) == [] and b.replies(p1) == ["c'est super !"]
+    expect a.replies(sad) == [] and c.replies(sad) == [] and b.replies(sad) == ["c'est super !"]
   })
 }
 
 test "a child can only report another's message that they're shown, under a post that they're shown"
     with scenarios {
   with_server(() => {
-    Talk { a, c, m, p1, p2, r1, .. } = lost_cat()
+    (Cast { a, c, m, .. }, LostCat { sad, glad, cheer }) = lost_cat()
     by_guardian = each(false, true)
-    (strangers, unknown) = (m.report(p1, by_guardian), m.report("0".repeat(32), by_guardian))
+    (strangers, unknown) = (m.report(sad, by_guardian), m.report("0".repeat(32), by_guardian))
     expect strangers.status() == 404 and strangers.body == unknown.body
-    own = a.report(p1, by_guardian)
+    own = a.report(sad, by_guardian)
     expect own.status() == 422 and own.text_at("error") == "own_message"
 
-    for id in [p2, p1] { expect c.report(id, by_guardian).status() == 204 }
-    expect c.feed() == [] and c.page("/posts/{p1}/replies").status() == 404
-    expect c.report(r1, by_guardian).status() == 404
+    for id in [glad, sad] { expect c.report(id, by_guardian).status() == 204 }
+    expect c.feed() == [] and c.page("/posts/{sad}/replies").status() == 404
+    expect c.report(cheer, by_guardian).status() == 404
   })
 }
 
 test "a guardian lists what their child has reported, and nobody else can" with scenarios {
   with_server(() => {
-    Trouble { trio: Trio { a, b, c, .. }, p, q, r } = reported_trouble()
+    (Cast { a, b, c, mo, .. }, Trouble { p, q, r }) = reported_trouble()
     expect a.reports() == ["{b.id} {p} yo: ẹlẹ́dẹ̀ ni yín", "{c.id} {r} yo: mo wà dáadáa, ẹ ṣé"]
     path = "/children/{a.id}/reports"
     page = a.guardian.get(path)
@@ -74,9 +72,7 @@ test "a guardian lists what their child has reported, and nobody else can" with 
     expect page.text_at("reports.1.message.reply_to") == q
 
     expect ids_in(a.page("/feed"), "messages") == [copy q] and a.replies(q) == []
-    for other in [b.guardian, log_in("admin"), hire("mo", "moderator"), a.app] {
-      expect other.get(path).status() == 404
-    }
+    for other in [b.guardian, log_in("admin"), mo, a.app] { expect other.get(path).status() == 404 }
 
     expect b.reports() == []
   })
@@ -84,8 +80,8 @@ test "a guardian lists what their child has reported, and nobody else can" with 
 
 test "a listed report has its message only while nothing else hides it" with scenarios {
   with_server(() => {
-    Trouble { trio: Trio { a, b, c, .. }, p, .. } = reported_trouble()
-    (mo, path) = (hire("mo", "moderator"), "/children/{a.id}/reports")
+    (Cast { a, b, c, mo, .. }, Trouble { p, .. }) = reported_trouble()
+    path = "/children/{a.id}/reports"
     before = a.guardian.get(path)
     bare = [b, c].map(fan => {
       reported_at = before.text_at("reports.{if fan.id == b.id { 0 } else { 1 }}.reported_at")
@@ -106,7 +102,7 @@ test "a listed report has its message only while nothing else hides it" with sce
 test "a reported reply is listed under a reported post, in the order of the reports"
     with scenarios {
   with_server(() => {
-    Trio { a, b, c, .. } = three_friends()
+    Cast { a, b, c, .. } = gather()
     q = a.post("how-are-you").text_at("id")
     r = b.reply(q, "fine").text_at("id")
     expect c.report(r).status() == 204
@@ -124,7 +120,7 @@ test "a reported reply is listed under a reported post, in the order of the repo
 
 test "a child and their guardian can queue 20 reports in a day between them" with scenarios {
   with_server(() => {
-    Talk { a, b, c, mo, p1, .. } = lost_cat()
+    (Cast { a, b, c, mo, .. }, LostCat { sad, .. }) = lost_cat()
     posts = List.filled_by(24, _ => b.post("how-are-you").text_at("id"))
     for at in 0..20 {
       expect a.report(posts[at], by_guardian: at >= 10).status() == 204
@@ -132,7 +128,7 @@ test "a child and their guardian can queue 20 reports in a day between them" wit
 
     expect dismiss(mo, posts[0]).status() == 204
     expect is_unqueued(a.report(posts[20])) and is_unqueued(a.report(posts[21], by_guardian: true))
-    expect a.report(posts[0]).status() == 404 and a.report(p1).status() == 422
+    expect a.report(posts[0]).status() == 404 and a.report(sad).status() == 422
     expect c.report(posts[20]).status() == 204
     wait(23h)
     expect is_unqueued(a.report(posts[22]))
@@ -144,8 +140,7 @@ test "a child and their guardian can queue 20 reports in a day between them" wit
 test "a report over the limit hides its message for good, and is never in the queue"
     with scenarios {
   with_server(() => {
-    Trio { a, b, c, .. } = three_friends()
-    mo = hire("mo", "moderator")
+    Cast { a, b, c, mo, .. } = gather()
     posts = List.filled_by(23, _ => b.post("you-are(pig)").text_at("id"))
     for id in posts[..20] { expect a.report(id).status() == 204 }
     expect is_unqueued(a.report(posts[20])) and is_unqueued(a.report(posts[21], by_guardian: true))
@@ -166,27 +161,27 @@ test "a report over the limit hides its message for good, and is never in the qu
 
 test "reports over the limit don't count toward it" with scenarios {
   with_server(() => {
-    Trio { a, b, .. } = three_friends()
+    Cast { a, b, mo, .. } = gather()
     posts = List.filled_by(41, _ => b.post("you-are(pig)").text_at("id"))
     for id in posts[..20] { expect a.report(id).status() == 204 }
     wait(23h)
     for id in posts[20..40] { expect is_unqueued(a.report(id)) }
     wait(2h)
     expect a.report(posts[40]).status() == 204
-    expect queue(hire("mo", "moderator"), [a, b]).size == 21
+    expect queue(mo, [a, b]).size == 21
   })
 }
 
 test "a removed child's reports go, and those of their messages stop counting at once"
     with scenarios {
   with_server(() => {
-    Talk { a, b, c, p1, .. } = lost_cat()
+    (Cast { a, b, c, .. }, LostCat { sad, .. }) = lost_cat()
     for _ in 0..20 {
       expect a.report(b.post("how-are-you").text_at("id")).status() == 204
     }
 
     (over, post) = (b.post("how-are-you").text_at("id"), c.post("how-are-you").text_at("id"))
-    expect b.report(p1).status() == 204 and is_unqueued(a.report(over))
+    expect b.report(sad).status() == 204 and is_unqueued(a.report(over))
 
     set_disk_fault(:slow(1s))
     expect b.guardian.delete("/children/{b.id}").status() == 204

@@ -1,10 +1,11 @@
 // Moderators read messages, and retire combinations and exchanges.
 import tasks
 import server/scenarios { power_loss, start }
+import ../cast { Cast, LostCat, gather, lost_cat }
 import ../main { with_server }
 import ../steps {
-  Fan, Talk, add_fan, befriend, draft_json, hire, ids_in, lost_cat, new_child, open_small_studio,
-  open_studio, profile, retire, retire_exchange, texts_in,
+  Fan, add_fan, befriend, draft_json, hire, ids_in, new_child, open_small_studio, open_studio,
+  profile, retire, retire_exchange, texts_in,
 }
 
 fn choices_for(fan: Fan, id: Str, body: Str = `{}`) -> List<Text> {
@@ -94,22 +95,22 @@ test "a retired combination is hidden in nicknames too" with scenarios {
 test "a retired exchange hides that answer to that message, until it's brought back"
     with scenarios {
   with_server(() => {
-    talk = lost_cat()
-    Talk { a, b, c, mo, p1, p2, r1, .. } = talk
-    expect a.report(r1).status() == 204
+    (cast, LostCat { sad, glad, cheer }) = lost_cat()
+    Cast { a, b, c, mo, .. } = cast
+    expect a.report(cheer).status() == 204
     body = `{"all_of":[{"entry":"wow"}],"answering":[{"entry":"i-lost"}]}`
     id = mo.post("/retired", body).text_at("id")
     start([])
     for fan in [a, b, c] {
-      expect fan.replies(p1) == [] and fan.feed().size == 2 and fan.replies(p2).size == 1
+      expect fan.replies(sad) == [] and fan.feed().size == 2 and fan.replies(glad).size == 1
     }
 
-    expect talk.queue() == []
+    expect cast.queue() == []
     listed = mo.get("/moderation/messages/en")
     expect List.filled_by(4, at => listed.json_at("messages.{at}.is_retired"))
       == ["false", "true", "false", "false"]
     expect mo.get("/retired").text_at("retired.0.answering.0.entry") == "i-lost"
-    expect choices_for(c, p1) == [] and choices_for(c, p2) == ["wow"]
+    expect choices_for(c, sad) == [] and choices_for(c, glad) == ["wow"]
 
     longer = a.post("and(you-are(lion) i-think(i-lost(big(cat))))").text_at("id")
     expect choices_for(c, longer) == ["you-are"]
@@ -121,15 +122,15 @@ test "a retired exchange hides that answer to that message, until it's brought b
     }
 
     expect mo.delete("/retired/{id}").status() == 204
-    expect b.replies(p1) == ["c'est super !"] and c.replies(p1) == ["that's great!"]
-    expect a.replies(p1) == [] and talk.queue() == ["{r1} 1 that's great! < I lost my cat"]
+    expect b.replies(sad) == ["c'est super !"] and c.replies(sad) == ["that's great!"]
+    expect a.replies(sad) == [] and cast.queue() == ["{cheer} 1 that's great! < I lost my cat"]
   })
 }
 
 test "an exchange covers a direct answer, even to a hidden message or the child's own"
     with scenarios {
   with_server(() => {
-    Talk { a, b, c, mo, .. } = lost_cat()
+    Cast { a, b, c, mo, .. } = gather()
     q = a.post("you-are(lion)").text_at("id")
     s = b.reply(q, "you-are(cat)").text_at("id")
     t = a.reply(s, "you-are(pig)").text_at("id")
