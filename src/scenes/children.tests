@@ -1,5 +1,6 @@
 // A guardian keeps their children's accounts.
 import server/scenarios { TestClient, becomes_true, move_clock }
+import ../cast { Cast, gather }
 import ../main { with_server }
 import ../steps {
   add_child, add_fan, befriend, enter, hire, leave, log_in, new_child, open_small_studio,
@@ -31,6 +32,27 @@ test "a guardian keeps a child's profile, and nobody else can" with scenarios {
     expect ade.guardian.put(path, profile("en", 2017, "pig")).text_at("error") == "does_not_fit"
     expect ade.guardian.put(path, profile("en", 2017, fallback: "yo")).text_at("error")
       == "not_a_fallback"
+  })
+}
+
+test "a nickname with a withdrawn entry has to be replaced before the profile can change"
+    with scenarios {
+  with_server(() => {
+    Cast { b, c, editor, .. } = gather()
+    expect b.post("how-are-you").status() == 201
+    expect editor.delete("/entries/cat/approval").status() == 204
+    expect c.feed() == ["how are you?"] and not c.page("/feed").contains("nickname")
+
+    path = "/children/{b.id}/profile"
+    refused = b.guardian.put(path, profile("en", 2019, "brave(cat)"))
+    expect refused.status() == 422 and refused.text_at("error") == "unknown_entry"
+    expect b.feed() == ["comment vas-tu ?"]
+
+    expect b.guardian.put(path, profile("en", 2019, "brave(pig)")).status() == 204
+    for fan in [b, c] {
+      expect fan.feed() == ["how are you?"]
+      expect fan.page("/feed").text_at("messages.0.nickname") == "brave pig"
+    }
   })
 }
 

@@ -1,10 +1,10 @@
 // Children post, reply and read, and their guardians read along.
 import tasks
 import server/scenarios { Reply, wait }
-import ../cast { Cast, LostCat, lost_cat }
+import ../cast { Cast, LostCat, gather, lost_cat }
 import ../main { with_server }
 import ../steps {
-  Fan, add_fan, befriend, log_in, open_small_studio, open_studio, phrase_json, texts_in,
+  Fan, add_fan, befriend, log_in, open_small_studio, open_studio, phrase_json, retire, texts_in,
 }
 
 fn post_once(fan: Fan, number: Int) -> Reply {
@@ -71,6 +71,22 @@ test "a child can send 500 messages in a day" with scenarios {
     expect ade.post("how-are-you").status() == 429
     wait(24h)
     expect ade.post("how-are-you").status() == 201
+  })
+}
+
+test "replies and hidden posts count toward the 500, which stop no report and no other child"
+    with scenarios {
+  with_server(() => {
+    Cast { a, b, c, mo, .. } = gather()
+    question = a.post("how-are-you").text_at("id")
+    expect b.post("you-are(pig)").status() == 201
+    for _ in 0..499 { expect b.reply(question, "fine").status() == 201 }
+    expect retire(mo, "pig").status() == 201
+    for refused in [b.post("how-are-you"), b.reply(question, "fine")] {
+      expect refused.status() == 429 and refused.text_at("error") == "too_many"
+    }
+
+    expect b.report(question).status() == 204 and c.reply(question, "fine").status() == 201
   })
 }
 

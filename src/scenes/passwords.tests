@@ -1,4 +1,4 @@
-// An adult changes their password.
+// Members log out, and adults change their passwords.
 import tasks
 import server/scenarios { TestClient, anonymous, as_user, power_loss, start }
 import ../cast { Cast, gather }
@@ -35,6 +35,24 @@ test "a new password ends the old one and all of that adult's sessions, but not 
     }
 
     expect enter("/login", a.login, "a password").status() == 200
+  })
+}
+
+test "logging out ends one session, and a change to the same password ends the rest"
+    with scenarios {
+  with_server(() => {
+    Cast { a, .. } = gather()
+    (ended, others) = ([a.guardian, a.app], [log_in("funke"), log_in("funke")])
+    for session in ended { expect session.post("/logout", "").status() == 204 }
+    start([])
+    for session in ended { expect session.get("/languages").status() == 401 }
+    for session in others { expect session.get("/children").status() == 200 }
+
+    changed = change_password(others[0], "funke password", "funke password")
+    expect changed.status() == 200
+    for session in others { expect session.get("/children").status() == 401 }
+    expect as_user("funke").with_login(changed).get("/children").status() == 200
+    expect enter("/login", "funke", "funke password").status() == 200
   })
 }
 

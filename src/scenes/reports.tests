@@ -6,7 +6,7 @@ import server/scenarios {
 }
 import ../cast { Cast, LostCat, gather, lost_cat }
 import ../main { with_server, with_studio }
-import ../steps { add_fan, befriend, dismiss, ids_in, is_unqueued, log_in, queue, retire }
+import ../steps { add_fan, befriend, dismiss, ids_in, is_unqueued, log_in, profile, queue, retire }
 
 data Trouble { p: Text, q: Text, r: Text }
 
@@ -96,6 +96,24 @@ test "a listed report has its message only while nothing else hides it" with sce
 
     expect b.guardian.delete("/children/{b.id}").status() == 204
     expect a.guardian.get(path).body == "\{\"reports\":[{bare[1]}]}"
+  })
+}
+
+test "a listed report follows the child's language and age as they change" with scenarios {
+  with_server(() => {
+    Cast { a, b, .. } = gather()
+    post = b.post("you-are(pig)").text_at("id")
+    expect a.report(post).status() == 204
+    (list, nickname) = ("/children/{a.id}/reports", "reports.0.message.nickname")
+    expect a.reports() == ["{b.id} {post} yo: ẹlẹ́dẹ̀ ni yín"]
+    expect a.guardian.get(list).text_at(nickname) == "ológbò onígboyà"
+
+    for (born, text) in [(2012, "vous êtes un cochon"), (2014, "tu es un cochon")] {
+      expect a.guardian.put("/children/{a.id}/profile", profile("fr", born)).status() == 204
+      expect a.reports() == ["{b.id} {post} fr: {text}"]
+      expect a.guardian.get(list).text_at(nickname) == "chat courageux"
+      expect a.feed() == []
+    }
   })
 }
 

@@ -64,6 +64,25 @@ test "a retired combination is hidden in old posts and replies, until it's broug
   })
 }
 
+test "a combination that's retired twice has to be brought back twice" with scenarios {
+  with_server(() => {
+    Cast { b, c, mo, .. } = gather()
+    expect b.post("you-are(pig)").status() == 201
+    all_of = `"all_of":[{"entry":"you-are","parts":[{"entry":"pig"}]}]`
+    first = mo.post("/retired", "\{{all_of},\"answering\":null}").text_at("id")
+    second = mo.post("/retired", "\{{all_of}}").text_at("id")
+    listed = mo.get("/retired")
+    expect ids_in(listed, "retired") == [copy first, copy second]
+      and not listed.contains("answering")
+
+    expect mo.delete("/retired/{second}").status() == 204
+    expect mo.delete("/retired/{second}").status() == 404
+    expect c.feed() == []
+    expect mo.delete("/retired/{first}").status() == 204
+    expect c.feed() == ["you are a pig"]
+  })
+}
+
 // Yoruba says "pigs two", but the slots of `some` are the count and then the animal.
 test "a moderator who swaps a combination's parts is told so" with scenarios {
   with_server(() => {
