@@ -1,4 +1,6 @@
 // The stored data, and the rules that every change to it has to pass.
+part state_rules
+
 import json { Json }
 import time
 import server/saved_state { Tx }
@@ -145,185 +147,61 @@ pub State is saved_state.Stored {
   fn rules(before: State, after: State, edit tx: Tx) {
     // A new table won't compile until it's listed here.
     State {
-      duties,
-      book,
-      children,
-      approvals,
-      refusals,
-      messages,
-      retired: combinations,
-      reports,
+      duties: _,
+      book: _,
+      children: _,
+      approvals: _,
+      refusals: _,
+      messages: _,
+      retired: _,
+      reports: _,
     } = after
 
-    by_admin = duties.all_changes(before.duties, ((member_id, _), _, appointed) => {
-      tx.role >= admin_role or (appointed is none and member_id == tx.user_id)
-    })
+    admin_appoints_staff(before, after, edit tx)
 
-    kept_by_admin = tx.keeps_rule("only an admin appoints staff or dismisses others", by_admin)
-    proved require kept_by_admin
+    editor_changes_phrasebook(before, after, edit tx)
+    entry_keeps_meaning(before, after, edit tx)
+    fallback_stays_one(before, after, edit tx)
 
-    by_editor = before.has_duty(tx.user_id, :editor) or book.is_same_as(before.book)
-    kept_by_editor = tx.keeps_rule("only an editor changes the phrasebook", by_editor)
-    proved require kept_by_editor
+    moderator_changes_retired(before, after, edit tx)
 
-    // Saved messages and retired combinations refer to entries, and have to keep their meaning.
-    are_fixed = book.entries.all_changes(before.book.entries, (_, was, now) => {
-      was is not some(saved)
-        or (now is some(entry)
-          and (entry.kind, entry.slots, entry.count) == (saved.kind, saved.slots, saved.count))
-    })
+    guardian_saves_profile(before, after, edit tx)
+    birth_year_is_a_childs(before, after, edit tx)
+    guardian_or_admin_removes_child(before, after, edit tx)
+    admin_closes_whole_family(before, after, edit tx)
 
-    kept_are_fixed = tx.keeps_rule("an entry keeps its kind, slots and count", are_fixed)
-    proved require kept_are_fixed
+    guardian_approves_friend(before, after, edit tx)
+    approvals_go_together(before, after, edit tx)
+    families_end_friendship(before, after, edit tx)
+    turning_down_saves_refusal(before, after, edit tx)
 
-    by_moderator =
-      combinations.all_changes(before.retired, (_, _, _) => before.has_duty(tx.user_id, :moderator))
-    kept_by_moderator =
-      tx.keeps_rule("only a moderator retires a combination or brings one back", by_moderator)
-    proved require kept_by_moderator
+    family_refuses_asker(before, after, edit tx)
+    approval_lifts_refusal(before, after, edit tx)
 
-    by_guardian = children.all_changes(before.children, (_, was, now) => {
-      now is none or (now?.guardian == tx.user_id and (was is none or was?.guardian == tx.user_id))
-    })
+    author_sends_or_removes_message(before, after, edit tx)
 
-    kept_by_guardian = tx.keeps_rule("only a child's guardian changes their profile", by_guardian)
-    proved require kept_by_guardian
+    family_makes_report(before, after, edit tx)
+    report_stays_until_removal(before, after, edit tx)
+    report_is_only_dismissed(before, after, edit tx)
 
-    is_young = children.all_changes(before.children, (_, was, now) => {
-      now is not some(child)
-        or was?.profile.born == child.profile.born
-        or 0 <= time.date(tx.now).year - child.profile.born <= 18
-    })
-
-    kept_is_young = tx.keeps_rule("a new year of birth makes a child 0 to 18", is_young)
-    proved require kept_is_young
-
-    may_remove = children.all_changes(before.children, (_, was, now) => {
-      now is not none or was?.guardian == tx.user_id or tx.role >= admin_role
-    })
-
-    kept_may_remove = tx.keeps_rule("only their guardian or an admin removes a child", may_remove)
-    proved require kept_may_remove
-
-    closes_whole = children.all_old_rows(before.children, child => {
-      child.guardian == tx.user_id
-        or (tx.members.get(child.guardian) is none
-          and children.count_by(it => it.guardian, child.guardian) == 0)
-    })
-
-    tx.guard_rule("an admin closes a whole family's accounts, or none", closes_whole)
-
-    own_approval = approvals.all_changes(before.approvals, ((child_id, _), _, now) => {
-      now is none or children.get(child_id)?.guardian == tx.user_id
-    })
-
-    kept_own_approval =
-      tx.keeps_rule("only a child's guardian approves their friends", own_approval)
-    proved require kept_own_approval
-
-    // With the rule above, this means that it takes both guardians to bring a friendship back.
-    ends_whole = approvals.all_changes(before.approvals, ((child_id, friend), _, now) => {
-      now is not none or not approvals.has((friend, child_id))
-    })
-
-    kept_ends_whole = tx.keeps_rule("an approval takes the other family's with it", ends_whole)
-    proved require kept_ends_whole
-
-    by_family = approvals.all_changes(before.approvals, ((child_id, friend), _, now) => {
-      now is not none
-        or before.speaks_for(tx.user_id, child_id)
-        or before.speaks_for(tx.user_id, friend)
-    })
-
-    kept_by_family = tx.keeps_rule("only its two families end a friendship", by_family)
-    proved require kept_by_family
-
-    // An approval that goes leaves a no, unless its own family took it back or a child was removed.
-    is_remembered = approvals.all_changes(before.approvals, ((asker, asked), _, now) => {
-      now is not none
-        or refusals.has((asked, asker))
-        or before.speaks_for(tx.user_id, asker)
-        or not (children.has(asker) and children.has(asked))
-    })
-
-    kept_is_remembered = tx.keeps_rule("turning a child down is saved as a no", is_remembered)
-    proved require kept_is_remembered
-
-    own_no = refusals.all_changes(before.refusals, ((child_id, other), _, now) => {
-      now is none
-        or (before.speaks_for(tx.user_id, child_id) and before.approvals.has((other, child_id)))
-    })
-
-    kept_own_no = tx.keeps_rule("only a child's family says no, to a child who asked", own_no)
-    proved require kept_own_no
-
-    no_lasts = refusals.all_changes(before.refusals, ((child_id, other), _, now) => {
-      now is not none
-        or (children.get(child_id)?.guardian == tx.user_id and approvals.has((child_id, other)))
-        or not (children.has(child_id) and children.has(other))
-    })
-
-    kept_no_lasts = tx.keeps_rule("only its own guardian's approval lifts a no", no_lasts)
-    proved require kept_no_lasts
-
-    by_author = messages.all_changes(before.messages, (_, was, now) => {
-      (was is none or now is none) and (was else now)?.author == tx.user_id
-    })
-
-    kept_by_author =
-      tx.keeps_rule("only its author sends or removes a message, and nobody edits one", by_author)
-    proved require kept_by_author
-
-    own_report = reports.all_changes(before.reports, ((child_id, _), was, now) => {
-      was is not none
-        or (before.speaks_for(tx.user_id, child_id) and now?.is_open == now?.is_queued)
-    })
-
-    kept_own_report = tx.keeps_rule("only a child's family reports a message for them", own_report)
-    proved require kept_own_report
-
-    report_lasts = reports.all_changes(before.reports, ((child_id, _), was, now) => {
-      was is not some(report)
-        or now is not none
-        or not (children.has(child_id) and children.has(report.author))
-    })
-
-    kept_report_lasts = tx.keeps_rule("a report stays until either child is removed", report_lasts)
-    proved require kept_report_lasts
-
-    only_dismissed = reports.all_changes(before.reports, (_, was, now) => {
-      was is not some(report)
-        or now is none
-        or (before.has_duty(tx.user_id, :moderator) and now == Report { ..report, is_open: false })
-    })
-
-    kept_only_dismissed =
-      tx.keeps_rule("a report only changes when a moderator dismisses it", only_dismissed)
-    proved require kept_only_dismissed
-
-    keeps_fallbacks = book.languages.all_changes(before.book.languages, (id, _, language) => {
-      language?.is_fallback == true or children.count_by(it => it.fallback, id) == 0
-    })
-
-    tx.guard_rule("a child's fallback stays one", keeps_fallbacks)
-
-    // These are only proved, which costs a request nothing.
+    // These are only proved, which costs a request nothing. At least one has to stay in this
+    // function, since the rules above leave their proofs to the routes only if their caller does.
     if not tx.skips_proof {
       proved require every id: Text {
-        if messages.row(id) is some(sent) and before.messages.row(id) is none {
+        if after.messages.row(id) is some(sent) and before.messages.row(id) is none {
           reading.may_send(before, sent)
         }
       }
 
       proved require every id: Text {
-        if children.row(id) is some(child)
+        if after.children.row(id) is some(child)
             and before.children.row(id)?.profile.nickname != child.profile.nickname {
           reading.is_usable(before, child.profile.nickname, :nickname, false)
         }
       }
 
       proved require every key: (Text, Text) {
-        if reports.row(key) is some(report) and before.reports.row(key) is none {
+        if after.reports.row(key) is some(report) and before.reports.row(key) is none {
           reading.may_report(before, key.0, key.1, report.author)
         }
       }
