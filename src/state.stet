@@ -19,6 +19,9 @@ Duty is Json
 
 pub const admin_role = 1
 
+// How many rows `remove_rows` takes from each lookup, so that no one change holds up the others.
+const removal_batch_size = 1_000
+
 pub type State {
   // By member and the duty's name. A row is the time of the appointment.
   pub duties: store.Table<(Text, Text), Moment> = store.Table(),
@@ -112,7 +115,7 @@ pub fn State.remove_rows(edit self, edit tx: Tx, _member_id: Str) -> Bool {
   if @children.has(tx.user_id) { panic("a removed member isn't a child") }
   _ = @duties.remove_range(:under(tx.user_id))
   approvals = @approvals.keys_in(:under(tx.user_id))
-    + @approvals.all_with_key(it => it.friend, tx.user_id).limit(1000).keys()
+    + @approvals.all_with_key(it => it.friend, tx.user_id).limit(removal_batch_size).keys()
   for (one, other) in approvals {
     invariant every key: (Text, Text) {
       key.0 == tx.user_id or key.1 == tx.user_id or @approvals.row(key) == (old @approvals).row(key)
@@ -121,13 +124,13 @@ pub fn State.remove_rows(edit self, edit tx: Tx, _member_id: Str) -> Bool {
     @end_friendship(one, other)
   }
 
-  refusals = @refusals.all().under(tx.user_id).limit(1000).keys()
-    + @refusals.all_with_key(it => it.friend, tx.user_id).limit(1000).keys()
+  refusals = @refusals.all().under(tx.user_id).limit(removal_batch_size).keys()
+    + @refusals.all_with_key(it => it.friend, tx.user_id).limit(removal_batch_size).keys()
   for key in refusals { @refusals.remove(key) }
-  sent = @messages.all_by(it => it.sent).under(tx.user_id).limit(1000).keys()
+  sent = @messages.all_by(it => it.sent).under(tx.user_id).limit(removal_batch_size).keys()
   for id in sent { @messages.remove(id) }
-  reports = @reports.all().under(tx.user_id).limit(1000).keys()
-    + @reports.all_with_key(it => it.author, tx.user_id).limit(1000).keys()
+  reports = @reports.all().under(tx.user_id).limit(removal_batch_size).keys()
+    + @reports.all_with_key(it => it.author, tx.user_id).limit(removal_batch_size).keys()
   for key in reports {
     invariant every other: (Text, Text) {
       @reports.row(other) == (old @reports).row(other)
@@ -181,6 +184,7 @@ pub State is saved_state.Stored {
     author_sends_or_removes_message(before, after, edit tx)
 
     family_makes_report(before, after, edit tx)
+    new_report_is_open_if_queued(before, after, edit tx)
     report_stays_until_removal(before, after, edit tx)
     report_is_only_dismissed(before, after, edit tx)
 

@@ -189,22 +189,20 @@ test "only a moderator retires a combination or brings one back" {
 
 test "only a child's family reports a message for them" {
   expect is_allowed(each("chi", "cleo"), state => state.reports.put(("chi", "1"), report_of("ade")))
-  expect not is_allowed("chi", state => state.reports.put(("chi", "1"), report_of("ade", false)))
   expect not is_allowed(
     each("bo", "ben", "mo", ""),
     state => state.reports.put(("chi", "1"), report_of("ade")),
   )
 }
 
-test "a report that isn't queued is never open" {
-  unqueued = Report { ..report_of("ade", false), is_queued: false }
-  expect is_allowed("chi", state => state.reports.put(("chi", "1"), unqueued))
-  expect not is_allowed("chi", state => state.reports.put(("chi", "1"), Report {
-    ..unqueued,
-    is_open: true,
-  }))
-
-  expect not is_allowed(each("bo", "mo"), state => state.reports.put(("bo", "1"), unqueued))
+test "a new report is open just when it's queued" {
+  report = Report { ..report_of("ade", each(true, false)), is_queued: each(true, false) }
+  broken = broken_rule("chi", state => state.reports.put(("chi", "1"), report))
+  if report.is_open == report.is_queued {
+    expect broken is none
+  } else {
+    expect broken == "a new report is open just when it's queued"
+  }
 }
 
 test "a report stays until either child is removed" {
@@ -222,6 +220,8 @@ test "a report stays until either child is removed" {
 
 test "a report only changes when a moderator dismisses it" {
   expect is_allowed("mo", state => state.reports.put(("bo", "1"), report_of("ade", false)))
+  unqueued = Report { ..report_of("ade", false), is_queued: false }
+  expect not is_allowed(each("bo", "mo"), state => state.reports.put(("bo", "1"), unqueued))
   other = each("ade", "ann", "bo", "ben", "eve", "")
   expect not is_allowed(other, state => state.reports.put(("bo", "1"), report_of("ade", false)))
   for anyone in [other, "mo"] {

@@ -174,11 +174,20 @@ fn author_sends_or_removes_message(before: State, after: State, edit tx: Tx) {
 // Reports
 
 fn family_makes_report(before: State, after: State, edit tx: Tx) {
-  holds = after.reports.all_changes(before.reports, ((child_id, _), was, now) => {
-    was is not none or (before.speaks_for(tx.user_id, child_id) and now?.is_open == now?.is_queued)
+  holds = after.reports.all_changes(before.reports, ((child_id, _), was, _) => {
+    was is not none or before.speaks_for(tx.user_id, child_id)
   })
 
   kept = tx.keeps_rule("only a child's family reports a message for them", holds)
+  proved require kept
+}
+
+fn new_report_is_open_if_queued(before: State, after: State, edit tx: Tx) {
+  holds = after.reports.all_changes(before.reports, (_, was, now) => {
+    was is not none or now?.is_open == now?.is_queued
+  })
+
+  kept = tx.keeps_rule("a new report is open just when it's queued", holds)
   proved require kept
 }
 
