@@ -9,6 +9,7 @@ import ./phrasebook { Entry, Kinds, Phrasebook }
 import ./phrases { Phrase, Place }
 import ./reading
 import ./render { Languages }
+import ./retired { Said }
 import ./state { State }
 import ./wording { Piece }
 
@@ -54,7 +55,8 @@ pub fn offer(state: State, setting: Setting, draft: Phrase?, paging: Paging) -> 
   proof phrases.built_is_begun(state.book, started)
   reading.check_usable(state, started, setting.place, is_draft: true)
   gap = first_gap(state.book, started) else return Offer {
-    text: reading.show(state, started, setting.languages, setting.years_older)?.text(),
+    text: reading.show(state, Said { phrase: started }, setting.languages, setting.years_older)
+      ?.text(),
   }
 
   choices_where(state, setting, paging, draft, gap.depth, entry => gap.kinds.has(entry.kind))

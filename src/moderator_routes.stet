@@ -6,6 +6,7 @@ import server/http { Created, Reply, Request, Response, SignedIn }
 import server/verbs { Verbs }
 import ./access
 import ./grammar { Key }
+import ./messages { Message }
 import ./paging { Paging }
 import ./phrases { Phrase }
 import ./render { Languages }
@@ -43,9 +44,10 @@ fn list_messages(
     page = state.messages.all().reversed().page(paging.from, paging.limit, (_, message) => {
       // A removed child's messages can take a while to delete.
       if not state.children.has(message.author) { return none }
+      answered = state.answered_by(message)
       Reviewed {
         words: format.Flat(words_of(state, message.phrase, languages)),
-        is_retired: retired.hides(state.retired, message.phrase, state.answered_by(message)),
+        is_retired: retired.hides(state.retired, Said { phrase: message.phrase, answered }),
         sent_at: message.sent_at,
       }
     })
@@ -110,7 +112,10 @@ fn reported_after(state: State, from: Str, count: Int) -> List<Text> {
 // Leaves out the messages that are retired, or whose reports a removal has dropped.
 fn still_waiting(state: State, ids: [Text]) -> List<Text> {
   open = ids.filter(id => not state.open_reports(id).is_empty())
-  hidden = retired.hides_each(state.retired, open.map(id => said_in(state, id)))
+  sent = open.map(id => reported_message(state, id))
+  answered = sent.map(message => state.answered_by(message))
+  said = List.filled_by(sent.size, at => Said { phrase: sent[at].phrase, answered: answered[at] })
+  hidden = retired.hides_each(state.retired, said)
   var waiting = List<Text>()
   for at, id in open {
     if not hidden[at] { waiting.push(id) }
@@ -119,18 +124,17 @@ fn still_waiting(state: State, ids: [Text]) -> List<Text> {
   waiting
 }
 
-fn said_in(state: State, id: Str) -> Said {
-  message = state.messages.get(id) else panic("a message stays until its author is removed")
-  Said { phrase: message.phrase, answered: state.answered_by(message) }
+fn reported_message(state: State, id: Str) -> Message {
+  state.messages.get(id) else panic("a message stays until its author is removed")
 }
 
 fn reported(state: State, id: Str, languages: Languages) -> Reported {
-  Said { phrase, answered } = said_in(state, id)
+  message = reported_message(state, id)
   Reported {
     id,
     reports: state.open_reports(id).size,
-    words: format.Flat(words_of(state, phrase, languages)),
-    answers: answered.map(earlier => words_of(state, earlier, languages)),
+    words: format.Flat(words_of(state, message.phrase, languages)),
+    answers: state.answered_by(message).map(earlier => words_of(state, earlier, languages)),
   }
 }
 

@@ -1,5 +1,4 @@
 // A scene can't stop between a child's removal and the deletion of their rows, so these tests do.
-import ./messages { Message }
 import ./reports { Report }
 import ./sample { combination, exchange, phrase, sample_talk }
 

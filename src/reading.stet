@@ -8,7 +8,7 @@ import ./families { Child }
 import ./messages { Message }
 import ./phrases { Fault, Phrase, Place }
 import ./render { Languages, Rendered }
-import ./retired
+import ./retired { Said }
 import ./state { State }
 
 pub data MessageView is Json {
@@ -37,7 +37,7 @@ pub fn message(state: State, reader: Reader, id: Str) -> MessageView? {
       and access.may_hear(state, reader.id, sent)
       and state.reports.row((reader.id, id)) is none
       and phrases.is_well_built(state.book, sent.phrase)
-      and not retired.is_retired(state.retired, sent.phrase, answered_in(state, sent)) {
+      and not retired.is_retired(state.retired, as_said(state, sent)) {
     result is not none
   }
 
@@ -45,7 +45,7 @@ pub fn message(state: State, reader: Reader, id: Str) -> MessageView? {
   claim if result is some(view) {
     state.messages.row(id) is some(sent)
       and access.may_hear(state, reader.id, sent)
-      and not retired.is_retired(state.retired, sent.phrase, answered_in(state, sent))
+      and not retired.is_retired(state.retired, as_said(state, sent))
       and any rendered: Rendered {
         render.is_faithful(state.book, sent.phrase, rendered)
           and view.text == rendered.text()
@@ -62,7 +62,8 @@ pub fn message(state: State, reader: Reader, id: Str) -> MessageView? {
   addressee = try state.children.get(messages.addressee(found.author, found.thread, reader.id))
   years_older = author.profile.born - addressee.profile.born
   answered = state.answered_by(found)
-  rendered = try show(state, found.phrase, reader.profile.languages, years_older, answered)
+  said = Said { phrase: found.phrase, answered }
+  rendered = try show(state, said, reader.profile.languages, years_older)
   MessageView {
     id,
     author: found.author,
@@ -83,7 +84,7 @@ pub fn quote(state: State, reader: Reader, id: Str) -> Quote? {
     state.messages.row(id) is some(sent)
       and access.may_hear(state, reader.id, sent)
       and state.reports.row((reader.id, id)) is none
-      and not retired.is_retired(state.retired, sent.phrase, answered_in(state, sent))
+      and not retired.is_retired(state.retired, as_said(state, sent))
       and any rendered: Rendered {
         render.is_faithful(state.book, sent.phrase, rendered)
           and quoted.text == rendered.text()
@@ -110,31 +111,26 @@ pub fn open_message(state: State, reader: Reader, id: Str) -> Message {
 pub fn nickname(state: State, reader: Reader, child: Child) -> Text? {
   claim is_shown_as(state, child.profile.nickname, reader.profile.languages, 0, result)
   claim if result is some(text) {
-    not retired.is_retired(state.retired, child.profile.nickname, none) and any rendered: Rendered {
-      render.is_faithful(state.book, child.profile.nickname, rendered) and text == rendered.text()
-    }
+    not retired.is_retired(state.retired, Said { phrase: child.profile.nickname })
+      and any rendered: Rendered {
+        render.is_faithful(state.book, child.profile.nickname, rendered) and text == rendered.text()
+      }
   }
 
-  show(state, child.profile.nickname, reader.profile.languages, 0)?.text()
+  show(state, Said { phrase: child.profile.nickname }, reader.profile.languages, 0)?.text()
 }
 
 // Returns none if the phrase has a retired combination or a withdrawn entry.
-pub fn show(
-  state: State,
-  phrase: Phrase,
-  languages: Languages,
-  years_older: Int,
-  answered: Phrase? = none,
-) -> Rendered? {
+pub fn show(state: State, said: Said, languages: Languages, years_older: Int) -> Rendered? {
   claim result
-    == if retired.is_retired(state.retired, phrase, answered) {
+    == if retired.is_retired(state.retired, said) {
       none
     } else {
-      render.render(state.book, phrase, languages, years_older)
+      render.render(state.book, said.phrase, languages, years_older)
     }
 
-  if retired.hides(state.retired, phrase, answered) { return none }
-  render.render(state.book, phrase, languages, years_older)
+  if retired.hides(state.retired, said) { return none }
+  render.render(state.book, said.phrase, languages, years_older)
 }
 
 // Returns none if a child may use the phrase in that place.
@@ -143,7 +139,7 @@ pub fn fault_in(state: State, phrase: Phrase, place: Place, is_draft: Bool) -> F
 
   if phrases.fault_in(state.book, phrase, place, is_draft) is some(fault) { return fault }
   answered = if place is :reply_to(earlier) { some(earlier) } else { none }
-  if retired.hides(state.retired, phrase, answered) { :retired } else { none }
+  if retired.hides(state.retired, Said { phrase, answered }) { :retired } else { none }
 }
 
 pub fn check_usable(state: State, phrase: Phrase, place: Place, is_draft: Bool = false) {

@@ -58,7 +58,8 @@ fn model_reading(sample: Sample, phrase: Phrase, language: Str, years_older: Int
 test "every story reads as the model says" (picks: List<u8>, years_older: i8) {
   (sample, own) = (read_sample(), each("en", "fr", "yo"))
   story = grow_story(sample, picks)
-  shown = show(State { book: sample_book() }, story, Languages { own, fallback: "fr" }, years_older)
+  languages = Languages { own, fallback: "fr" }
+  shown = show(State { book: sample_book() }, Said { phrase: story }, languages, years_older)
     else panic("nothing is retired or withdrawn")
   expected = model_reading(sample, story, own, years_older)
     else model_reading(sample, story, "fr", years_older)
@@ -95,7 +96,7 @@ test "a story is hidden just when the model says" (
     shape = blur(source, edit left)
     var state = State { book: sample_book() }
     state.retired.put("1", Combination { all_of: [shape] })
-    shown = show(state, story, Languages { own: "yo", fallback: "en" }, 0)
+    shown = show(state, Said { phrase: story }, Languages { own: "yo", fallback: "en" }, 0)
     expect (shown is none) == model_has(story, shape)
   }
 }
@@ -122,7 +123,8 @@ test "several combinations of several shapes hide just what the model says" (
   var state = State { book: sample_book() }
   for at, all_of in combinations { state.retired.put("{at}", Combination { all_of }) }
   is_hidden = combinations.any(all_of => all_of.all(shape => model_has(story, shape)))
-  expect (show(state, story, Languages { own: "yo", fallback: "en" }, 0) is none) == is_hidden
+  expect (show(state, Said { phrase: story }, Languages { own: "yo", fallback: "en" }, 0) is none)
+    == is_hidden
 }
 
 test "an exchange hides just what the model says" (
@@ -142,8 +144,8 @@ test "an exchange hides just what the model says" (
   is_hidden = all_of.all(shape => model_has(reply, shape))
     and answering.all(shape => model_has(answered, shape))
   languages = Languages { own: "yo", fallback: "en" }
-  expect (show(state, reply, languages, 0, answered) is none) == is_hidden
-  expect show(state, reply, languages, 0) is not none
+  expect (show(state, Said { phrase: reply, answered }, languages, 0) is none) == is_hidden
+  expect show(state, Said { phrase: reply }, languages, 0) is not none
 }
 
 // Each amount's number in the two generated languages.
@@ -278,7 +280,8 @@ fn model_reading_of(nodes: [Node], years_older: Int) -> (Text, Text) {
 
 fn reading_of(nodes: [Node], years_older: Int) -> (Text, Text) {
   languages = Languages { own: "own", fallback: "fallback" }
-  shown = show(State { book: book_of(nodes) }, phrase_of(nodes, 0), languages, years_older)
+  said = Said { phrase: phrase_of(nodes, 0) }
+  shown = show(State { book: book_of(nodes) }, said, languages, years_older)
     else panic("nothing is retired or withdrawn")
   (shown.language, shown.text())
 }

@@ -3,8 +3,8 @@ part of reading
 
 pub spec fn is_usable(state: State, phrase: Phrase, place: Place, is_draft: Bool) -> Bool {
   phrases.is_acceptable(state.book, phrase, place, is_draft) and match place {
-    :reply_to(answered) => not retired.is_retired(state.retired, phrase, answered)
-    :post | :nickname => not retired.is_retired(state.retired, phrase, none)
+    :reply_to(answered) => not retired.is_retired(state.retired, Said { phrase, answered })
+    :post | :nickname => not retired.is_retired(state.retired, Said { phrase })
   }
 }
 
@@ -35,7 +35,7 @@ pub spec fn is_shown(state: State, child_id: Text, languages: Languages, id: Tex
     and access.may_hear(state, child_id, sent)
     and state.reports.row((child_id, id)) is none
     and years_older_in(state, sent, child_id) is some(years_older)
-    and is_readable(state, sent.phrase, answered_in(state, sent), languages, years_older)
+    and is_readable(state, as_said(state, sent), languages, years_older)
 }
 
 // The child is shown the message, and the post that it's under.
@@ -94,26 +94,22 @@ pub spec fn is_shown_as(
   years_older: Int,
   shown: Text?,
 ) -> Bool {
-  (shown is not none) == is_readable(state, phrase, none, languages, years_older)
+  (shown is not none) == is_readable(state, Said { phrase }, languages, years_older)
     and if shown is some(text) {
       render.is_text_of(state.book, phrase, languages, years_older, text)
     }
 }
 
-spec fn is_readable(
-  state: State,
-  phrase: Phrase,
-  answered: Phrase?,
-  languages: Languages,
-  years_older: Int,
-) -> Bool {
-  not retired.is_retired(state.retired, phrase, answered)
-    and render.language_for(state.book, phrase, languages, years_older) is not none
+spec fn is_readable(state: State, said: Said, languages: Languages, years_older: Int) -> Bool {
+  not retired.is_retired(state.retired, said)
+    and render.language_for(state.book, said.phrase, languages, years_older) is not none
 }
 
-// The phrase that a reply directly answers, whoever sent it and whether or not it's hidden.
-pub spec fn answered_in(state: State, sent: Message) -> Phrase? {
-  if sent.thread is some(thread) { state.messages.row(thread.parent.id)?.phrase } else { none }
+// A reply comes with the phrase that it directly answers, whoever sent that and whether or not it's
+// hidden.
+pub spec fn as_said(state: State, sent: Message) -> Said {
+  thread = sent.thread else return Said { phrase: sent.phrase }
+  Said { phrase: sent.phrase, answered: state.messages.row(thread.parent.id)?.phrase }
 }
 
 // By how much "you" is older than the author. In a reply to another child that's them, and

@@ -27,43 +27,45 @@ pub RetiredIndexes is store.Indexes<Text, Combination> {
 
 pub type Retired = store.Table<Text, Combination, store.InMemory, RetiredIndexes>
 
-pub fn hides(retired: Retired, phrase: Phrase, answered: Phrase?) -> Bool {
-  claim result == is_retired(retired, phrase, answered)
+// What a combination is looked for in: a phrase, and if it's a reply, the one that it directly
+// answers. It borrows them, so that a read copies no phrase to make one.
+pub data Said { phrase: read Phrase, answered: read Phrase? = none }
+
+pub fn hides(retired: Retired, said: Said) -> Bool {
+  claim result == is_retired(retired, said)
 
   // Only a combination whose first entry is in the phrase can be in it.
-  entries = entries_in(phrase)
+  entries = entries_in(said.phrase)
   prove every id: Text {
-    if retired.row(id) is some(combination) and has_shape(phrase, combination.all_of[0]) {
+    if retired.row(id) is some(combination) and has_shape(said.phrase, combination.all_of[0]) {
       entries.has(combination.all_of[0].entry)
     }
   }
 
-  Set.of(entries).any(entry => hides_from(retired, entry, phrase, answered))
+  Set.of(entries).any(entry => hides_from(retired, entry, said))
 }
 
-fn hides_from(retired: Retired, first_entry: Text, phrase: Phrase, answered: Phrase?) -> Bool {
-  claim if result { is_retired(retired, phrase, answered) }
+fn hides_from(retired: Retired, first_entry: Text, said: Said) -> Bool {
+  claim if result { is_retired(retired, said) }
   claim every id: Text {
     if retired.row(id) is some(combination)
         and combination.all_of[0].entry == first_entry
-        and is_covered(phrase, answered, combination) {
+        and is_covered(said, combination) {
       result
     }
   }
 
   // They're read in place, since copying a combination takes longer than testing it.
   candidates = retired.all_with_key(it => it.first_entry, first_entry).keys()
-  candidates.any(id => retired.read(id, found => found.covers(phrase, answered)) == true)
+  candidates.any(id => retired.read(id, found => found.covers(said)) == true)
 }
 
-pub data Said { phrase: Phrase, answered: Phrase? }
+fn Combination.covers(self, said: Said) -> Bool {
+  claim result == is_covered(said, self)
 
-fn Combination.covers(self, phrase: Phrase, answered: Phrase?) -> Bool {
-  claim result == is_covered(phrase, answered, self)
-
-  if not @all_of.all(shape => appears(shape, phrase)) { return false }
+  if not @all_of.all(shape => appears(shape, said.phrase)) { return false }
   shapes = @answering else return true
-  answered is some(earlier) and shapes.all(shape => appears(shape, earlier))
+  said.answered is some(earlier) and shapes.all(shape => appears(shape, earlier))
 }
 
 fn entries_in(phrase: Phrase) -> List<Text> {

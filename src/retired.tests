@@ -5,7 +5,7 @@ fn is_hidden(retiring: [Str], message: Str) -> Bool {
   var retired: Retired = store.Table()
   retired.put("1", combination(["how-are-you", "wow"]))
   retired.put("2", combination(retiring))
-  hides(retired, phrase(message), none)
+  hides(retired, Said { phrase: phrase(message) })
 }
 
 test "a combination is hidden alone, nested and padded" {
@@ -39,15 +39,13 @@ test "an exchange needs all of its shapes, each in its own message" {
   var retired: Retired = store.Table()
   retired.put("1", exchange(["you-are", "pig"], ["i-saw", "cat"]))
   (unkind, news) = (phrase("i-think(you-are(big(pig)))"), phrase("i-think(i-saw(some(one cat)))"))
-  expect hides(retired, unkind, news)
-  expect not hides(retired, news, unkind) and not hides(retired, unkind, none)
-  expect not hides(retired, phrase("you-are(cat)"), news)
-  expect not hides(retired, unkind, phrase("i-saw(some(one pig))"))
-  expect not hides(
-    retired,
-    phrase("and(you-are(pig) i-saw(some(one cat)))"),
-    each(none, some(unkind)),
-  )
+  expect hides(retired, Said { phrase: unkind, answered: news })
+  expect not hides(retired, Said { phrase: news, answered: unkind })
+  expect not hides(retired, Said { phrase: unkind })
+  expect not hides(retired, Said { phrase: phrase("you-are(cat)"), answered: news })
+  expect not hides(retired, Said { phrase: unkind, answered: phrase("i-saw(some(one pig))") })
+  both = phrase("and(you-are(pig) i-saw(some(one cat)))")
+  expect not hides(retired, Said { phrase: both, answered: each(none, some(unkind)) })
 }
 
 test "a combination that could never match a real entry is refused" {

@@ -5,22 +5,19 @@ part of retired
 // rarest entry.
 pub fn hides_each(retired: Retired, messages: [Said]) -> List<Bool> {
   claim result.size == messages.size
-  claim every at, said in messages {
-    result[at] == is_retired(retired, said.phrase, said.answered)
-  }
+  claim every at, said in messages { result[at] == is_retired(retired, said) }
 
   having = positions_by_entry(messages)
   var hidden = List.filled(messages.size, false)
   ids = retired.all().keys()
   for done, id in ids {
     invariant every at, said in messages {
-      if hidden[at] { is_retired(retired, said.phrase, said.answered) }
+      if hidden[at] { is_retired(retired, said) }
     }
 
     invariant every at, said in messages {
       every earlier in ids[..done] {
-        if retired.row(earlier) is some(combination)
-            and is_covered(said.phrase, said.answered, combination) {
+        if retired.row(earlier) is some(combination) and is_covered(said, combination) {
           hidden[at]
         }
       }
@@ -54,26 +51,23 @@ fn Combination.mark_covered(
 ) {
   proved require is_index_of(having, messages), hidden.size == messages.size
   claim hidden.size == messages.size
-  claim every at, said in messages {
-    hidden[at] == ((old hidden)[at] or is_covered(said.phrase, said.answered, self))
-  }
+  claim every at, said in messages { hidden[at] == ((old hidden)[at] or is_covered(said, self)) }
 
   var needed = @all_of.flat_map(shape => shape.entries())
   if @answering is some(shapes) { needed += shapes.flat_map(shape => shape.entries()) }
   rarest = needed.min_by(entry => having.get(entry)?.size else 0) else panic("it has a shape")
   prove every said in messages {
-    if is_covered(said.phrase, said.answered, self) { said.involves(rarest) }
+    if is_covered(said, self) { said.involves(rarest) }
   }
 
   candidates = having.get(rarest) else return
   for done, at in candidates {
     invariant every other, said in messages {
       hidden[other]
-        == ((old hidden)[other]
-          or (candidates[..done].has(other) and is_covered(said.phrase, said.answered, self)))
+        == ((old hidden)[other] or (candidates[..done].has(other) and is_covered(said, self)))
     }
 
-    if not hidden[at] and @covers(messages[at].phrase, messages[at].answered) { hidden[at] = true }
+    if not hidden[at] and @covers(messages[at]) { hidden[at] = true }
   }
 }
 

@@ -15,17 +15,16 @@ spec fn has_all(phrase: Phrase, shapes: [Shape]) -> Bool {
   every shape in shapes { has_shape(phrase, shape) }
 }
 
-// Here and below, `answered` is the phrase that this one directly answers, if it's a reply.
-spec fn is_covered(phrase: Phrase, answered: Phrase?, combination: Combination) -> Bool {
-  has_all(phrase, combination.all_of)
+spec fn is_covered(said: Said, combination: Combination) -> Bool {
+  has_all(said.phrase, combination.all_of)
     and if combination.answering is some(shapes) {
-      answered is some(earlier) and has_all(earlier, shapes)
+      said.answered is some(earlier) and has_all(earlier, shapes)
     }
 }
 
-pub spec fn is_retired(retired: Retired, phrase: Phrase, answered: Phrase?) -> Bool {
+pub spec fn is_retired(retired: Retired, said: Said) -> Bool {
   any id: Text {
-    retired.row(id) is some(combination) and is_covered(phrase, answered, combination)
+    retired.row(id) is some(combination) and is_covered(said, combination)
   }
 }
 
@@ -34,25 +33,15 @@ spec fn is_within(inner: Phrase, outer: Phrase) -> Bool {
 }
 
 // No message can be built around a retired one without being retired too.
-pub proof fn wrapping_stays_retired(
-  retired: Retired,
-  unkind: Phrase,
-  message: Phrase,
-  answered: Phrase?,
-) {
-  require is_retired(retired, unkind, answered), is_within(unkind, message)
-  claim is_retired(retired, message, answered)
+pub proof fn wrapping_stays_retired(retired: Retired, unkind: Said, message: Phrase) {
+  require is_retired(retired, unkind), is_within(unkind.phrase, message)
+  claim is_retired(retired, Said { ..unkind, phrase: message })
 }
 
 // Nor does it help to answer a longer message, which has the one that mustn't be answered so.
-pub proof fn answering_more_stays_retired(
-  retired: Retired,
-  reply: Phrase,
-  sad: Phrase,
-  message: Phrase,
-) {
-  require is_retired(retired, reply, sad), is_within(sad, message)
-  claim is_retired(retired, reply, message)
+pub proof fn answering_more_stays_retired(retired: Retired, reply: Said, message: Phrase) {
+  require is_retired(retired, reply), reply.answered is some(sad) and is_within(sad, message)
+  claim is_retired(retired, Said { ..reply, answered: message })
 }
 
 spec fn has_entry(phrase: Phrase, entry: Text) -> Bool {

@@ -105,7 +105,7 @@ pub fn reports(state: State, guardian: Str, child_id: Str, paging: Paging) -> Re
       if view.message is some(shown) {
         state.messages.row(shown.id) is some(sent)
           and access.may_hear(state, child_id, sent)
-          and not retired.is_retired(state.retired, sent.phrase, reading.answered_in(state, sent))
+          and not retired.is_retired(state.retired, reading.as_said(state, sent))
       }
     }
   }
