@@ -10,6 +10,8 @@ limits src/main.stet
   // `by_name` misses a name that's an email address. A child's login is only digits.
   only src/guardian_routes may use members.Members.by_name
   // Rendering doesn't look at what's retired, so a child's text has to come through src/reading.
-  only src/reading, src/moderator_routes may use src/render.render
+  only src/reading, src/moderation may use src/render.render
+  // These pages show what's retired, so they're only for a moderator.
+  only src/moderator_routes may use src/moderation.all_messages, src/moderation.queue
   // src/timeline hides the replies under a hidden post. src/privacy is only a proof.
   only src/timeline, src/privacy may use src/reading.message, src/reading.quote
