@@ -15,3 +15,4 @@ limits src/main.stet
   only src/moderator_routes may use src/moderation.all_messages, src/moderation.queue
   // src/timeline hides the replies under a hidden post. src/privacy is only a proof.
   only src/timeline, src/privacy may use src/reading.message, src/reading.quote
+  only src/timeline may use src/reading.under_shown_post

@@ -96,15 +96,30 @@ pub fn quote(state: State, reader: Reader, id: Str) -> Quote? {
   Quote { author, nickname, language, text }
 }
 
-// Fails with 404 unless the reader is shown both the message and the post that it's under.
+// A message as it was saved, and as one reader is shown it.
+pub data OpenMessage { sent: Message, view: MessageView }
+
+// Returns none unless the reader is shown both the message and the post that it's under.
+pub fn under_shown_post(state: State, reader: Reader, id: Str) -> OpenMessage? {
+  claim (result is not none) == may_open(state, reader.id, reader.profile.languages, id)
+  claim if result is some(found) {
+    state.messages.row(id) == found.sent
+      and found.view.id == id
+      and is_view_for(state, reader.id, reader.profile.languages, found.view)
+  }
+
+  view = try message(state, reader, id)
+  sent = state.messages.get(id) else panic("a message that's shown is saved")
+  if sent.thread is some(thread) { _ = try message(state, reader, thread.post.id) }
+  OpenMessage { sent, view }
+}
+
+// The same, for a route that answers or reports the message, or reads its replies. Fails with 404.
 pub fn open_message(state: State, reader: Reader, id: Str) -> Message {
   claim succeeds == may_open(state, reader.id, reader.profile.languages, id)
   claim if succeeds { state.messages.row(id) == result }
 
-  found = error.found(access.message(state, reader, id))
-  _ = error.found(message(state, reader, id))
-  if found.thread is some(thread) { _ = error.found(message(state, reader, thread.post.id)) }
-  found
+  error.found(under_shown_post(state, reader, id)).sent
 }
 
 // Returns none if it can't be shown any longer.

@@ -124,7 +124,7 @@ fn report_view(state: State, ward: Reader, id: Str) -> ReportView {
 
   report =
     state.reports.get((ward.id, id)) else panic("only a child's own reports are under their id")
-  message = under_shown_post(without_reports(state), ward, id)
+  message = reading.under_shown_post(without_reports(state), ward, id)?.view
   ReportView { author: report.author, reported_at: report.made_at, message }
 }
 
@@ -136,21 +136,6 @@ fn without_reports(state: State) -> State {
   var unreported = copy state
   unreported.reports = store.Table()
   unreported
-}
-
-// Returns none unless the reader is shown both the message and the post that it's under.
-fn under_shown_post(state: State, reader: Reader, id: Str) -> MessageView? {
-  claim (result is not none) == reading.may_open(state, reader.id, reader.profile.languages, id)
-  claim if result is some(view) {
-    view.id == id and reading.is_view_for(state, reader.id, reader.profile.languages, view)
-  }
-
-  view = try reading.message(state, reader, id)
-  if state.messages.get(id)?.thread is some(thread) {
-    _ = try reading.message(state, reader, thread.post.id)
-  }
-
-  view
 }
 
 spec fn is_post(state: State, id: Text) -> Bool {
