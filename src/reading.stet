@@ -30,7 +30,7 @@ pub fn message(state: State, reader: Reader, id: Str) -> MessageView? {
     view.id == id and is_view_for(state, reader.id, reader.profile.languages, view)
   }
 
-  // A friend's message isn't lost for want of a translation.
+  // A friend's message isn't lost for want of a translation, which `is_shown` would allow.
   claim if state.can_always_fall_back()
       and access.is_current(state, reader)
       and state.messages.row(id) is some(sent)
@@ -41,20 +41,9 @@ pub fn message(state: State, reader: Reader, id: Str) -> MessageView? {
     result is not none
   }
 
-  // Nothing is shown that's a stranger's, retired or made up.
-  claim if result is some(view) {
-    state.messages.row(id) is some(sent)
-      and access.may_hear(state, reader.id, sent)
-      and not retired.is_retired(state.retired, as_said(state, sent))
-      and any rendered: Rendered {
-        render.is_faithful(state.book, sent.phrase, rendered)
-          and view.text == rendered.text()
-          and view.language == rendered.language
-      }
-  }
-
-  // Nor is a message that the reader has reported, whatever has become of the report.
-  claim if state.reports.row((reader.id, id)) is not none { result is none }
+  // This follows from the claims above, and stays because it doesn't go by `is_shown`. A condition
+  // that was lost from both that term and this code would leave those true, but not this.
+  claim if result is some(view) { is_harmless(state, reader.id, id, view.language, view.text) }
 
   found = try access.message(state, reader, id)
   if state.reports.has((reader.id, id)) { return none }
@@ -79,17 +68,9 @@ pub fn message(state: State, reader: Reader, id: Str) -> MessageView? {
 pub fn quote(state: State, reader: Reader, id: Str) -> Quote? {
   claim is_quote_for(state, reader.id, reader.profile.languages, id, result)
 
-  // Nothing is quoted that's a stranger's, reported, retired or made up.
+  // This follows from the claim above, and stays for the reason that `message` gives.
   claim if result is some(quoted) {
-    state.messages.row(id) is some(sent)
-      and access.may_hear(state, reader.id, sent)
-      and state.reports.row((reader.id, id)) is none
-      and not retired.is_retired(state.retired, as_said(state, sent))
-      and any rendered: Rendered {
-        render.is_faithful(state.book, sent.phrase, rendered)
-          and quoted.text == rendered.text()
-          and quoted.language == rendered.language
-      }
+    is_harmless(state, reader.id, id, quoted.language, quoted.text)
   }
 
   MessageView { author, nickname, language, text, .. } = try message(state, reader, id)

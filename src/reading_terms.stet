@@ -46,25 +46,6 @@ pub spec fn may_open(state: State, child_id: Text, languages: Languages, id: Tex
     }
 }
 
-// The view is of a message that the child is shown, and each of its fields is right for them.
-pub spec fn is_view_for(
-  state: State,
-  child_id: Text,
-  languages: Languages,
-  view: MessageView,
-) -> Bool {
-  is_shown(state, child_id, languages, view.id)
-    and state.messages.row(view.id) is some(sent)
-    and view.author == sent.author
-    and view.sent_at == sent.sent_at
-    and view.reply_to == sent.thread?.parent.id
-    and state.children.row(sent.author) is some(author)
-    and is_shown_as(state, author.profile.nickname, languages, 0, view.nickname)
-    and years_older_in(state, sent, child_id) is some(years_older)
-    and render.is_text_of(state.book, sent.phrase, languages, years_older, view.text)
-    and view.language == render.language_for(state.book, sent.phrase, languages, years_older)
-}
-
 // There's a quote just if the child is shown that message, and each of its fields is right for
 // them.
 pub spec fn is_quote_for(
@@ -83,6 +64,35 @@ pub spec fn is_quote_for(
         and years_older_in(state, sent, child_id) is some(years_older)
         and render.is_text_of(state.book, sent.phrase, languages, years_older, quoted.text)
         and quoted.language == render.language_for(state.book, sent.phrase, languages, years_older)
+    }
+}
+
+// The view is of a message that the child is shown. It has all that a quote of that message would,
+// and the right time and `reply_to`.
+pub spec fn is_view_for(
+  state: State,
+  child_id: Text,
+  languages: Languages,
+  view: MessageView,
+) -> Bool {
+  MessageView { id, author, nickname, language, text, .. } = view
+  is_quote_for(state, child_id, languages, id, Quote { author, nickname, language, text })
+    and state.messages.row(id) is some(sent)
+    and view.sent_at == sent.sent_at
+    and view.reply_to == sent.thread?.parent.id
+}
+
+// The text isn't a stranger's, isn't of a message that's retired or that the child has reported,
+// whatever has become of the report, and has no word that's made up or lost.
+spec fn is_harmless(state: State, child_id: Text, id: Text, language: Text, text: Text) -> Bool {
+  state.messages.row(id) is some(sent)
+    and access.may_hear(state, child_id, sent)
+    and state.reports.row((child_id, id)) is none
+    and not retired.is_retired(state.retired, as_said(state, sent))
+    and any rendered: Rendered {
+      render.is_faithful(state.book, sent.phrase, rendered)
+        and text == rendered.text()
+        and language == rendered.language
     }
 }
 
