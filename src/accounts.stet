@@ -45,9 +45,12 @@ fn log_out(caller: SignedIn<Text>, request: Request) -> Response {
 fn change_password(caller: SignedIn<Text>, request: Request) -> Response {
   access.require_adult(database.state(), caller.id)  // An adult's account never becomes a child's.
   (current, new) = (account.password_in(request), account.password_in(request, "new_password"))
-  typed = account.text_if_sent(request, "new_password") catch _ { none }  // No name has a NUL.
+
+  // A Password can't be compared, so the new one is read again as text, to compare with the name.
+  // That fails if it has a NUL. A password may have one and a name may not, so then the two differ.
+  typed = account.text_if_sent(request, "new_password") catch _ { none }
   members.new_password(request, caller, current, new, database, (_, member) => {
-    // The library only refuses this on joining.
+    // The library refuses a password that's the member's name when they join, but not here.
     if typed is some(text) and unicode.name_key(text) == unicode.name_key(member.name) {
       fail error.bad_request(
         "the password can't be the name that you sign in with",

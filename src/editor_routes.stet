@@ -8,7 +8,7 @@ import ./grammar { Key, Language }
 import ./paging { Paging }
 import ./phrasebook { Entry, Phrasebook }
 import ./state { database }
-import ./wording { Draft }
+import ./wording { WrittenForm }
 
 pub fn add_routes(edit router: http.Router<Text>) {
   router.read("GET /languages", list_languages)
@@ -25,11 +25,11 @@ pub fn add_routes(edit router: http.Router<Text>) {
   router.write("DELETE /entries/:id/approval", withdraw)
 }
 
-data Languages is Json { languages: Map<Text, Language> }
+data LanguageList is Json { languages: Map<Text, Language> }
 
 // Everyone may read this, since it's what a child's languages are chosen from.
-fn list_languages(_: SignedIn<Text>, request: Request) -> Languages {
-  database.read(request, state => Languages { languages: state.book.languages.all().to_map() })
+fn list_languages(_: SignedIn<Text>, request: Request) -> LanguageList {
+  database.read(request, state => LanguageList { languages: state.book.languages.all().to_map() })
 }
 
 fn put_language(caller: SignedIn<Text>, request: Request, id: Key, language: Language) -> Response {
@@ -44,7 +44,7 @@ fn put_language(caller: SignedIn<Text>, request: Request, id: Key, language: Lan
   })
 }
 
-data EntryView { id: Text, entry: Entry, is_approved: Bool, wordings: Map<Text, List<Draft>> }
+data EntryView { id: Text, entry: Entry, is_approved: Bool, wordings: Map<Text, List<WrittenForm>> }
 data Entries is Json { entries: List<EntryView>, next: Text? }
 
 // Moderators read this too, for the ids that a combination is made of.
@@ -59,7 +59,8 @@ fn list_entries(caller: SignedIn<Text>, request: Request, paging: Paging) -> Ent
 
 fn view(book: Phrasebook, id: Str, entry: Entry) -> EntryView {
   rows = book.wordings.all().under(id).to_list()
-  wordings = Map.of(rows, (((_, language), found)) => (language, found.drafts(entry.slot_names())))
+  wordings =
+    Map.of(rows, (((_, language), found)) => (language, found.written_forms(entry.slot_names())))
   EntryView { id, entry, is_approved: book.approvals.has(id), wordings }
 }
 
@@ -71,7 +72,7 @@ fn put_entry(caller: SignedIn<Text>, request: Request, id: Key, entry: Entry) ->
   })
 }
 
-data NewWording is Json { forms: List<Draft> }
+data NewWording is Json { forms: List<WrittenForm> }
 
 fn put_wording(
   caller: SignedIn<Text>,

@@ -75,45 +75,55 @@ fn part_from(edit state: State, id: Str, other: Str, now: Moment) {
 }
 
 // A guardian learns who another child is only once that child's guardian has approved.
-data Family { id: Text, is_friend: Bool, nickname: Text? = none, guardian: Text? = none }
-data Families is Json { children: List<Family>, next: Text? }
+data OtherChild { id: Text, is_friend: Bool, nickname: Text? = none, guardian: Text? = none }
+data OtherChildren is Json { children: List<OtherChild>, next: Text? }
 
-fn list_approved(caller: SignedIn<Text>, request: Request, id: Str, paging: Paging) -> Families {
+fn list_approved(
+  caller: SignedIn<Text>,
+  request: Request,
+  id: Str,
+  paging: Paging,
+) -> OtherChildren {
   accounts = database.members()
   database.read(request, state => {
     ward = access.reader_for_ward(state, caller.id, id)
-    page = state.approvals.all()
-      .under(id)
-      .page(paging.from, paging.limit, ((_, other), _) => { family(state, accounts, ward, other) })
+    page = state.approvals.all().under(id).page(paging.from, paging.limit, ((_, other), _) => {
+      other_child(state, accounts, ward, other)
+    })
 
-    Families { children: page.items, next: page.next }
+    OtherChildren { children: page.items, next: page.next }
   })
 }
 
-fn list_requests(caller: SignedIn<Text>, request: Request, id: Str, paging: Paging) -> Families {
+fn list_requests(
+  caller: SignedIn<Text>,
+  request: Request,
+  id: Str,
+  paging: Paging,
+) -> OtherChildren {
   accounts = database.members()
   database.read(request, state => {
     requests(state, accounts, access.reader_for_ward(state, caller.id, id), paging)
   })
 }
 
-fn requests(state: State, accounts: Members, ward: Reader, paging: Paging) -> Families {
+fn requests(state: State, accounts: Members, ward: Reader, paging: Paging) -> OtherChildren {
   claim every asker in result.children { state.refusals.row((ward.id, asker.id)) is none }
 
   rows = state.approvals.all_with_key(it => it.friend, ward.id)
   page = rows.page(paging.from, paging.limit, ((other, _), _) => {
     is_answered = state.approvals.has((ward.id, other)) or state.refusals.has((ward.id, other))
-    if is_answered { none } else { family(state, accounts, ward, other) }
+    if is_answered { none } else { other_child(state, accounts, ward, other) }
   })
 
-  Families { children: page.items, next: page.next }
+  OtherChildren { children: page.items, next: page.next }
 }
 
-fn family(state: State, accounts: Members, ward: Reader, id: Str) -> Family? {
+fn other_child(state: State, accounts: Members, ward: Reader, id: Str) -> OtherChild? {
   claim (result is not none) == (state.children.row(id) is not none)
   claim if result is some(found) and state.children.row(id) is some(other) {
     if state.approvals.row((id, ward.id)) is none {
-      found == Family { id, is_friend: false, nickname: none, guardian: none }
+      found == OtherChild { id, is_friend: false, nickname: none, guardian: none }
     } else {
       found.id == id
         and reading.is_shown_as(
@@ -127,8 +137,8 @@ fn family(state: State, accounts: Members, ward: Reader, id: Str) -> Family? {
   }
 
   child = try state.children.get(id)
-  if not state.approvals.has((id, ward.id)) { return Family { id, is_friend: false } }
-  Family {
+  if not state.approvals.has((id, ward.id)) { return OtherChild { id, is_friend: false } }
+  OtherChild {
     id,
     is_friend: state.are_friends(ward.id, id),
     nickname: reading.nickname(state, ward, child),

@@ -82,6 +82,8 @@ fn list_retired(caller: SignedIn<Text>, request: Request, paging: Paging) -> Res
   nested_json(found)
 }
 
+// A phrase or a shape can nest without limit, so a route can't return one for the router to encode.
+// Those that are saved are at most `phrases.deepest` deep, which `encode_deep` can always write.
 fn nested_json<T: Json>(value: T) -> Response {
   http.json(200, json.encode_deep(value) catch _ {
     panic("its depth was limited when it was saved")

@@ -3,10 +3,10 @@ import error
 import json { Json }
 import server/store
 import ./grammar { Count, Key, Language }
-import ./wording { Draft, Wording }
+import ./wording { Wording, WrittenForm }
 
 const max_languages = 100
-const max_entries = 10_000
+const max_book_entries = 10_000
 
 pub type Kinds = List<Key> where it.size <= 50
 
@@ -91,25 +91,25 @@ pub fn Phrasebook.put_entry(edit self, id: Key, take entry: Entry) {
     if entry.kind != saved.kind or entry.slots != saved.slots or entry.count != saved.count {
       fail error.conflict("an entry's kind, slots and count can't change", code: "fixed")
     }
-  } else if @entries.size() >= max_entries {
-    fail error.conflict("there can be at most {max_entries} entries", code: "too_many")
+  } else if @entries.size() >= max_book_entries {
+    fail error.conflict("there can be at most {max_book_entries} entries", code: "too_many")
   }
 
   @entries.put(id, entry)
 }
 
-pub fn Phrasebook.put_wording(edit self, id: Str, language_id: Str, drafts: [Draft]) {
+pub fn Phrasebook.put_wording(edit self, id: Str, language_id: Str, written_forms: [WrittenForm]) {
   claim @wordings.differs_only_at(old @wordings, (id, language_id))
   claim if succeeds {
     @entries.row(id) is some(worded)
-      and @wordings.row((id, language_id)) == wording.parse(drafts, worded.slot_names())
+      and @wordings.row((id, language_id)) == wording.parse(written_forms, worded.slot_names())
   }
 
   claim if (old self).has_complete_fallbacks() { @has_complete_fallbacks() }
 
   entry = error.found(@entries.get(id))
   language = error.found(@languages.get(language_id))
-  parsed = wording.parse(drafts, entry.slot_names())
+  parsed = wording.parse(written_forms, entry.slot_names())
   if language.is_fallback and @approvals.has(id) and not parsed.is_complete(language) {
     fail incomplete(id, language_id)
   }

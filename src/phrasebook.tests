@@ -9,7 +9,7 @@ fn book_with_lion() -> Phrasebook {
   var book = Phrasebook()
   book.put_language("en", plain)
   book.put_entry("lion", Entry { kind: "animal" })
-  book.put_wording("lion", "en", [Draft { text: "lion", number: :other, address: :familiar }])
+  book.put_wording("lion", "en", [WrittenForm { text: "lion", number: :other, address: :familiar }])
   book.approve("lion", Moment.epoch())
   book
 }
@@ -21,7 +21,7 @@ test "an entry is approved only once every fallback language can say it" {
   expect book.approve("cat", Moment.epoch()) fails error.Error { code: "incomplete", .. }
   expect book.approved_entry("cat") is none
 
-  book.put_wording("cat", "en", [Draft { text: "cat" }])
+  book.put_wording("cat", "en", [WrittenForm { text: "cat" }])
   book.approve("cat", Moment.epoch())
   expect book.approved_entry("cat") is not none
 }

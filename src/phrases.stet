@@ -4,7 +4,7 @@ import json { Json }
 import ./grammar { Key }
 import ./phrasebook { Entry, Phrasebook }
 
-pub const max_entries = 40
+pub const max_phrase_entries = 40
 pub const deepest = 8
 
 // An entry, with a part for each of its slots, in their order. It holds no text of its own.
@@ -90,7 +90,7 @@ spec fn has_kind(book: Phrasebook, phrase: Phrase, kinds: [Key]) -> Bool {
 pub fn fault_in(book: Phrasebook, phrase: Phrase, place: Place, is_draft: Bool = false) -> Fault? {
   claim (result is none) == is_acceptable(book, phrase, place, is_draft)
 
-  if phrase.depth() > deepest or phrase.entry_count() > max_entries { return :too_long }
+  if phrase.depth() > deepest or phrase.entry_count() > max_phrase_entries { return :too_long }
   if fault_in_parts(book, phrase, is_draft) is some(fault) { return fault }
   entry = book.entries.get(phrase.entry) else panic("its structure has been checked")
   if fits(entry, place, book) { none } else { :does_not_fit }

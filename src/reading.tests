@@ -4,7 +4,7 @@ import ./grammar { Address, Count, Key, Language, NumberForm, NumberRule }
 import ./phrasebook { Entry, Phrasebook, Slot }
 import ./retired { Combination, Shape }
 import ./sample { Sample, SampleEntry, read_sample, sample_book }
-import ./wording { Draft }
+import ./wording { WrittenForm }
 
 // Builds a phrase of one of these kinds. When the picks run out, it takes the first that fits.
 fn grow(sample: Sample, kinds: [Key], edit picks: List<u8>) -> Phrase {
@@ -210,17 +210,21 @@ fn book_of(nodes: [Node]) -> Phrasebook {
     book.put_entry("e{at}", Entry { kind: "word", slots, count: node.amount?.count })
     holes = slots.map(slot => "\{{slot.name}}")
     own_holes = if node.is_reversed { holes.reversed() } else { copy holes }
-    var own = List<Draft>(), fallback = List<Draft>()
+    var own = List<WrittenForm>(), fallback = List<WrittenForm>()
     for number in NumberForm.all {
       for address in Address.all {
-        fallback.push(Draft {
+        fallback.push(WrittenForm {
           text: form_text("fallback", at, number, address, holes),
           number,
           address,
         })
 
         if node.lacks is some(gap) and (gap.0.in_own, gap.1) == (number, address) { continue }
-        own.push(Draft { text: form_text("own", at, number, address, own_holes), number, address })
+        own.push(WrittenForm {
+          text: form_text("own", at, number, address, own_holes),
+          number,
+          address,
+        })
       }
     }
 

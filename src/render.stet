@@ -53,14 +53,14 @@ pub fn render(
       and (rendered.language == languages.own or rendered.language == languages.fallback)
   }
 
-  claim if can_say(book, languages.own, phrase) { result?.language == languages.own }
+  claim if is_fully_worded(book, languages.own, phrase) { result?.language == languages.own }
   claim if book.has_complete_fallbacks()
       and book.languages.row(languages.fallback)?.is_fallback == true
       and phrases.is_well_built(book, phrase) {
     result is not none
   }
 
-  proof fallback_can_say(book, languages.fallback, phrase)
+  proof fallback_is_fully_worded(book, languages.fallback, phrase)
   render_in(book, phrase, languages.own, years_older)
     else render_in(book, phrase, languages.fallback, years_older)
 }
@@ -70,8 +70,8 @@ fn render_in(book: Phrasebook, phrase: Phrase, language: Key, years_older: Int) 
     rendered.language == language and is_faithful(book, phrase, rendered)
   }
 
-  claim if can_say(book, language, phrase) { result is not none }
-  claim (result is not none) == can_say_to(book, language, years_older, phrase)
+  claim if is_fully_worded(book, language, phrase) { result is not none }
+  claim (result is not none) == can_say_at_age_gap(book, language, years_older, phrase)
   claim if result is some(rendered) { is_said_in(book, language, years_older, phrase, rendered) }
 
   voice = try voice_of(book, language, years_older)

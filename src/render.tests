@@ -1,6 +1,6 @@
 import ./phrasebook { Entry, Slot }
 import ./sample { phrase, sample_book }
-import ./wording { Draft }
+import ./wording { WrittenForm }
 
 fn read(text: Str, own: Key, years_older: Int = 0, book: Phrasebook = sample_book()) -> Text? {
   rendered = try render(book, phrase(text), Languages { own, fallback: "fr" }, years_older)
@@ -27,8 +27,8 @@ test "a count stays out of the slots that don't agree" {
 
   book.put_entry("chase", Entry { kind: "news", slots })
   forms = [
-    Draft { text: `{who} chases the {what}`, number: :one },
-    Draft { text: `{who} chase the {what}`, number: :other },
+    WrittenForm { text: `{who} chases the {what}`, number: :one },
+    WrittenForm { text: `{who} chase the {what}`, number: :other },
   ]
 
   for language in ["en", "fr"] { book.put_wording("chase", language, forms) }
@@ -50,7 +50,7 @@ test "one missing word moves the whole message to the fallback, with that langua
 
 test "a missing form falls back too, and only where it's needed" {
   var book = sample_book()
-  book.put_wording("how-are-you", "yo", [Draft { text: "báwo ni?", address: :familiar }])
+  book.put_wording("how-are-you", "yo", [WrittenForm { text: "báwo ni?", address: :familiar }])
   expect read("how-are-you", "yo", 0, book) == "yo: báwo ni?"
   expect read("how-are-you", "yo", 2, book) == "fr: comment vas-tu ?"
 }

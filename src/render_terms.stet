@@ -8,8 +8,8 @@ pub spec fn language_for(
   languages: Languages,
   years_older: Int,
 ) -> Key? {
-  if can_say_to(book, languages.own, years_older, phrase) { return languages.own }
-  if can_say_to(book, languages.fallback, years_older, phrase) { return languages.fallback }
+  if can_say_at_age_gap(book, languages.own, years_older, phrase) { return languages.own }
+  if can_say_at_age_gap(book, languages.fallback, years_older, phrase) { return languages.fallback }
   none
 }
 
@@ -40,7 +40,8 @@ pub spec fn is_text_of(
     and text == words(book, Voice { id, language, years_older }, phrase, 1).join("")
 }
 
-spec fn can_say_to(book: Phrasebook, id: Key, years_older: Int, phrase: Phrase) -> Bool {
+// The language has the forms that the phrase needs at this gap in age, though it may lack others.
+spec fn can_say_at_age_gap(book: Phrasebook, id: Key, years_older: Int, phrase: Phrase) -> Bool {
   book.languages.row(id) is some(language)
     and has_right_forms(book, Voice { id, language, years_older }, phrase, 1)
 }
@@ -182,8 +183,9 @@ pub spec fn is_faithful(book: Phrasebook, phrase: Phrase, rendered: Rendered) ->
     and every text in rendered.pieces { is_approved_text(book, rendered.language, text) }
 }
 
-// The phrase is well built, and each of its entries has every form in this language.
-pub spec fn can_say(book: Phrasebook, language_id: Text, phrase: Phrase) -> Bool {
+// The phrase is well built, and each of its entries has every form in this language, so it can be
+// said to a child of any age.
+pub spec fn is_fully_worded(book: Phrasebook, language_id: Text, phrase: Phrase) -> Bool {
   book.languages.row(language_id) is some(language)
     and phrases.is_well_built(book, phrase)
     and has_every_form(book, language_id, language, phrase)
@@ -200,11 +202,11 @@ spec fn has_every_form(
     and every inner in phrase.parts { has_every_form(book, language_id, language, inner) }
 }
 
-proof fn fallback_can_say(book: Phrasebook, id: Text, phrase: Phrase) {
+proof fn fallback_is_fully_worded(book: Phrasebook, id: Text, phrase: Phrase) {
   claim if book.has_complete_fallbacks()
       and book.languages.row(id)?.is_fallback == true
       and phrases.is_well_built(book, phrase) {
-    can_say(book, id, phrase)
+    is_fully_worded(book, id, phrase)
   }
 }
 

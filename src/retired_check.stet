@@ -9,7 +9,7 @@ pub fn Combination.check_against(self, book: Phrasebook) {
 
 fn check_shapes(shapes: [Shape], book: Phrasebook) {
   for shape in shapes {
-    if shape.depth() > phrases.deepest or shape.entry_count() > phrases.max_entries {
+    if shape.depth() > phrases.deepest or shape.entry_count() > phrases.max_phrase_entries {
       fail phrases.Fault.too_long.error()
     }
 

@@ -10,9 +10,9 @@ import ./render { Languages }
 import ./reports { Report }
 import ./retired { Combination, Shape }
 import ./state { State }
-import ./wording { Draft }
+import ./wording { WrittenForm }
 
-pub data SampleEntry { id: Key, entry: Entry, wordings: Map<Text, List<Draft>> }
+pub data SampleEntry { id: Key, entry: Entry, wordings: Map<Text, List<WrittenForm>> }
 pub data Sample is Json { languages: Map<Key, Language>, entries: List<SampleEntry> }
 
 const sample_json: [u8] = embed "../demo/phrasebook.json"
@@ -25,7 +25,7 @@ pub fn sample_book() -> Phrasebook {
   for id, language in sample.languages { book.put_language(id, language) }
   for item in sample.entries {
     book.put_entry(item.id, item.entry)
-    for language, drafts in item.wordings { book.put_wording(item.id, language, drafts) }
+    for language, forms in item.wordings { book.put_wording(item.id, language, forms) }
     book.approve(item.id, Moment.epoch())
   }
 

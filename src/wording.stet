@@ -7,7 +7,11 @@ import ./grammar { Address, Count, Key, Language, NumberForm }
 pub type Template = Text where 1 <= it.size <= 500
 
 // A form as an editor writes it. Without `number` or `address`, it serves for any.
-pub data Draft is Json { text: Template, number: NumberForm? = none, address: Address? = none }
+pub data WrittenForm is Json {
+  text: Template,
+  number: NumberForm? = none,
+  address: Address? = none,
+}
 
 pub type Piece = text(Text) | slot(Size)
 pub Piece is Json
@@ -23,10 +27,10 @@ fn places_each_slot(pieces: [Piece], slot_count: Size) -> Bool {
     and every at in 0..slot_count { pieces.count(piece => piece == :slot(at)) == 1 }
 }
 
-spec fn is_form_of(form: Form, draft: Draft, slot_names: [Key]) -> Bool {
-  form.number == draft.number
-    and form.address == draft.address
-    and spelled(form.pieces, slot_names) == draft.text.bytes
+spec fn is_form_of(form: Form, written: WrittenForm, slot_names: [Key]) -> Bool {
+  form.number == written.number
+    and form.address == written.address
+    and spelled(form.pieces, slot_names) == written.text.bytes
 }
 
 spec fn spelled(pieces: [Piece], slot_names: [Key]) -> [u8] {
@@ -44,11 +48,12 @@ spec fn can_both_serve(one: Form, other: Form) -> Bool {
   }
 }
 
-pub fn parse(drafts: [Draft], slot_names: [Key]) -> Wording {
+pub fn parse(written_forms: [WrittenForm], slot_names: [Key]) -> Wording {
   // Each form is the editor's text, for the number and address that they gave it.
   claim if succeeds {
-    result.forms.size == drafts.size
-      and every at in 0..drafts.size { is_form_of(result.forms[at], drafts[at], slot_names) }
+    result.forms.size == written_forms.size and every at in 0..written_forms.size {
+      is_form_of(result.forms[at], written_forms[at], slot_names)
+    }
   }
 
   // So there's never a choice between two.
@@ -61,13 +66,13 @@ pub fn parse(drafts: [Draft], slot_names: [Key]) -> Wording {
   }
 
   var forms = List<Form>()
-  for draft in drafts {
-    pieces = parse_template(draft.text, slot_names)
+  for written in written_forms {
+    pieces = parse_template(written.text, slot_names)
     if not places_each_slot(pieces, slot_names.size) {
       fail bad_template("each form has to use each slot once")
     }
 
-    form = Form { pieces, number: draft.number, address: draft.address }
+    form = Form { pieces, number: written.number, address: written.address }
     if forms.any(earlier => earlier.overlaps(form)) {
       fail error.bad_request("two forms are for the same number and address", code: "overlap")
     }
@@ -101,14 +106,14 @@ fn bad_template(take why: error.Sentence) -> error.Error {
 }
 
 // The inverse of `parse`.
-pub fn Wording.drafts(self, slot_names: [Key]) -> List<Draft> {
+pub fn Wording.written_forms(self, slot_names: [Key]) -> List<WrittenForm> {
   @forms.map(form => {
     texts = form.pieces.map(piece => match piece {
       :text(text) => copy text
       :slot(at) => "\{{slot_names[at]}}"
     })
 
-    Draft { text: texts.join(""), number: form.number, address: form.address }
+    WrittenForm { text: texts.join(""), number: form.number, address: form.address }
   })
 }
 

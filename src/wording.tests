@@ -3,7 +3,7 @@ import ./grammar { NumberRule }
 const slots: List<Key> = ["count", "thing"]
 
 test "a template is split into its text and its slots, in the language's order" {
-  wording = parse([Draft { text: `{thing} {count}!` }], slots)
+  wording = parse([WrittenForm { text: `{thing} {count}!` }], slots)
   expect wording.forms[0].pieces == [:slot(1), :text(" "), :slot(0), :text("!")]
 }
 
@@ -17,33 +17,33 @@ test "a template that would lose, repeat or invent a part is refused" {
     `{count} {{thing}`,
   )
 
-  expect parse([Draft { text }], slots) fails error.Error { code: "bad_template", .. }
+  expect parse([WrittenForm { text }], slots) fails error.Error { code: "bad_template", .. }
 }
 
-expect parse([Draft { text: " " }], []) fails error.Error { code: "bad_template", .. }
+expect parse([WrittenForm { text: " " }], []) fails error.Error { code: "bad_template", .. }
 
 test "two forms can't serve the same number and address" {
-  one = Draft { text: "a", number: :one }
-  other = each(one, Draft { text: "b" }, Draft { text: "b", address: :respectful })
+  one = WrittenForm { text: "a", number: :one }
+  other = each(one, WrittenForm { text: "b" }, WrittenForm { text: "b", address: :respectful })
   expect parse([one, other], []) fails error.Error { code: "overlap", .. }
 }
 
-test "an editor reads back what they wrote" (drafts: [Draft]) {
-  wording = parse(drafts, []) catch _ { return }
-  expect wording.drafts([]) == drafts
+test "an editor reads back what they wrote" (forms: [WrittenForm]) {
+  wording = parse(forms, []) catch _ { return }
+  expect wording.written_forms([]) == forms
 }
 
 test "slots are read back by name" {
-  drafts = [Draft { text: `àwọn {thing} {count}` }]
-  expect parse(drafts, slots).drafts(slots) == drafts
+  forms = [WrittenForm { text: `àwọn {thing} {count}` }]
+  expect parse(forms, slots).written_forms(slots) == forms
 }
 
 test "a wording is complete once it covers the language's numbers and addresses" {
   numbers: List<NumberRule> = [NumberRule { form: :one, from: 0, to: 1 }]
   french = Language { name: "français", numbers, respect: :older_by(5), is_fallback: true }
-  one = Draft { text: "a", number: :one }
-  familiar = Draft { text: "b", number: :other, address: :familiar }
-  respectful = Draft { text: "c", number: :other, address: :respectful }
+  one = WrittenForm { text: "a", number: :one }
+  familiar = WrittenForm { text: "b", number: :other, address: :familiar }
+  respectful = WrittenForm { text: "c", number: :other, address: :respectful }
   expect parse([one, familiar, respectful], []).is_complete(french)
   expect not parse([familiar, respectful], []).is_complete(french)
   expect not parse([one, each(familiar, respectful)], []).is_complete(french)

@@ -6,15 +6,15 @@ import ../main { with_server }
 import ../steps {
   add_fan, befriend, draft_json, hire, open_small_studio, open_studio, sign_up, texts_in,
 }
-import ../wording { Draft }
+import ../wording { WrittenForm }
 
 // What Hausa has for an entry, in a scene that only needs the singular.
 type Coverage = whole | only_plural | nothing
 
 fn word_in_hausa(editor: TestClient, id: Str, text: Str, coverage: Coverage) {
-  forms: List<Draft> = match coverage {
-    :whole => [Draft { text }]
-    :only_plural => [Draft { text, number: :other }]
+  forms: List<WrittenForm> = match coverage {
+    :whole => [WrittenForm { text }]
+    :only_plural => [WrittenForm { text, number: :other }]
     :nothing => []
   }
 
