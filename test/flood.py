@@ -1,74 +1,24 @@
 #!/usr/bin/env python3
 """Has strangers fill a server with 200 MB, and checks that the admin can get the room back."""
-import http.client
-import json
-import os
-import subprocess
-import threading
 import time
-from concurrent.futures import ThreadPoolExecutor
+
+from harness import (
+    PASSWORD, Server, add_child, add_entry, admin_with_both_duties, approve, befriend, call, each,
+    enter, language, phrase, send, signed_in,
+)
 
 STRANGERS, CHILDREN_EACH, DAILY = 6, 30, 500
-PASSWORD = "a long password"
-local = threading.local()
-
-
-def send(token, method, path, body=None):
-    if not hasattr(local, "connection"):
-        local.connection = http.client.HTTPConnection("127.0.0.1", int(os.environ["PORT"]))
-    headers = {"content-type": "application/json"}
-    if token:
-        headers["authorization"] = f"Bearer {token}"
-    local.connection.request(method, path, body and json.dumps(body), headers)
-    response = local.connection.getresponse()
-    reply = response.read()
-    return response.status, json.loads(reply) if reply else None
-
-
-def call(token, method, path, body=None):
-    status, reply = send(token, method, path, body)
-    assert status in (200, 201, 204), (method, path, status, reply)
-    return reply
-
-
-def enter(path, name):
-    return call(None, "POST", path, {"name": name, "password": PASSWORD})["token"]
-
-
-def phrase(entry, *parts):
-    return {"entry": entry, "parts": list(parts)}
-
-
 WORD = phrase("word")
 LARGEST = phrase("eight", *[phrase("eight", *[WORD] * 8)] * 3, *[WORD] * 5)
 
 
 def fill_phrasebook(admin):
-    for duty in ["editor", "moderator"]:
-        call(admin, "PUT", f"/staff/admin/{duty}")
-    english = {"name": "English", "numbers": [], "respect": "nobody", "is_fallback": True}
-    call(admin, "PUT", "/languages/en", english)
+    call(admin, "PUT", "/languages/en", language(is_fallback=True))
     slots = [{"name": f"s{at}", "kinds": ["word"]} for at in range(8)]
     pattern = " ".join(f"{{s{at}}}" for at in range(8))
-    for name, entry, text in [
-        ("eight", {"kind": "word", "opens": True, "slots": slots}, pattern),
-        ("word", {"kind": "word"}, "word"),
-        ("nick", {"kind": "nickname"}, "nick"),
-    ]:
-        call(admin, "PUT", f"/entries/{name}", entry)
-        call(admin, "PUT", f"/entries/{name}/wordings/en", {"forms": [{"text": text}]})
-        call(admin, "PUT", f"/entries/{name}/approval")
-
-
-def add_child(guardian):
-    languages = {"own": "en", "fallback": "en"}
-    profile = {"nickname": phrase("nick"), "born": time.gmtime().tm_year - 9, "languages": languages}
-    child = call(guardian, "POST", "/children", {"password": PASSWORD, "profile": profile})
-    return {"id": child["id"], "token": enter("/login", child["login"]), "guardian": guardian}
-
-
-def approve(child, friend):
-    call(child["guardian"], "PUT", f"/children/{child['id']}/friends/{friend['id']}")
+    add_entry(admin, "eight", {"kind": "word", "opens": True, "slots": slots}, pattern)
+    add_entry(admin, "word", {"kind": "word"}, "word")
+    add_entry(admin, "nick", {"kind": "nickname"}, "nick")
 
 
 def post(child):
@@ -83,17 +33,15 @@ def flood(child):
 
 
 def check():
-    fill_phrasebook(enter("/login", "admin"))
-    a, b = add_child(enter("/join", "funke")), add_child(enter("/join", "claire"))
-    approve(a, b)
-    approve(b, a)
+    fill_phrasebook(admin_with_both_duties())
+    a, b = [signed_in(add_child(enter("/join", name))) for name in ["funke", "claire"]]
+    befriend(a, b)
     assert post(b) == 201
     reported = call(b["token"], "POST", "/posts", LARGEST)["id"]
     call(a["token"], "POST", f"/messages/{reported}/reports")
     names = [f"stranger{number}{'@example.com' * (number % 2)}" for number in range(STRANGERS)]
     strangers = [enter("/join", name) for name in names]
-    with ThreadPoolExecutor(2) as pool:
-        children = list(pool.map(add_child, strangers * CHILDREN_EACH))
+    children = each(lambda token: signed_in(add_child(token)), strangers * CHILDREN_EACH, workers=2)
 
     asker, befriended = children[-2:]
     for one, other in [(asker, a), (befriended, a), (a, befriended)]:
@@ -104,8 +52,7 @@ def check():
     while post(a) == 201:
         wave, children = children[:at_once], children[at_once:]
         assert wave, "the server never filled up"
-        with ThreadPoolExecutor(at_once) as pool:
-            counts = list(pool.map(flood, wave))
+        counts = each(flood, wave, workers=at_once)
         sent += sum(counts)
         if min(counts) < DAILY:
             at_once = 1
@@ -135,13 +82,5 @@ def check():
     assert any(shown["author"] == b["id"] for shown in call(a["token"], "GET", "/feed")["messages"])
 
 
-settings = {**os.environ, "ADMIN_NAME": "admin", "ADMIN_PASSWORD": PASSWORD, "STET_MEMORY": "200M"}
-with open("server.log", "a") as log:
-    server = subprocess.Popen(
-        [os.environ["PROGRAM"]], env=settings, stdout=subprocess.PIPE, stderr=log
-    )
-try:
-    assert server.stdout.readline(), "the server didn't start"
+with Server(STET_MEMORY="200M"):
     check()
-finally:
-    server.kill()

@@ -1,41 +1,14 @@
 #!/usr/bin/env python3
 """Runs the built server at its limits, kills it, and checks what a child then reads."""
-import http.client
-import json
-import os
-import subprocess
-import threading
 import time
-from concurrent.futures import ThreadPoolExecutor
+
+from harness import (
+    PASSWORD, Server, add_child, add_entry, admin_with_both_duties, befriend, call, each, enter,
+    language, new_child, phrase, signed_in,
+)
 
 ENTRIES, LANGUAGES, RETIRED, FRIENDS, CHILDREN_EACH, PAGE = 10_000, 100, 5_000, 200, 30, 100
 DAILY_REPORTS = 20
-PASSWORD = "a long password"
-local = threading.local()
-
-
-def start():
-    settings = {**os.environ, "ADMIN_NAME": "admin", "ADMIN_PASSWORD": PASSWORD}
-    with open("server.log", "a") as log:
-        server = subprocess.Popen(
-            [os.environ["PROGRAM"]], env=settings, stdout=subprocess.PIPE, stderr=log
-        )
-    assert server.stdout.readline(), "the server didn't start"
-    return server
-
-
-def call(token, method, path, body=None, status=(200, 201, 204)):
-    if not hasattr(local, "connection"):
-        local.connection = http.client.HTTPConnection("127.0.0.1", int(os.environ["PORT"]))
-    headers = {"content-type": "application/json"}
-    if token:
-        headers["authorization"] = f"Bearer {token}"
-    text = body if body is None or isinstance(body, str) else json.dumps(body)
-    local.connection.request(method, path, text, headers)
-    response = local.connection.getresponse()
-    reply = response.read()
-    assert response.status in status, (method, path, response.status, reply)
-    return json.loads(reply) if reply else None
 
 
 def timed(token, method, path, body=None, **options):
@@ -45,31 +18,12 @@ def timed(token, method, path, body=None, **options):
     return reply
 
 
-def each(work, items, workers=16):
-    with ThreadPoolExecutor(workers) as pool:
-        return list(pool.map(work, items))
-
-
-def enter(path, name):
-    return call(None, "POST", path, {"name": name, "password": PASSWORD})["token"]
-
-
-def phrase(entry, *parts):
-    return {"entry": entry, "parts": list(parts)}
-
-
-def language(is_fallback):
-    return {"name": "x", "numbers": [], "respect": "nobody", "is_fallback": is_fallback}
-
-
 def fill_phrasebook(admin):
     for number in range(LANGUAGES):
         call(admin, "PUT", f"/languages/l{number}", language(number == 0))
 
     def add(entry_id, entry, text):
-        call(admin, "PUT", f"/entries/{entry_id}", entry)
-        call(admin, "PUT", f"/entries/{entry_id}/wordings/l0", {"forms": [{"text": text}]})
-        call(admin, "PUT", f"/entries/{entry_id}/approval")
+        add_entry(admin, entry_id, entry, text, language_id="l0")
 
     for name, count in [("one", 1), ("two", 2), ("eight", 8)]:
         slots = [{"name": f"s{at}", "kinds": ["word"], "agrees": True} for at in range(count)]
@@ -83,24 +37,19 @@ def fill_phrasebook(admin):
 
 def make_friends():
     """Returns a child who has all the friends allowed, their token, and their friends' tokens."""
-    born = time.gmtime().tm_year - 9
-    profile = {"nickname": phrase("nick"), "born": born, "languages": {"own": "l1", "fallback": "l0"}}
     guardians = [enter("/join", f"guardian{at}") for at in range(FRIENDS // CHILDREN_EACH + 1)]
 
     def add(number):
-        guardian = guardians[number // CHILDREN_EACH]
-        child = call(guardian, "POST", "/children", {"password": PASSWORD, "profile": profile})
-        return {**child, "guardian": guardian}
+        return add_child(guardians[number // CHILDREN_EACH], own="l1", fallback="l0")
 
     reader, *friends, extra = each(add, range(FRIENDS + 2), workers=2)
     for friend in friends:
-        for one, other in [(reader, friend), (friend, reader)]:
-            call(one["guardian"], "PUT", f"/children/{one['id']}/friends/{other['id']}")
+        befriend(reader, friend)
     call(guardians[0], "PUT", f"/children/{reader['id']}/friends/{extra['id']}", status=[409])
-    call(guardians[0], "POST", "/children", {"password": PASSWORD, "profile": profile}, status=[409])
+    call(guardians[0], "POST", "/children", new_child("l1", "l0"), status=[409])
     timed(guardians[0], "GET", "/children")
     timed(guardians[0], "GET", f"/children/{reader['id']}/friends?limit={PAGE}")
-    token, *tokens = each(lambda child: enter("/login", child["login"]), [reader, *friends], workers=2)
+    token, *tokens = each(lambda child: signed_in(child)["token"], [reader, *friends], workers=2)
     return reader, token, tokens
 
 
@@ -181,10 +130,8 @@ def near_match(word):
     return phrase("two", phrase("one", phrase("eight", phrase(f"w{word}"))))
 
 
-def check(servers):
-    admin = enter("/login", "admin")
-    for duty in ["editor", "moderator"]:
-        call(admin, "PUT", f"/staff/admin/{duty}")
+def check(server):
+    admin = admin_with_both_duties()
     fill_phrasebook(admin)
     ward, reader, friends = make_friends()
     friend, message = friends[0], largest_message()
@@ -207,10 +154,8 @@ def check(servers):
     call(reader, "POST", "/posts", '{"entry":"one","parts":[' * 2000 + "]}" * 2000, status=[400])
     timed(admin, "PUT", "/languages/l0", language(True))
 
-    servers[0].kill()
-    servers[0].wait()
-    del local.connection
-    servers.append(start())
+    server.kill()
+    server.start()
 
     feed = timed(reader, "GET", f"/feed?limit={PAGE}")["messages"]
     assert [shown["text"] for shown in feed] == [" ".join(["w" * 500] * 30)] * PAGE
@@ -243,13 +188,8 @@ def check(servers):
     check_exchanges(admin, reader, posts[0], message)
     check_reports(ward, reader, posts[0])
     timed(admin, "PUT", "/me/password", {"password": PASSWORD, "new_password": "xy" * 2048})
-    servers[1].terminate()
-    assert servers[1].wait(30) == 0, "the server didn't stop cleanly"
+    server.stop()
 
 
-running = [start()]
-try:
+with Server() as running:
     check(running)
-finally:
-    for process in running:
-        process.kill()
