@@ -36,21 +36,18 @@ def fill_phrasebook(admin):
 
 
 def make_friends():
-    """Returns a child who has all the friends allowed, their token, and their friends' tokens."""
+    """Returns a child who has all the friends allowed, and those friends' tokens."""
     guardians = [enter("/join", f"guardian{at}") for at in range(FRIENDS // CHILDREN_EACH + 1)]
 
     def add(number):
         return add_child(guardians[number // CHILDREN_EACH], own="l1", fallback="l0")
 
-    reader, *friends, extra = each(add, range(FRIENDS + 2), workers=2)
+    child, *friends, extra = each(add, range(FRIENDS + 2), workers=2)
     for friend in friends:
-        befriend(reader, friend)
-    call(guardians[0], "PUT", f"/children/{reader['id']}/friends/{extra['id']}", status=[409])
+        befriend(child, friend)
+    call(guardians[0], "PUT", f"/children/{child['id']}/friends/{extra['id']}", status=[409])
     call(guardians[0], "POST", "/children", new_child("l1", "l0"), status=[409])
-    timed(guardians[0], "GET", "/children")
-    timed(guardians[0], "GET", f"/children/{reader['id']}/friends?limit={PAGE}")
-    token, *tokens = each(lambda child: signed_in(child)["token"], [reader, *friends], workers=2)
-    return reader, token, tokens
+    return signed_in(child), each(lambda friend: signed_in(friend)["token"], friends, workers=2)
 
 
 def largest_message():
@@ -63,11 +60,25 @@ def largest_message():
     return phrase("two", phrase("one", message), phrase("one", words[29]))
 
 
-def fill_queue(reader, friends, message):
+MESSAGE = largest_message()
+DRAFT = {**MESSAGE, "parts": [MESSAGE["parts"][0], phrase("one")]}  # It lacks only its last word.
+
+
+def near_match(word):
+    """The largest message has this shape, if it has that word."""
+    return phrase("two", phrase("one", phrase("eight", phrase(f"w{word}"))))
+
+
+def near_miss(number):
+    """A combination that nearly matches the largest message, which is the most work to rule out."""
+    return {"all_of": [near_match(100 + number)]}
+
+
+def fill_queue(reader, friends):
     """Returns a page of replies. Each friend reports the first, and as many others as they may."""
-    post = call(reader, "POST", "/posts", message)["id"]
+    post = call(reader, "POST", "/posts", MESSAGE)["id"]
     path = f"/messages/{post}/replies"
-    first, *rest = [call(reader, "POST", path, message)["id"] for _ in range(PAGE)]
+    first, *rest = [call(reader, "POST", path, MESSAGE)["id"] for _ in range(PAGE)]
 
     def report(at):
         for reply in [first] + (rest * 2)[at % len(rest) :][: DAILY_REPORTS - 1]:
@@ -78,18 +89,86 @@ def fill_queue(reader, friends, message):
     return [first, *rest]
 
 
-def check_quotes(reader, path):
-    """Reads a page in which each reply quotes a different message, from the page before."""
-    first = call(reader, "GET", f"{path}?limit={PAGE}")
-    second = timed(reader, "GET", f"{path}?limit={PAGE}&from={first['next']}")["messages"]
+def fill_feed(friend):
+    """Returns a page of posts. The first has a page of replies, and then an answer to each."""
+    posts = each(lambda _: call(friend, "POST", "/posts", MESSAGE)["id"], range(PAGE))
+    replies = each(lambda _: call(friend, "POST", f"/messages/{posts[0]}/replies", MESSAGE), range(PAGE))
+    each(lambda reply: call(friend, "POST", f"/messages/{reply['id']}/replies", MESSAGE), replies)
+    return posts
+
+
+def check_editing(admin):
+    timed(admin, "PUT", "/languages/l0", language(True))
+
+    # No entry can hold a nickname, and it takes a look at them all to know that.
+    impossible = phrase("eight", *[phrase("eight", *[phrase("nick")] * 8)] * 4)
+    timed(admin, "POST", "/retired", {"all_of": [impossible] * 8}, status=[422])
+
+
+def check_sending(reader, post):
+    timed(reader, "POST", "/posts", MESSAGE)
+    timed(reader, "POST", f"/messages/{post}/replies", MESSAGE)
+    call(reader, "POST", "/posts", '{"entry":"one","parts":[' * 2000 + "]}" * 2000, status=[400])
+
+
+def check_reading(child, post):
+    """The child reads their feed and a conversation, and their guardian reads along."""
+    feeds = []
+    for token, prefix in [(child["token"], ""), (child["guardian"], f"/children/{child['id']}")]:
+        feeds.append(timed(token, "GET", f"{prefix}/feed?limit={PAGE}")["messages"])
+        check_conversation(token, f"{prefix}/posts/{post}/replies")
+    assert [shown["text"] for shown in feeds[0]] == [" ".join(["w" * 500] * 30)] * PAGE
+    assert feeds[1] == feeds[0]
+
+
+def check_conversation(token, path):
+    """Reads two pages. Each reply in the second quotes a different message from the first."""
+    first = timed(token, "GET", f"{path}?limit={PAGE}")
+    second = timed(token, "GET", f"{path}?limit={PAGE}&from={first['next']}")["messages"]
     quoted = {
         shown["id"]: {field: shown[field] for field in ["author", "nickname", "language", "text"]}
         for shown in first["messages"]
     }
-    assert len(quoted) == PAGE and {shown["reply_to"]: shown["answers"] for shown in second} == quoted
+    assert len(first["messages"]) == len(quoted) == PAGE
+    assert {shown["reply_to"]: shown["answers"] for shown in second} == quoted
 
 
-def check_exchanges(admin, reader, post, message):
+def check_choices(reader, post):
+    assert len(timed(reader, "POST", f"/choices?limit={PAGE}", {"draft": DRAFT})["choices"]) == PAGE
+    timed(reader, "POST", f"/messages/{post}/choices", {})
+    timed(reader, "POST", "/nickname-choices/l0", {})
+
+
+def check_lists(admin, child):
+    assert len(timed(child["token"], "GET", "/friends")["friends"]) == FRIENDS
+    timed(child["guardian"], "GET", "/children")
+    timed(child["guardian"], "GET", f"/children/{child['id']}/friends?limit={PAGE}")
+    for path in ["/entries", "/retired", "/moderation/messages/l0"]:
+        timed(admin, "GET", f"{path}?limit={PAGE}")
+
+
+def check_queue(admin, reported):
+    queue = timed(admin, "GET", f"/moderation/reports/l0?limit={PAGE}")["messages"]
+    assert [row["id"] for row in queue] == reported and queue[0]["reports"] == FRIENDS
+    assert sum(row["reports"] for row in queue) == FRIENDS * DAILY_REPORTS
+    assert all(row["answers"]["phrase"] == MESSAGE for row in queue)
+    timed(admin, "DELETE", f"/messages/{reported[0]}/reports")
+
+
+def check_reporting(child, post, other_post):
+    timed(child["token"], "POST", f"/messages/{post}/reports")
+    timed(child["guardian"], "POST", f"/children/{child['id']}/messages/{other_post}/reports")
+
+
+def check_last_retirement(admin, reader):
+    """The last combination that there's room for hides every message."""
+    call(admin, "POST", "/retired", {"all_of": [phrase("one", phrase("w28"))]})
+    call(admin, "POST", "/retired", near_miss(RETIRED), status=[409])
+    assert timed(reader, "GET", f"/feed?limit={PAGE}")["messages"] == []
+    assert timed(admin, "GET", f"/moderation/reports/l0?limit={PAGE}")["messages"] == []
+
+
+def retire_exchanges(admin):
     """Replaces what's retired with exchanges, which match but for the end of their `answering`."""
     while page := call(admin, "GET", f"/retired?limit={PAGE}")["retired"]:
         each(lambda row: call(admin, "DELETE", f"/retired/{row['id']}"), page)
@@ -99,97 +178,62 @@ def check_exchanges(admin, reader, post, message):
 
     each(lambda number: call(admin, "POST", "/retired", exchange(number)), range(RETIRED))
     call(admin, "POST", "/retired", exchange(RETIRED), status=[409])
+
+
+def check_exchanges(admin, reader, post):
     print("With exchanges:")
     timed(reader, "GET", f"/feed?limit={PAGE}")
-    for token, path in [(reader, f"/posts/{post}/replies"), (admin, "/moderation/reports/l0")]:
-        assert len(timed(token, "GET", f"{path}?limit={PAGE}")["messages"]) == PAGE
-
-    check_quotes(reader, f"/posts/{post}/replies")
+    check_conversation(reader, f"/posts/{post}/replies")
+    assert len(timed(admin, "GET", f"/moderation/reports/l0?limit={PAGE}")["messages"]) == PAGE
 
     # The store ends this page early, for its size.
     listed = timed(admin, "GET", f"/moderation/messages/l0?limit={PAGE}")
     assert listed["next"] and {row["is_retired"] for row in listed["messages"]} == {False}
-    timed(reader, "POST", f"/messages/{post}/replies", message)
-    draft = {**message, "parts": [message["parts"][0], phrase("one")]}
-    offer = timed(reader, "POST", f"/messages/{post}/choices?limit={PAGE}", {"draft": draft})
+    timed(reader, "POST", f"/messages/{post}/replies", MESSAGE)
+    offer = timed(reader, "POST", f"/messages/{post}/choices?limit={PAGE}", {"draft": DRAFT})
     assert len(offer["choices"]) == PAGE
 
 
-def check_reports(ward, reader, post):
+def check_list_of_reports(child, post):
     """The child reports a page of replies, most of them over the limit, and the guardian reads it."""
-    replies = call(reader, "GET", f"/posts/{post}/replies?limit={PAGE}")["messages"]
+    replies = call(child["token"], "GET", f"/posts/{post}/replies?limit={PAGE}")["messages"]
     for reply in replies:
-        call(reader, "POST", f"/messages/{reply['id']}/reports")
+        call(child["token"], "POST", f"/messages/{reply['id']}/reports")
         del reply["answers"]
-    listed = timed(ward["guardian"], "GET", f"/children/{ward['id']}/reports?limit={PAGE}")["reports"]
+    listed = timed(child["guardian"], "GET", f"/children/{child['id']}/reports?limit={PAGE}")["reports"]
     assert len(listed) == PAGE and [row["message"] for row in listed] == replies[::-1]
 
 
-def near_match(word):
-    """The largest message has this shape, if it has that word."""
-    return phrase("two", phrase("one", phrase("eight", phrase(f"w{word}"))))
+def check_longest_password(admin):
+    timed(admin, "PUT", "/me/password", {"password": PASSWORD, "new_password": "xy" * 2048})
 
 
-def check(server):
+def main(server):
     admin = admin_with_both_duties()
     fill_phrasebook(admin)
-    ward, reader, friends = make_friends()
-    friend, message = friends[0], largest_message()
-    reported = fill_queue(reader, friends, message)
-    posts = each(lambda _: call(friend, "POST", "/posts", message)["id"], range(PAGE))
-    replies = each(lambda _: call(friend, "POST", f"/messages/{posts[0]}/replies", message), range(PAGE))
-    each(lambda reply: call(friend, "POST", f"/messages/{reply['id']}/replies", message), replies)
-
-    # Each of these nearly matches the message, which is the most work to rule out.
-    def retire(number, **options):
-        call(admin, "POST", "/retired", {"all_of": [near_match(100 + number)]}, **options)
-
-    each(retire, range(RETIRED - 1))
-
-    # No entry can hold a nickname, and it takes a look at them all to know that.
-    impossible = phrase("eight", *[phrase("eight", *[phrase("nick")] * 8)] * 4)
-    timed(admin, "POST", "/retired", {"all_of": [impossible] * 8}, status=[422])
-    timed(reader, "POST", "/posts", message)
-    timed(reader, "POST", f"/messages/{posts[0]}/replies", message)
-    call(reader, "POST", "/posts", '{"entry":"one","parts":[' * 2000 + "]}" * 2000, status=[400])
-    timed(admin, "PUT", "/languages/l0", language(True))
+    child, friends = make_friends()
+    reader = child["token"]
+    reported = fill_queue(reader, friends)
+    posts = fill_feed(friends[0])
+    each(lambda number: call(admin, "POST", "/retired", near_miss(number)), range(RETIRED - 1))
+    check_editing(admin)
+    check_sending(reader, posts[0])
 
     server.kill()
     server.start()
+    check_reading(child, posts[0])
+    check_choices(reader, posts[0])
+    check_lists(admin, child)
+    check_queue(admin, reported)
+    check_reporting(child, posts[1], posts[2])
+    check_last_retirement(admin, reader)
 
-    feed = timed(reader, "GET", f"/feed?limit={PAGE}")["messages"]
-    assert [shown["text"] for shown in feed] == [" ".join(["w" * 500] * 30)] * PAGE
-    assert len(timed(reader, "GET", f"/posts/{posts[0]}/replies?limit={PAGE}")["messages"]) == PAGE
-    assert len(timed(reader, "GET", "/friends")["friends"]) == FRIENDS
-    draft = {**message, "parts": [message["parts"][0], phrase("one")]}
-    assert len(timed(reader, "POST", f"/choices?limit={PAGE}", {"draft": draft})["choices"]) == PAGE
-    timed(reader, "POST", f"/messages/{posts[0]}/choices", {})
-    timed(reader, "POST", "/nickname-choices/l0", {})
-    for path in ["/entries", "/retired", "/moderation/messages/l0"]:
-        timed(admin, "GET", f"{path}?limit={PAGE}")
-
-    as_ward = f"/children/{ward['id']}"
-    assert timed(ward["guardian"], "GET", f"{as_ward}/feed?limit={PAGE}")["messages"] == feed
-    timed(ward["guardian"], "GET", f"{as_ward}/posts/{posts[0]}/replies?limit={PAGE}")
-    check_quotes(reader, f"/posts/{posts[0]}/replies")
-    check_quotes(ward["guardian"], f"{as_ward}/posts/{posts[0]}/replies")
-    queue = timed(admin, "GET", f"/moderation/reports/l0?limit={PAGE}")["messages"]
-    assert [row["id"] for row in queue] == reported and queue[0]["reports"] == FRIENDS
-    assert sum(row["reports"] for row in queue) == FRIENDS * DAILY_REPORTS
-    assert all(row["answers"]["phrase"] == message for row in queue)
-    timed(admin, "DELETE", f"/messages/{reported[0]}/reports")
-    timed(reader, "POST", f"/messages/{posts[1]}/reports")
-    timed(ward["guardian"], "POST", f"{as_ward}/messages/{posts[2]}/reports")
-
-    call(admin, "POST", "/retired", {"all_of": [phrase("one", phrase("w28"))]})
-    retire(RETIRED, status=[409])
-    assert timed(reader, "GET", f"/feed?limit={PAGE}")["messages"] == []
-    assert timed(admin, "GET", f"/moderation/reports/l0?limit={PAGE}")["messages"] == []
-    check_exchanges(admin, reader, posts[0], message)
-    check_reports(ward, reader, posts[0])
-    timed(admin, "PUT", "/me/password", {"password": PASSWORD, "new_password": "xy" * 2048})
+    retire_exchanges(admin)
+    check_exchanges(admin, reader, posts[0])
+    check_list_of_reports(child, posts[0])
+    check_longest_password(admin)
     server.stop()
 
 
 with Server() as running:
-    check(running)
+    main(running)
