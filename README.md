@@ -1,49 +1,97 @@
 # Fan Club Phrase Chat
 
-An HTTP chat service where children build messages from approved phrases, and each friend reads
-them in their own language, with word order, number and respectful address adjusted. Editors keep
-the phrasebook, guardians approve friendships and read along, families report messages, and
-moderators retire unkind combinations.
+This is an HTTP chat service in which young fans of a cartoon studio talk across languages without
+typing any text. A child builds a message from approved phrases, and each friend reads it in their
+own language, with the word order, number and respectful address adjusted.
+
+Editors keep the phrasebook. Guardians approve friendships and read along. Families report unkind
+messages, and moderators retire unkind combinations of words, which hides them wherever they appear.
+An admin appoints the editors and moderators.
 
 ## Running it
 
-    stet build
-    export ADMIN_NAME=admin ADMIN_PASSWORD='choose a long one'
-    tmp/main &
-    sleep 1; demo/demo.sh    # on a new server: loads a small phrasebook, and has two children talk
+These commands build the server, start it with an admin's account, and run a demo, which needs a new
+server, curl and jq. The demo loads a small phrasebook, signs up two guardians, and makes their
+children friends. Léo then posts, and Ade reads.
 
-It listens on `HOST` and `PORT` (127.0.0.1:8080). Its data is held in memory and saved in the folder
-`DATA` (data/). The demo's translations haven't been checked by a native speaker.
+```sh
+stet build
+export ADMIN_NAME=admin ADMIN_PASSWORD='choose a long one'
+tmp/main > server.log 2>&1 &
+sleep 1
+demo/demo.sh
+```
 
-## Strangers
+The demo prints this. Its translations haven't been checked by a native speaker.
 
-Anyone may sign up as a guardian, under any free name. **A name proves nothing,** and can be made to
-look just like another. Approve only an id that the other family gave you. **A friend's guardian can
-read what your child sends,** just as that friend can.
+```text
+Léo posts in French:
+  [fr] comment vas-tu ?
+  [fr] deux chats dansent
+  [fr] tu es un dragon
+  [fr] à mon avis, tu es un cochon
+Ade, who is older, reads in Yoruba, which has no word for a dragon yet:
+  [yo] ṣé ẹ wà dáadáa?
+  [yo] ológbò méjì ń jó
+  [en] you are a dragon
+  [yo] mo rò pé ẹlẹ́dẹ̀ ni yín
+A moderator retires "you are a pig", and Ade now reads:
+  [yo] ṣé ẹ wà dáadáa?
+  [yo] ológbò méjì ń jó
+  [en] you are a dragon
+```
 
-A name may be an email address, but nobody checks that it's theirs. So **before you appoint someone,
-ask them which name they joined under.**
+To go on by hand, log both children in, have Léo post "you are a lion", and read Ade's newest post.
+
+```sh
+url=http://127.0.0.1:8080
+token() { curl -s $url/login --json "{\"name\": \"$1\", \"password\": \"$2\"}" | jq -r .token; }
+child_of() {
+  guardian=$(token "$1" 'a long password')
+  curl -s $url/children --oauth2-bearer "$guardian" | jq -r '.children[0].login'
+}
+leo=$(token "$(child_of claire)" 'mango and pepper')
+ade=$(token "$(child_of funke)" 'mango and pepper')
+
+curl -s $url/posts --oauth2-bearer "$leo" -o /dev/null \
+  --json '{"entry": "you-are", "parts": [{"entry": "lion"}]}'
+curl -s $url/feed --oauth2-bearer "$ade" | jq -c '.messages[0] | {nickname, language, text}'
+```
+
+```text
+{"nickname":"ológbò onígboyà","language":"yo","text":"kìnnìún ni yín"}
+```
+
+The server listens on `HOST` and `PORT`, which are 127.0.0.1 and 8080 unless you set them. It holds
+its data in memory, and saves it in the folder that `DATA` names, or else in data/. `ADMIN_PASSWORD`
+is only used when that admin is first added, and a restart with a new `ADMIN_NAME` adds another.
+
+## Using it safely
+
+Anyone may sign up as a guardian, under any free name. **A name proves nothing,** since it can be
+made to look like another, and nobody checks an email address. So a guardian should approve only an
+id that the other family gave them, and the admin should ask someone which name they joined under
+before appointing them. **A friend's guardian can read what your child sends,** just as that friend
+can.
 
 If someone has learned your password, change it. **That doesn't undo what they did,** so check your
 children and their friends, and give each child a new password too.
 
-Strangers can also fill the server's memory, and then posts get 507. The admin can still list the
-guardians by their number of messages, and close their accounts, which gives the room back with no
-restart. **A stranger can sign up again,** even under the same name. If the server is so full that
-it refuses the admin too, as after a restart with less memory, restart it with more `STET_MEMORY`.
-
-## Moderators who are guardians
-
-A moderator may also be a guardian. The queue names nobody, but **such a moderator can learn who sent
-a queued message that their own child is shown,** by finding its id as they read along.
+Strangers can fill the server's memory, and then posts get 507. The admin can still list the
+guardians by their number of messages and close their accounts, which gives the room back with no
+restart. A stranger can sign up again, even under the same name. If the server is so full that it
+refuses the admin too, as after a restart with less memory, restart it with more `STET_MEMORY`.
 
 ## The API
 
 Bodies are JSON. `POST /join` and `POST /login` take `name` and `password`, and return a `token` to
-send as `Authorization: Bearer TOKEN`. A write may have an `Idempotency-Key`. A list takes `?limit=`
-(up to 100) and `?from=`, which is the last page's `next`. Read on until there's no `next`, since a
-page can be short or even empty, though in the moderators' queue only the last can. A refusal is
+send as `Authorization: Bearer TOKEN`. A write may have an `Idempotency-Key`. A refusal is
 `{"error": CODE, "message": …}`.
+
+`GET /friends`, `/languages`, `/children` and `/guardians` aren't paged, and ignore `?limit=`. Every
+other list takes `?limit=` (from 1 to 100) and `?from=`, which is the last page's `next`. Read on
+until there's no `next`, since a page can be short or even empty, though in the moderators' queue
+only the last can.
 
 | Who | Route | What it does |
 |-|-|-|
@@ -83,8 +131,8 @@ page can be short or even empty, though in the moderators' queue only the last c
   `many`), and otherwise it's `other`. `respect` is `"nobody"`, `"everybody"` or `{"older_by": 2}`,
   in years. `is_fallback` lets children have it as their fallback.
 - **An entry** has a `kind`, and a pattern has `slots`, each with the `kinds` that it takes. The
-  slots marked `agrees` share one number with their pattern, which comes from an entry's `count`, and
-  is otherwise 1. An entry may be a post if it `opens`, a reply if it `answers` the kind of any
+  slots marked `agrees` share one number with their pattern, which comes from an entry's `count`,
+  and is otherwise 1. An entry may be a post if it `opens`, a reply if it `answers` the kind of any
   entry in the message, and a nickname if its kind is `nickname`.
 - **A form** is `{"text": "{animal} {count}"}`, which puts each slot once in the language's order.
   It may be just for one `number`, or one `address` (`familiar` or `respectful`).
@@ -108,141 +156,123 @@ page can be short or even empty, though in the moderators' queue only the last c
   quote. **It's left out if they wouldn't be shown it even so,** as when it or its post is retired,
   or the friendship has ended. So a guardian should read it before they end one.
 
-The limits are 100 languages, 10,000 entries, 5,000 retired combinations, 30 children for a guardian,
-200 friends for a child, who may send 500 messages and queue 20 reports in 24 hours, and 40 entries
-in a phrase, at most 8 deep.
+## Limits
 
-## What's proved
+There can be 100 languages, 10,000 entries and 5,000 retired combinations. A guardian can have 30
+children. A child can have 200 friends, and can send 500 messages and queue 20 reports in 24 hours.
+A phrase can have 40 entries, nested at most 8 deep.
 
-**The words**
-- A message or a nickname is in the reader's own language if that has the form that each of its
-  entries needs, and is otherwise whole in their fallback. So is a choice's label.
-- Its text is exactly those forms' text, in their order, with each part in its slot. Each form is an
-  approved entry's, for the right count and address. In a reply to another child, "you" is that
-  child, and otherwise it's the reader.
-- A saved wording is the text that the editor sent, and has at most one form for each number and
+There are also limits to what the service protects against:
+- Removing a sender erases the reports of their messages, and that family can ask again with a new
+  child, since a family says no to just one child at a time.
+- A family has to report a message before it ends the friendship.
+- Moderators see no nickname, and only the familiar form, unless a language respects everybody.
+- A moderator may also be a guardian, and can then learn who sent a queued message that their own
+  child is shown, by finding its id as they read along.
+- What's retired can still be sent in two messages, or in two steps of a conversation.
+- Nothing checks that a child is a child, and a friend's guardian can work out a year of birth.
+- Friends can have the same nickname, so an app should tell them apart by id.
+- A full server can refuse logins and reports too, and strangers who have no child are in no list.
+- One admin can't close another's account.
+- After many wrong old passwords, a change of password gets 429 for a while, even with the right
+  one.
+
+## What's proved and what's only tested
+
+`stet prove` shows that what's called proved here holds for every input, and `stet test --scripts`
+tries the rest on examples. The proofs trust the library's store and sign-in, and say nothing of a
+request that panics. For every route, it's only tested that it accepts a valid request, saves just
+what was asked for, picks the right reader and languages, and turns its answer into JSON.
+
+A claim could misstate a rule, so the tests also compare rendering and hiding with plain models
+(src/reading.tests), and the whole server with a plain model of a club (src/club_model.tests).
+
+### Every word is the editors', and a message is whole in one language
+- **Proved:** A message, a nickname or a choice's label is in the reader's own language if that has
+  the forms that it needs, and is otherwise whole in their fallback. Its text is exactly the
+  approved forms for the right count and address, with each part in its slot. Every child's fallback
+  can say every approved entry, so no well-built message of those is hidden for want of a
+  translation. A saved wording is what the editor sent, with at most one form for each number and
   address.
+- **Checked as a wording is saved:** It places each slot once, which those proofs rely on.
+- **Only tested:** Every route that shows words uses a fallback, for moderators and guardians too,
+  and a draft addresses the right child.
 
-**Who sees what**
-- A child is shown a post just when it's their own or a friend's, they haven't reported it, it has
-  no retired combination at any depth, and it can be said in one of their languages. Two children
-  are friends when both guardians have approved.
-- A reply has to pass the same test, and three more. The child is shown its post. The message that
-  it answers is their own or a friend's. And the two don't make a retired exchange, at any depth in
-  either.
-- A message is shown with the right author, nickname, time and `reply_to`. A retired nickname is
-  left out.
-- Only a child's own guardian passes the check for reading along, and they read as that child.
-- A well-built message of approved entries is never hidden for want of a translation.
-- A feed has only posts that the child is shown, and a conversation only the replies that they're
-  shown under its post. A conversation is refused just when its post isn't shown. That a page misses
-  nothing is only tested.
-- A reply in a conversation has a quote just when the child is shown the message that it directly
-  answers. The quote has that message's author and nickname, and the very language and text that the
-  child would read it in. That quotes change neither a page's replies nor their order is only tested.
-- What's shown or quoted of one message, and the refusal to open or answer it, don't depend on
-  whether a stranger has sent a message or on a stranger's profile. Nor do they depend on another
-  child's report, or its dismissal. For whole pages, that's only tested.
-- Only a child's own guardian can list their reports. Each has the right sender and time, and has
-  its message just when the child would be shown it and its post had they reported nothing, with the
-  words that they'd read. None of those is retired, or from a child who's no longer a friend. That
-  each is that child's report is checked on every call, and that the list is whole and in order is
-  only tested.
-- In a guardian's lists, a child whose own guardian hasn't approved has only an id.
-- A family says no to a child by declining their request or ending their friendship. While that no
-  stands, the child who was turned down is never among the other child's requests.
-- A guardian can end a friendship, or decline one, just when the other child exists and one family
-  has approved. Then neither approval is left. That the route acts on the two children who were
-  named is only tested.
+### A child is shown only what's from friends, and nothing retired or reported
+- **Proved:** A child is shown a post just when it's their own or a friend's, they haven't reported
+  it, it has no retired combination at any depth, and one of their languages can say it. A reply
+  also needs its post to be shown, and has to answer their own or a friend's message without making
+  a retired exchange. Feeds and conversations have nothing else, each message's author, nickname,
+  time and `reply_to` are right, and a retired nickname is left out. A reply has a quote just when
+  the child is shown the message that it answers, in the words that they'd read. Only a child's own
+  guardian passes the check for reading along.
+- **Only tested:** Pages are complete and in order, and quotes change neither. A quote has only its
+  four fields, and the feed has none. A combination is saved as the moderator sent it, and is
+  refused if a part can't be within its slot.
 
-**What may be said**
-- The check on a phrase or a draft accepts it just when it's within the limits, is well built, fits
-  as that post, reply or nickname, and isn't retired. A reply mustn't make a retired exchange either.
-- Each choice that's offered makes a draft that passes that check, and a draft gets its text just
-  when it's finished. That every such choice is offered is only tested.
+### A family learns nothing about strangers
+- **Proved:** What's shown or quoted of one message, and a refusal to open it, don't depend on a
+  stranger's messages or profile, or on another child's report. In a guardian's lists, a child whose
+  own guardian hasn't approved has only an id.
+- **Only tested:** No whole page or other response depends on those either, in scenes that are
+  played with the secret and without, and one family can't reach another's data. Nothing checks how
+  long a response takes.
 
-**Reporting**
-- The check on a report accepts it just when the message is another child's, and the child is shown
-  it and its post. However many they've made, it's then hidden from them. A full server may still
-  refuse to save it.
-- A page of the queue that has a `next` is full. The test by which the queue leaves out retired
-  messages finds just those that are retired. That its pages miss nothing is only tested.
+### A message has to be well built, and fit the conversation
+- **Proved:** The check on a phrase accepts it just when it's within the limits, is well built, fits
+  its place and isn't retired. Whatever the route, a new message or nickname passes that check, and
+  a reply answers a message that its author is shown, under a post that they're shown. Each choice
+  that's offered makes a draft that passes too, and a draft gets its text just when it's finished.
+- **Only tested:** Every such choice is offered.
 
-**Whatever the route**
-- A new message is a child's, and passes that check. A reply answers a message that its author is
-  shown, under a post that they're shown. A new nickname passes the check too.
-- A new report is of another child's message that the child is shown, under a post that they're
-  shown.
-- No child is left with a fallback that can't say an approved entry.
-- Only the admin appoints staff, only an editor changes the phrasebook, and only a moderator changes
-  what's retired. An entry is never deleted, and keeps its kind, slots and count.
-- Only a child's guardian edits their profile or approves a friend, and only they or an admin remove
-  the child. Short of that, only the two children and their guardians end a friendship, and then
-  both approvals go, so one family can't bring it back.
-- A new or changed year of birth is the current year (UTC), or one of the 18 before it.
-- When a family declines another family's child or ends their friendship, its no is saved. Nobody
-  else can say no for it, and a no stands until its own guardian approves or either child is removed.
-- A message is sent only from its author's own account, and nobody edits one. A guardian sets their
-  child's password, so they can sign in as that child.
-- Only a child or their guardian makes that child's report. It stays until they or the message's
-  author is removed, and the only change to it is a moderator's dismissal. So one that wasn't queued
-  is never open.
+### A friendship takes both guardians, and a no stands
+- **Proved:** Only a child's guardian approves a friend. Short of a child's removal, only the two
+  families end a friendship, and then both approvals go. A guardian can end or decline one just when
+  the other child exists and one family has approved. When a family declines another family's child
+  or ends their friendship, its no is saved. Nobody else can say no for it, and a no stands until
+  its own guardian approves or either child is removed. Until then, the child who was turned down
+  isn't among the other's requests.
+- **Only tested:** The route acts on the two children who were named, and the lists of friends,
+  requests and children are right. An approval lifts a no, taking one back doesn't make one, the
+  other family isn't shown it, and it can be said on a full server.
 
-The last six are also checked on every change.
+### A report hides a message for good
+- **Proved:** The check on a report accepts it just when the message is another child's, and the
+  child is shown it and its post. It's then hidden from them, however many they've made. Only that
+  child or their guardian makes it. It stays until either child is removed, and only a moderator's
+  dismissal changes it, so one that wasn't queued is never open. Only the guardian can list it, with
+  the right sender and time, and with its words just when the child would be shown them had they
+  reported nothing. In the queue, a page that has a `next` is full, and the test for retired
+  messages finds just those.
+- **Checked on every call:** Each report in a guardian's list is that child's.
+- **Only tested:** A report is saved for the message that was named, is queued only within the daily
+  limit, and is dropped at once when either child is removed. A dismissal closes all of a message's
+  open reports, even on a full server. The guardian's list and the moderators' lists are right and
+  whole, and the queue names no child.
 
-**Where the proofs stop.** They trust the library's store and sign-in, and say nothing of a request
-that panics. These are only tested:
-- That only their own guardian can change a child's password. Every rule about what a child reads or
-  sends relies on that.
-- That only moderators can read the queue and the list of all messages. "Who sees what" is about
-  what children and guardians get from their own routes.
-- That a route accepts a valid request, and saves just what it asked for. So it's proved that a saved
-  combination hides its messages, but not that it's saved as the moderator sent it.
-- That a route which reads picks the right reader and languages, and turns the answer into JSON.
+### Each change is made only by those who may make it
+- **Proved:** Only the admin appoints staff, only an editor changes the phrasebook, and only a
+  moderator changes what's retired. An entry is never deleted, and keeps its kind, slots and count.
+  Only a child's guardian edits their profile, a new year of birth is the current year (UTC) or one
+  of the 18 before it, and only that guardian or an admin removes the child. A message is sent only
+  from its author's account, which their guardian can sign in to, and nobody edits one.
+- **Checked on every change, but not proved:** An admin removes a child only along with their whole
+  family.
+- **Only tested:** Only a child's own guardian changes their password, which every rule about what a
+  child reads or sends relies on. Only moderators read the queue and the list of all messages, which
+  the proofs about what a child is shown leave out. Only an adult changes their own password, which
+  ends the old one and every earlier session, despite races and crashes. Only an admin lists the
+  guardians and closes another's account, any name can be appointed, dismissed and closed, and the
+  only admin can't leave.
 
-## What's only checked at run time
-
-- That a wording places each of its entry's slots once is checked as it's saved. The proofs about
-  words rely on that.
-- That an admin removes a child only along with their guardian's account and all their siblings is
-  checked on every change.
-
-## What's only tested
-
-- That pages are complete and in order. The whole server is compared with a plain model of a club
-  (src/club_model.tests).
-- That no reply to a child or their guardian, with its `next` and its refusals, depends on what a
-  stranger has sent or on the profile of a child whose guardian hasn't approved. Each is one scene,
-  played with the secret and without. Nothing checks how long a reply takes.
-- That a quote's JSON has nothing but its four fields, and that the feed has no quotes.
-- The lists of friends, requests and children, the choices that are offered, and who is addressed in
-  a draft.
-- That an approval lifts a no, that taking one back doesn't make one, that a no doesn't show in the
-  other family's list, and that it can be said on a full server.
-- That every route which shows words uses a fallback language, for moderators and guardians too.
-- That a new combination is refused if one of its parts can't be within its slot.
-- That a report is saved for the message that was named, and a dismissal closes all of its open ones.
-  The queue, that it names no child, and `is_retired` in the moderator's list.
-- Which reports are over the daily limit.
-- That no other family can tell of a report from any reply, in one scene played with it and without.
-- That removing a child at once drops their reports and those of their messages, and that a dismissal
-  works on a full server (test/flood.py).
-- That a confirmed post, report or dismissal survives crashes and disk faults, that the other changes
-  in the club's model survive a power loss, and that one family can't reach another's data.
-- The admin's list, that only an admin closes another guardian's account, that a closed family is
-  signed out and left out of the moderator's list, and that a full server gets its room back
-  (test/flood.py).
-- That only an adult changes their own password, and that the old one and every earlier session then
-  stop working, despite races, repeated requests and crashes.
-- That any name which can join can be appointed, dismissed and closed.
-- That the only admin can't leave, even if several try at once.
-- The limits, other than a phrase's. With all of them reached but the daily messages, and with
-  combinations of one or two small shapes, a page of 100 of the largest messages takes about a second
-  with its quotes (test/largest.py). By hand, it took 7 s when all 5,000 were the largest exchanges,
-  and each nearly matched. With exchanges that were built to be slow, it got 504 after 30 s.
-- The queue's speed. Behind 10,000 reported posts that 5,000 small combinations hide, its first page
-  takes about 50 ms, or 2 s if every combination nearly matches every post (test/clogged.py). By
-  hand, posts of 35 entries made that 6 s, and 22 s when the combinations were among the largest too.
-
-A claim could misstate a rule, so rendering and hiding are also compared with plain models, on the
-demo's phrasebook and on generated ones (src/reading.tests).
+### Nothing that's confirmed is lost, and the limits hold
+Apart from a phrase's limits, all of this is only tested.
+- A confirmed post, report or dismissal survives crashes and disk faults, and the other changes in
+  the club's model survive a power loss.
+- A full server gets its room back when the admin closes the strangers' accounts (test/flood.py).
+- With every limit reached but the daily messages, and with small combinations, a page of 100 of the
+  largest replies takes about a second (test/largest.py). By hand, it took 7 s when all 5,000 were
+  the largest exchanges, and got 504 after 30 s when they were built to be slow.
+- Behind 10,000 reported posts that 5,000 small combinations hide, the queue's first page takes
+  about 50 ms, or 2 s if every combination nearly matches (test/clogged.py). By hand, posts of 35
+  entries made that 6 s, and 22 s when the combinations were among the largest too.
