@@ -5,7 +5,8 @@
 //   who may hear whom, and phrases.stet what may be said.
 // - timeline.stet makes pages of those messages, and privacy.stet proves that neither a stranger
 //   nor another child's report makes a difference to one of them.
-// - `State.rules` in state.stet says who may change each table, and what a new message has to be.
+// - `State.rules` in state.stet lists the rules in state_rules.stet, which say who may change each
+//   table. It also says what a new message has to be.
 
 import cores
 import settings

@@ -1,6 +1,6 @@
 // Proves that what a child gets for one message doesn't depend on a stranger, or on another child's
 // report. Nothing calls this.
-// A proof can't compare two walks of a table, so main.tests does that for the lists.
+// A proof can't compare two walks of a table, so scenes/secrets.tests does that for the lists.
 import error
 import ./access { Reader }
 import ./families { Child }
